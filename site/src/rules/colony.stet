@@ -1,0 +1,193 @@
+// Who lives in which shell, and who is waiting for which. Other modules can only change a Colony
+// through these methods, so its rules hold whatever they do.
+import ./fit { Millimeters, Verdict, largest_size, misfit, worst_misfit }
+import ./line { Line, Waiter }
+
+// A crab's position in the colony's list, which never changes.
+pub type CrabId = Size
+
+// A vacancy keeps its id as it passes from shell to shell. That's the id of its first shell.
+pub type VacancyId = Int
+
+pub data Shell { id: Int, size: Millimeters }
+pub data Crab { size: Millimeters, home: Shell, waiting_at: VacancyId? = none }
+
+// An empty shell, and the crabs that are waiting beside it.
+pub data Vacancy { shell: Shell, line: Line }
+
+// A cramped crab has grown as far as its shell allows.
+pub fn Crab.is_cramped(self) -> Bool { @size - @home.size >= worst_misfit }
+
+pub fn Crab.judge(self, offer: Shell) -> Verdict { fit.judge(@size, @home.size, offer.size) }
+
+pub type Colony {
+  pub readonly crabs: List<Crab> = [],
+  pub readonly vacancies: Map<VacancyId, Vacancy> = Map(),
+  next_shell: Int = 0,
+}
+  // No shell holds two crabs, and an empty shell holds none and lies in just one place.
+  claim every a, one in @crabs {
+    every b, other in @crabs { a == b or one.home.id != other.home.id }
+  }
+  claim every _, vacancy in @vacancies {
+    every crab in @crabs { crab.home.id != vacancy.shell.id }
+  }
+  claim every a, one in @vacancies {
+    every b, other in @vacancies { a == b or one.shell.id != other.shell.id }
+  }
+  // No crab's shell is ever far too tight or far too heavy.
+  claim every crab in @crabs { misfit(crab.size, crab.home.size) <= worst_misfit }
+  // A line has the true size of each of its crabs, and none of them is in another line.
+  claim every id, vacancy in @vacancies {
+    every waiter in vacancy.line.waiters {
+      waiter.crab < @crabs.size
+        and @crabs[waiter.crab].size == waiter.size
+        and @crabs[waiter.crab].waiting_at == id
+    }
+  }
+  claim every crab in @crabs { crab.home.id < @next_shell }
+  claim every id, vacancy in @vacancies { id < @next_shell and vacancy.shell.id < @next_shell }
+
+// Whether the shell is anywhere in the colony, on a crab's back or empty.
+spec fn has_shell(colony: Colony, shell: Shell) -> Bool {
+  (any crab in colony.crabs { crab.home == shell })
+    or (any _, vacancy in colony.vacancies { vacancy.shell == shell })
+}
+
+spec fn nobody_moved(before: [Crab], after: [Crab]) -> Bool {
+  after.size >= before.size and every id, crab in before { after[id].home == crab.home }
+}
+
+// In any colony, each line runs from its largest crab to its smallest.
+pub proof fn lines_are_ordered(colony: Colony) {
+  claim every _, vacancy in colony.vacancies {
+    waiters = vacancy.line.waiters
+    every place in 1..waiters.size {
+      colony.crabs[waiters[place - 1].crab].size > colony.crabs[waiters[place].crab].size
+    }
+  }
+}
+
+pub fn Colony.new() -> Colony { Colony {} }
+
+// Adds an empty shell.
+pub fn Colony.add_shell(edit self, size: Millimeters) -> VacancyId {
+  claim @vacancies.get(result)?.shell == Shell { id: result, size }
+  claim @crabs == old @crabs
+  claim every id, vacancy in old @vacancies { @vacancies.get(id) == vacancy }
+
+  id = @next_shell
+  @next_shell += 1
+  @vacancies[id] = Vacancy { shell: Shell { id, size }, line: Line() }
+  id
+}
+
+// Gives an empty shell to a new crab, unless it doesn't fit or others are waiting beside it.
+pub fn Colony.add_crab(edit self, size: Millimeters, at: VacancyId) -> CrabId? {
+  claim nobody_moved(old @crabs, @crabs)
+  claim every shell: Shell { has_shell(self, shell) == has_shell(old self, shell) }
+
+  vacancy = try @vacancies.get(at)
+  if misfit(size, vacancy.shell.size) > worst_misfit { return none }
+  if not vacancy.line.waiters.is_empty() { return none }
+  @crabs.push(Crab { size, home: vacancy.shell })
+  _ = @vacancies.swap_remove(at)
+  @crabs.size - 1
+}
+
+// Removes an empty shell, unless a crab is waiting beside it. Nothing else takes a shell away.
+pub fn Colony.bury(edit self, at: VacancyId) -> Bool {
+  claim @crabs == old @crabs
+  claim every id, vacancy in old @vacancies {
+    if id == at and vacancy.line.waiters.is_empty() {
+      result and not @vacancies.has(id)
+    } else {
+      @vacancies.get(id) == vacancy
+    }
+  }
+
+  vacancy = @vacancies.get(at) else return false
+  if not vacancy.line.waiters.is_empty() { return false }
+  _ = @vacancies.swap_remove(at)
+  true
+}
+
+// Adds a millimeter to a crab that has room. One that's in a line doesn't grow, or it could
+// overtake the crab ahead.
+pub fn Colony.grow(edit self, id: CrabId) {
+  require id < @crabs.size
+  claim nobody_moved(old @crabs, @crabs) and identical(@vacancies, old @vacancies)
+
+  edit crab = @crabs[id]
+  if crab.is_cramped() or crab.size == largest_size or crab.waiting_at is not none { return }
+  crab.size += 1
+}
+
+// Puts a crab in a line. Returns false if it's in one already, or if its place is taken.
+pub fn Colony.join(edit self, id: CrabId, at: VacancyId) -> Bool {
+  require id < @crabs.size
+  claim nobody_moved(old @crabs, @crabs)
+  claim every other, vacancy in old @vacancies { @vacancies.get(other)?.shell == vacancy.shell }
+
+  edit crab = @crabs[id]
+  edit vacancy = @vacancies.get(at) else return false
+  if crab.waiting_at is not none { return false }
+  if not vacancy.line.join(Waiter { crab: id, size: crab.size }) { return false }
+  crab.waiting_at = at
+  true
+}
+
+// Takes a crab out of its line, if it's in one.
+pub fn Colony.leave(edit self, id: CrabId) {
+  require id < @crabs.size
+  claim nobody_moved(old @crabs, @crabs) and @crabs[id].waiting_at is none
+  claim every other, vacancy in old @vacancies { @vacancies.get(other)?.shell == vacancy.shell }
+
+  at = @crabs[id].waiting_at else return
+  if edit @vacancies.get(at) is some(vacancy) { vacancy.line.leave(id) }
+  @crabs[id].waiting_at = none
+}
+
+// The crab at the front of a line, if the empty shell would fit it better than its own.
+pub fn Colony.next_mover(self, at: VacancyId) -> CrabId? {
+  claim every id: CrabId {
+    (result == id)
+      == (@vacancies.get(at) is some(vacancy)
+        and vacancy.line.waiters.first()?.crab == id
+        and misfit(@crabs[id].size, vacancy.shell.size)
+          < misfit(@crabs[id].size, @crabs[id].home.size))
+  }
+
+  vacancy = try @vacancies.get(at)
+  first = try vacancy.line.waiters.first()
+  if @crabs[first.crab].judge(vacancy.shell) == :better { first.crab } else { none }
+}
+
+// Has the next mover swap its shell for the empty one, and returns it. The rest of the line is then
+// waiting beside the shell that it left.
+pub fn Colony.swap(edit self, at: VacancyId) -> CrabId? {
+  claim result == old @next_mover(at)
+  claim if result is none { identical(self, old self) }
+
+  // No shell vanishes, and none appears.
+  claim every shell: Shell { has_shell(self, shell) == has_shell(old self, shell) }
+
+  // The mover ends up with a better fit, and no other crab is touched.
+  claim @crabs.size == old @crabs.size
+  claim every id, before in old @crabs {
+    if result == id {
+      @crabs[id].size == before.size
+        and misfit(before.size, @crabs[id].home.size) < misfit(before.size, before.home.size)
+    } else {
+      @crabs[id] == before
+    }
+  }
+
+  mover = try @next_mover(at)
+  edit vacancy = @vacancies.get(at) else panic("a mover has a vacancy")
+  edit crab = @crabs[mover]
+  vacancy.line.leave(mover)
+  crab.waiting_at = none
+  (crab.home, vacancy.shell) = (vacancy.shell, crab.home)
+  mover
+}
