@@ -1,0 +1,62 @@
+// Which part of the beach the window shows. The beach always covers the whole window.
+import shading { Camera2d, Vec2, vec2 }
+import extra/gestures { Motion }
+import extra/zoomable/zoom { Extent, Zoom }
+import ./world/shore
+
+// These are in pixels to a millimeter.
+const opening_scale = 0.9
+const closest_scale = 4.0
+
+// The first view has its top this far down, so that it shows a strip of the sea.
+const opening_top = 210.0
+
+// `width` and `height` are the window's, in CSS pixels.
+pub type Camera { pub readonly width: F64, pub readonly height: F64, zoom: Zoom = Zoom.new() }
+
+pub fn Camera.new(width: F64, height: F64) -> Camera {
+  var camera = Camera { width: max(width, 1), height: max(height, 1) }
+
+  // A small window stands farther back, so that a whole line of crabs still fits.
+  scale = min(opening_scale, min(camera.width, camera.height) / 800)
+  middle = opening_top + camera.height / scale / 2
+  camera.zoom = Zoom.new(scale / camera.farthest_scale(), 0.5, middle / shore.height)
+  camera.resize(width, height)
+  camera
+}
+
+pub fn Camera.resize(edit self, width: F64, height: F64) {
+  (@width, @height) = (max(width, 1), max(height, 1))
+
+  // A gesture that goes nowhere brings the view back inside the beach.
+  @zoom_by(1)
+}
+
+pub fn Camera.follow(edit self, motion: Motion) {
+  @zoom.follow(motion, @across(), @down(), @most_zoom())
+}
+
+pub fn Camera.zoom_by(edit self, scale: F64) {
+  @follow(Motion { x: @width / 2, y: @height / 2, scale })
+}
+
+pub fn Camera.can_zoom_in(self) -> Bool { @zoom.scale < @most_zoom() }
+pub fn Camera.can_zoom_out(self) -> Bool { @zoom.scale > 1 }
+
+// The place on the beach that's at this pixel of the window.
+pub fn Camera.place_at(self, x: F64, y: F64) -> Vec2 {
+  vec2(
+    F32(zoom.point_at(x, @zoom.x, @zoom.scale, @across()) * shore.width),
+    F32(zoom.point_at(y, @zoom.y, @zoom.scale, @down()) * shore.height),
+  )
+}
+
+pub fn Camera.shown(self) -> Camera2d {
+  top_left = @place_at(0, 0)
+  Camera2d { top_left, size: @place_at(@width, @height) - top_left }
+}
+
+fn Camera.farthest_scale(self) -> F64 { max(@width / shore.width, @height / shore.height) }
+fn Camera.most_zoom(self) -> F64 { max(closest_scale / @farthest_scale(), 1) }
+fn Camera.across(self) -> Extent { Extent.new(@width, shore.width * @farthest_scale()) }
+fn Camera.down(self) -> Extent { Extent.new(@height, shore.height * @farthest_scale()) }

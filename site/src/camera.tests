@@ -1,0 +1,26 @@
+type Pixels = Int where 200 <= it <= 4000
+type Step = drag(i16, i16) | zoom_in | zoom_out | resize(Pixels, Pixels)
+
+test "the window shows only the beach, and never stretches it" (steps: List<Step>) {
+  var camera = Camera(1280, 800)
+  for step in steps {
+    match step {
+      :drag(dx, dy) => camera.follow(Motion { x: 0, y: 0, dx: F64(dx), dy: F64(dy) })
+      :zoom_in => camera.zoom_by(2)
+      :zoom_out => camera.zoom_by(0.5)
+      :resize(width, height) => camera.resize(F64(width), F64(height))
+    }
+
+    Camera2d { top_left, size } = camera.shown()
+    expect top_left.x > -0.1 and top_left.x + size.x < shore.width + 0.1
+    expect top_left.y > -0.1 and top_left.y + size.y < shore.height + 0.1
+    expect (F64(size.x / size.y) * camera.height / camera.width - 1).abs() < 0.001
+  }
+}
+
+test "a drag keeps the same sand under the pointer" {
+  var camera = Camera(1280, 800)
+  held = camera.place_at(600, 400)
+  camera.follow(Motion { x: 500, y: 350, dx: -100, dy: -50 })
+  expect (camera.place_at(500, 350) - held).length() < 0.1
+}

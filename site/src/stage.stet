@@ -1,0 +1,71 @@
+// The canvas. It draws the beach on each frame, and passes the pointer to the camera.
+import browser
+import gpu
+import graphics
+import extra/gestures
+import extra/zoomable/buttons
+import ./camera { Camera }
+import ./draw/scene
+
+var screen: HTMLCanvasElement? = none
+pub var has_gpu: Bool? = none
+var camera = Camera(F64(Window.size().0), F64(Window.size().1))
+var pointers = gestures.Pointers.new()
+
+// A browser may take its GPU away, as after a long sleep, and then have none for a while.
+task find_gpu {
+  loop {
+    @has_gpu = await gpu.start()
+    if @has_gpu == true {
+      await gpu.lost()
+      @has_gpu = none
+    }
+
+    await sleep(2s)
+  }
+}
+
+task play {
+  run while @screen is some(canvas)
+
+  loop {
+    now = await Window.next_frame()
+    if @has_gpu != true { continue }
+    fit_to_window(canvas)
+    scene.draw(canvas, F32(now / 1000), @camera.shown())
+  }
+}
+
+fn fit_to_window(canvas: HTMLCanvasElement) {
+  graphics.resize_to_display(canvas)
+  (width, height) = (F64(canvas.client_width), F64(canvas.client_height))
+  if (width, height) != (@camera.width, @camera.height) { @camera.resize(width, height) }
+}
+
+fn steer_by_key(event: KeyEvent) {
+  motion = gestures.key(event, @camera.width, @camera.height) else return
+  event.prevent_default()
+  @camera.follow(motion)
+}
+
+pub view Stage() {
+  <canvas
+    role="img"
+    aria-label="A beach, seen from above. The arrow keys move the view."
+    tabindex="0"
+    on.mount={@screen = element}
+    on.keydown={steer_by_key(event)}
+    on.pointerdown={if event.button == 0 { @pointers.press(event) }}
+    on.pointermove={if @pointers.move(event) is some(motion) { @camera.follow(motion) }}
+    on.pointerup={@pointers.lift(event)}
+    on.pointercancel={@pointers.cancel(event)}
+    on.wheel.prevent={@camera.follow(gestures.wheel(event, always_zooms: true))}
+  ></canvas>
+  <div class="zoom">
+    <buttons.Buttons
+      can_zoom_in={@camera.can_zoom_in()}
+      can_zoom_out={@camera.can_zoom_out()}
+      on.zoom={@camera.zoom_by(value)}
+    />
+  </div>
+}
