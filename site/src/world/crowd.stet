@@ -1,0 +1,77 @@
+// All of the crabs: the colony, which keeps the rules, and a walker for each crab in it.
+import shading { Vec2, mix, saturate, vec2 }
+import ../rules/colony { Colony, CrabId, VacancyId }
+import ../rules/fit { Millimeters, worst_misfit }
+import ./dice { Dice }
+import ./neighbors { Neighbors }
+import ./shore
+import ./walker { Walker }
+
+const smallest_home = 9
+const largest_home = 57
+
+// On average, a crab with room to grow takes this many seconds to add a millimeter.
+const growth_seconds = 30
+
+// A crab has the same position in `walkers` as in the colony.
+pub data Crowd { colony: Colony = Colony(), walkers: List<Walker> = [], dice: Dice }
+
+// Crabs of all sizes, all over the beach. Most of them have outgrown their shells.
+pub fn Crowd.scattered(count: Size, seed: u16) -> Crowd {
+  var crowd = Crowd { dice: Dice(seed) }
+  for rank in 0..count {
+    home = home_size(F32(rank) / F32(count))
+    squeeze = crowd.dice.between(0, 12).to_int_clamped(0, worst_misfit)
+    x = crowd.dice.between(0, shore.width)
+    place = shore.nearest_sand(vec2(x, crowd.dice.between(shore.tide_line(x), shore.height)), 10)
+    _ = crowd.add_crab(home + squeeze, crowd.colony.add_shell(home), place, crowd.dice.heading())
+  }
+
+  crowd
+}
+
+// The size of shell that this share of the first crabs fall below. Small ones are far more common.
+fn home_size(share: F32) -> Millimeters {
+  (1 / mix(1.0 / smallest_home, 1.0 / (largest_home + 1), share)).to_int_clamped(
+    smallest_home, largest_home,
+  )
+}
+
+pub fn Crowd.add_crab(
+  edit self,
+  size: Millimeters,
+  home: VacancyId,
+  at: Vec2,
+  facing: Vec2,
+) -> CrabId? {
+  id = try @colony.add_crab(size, home)
+  @walkers.push(Walker { at, facing, size: F32(size) })
+  id
+}
+
+pub fn Crowd.step(edit self, seconds: F32) {
+  for id in 0..@walkers.size {
+    if @dice.chance(seconds / growth_seconds) { @colony.grow(id) }
+    edit walker = @walkers[id]
+    walker.size = mix(walker.size, F32(@colony.crabs[id].size), saturate(seconds))
+    walker.stroll(seconds, edit @dice)
+  }
+
+  @jostle(Neighbors(@walkers), seconds)
+}
+
+// Moves apart the crabs that overlap. Each pair is found by its larger crab, so that the many small
+// ones only have to look a little way.
+fn Crowd.jostle(edit self, neighbors: Neighbors, seconds: F32) {
+  for large in 0..@walkers.size {
+    (at, radius) = (@walkers[large].at, @walkers[large].radius())
+    neighbors.each_near(at, radius * 2, small => {
+      (small_at, small_radius) = (@walkers[small].at, @walkers[small].radius())
+      reach = radius + small_radius
+      if small == large or small_radius > radius { return }
+      if (small_at - at).length_squared() >= reach * reach { return }
+      @walkers[small].back_off(at, reach, seconds)
+      @walkers[large].back_off(small_at, reach, seconds * small_radius / reach)
+    })
+  }
+}
