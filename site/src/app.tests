@@ -1,4 +1,7 @@
+import shading { Vec2 }
 import test_tabs { BrowserTab, TestColor, css, open_blank_tab, open_tab, wait }
+import ./camera { Camera }
+import ./world/crowd { Crowd }
 
 with test_tabs
 
@@ -20,10 +23,33 @@ fn is_sand(color: TestColor) -> Bool {
   color.r > color.g > color.b > 140 and color.r > color.b + 30
 }
 
-test "the sea is above the sand" {
+fn is_crab(color: TestColor) -> Bool { color.r > color.g + 40 and color.r > color.b + 30 }
+
+// Where a place on the beach is in the first view, unless it's outside.
+fn pixel_of(place: Vec2) -> Vec2? {
+  shown = Camera(800, 600).shown()
+  pixel = (place - shown.top_left) * (800 / shown.size.x)
+  if 0 < pixel.x < 800 and 0 < pixel.y < 600 { pixel } else { none }
+}
+
+fn color_on(tab: BrowserTab, place: Vec2) -> TestColor {
+  pixel = pixel_of(place) else panic("that place is out of view")
+  tab.color_at(canvas, pixel.x, pixel.y)
+}
+
+test "the first screen has the sea, the sand, and each large crab where it stands" {
+  set_time_limit(2m)
   tab = open_beach()
   expect is_sea(tab.color_at(canvas, 400, 5))
-  expect is_sand(tab.color_at(canvas, 400, 400))
+  expect List.filled_by(10, k => tab.color_at(canvas, F64(k) * 80, 400)).count(is_sand) >= 6
+
+  // The same seed and the same steps give the same crowd as the page's.
+  var crowd = Crowd.scattered(2400, 1)
+  for _ in 0..2 { crowd.step(0.1) }
+  for walker in crowd.walkers {
+    head = walker.at + walker.facing * walker.size * 0.55
+    if walker.size > 50 and pixel_of(head) is not none { expect is_crab(color_on(tab, head)) }
+  }
 }
 
 test "a browser with no GPU is told what it needs" {

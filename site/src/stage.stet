@@ -6,6 +6,7 @@ import extra/gestures
 import extra/zoomable/buttons
 import ./camera { Camera }
 import ./draw/scene
+import ./world/crowd { Crowd }
 
 var screen: HTMLCanvasElement? = none
 pub var has_gpu: Bool? = none
@@ -28,11 +29,18 @@ task find_gpu {
 task play {
   run while @screen is some(canvas)
 
+  var crowd = Crowd.scattered(2400, 1)
+  var last_frame = await Window.next_frame()
   loop {
     now = await Window.next_frame()
+
+    // A hidden tab gets no frames, so the gap is limited.
+    seconds = F32(min(now - last_frame, 100) / 1000)
+    last_frame = now
     if @has_gpu != true { continue }
     fit_to_window(canvas)
-    scene.draw(canvas, F32(now / 1000), @camera.shown())
+    crowd.step(seconds)
+    scene.draw(canvas, crowd, F32(now / 1000), @camera.shown())
   }
 }
 

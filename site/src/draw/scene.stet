@@ -1,31 +1,61 @@
 // Draws the whole beach, from the ground up.
 import browser
-import gpu
-import graphics { Frame }
+import gpu { Buffer }
+import graphics { Frame, RenderPass }
 import shading { Camera2d, black }
+import ../world/crowd { Crowd }
 import ../world/shore
 import ./light { Light }
 import ./rocks
 import ./sand
 import ./sea
+import ./shadows
+import ./sprites { Sprites }
 
-pub fn draw(canvas: HTMLCanvasElement, time: F32, camera: Camera2d) {
+pub fn draw(canvas: HTMLCanvasElement, crowd: Crowd, time: F32, camera: Camera2d) {
   frame = Frame.new(canvas)
   light = Light(time, camera.size.y / F32(frame.height))
+  sprites = Sprites.of(crowd, camera, light)
   frame.render_to_screen(black, (edit pass) => {
     pass.camera = camera
-    pass.fill(pixel => sand.color_at(pixel.position_2d(), light))
-    pass.draw_quads(
-      gpu.Buffer.of([sea.quad]),
-      :premultiplied,
-      quad => quad,
-      (pixel, _) => sea.color_at(pixel.position_2d(), light),
-    )
-    pass.draw_quads(
-      gpu.Buffer.of(shore.rocks),
-      :premultiplied,
-      rock => rocks.quad(rock),
-      (pixel, rock) => rocks.color_at(pixel.position_2d(), rock, light),
-    )
+    draw_shore(edit pass, light)
+    draw_crabs(edit pass, sprites, light)
   })
+}
+
+fn draw_shore(edit pass: RenderPass, light: Light) {
+  pass.fill(pixel => sand.color_at(pixel.position_2d(), light))
+  pass.draw_quads(
+    Buffer.of([sea.quad]),
+    :premultiplied,
+    quad => quad,
+    (pixel, _) => sea.color_at(pixel.position_2d(), light),
+  )
+  pass.draw_quads(
+    Buffer.of(shore.rocks),
+    :premultiplied,
+    rock => rocks.quad(rock),
+    (pixel, rock) => rocks.color_at(pixel.position_2d(), rock, light),
+  )
+}
+
+fn draw_crabs(edit pass: RenderPass, sprites: Sprites, light: Light) {
+  pass.draw_quads(
+    Buffer.of(sprites.shadows),
+    :multiply,
+    shadow => shadows.quad(shadow),
+    (pixel, shadow) => shadows.color_at(pixel.position_2d(), shadow, light),
+  )
+  pass.draw_quads(
+    Buffer.of(sprites.bodies),
+    :premultiplied,
+    body => body.quad(),
+    (pixel, body) => body.color_at(pixel.position_2d(), light),
+  )
+  pass.draw_quads(
+    Buffer.of(sprites.shells),
+    :alpha,
+    shell => shell.quad(),
+    (pixel, shell) => shell.color_at(pixel.position_2d(), light),
+  )
 }

@@ -27,5 +27,5 @@ test "two crabs in the very same place move apart" {
   }
 
   for _ in 0..20 { crowd.jostle(Neighbors(crowd.walkers), 0.05) }
-  expect (crowd.walkers[0].at - crowd.walkers[1].at).length() > 45
+  expect (crowd.walkers[0].at - crowd.walkers[1].at).length() > 50
 }

@@ -1,6 +1,6 @@
 // Random choices that a seed repeats.
-import shading { Vec2, direction, random }
 import math { tau }
+import shading { Vec2, direction, random }
 
 pub type Dice { rolls: Int }
 

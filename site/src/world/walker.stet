@@ -7,7 +7,8 @@ import ./shore
 const turn_rate = 7
 
 // `size` follows the crab's size in the colony, but smoothly. `stride` is the phase of its legs. It
-// keeps to `pace`, a share of its top speed, and to `veer` for `whim` seconds, and then picks again.
+// keeps to `pace`, a share of its top speed, and to `veer` for `whim` seconds, and then picks
+// again.
 pub data Walker {
   at: Vec2,
   facing: Vec2,
@@ -19,7 +20,7 @@ pub data Walker {
 }
 
 // How much room it takes up.
-pub fn Walker.radius(self) -> F32 { @size * 0.8 }
+pub fn Walker.radius(self) -> F32 { @size * 0.9 }
 
 // In millimeters a second.
 fn Walker.top_speed(self) -> F32 { 85 + @size * 1.1 }
@@ -56,5 +57,7 @@ fn Walker.turn_toward(edit self, toward: Vec2, seconds: F32) {
 pub fn Walker.back_off(edit self, from: Vec2, reach: F32, seconds: F32) {
   away = @at - from
   overlap = reach - away.length()
-  if overlap > 0 { _ = @walk(away.normalize() else @facing, overlap * saturate(seconds * 5)) }
+  if overlap > 0 {
+    _ = @walk(away.normalize() else @facing, overlap * saturate(seconds * 5))
+  }
 }
