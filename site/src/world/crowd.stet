@@ -1,6 +1,6 @@
 // All of the crabs: the colony, which keeps the rules, and a walker for each crab in it.
 import shading { Vec2, mix, saturate, vec2 }
-import ../rules/colony { Colony, CrabId, VacancyId }
+import ../rules/colony { Colony, CrabId, Vacancy, VacancyId }
 import ../rules/fit { Millimeters, worst_misfit }
 import ./dice { Dice }
 import ./neighbors { Neighbors }
@@ -14,7 +14,12 @@ const largest_home = 57
 const growth_seconds = 30
 
 // A crab has the same position in `walkers` as in the colony.
-pub data Crowd { colony: Colony = Colony(), walkers: List<Walker> = [], dice: Dice }
+pub data Crowd {
+  colony: Colony = Colony(),
+  walkers: List<Walker> = [],
+  neighbors: Neighbors = Neighbors([]),
+  dice: Dice,
+}
 
 // Crabs of all sizes, all over the beach. Most of them have outgrown their shells.
 pub fn Crowd.scattered(count: Size, seed: u16) -> Crowd {
@@ -49,23 +54,42 @@ pub fn Crowd.add_crab(
   id
 }
 
+pub fn Crowd.vacancy(self, id: VacancyId) -> read Vacancy {
+  @colony.vacancies.get(id) else panic("a gathering has outlived its shell")
+}
+
+// Takes a crab out of any line that it's in, and has it hurry away from a place.
+pub fn Crowd.send_away(edit self, id: CrabId, from: Vec2) {
+  @colony.leave(id)
+  @walkers[id].set_off(@walkers[id].at - from, 6)
+}
+
+// Has the strolling crabs keep out of a circle.
+pub fn Crowd.make_room(edit self, at: Vec2, radius: F32, seconds: F32) {
+  @neighbors.each_near(at, radius + fit.largest_size, id => {
+    edit walker = @walkers[id]
+    if walker.errand is :strolling { walker.back_off(at, radius + walker.radius(), seconds * 0.4) }
+  })
+}
+
 pub fn Crowd.step(edit self, seconds: F32) {
   for id in 0..@walkers.size {
     if @dice.chance(seconds / growth_seconds) { @colony.grow(id) }
     edit walker = @walkers[id]
     walker.size = mix(walker.size, F32(@colony.crabs[id].size), saturate(seconds))
-    walker.stroll(seconds, edit @dice)
+    walker.step(seconds, edit @dice)
   }
 
-  @jostle(Neighbors(@walkers), seconds)
+  @neighbors = Neighbors(@walkers)
+  @jostle(seconds)
 }
 
 // Moves apart the crabs that overlap. Each pair is found by its larger crab, so that the many small
 // ones only have to look a little way.
-fn Crowd.jostle(edit self, neighbors: Neighbors, seconds: F32) {
+fn Crowd.jostle(edit self, seconds: F32) {
   for large in 0..@walkers.size {
     (at, radius) = (@walkers[large].at, @walkers[large].radius())
-    neighbors.each_near(at, radius * 2, small => {
+    @neighbors.each_near(at, radius * 2, small => {
       (small_at, small_radius) = (@walkers[small].at, @walkers[small].radius())
       reach = radius + small_radius
       if small == large or small_radius > radius { return }

@@ -26,6 +26,7 @@ test "two crabs in the very same place move apart" {
     _ = crowd.add_crab(30, crowd.colony.add_shell(30), vec2(2400, 1000), vec2(1, 0))
   }
 
-  for _ in 0..20 { crowd.jostle(Neighbors(crowd.walkers), 0.05) }
+  crowd.neighbors = Neighbors(crowd.walkers)
+  for _ in 0..20 { crowd.jostle(0.05) }
   expect (crowd.walkers[0].at - crowd.walkers[1].at).length() > 50
 }

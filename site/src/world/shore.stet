@@ -6,6 +6,9 @@ pub const width = 4800
 pub const height = 2900
 const margin = 50
 
+// The largest shell, or the largest crab, needs this much room.
+pub const shell_room = 32
+
 pub data Rock { at: Vec2, radius: F32 }
 
 const boulders: List<Rock> = [

@@ -1,10 +1,14 @@
 // Where one crab is, and how it moves. Which shell it has is the colony's business.
-import shading { Vec2, clamp, direction, saturate }
+import shading { Vec2, clamp, direction, saturate, sin }
 import ./dice { Dice }
 import ./shore
+import ./track { Spot }
 
 // How fast a crab can turn, in radians a second.
 const turn_rate = 7
+
+// A crab that's been called is steered by its gathering. One that's leaving ignores every shell.
+pub type Errand = strolling | called | leaving(seconds_left: F32)
 
 // `size` follows the crab's size in the colony, but smoothly. `stride` is the phase of its legs. It
 // keeps to `pace`, a share of its top speed, and to `veer` for `whim` seconds, and then picks
@@ -13,6 +17,7 @@ pub data Walker {
   at: Vec2,
   facing: Vec2,
   size: F32,
+  errand: Errand = :strolling,
   stride: F32 = 0,
   pace: F32 = 0,
   veer: F32 = 0,
@@ -25,19 +30,60 @@ pub fn Walker.radius(self) -> F32 { @size * 0.9 }
 // In millimeters a second.
 fn Walker.top_speed(self) -> F32 { 85 + @size * 1.1 }
 
-// Wanders about, with stops to pick at the sand.
-pub fn Walker.stroll(edit self, seconds: F32, edit dice: Dice) {
-  @whim -= seconds
-  if @whim <= 0 {
-    @whim = dice.between(1.5, 5)
+pub fn Walker.step(edit self, seconds: F32, edit dice: Dice) {
+  match @errand {
+    :called => return
+    :strolling => @wander(seconds, edit dice)
+    :leaving(left) => {
+      @wander(seconds, edit dice)
+      @errand = if left > seconds { :leaving(left - seconds) } else { :strolling }
+    }
+  }
+}
+
+// Turns toward a direction, and hurries off for a while.
+pub fn Walker.set_off(edit self, toward: Vec2, seconds: F32) {
+  (@errand, @pace, @whim) = (:leaving(seconds), 0.8, 0.4)
+  @veer = @angle_to(toward) / @whim
+}
+
+// A strolling crab spends half of its time picking at the sand.
+fn Walker.change_mind(edit self, edit dice: Dice) {
+  @whim = dice.between(1.5, 4)
+  if @errand is :leaving(_) {
+    (@pace, @veer) = (dice.between(0.3, 0.4), dice.between(-0.45, 0.45))
+  } else {
     @pace = if dice.chance(0.5) { 0 } else { dice.between(0.08, 0.22) }
     @veer = dice.between(-0.7, 0.7)
   }
+}
+
+fn Walker.wander(edit self, seconds: F32, edit dice: Dice) {
+  if @whim <= 0 { @change_mind(edit dice) }
+  @whim -= seconds
 
   if @pace == 0 { return }
   @facing = @facing.rotate(direction(@veer * seconds)).normalize_or_zero()
   rebuff = @walk(@facing, @pace * @top_speed() * seconds)
   if rebuff != Vec2.zero() { @turn_toward(rebuff, seconds * 0.4) }
+}
+
+// Walks up to a shell, and sidles around it. Returns whether it's near enough to touch it.
+pub fn Walker.inspect(edit self, shell_at: Vec2, shell_size: F32, seconds: F32) -> Bool {
+  toward = (shell_at - @at).normalize_or_zero()
+  gap = (shell_at - @at).length() - shell_size * 0.5 - @size * 0.8
+  @turn_toward(toward, seconds)
+  if gap > 0 { _ = @walk(toward, min(gap, @top_speed() * seconds)) }
+  if gap > 10 { return false }
+  _ = @walk(toward.perpendicular(), 45 * seconds)
+  true
+}
+
+// Goes to its spot in a line. For the last few steps it faces the front and shuffles.
+pub fn Walker.stand_at(edit self, spot: Spot, seconds: F32) {
+  (toward, gap) = ((spot.at - @at).normalize_or_zero(), (spot.at - @at).length())
+  @turn_toward(if gap > 110 { toward } else { spot.facing }, seconds)
+  _ = @walk(toward, min(gap, @top_speed() * 1.3 * seconds))
 }
 
 // Returns how far the sea or a rock turned it aside.
@@ -48,13 +94,16 @@ fn Walker.walk(edit self, toward: Vec2, distance: F32) -> Vec2 {
   @at - wanted
 }
 
+fn Walker.angle_to(self, toward: Vec2) -> F32 { @facing.cross(toward).atan2(@facing.dot(toward)) }
+
 fn Walker.turn_toward(edit self, toward: Vec2, seconds: F32) {
-  angle = @facing.cross(toward).atan2(@facing.dot(toward))
+  angle = @angle_to(toward)
   @facing = @facing.rotate(direction(clamp(angle, -turn_rate * seconds, turn_rate * seconds)))
 }
 
-// Gives way to something that's nearer than `reach`.
+// Gives way to something that's nearer than `reach`. A crab on an errand clambers over it instead.
 pub fn Walker.back_off(edit self, from: Vec2, reach: F32, seconds: F32) {
+  if @errand is not :strolling { return }
   away = @at - from
   overlap = reach - away.length()
   if overlap > 0 {

@@ -1,0 +1,113 @@
+// What goes on around one empty shell: crabs come, inspect it, and line up behind it.
+import ../rules/colony { CrabId, Shell, VacancyId }
+import ../rules/fit { Millimeters }
+import ./crowd { Crowd }
+import ./scent { Scent, has_hope }
+import ./track { Spot, Track }
+
+pub const fall_seconds = 0.5
+const call_seconds = 0.3
+const inspection_seconds = 0.8
+
+// Crabs that could take the shell are wary, and hold back for up to this long while a line forms.
+const wary_seconds = 16
+
+// On average, a crab gives up after waiting this long.
+const patience_seconds = 150
+
+data Visitor { crab: CrabId, inspected_for: F32 = 0 }
+
+// The empty shell lies `along` its track, and `idle` is how long it has been there. That's negative
+// while it's still falling.
+pub type Gathering {
+  pub readonly vacancy: VacancyId,
+  pub readonly track: Track,
+  pub readonly idle: F32 = -fall_seconds,
+  along: F32 = 0,
+  until_call: F32 = 0,
+  visitors: List<Visitor> = [],
+}
+
+pub fn Gathering.new(vacancy: VacancyId, track: Track) -> Gathering { Gathering { vacancy, track } }
+
+pub fn Gathering.spot(self) -> Spot { @track.spot(@along) }
+
+pub fn Gathering.shell(self, crowd: Crowd) -> Shell { crowd.vacancy(@vacancy).shell }
+
+// A crab in the line, and how far along the track it should stand.
+pub data Place { crab: CrabId, along: F32 }
+
+// Each crab stands just near enough to hold the shell ahead.
+pub fn Gathering.places(self, crowd: Crowd) -> List<Place> {
+  var places = List<Place>(), along = @along, ahead = @shell(crowd).size
+  for waiter in crowd.vacancy(@vacancy).line.waiters {
+    along += F32(ahead) * 0.85 + F32(waiter.size) * 0.8
+    ahead = waiter.size
+    places.push(Place { crab: waiter.crab, along })
+  }
+
+  places
+}
+
+pub fn Gathering.step(edit self, edit crowd: Crowd, seconds: F32) {
+  @idle += seconds
+  if @idle < 0 { return }
+  @until_call -= seconds
+  if @until_call <= 0 { @call(edit crowd) }
+  @receive_visitors(edit crowd, seconds)
+  @keep_line(edit crowd, seconds)
+}
+
+fn Gathering.sizes_waiting(self, crowd: Crowd) -> List<Millimeters> {
+  crowd.vacancy(@vacancy).line.waiters.map(waiter => waiter.size)
+}
+
+// Draws one more crab, if the scent has reached one.
+fn Gathering.call(edit self, edit crowd: Crowd) {
+  @until_call = call_seconds
+  scent = Scent {
+    shell: @shell(crowd),
+    at: @spot().at,
+    reach: 600 + @idle * 110,
+    rivals: @sizes_waiting(crowd) + @visitors.map(visitor => crowd.colony.crabs[visitor.crab].size),
+  }
+
+  var drawn = scent.nearest(crowd, :too_large)
+  if drawn is none and (@visitors.is_empty() or @idle > wary_seconds) {
+    drawn = scent.nearest(crowd, :better)
+  }
+
+  crab = drawn else return
+  crowd.walkers[crab].errand = :called
+  @visitors.push(Visitor { crab })
+}
+
+fn Gathering.receive_visitors(edit self, edit crowd: Crowd, seconds: F32) {
+  (at, size) = (@spot().at, F32(@shell(crowd).size))
+  for edit visitor in @visitors {
+    if crowd.walkers[visitor.crab].inspect(at, size, seconds) { visitor.inspected_for += seconds }
+  }
+
+  done = @visitors.find_where(visitor => visitor.inspected_for > inspection_seconds) else return
+  id = @visitors.remove(done).crab
+  stays = has_hope(crowd.colony.crabs[id], @shell(crowd), @sizes_waiting(crowd))
+  if not (stays and crowd.colony.join(id, @vacancy)) { crowd.send_away(id, at) }
+}
+
+fn Gathering.keep_line(self, edit crowd: Crowd, seconds: F32) {
+  for place in @places(crowd) {
+    spot = @track.spot(place.along)
+    crowd.walkers[place.crab].stand_at(spot, seconds)
+    if crowd.dice.chance(seconds / patience_seconds) {
+      crowd.send_away(place.crab, spot.at + spot.facing.perpendicular())
+    }
+  }
+}
+
+// Passers-by leave a strip of bare sand around the shell and its line.
+pub fn Gathering.clear_space(self, edit crowd: Crowd, seconds: F32) {
+  crowd.make_room(@spot().at, F32(@shell(crowd).size) + 55, seconds)
+  for place in @places(crowd) {
+    crowd.make_room(@track.spot(place.along).at, crowd.walkers[place.crab].size + 45, seconds)
+  }
+}
