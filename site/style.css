@@ -15,3 +15,10 @@ canvas { position: fixed; inset: 0; width: 100%; height: 100%; touch-action: non
 
 .no-gpu { top: 45%; left: 50%; translate: -50% -50%; }
 .zoom { position: fixed; right: 0.5rem; bottom: 0.5rem; }
+
+.tray { bottom: 1rem; left: 50%; translate: -50%; display: flex; gap: 0.15rem; padding: 0.35rem; }
+.tray button { display: grid; justify-items: center; gap: 0; width: 4.1rem; padding: 0.2rem 0; border-radius: 12px; font-size: 0.85rem; line-height: 1.2; }
+.tray button[aria-pressed="true"] { background: var(--primary); color: var(--primary-foreground); }
+.tray small { color: inherit; font-size: 0.7rem; opacity: 0.8; }
+.tray .picture { display: grid; place-items: center; height: 40px; }
+.tray svg { width: 0.62em; height: 0.62em; stroke-width: 1.5; }

@@ -1,4 +1,4 @@
-import shading { Vec2 }
+import shading { Vec2, vec2 }
 import test_tabs { BrowserTab, TestColor, css, open_blank_tab, open_tab, wait }
 import ./camera { Camera }
 import ./world/crowd { Crowd }
@@ -55,4 +55,28 @@ test "the first screen has the sea, the sand, and each large crab where it stand
 test "a browser with no GPU is told what it needs" {
   tab = open_tab("/")
   expect tab.is_visible("This beach needs a browser that has WebGPU.")
+}
+
+fn click_on(tab: BrowserTab, place: Vec2) {
+  pixel = pixel_of(place) else panic("that place is out of view")
+  tab.point_at(canvas, pixel.x, pixel.y)
+  tab.pointer_down()
+  tab.pointer_up()
+}
+
+test "a click drops a shell there" {
+  set_time_limit(2m)
+  tab = open_beach()
+  place = vec2(2400, 730)
+  expect is_sand(color_on(tab, place))
+  click_on(tab, place)
+  wait(700ms)
+  expect not is_sand(color_on(tab, place))
+}
+
+test "one shell in the tray is chosen at a time" {
+  tab = open_tab("/")
+  expect tab.texts(css(".tray [aria-pressed=true] small")) == ["50 mm"]
+  tab.click("Tiny")
+  expect tab.texts(css(".tray [aria-pressed=true] small")) == ["20 mm"]
 }

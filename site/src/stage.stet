@@ -1,17 +1,24 @@
-// The canvas. It draws the beach on each frame, and passes the pointer to the camera.
+// The canvas. It moves and draws the beach on each frame, and passes it what the player does.
 import browser
 import gpu
 import graphics
+import shading { Vec2 }
 import extra/gestures
 import extra/zoomable/buttons
+import widgets/toasts
 import ./camera { Camera }
 import ./draw/scene
+import ./tray
+import ./world/beach { Beach }
 import ./world/crowd { Crowd }
 
 var screen: HTMLCanvasElement? = none
 pub var has_gpu: Bool? = none
 var camera = Camera(F64(Window.size().0), F64(Window.size().1))
 var pointers = gestures.Pointers.new()
+
+// The places on the beach that have been tapped since the last frame.
+var taps: List<Vec2> = []
 
 // A browser may take its GPU away, as after a long sleep, and then have none for a while.
 task find_gpu {
@@ -29,7 +36,8 @@ task find_gpu {
 task play {
   run while @screen is some(canvas)
 
-  var crowd = Crowd.scattered(2400, 1)
+  // None of the beach is kept on the GPU, so it outlasts the loss of one.
+  var beach = Beach(Crowd.scattered(2400, 1))
   var last_frame = await Window.next_frame()
   loop {
     now = await Window.next_frame()
@@ -39,8 +47,15 @@ task play {
     last_frame = now
     if @has_gpu != true { continue }
     fit_to_window(canvas)
-    crowd.step(seconds)
-    scene.draw(canvas, crowd, F32(now / 1000), @camera.shown())
+    for place in replace(edit @taps, []) { touch(edit beach, place) }
+    beach.advance(seconds)
+    scene.draw(canvas, beach, @camera.shown())
+  }
+}
+
+fn touch(edit beach: Beach, place: Vec2) {
+  if not beach.drop(tray.chosen.size, place, @camera.shown()) {
+    toasts.show("The crabs have enough shells to look at for now.")
   }
 }
 
@@ -59,13 +74,14 @@ fn steer_by_key(event: KeyEvent) {
 pub view Stage() {
   <canvas
     role="img"
-    aria-label="A beach, seen from above. The arrow keys move the view."
+    aria-label="A beach of hermit crabs, seen from above. The arrow keys move the view, and Enter drops a shell."
     tabindex="0"
     on.mount={@screen = element}
     on.keydown={steer_by_key(event)}
+    on.keydown.enter={@taps.push(@camera.place_at(@camera.width / 2, @camera.height / 2))}
     on.pointerdown={if event.button == 0 { @pointers.press(event) }}
     on.pointermove={if @pointers.move(event) is some(motion) { @camera.follow(motion) }}
-    on.pointerup={@pointers.lift(event)}
+    on.pointerup={if @pointers.lift(event) { @taps.push(@camera.place_at(event.x, event.y)) }}
     on.pointercancel={@pointers.cancel(event)}
     on.wheel.prevent={@camera.follow(gestures.wheel(event, always_zooms: true))}
   ></canvas>

@@ -3,7 +3,7 @@ import browser
 import gpu { Buffer }
 import graphics { Frame, RenderPass }
 import shading { Camera2d, black }
-import ../world/crowd { Crowd }
+import ../world/beach { Beach }
 import ../world/shore
 import ./light { Light }
 import ./rocks
@@ -12,10 +12,10 @@ import ./sea
 import ./shadows
 import ./sprites { Sprites }
 
-pub fn draw(canvas: HTMLCanvasElement, crowd: Crowd, time: F32, camera: Camera2d) {
+pub fn draw(canvas: HTMLCanvasElement, beach: Beach, camera: Camera2d) {
   frame = Frame.new(canvas)
-  light = Light(time, camera.size.y / F32(frame.height))
-  sprites = Sprites.of(crowd, camera, light)
+  light = Light(F32(beach.time), camera.size.y / F32(frame.height))
+  sprites = Sprites.of(beach, camera, light)
   frame.render_to_screen(black, (edit pass) => {
     pass.camera = camera
     draw_shore(edit pass, light)

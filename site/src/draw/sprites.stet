@@ -1,7 +1,9 @@
 // Lists what the GPU has to draw for one frame.
-import shading { Camera2d, Vec2 }
+import shading { Camera2d, Vec2, direction, saturate }
 import ../rules/colony { CrabId }
+import ../world/beach { Beach }
 import ../world/crowd { Crowd }
+import ../world/gathering { Gathering, fall_seconds }
 import ./bodies { BodySprite }
 import ./light { Light }
 import ./shapes { Pose }
@@ -16,11 +18,13 @@ pub data Sprites {
   shells: List<ShellSprite> = [],
 }
 
-pub fn Sprites.of(crowd: Crowd, camera: Camera2d, light: Light) -> Sprites {
+pub fn Sprites.of(beach: Beach, camera: Camera2d, light: Light) -> Sprites {
   var sprites = Sprites {}
-  for id, walker in crowd.walkers {
-    if is_in_view(walker.at, camera) { sprites.add_crab(crowd, id, light) }
+  for id, walker in beach.crowd.walkers {
+    if is_in_view(walker.at, camera) { sprites.add_crab(beach.crowd, id, light) }
   }
+
+  for gathering in beach.gatherings { sprites.add_empty_shell(beach.crowd, gathering, light) }
 
   sprites
 }
@@ -42,4 +46,18 @@ fn Sprites.add_crab(edit self, crowd: Crowd, id: CrabId, light: Light) {
   })
 
   @shells.push(ShellSprite(home.id, pose, false))
+}
+
+// A falling shell spins, and looks larger for being nearer.
+fn Sprites.add_empty_shell(edit self, crowd: Crowd, gathering: Gathering, light: Light) {
+  (shell, spot) = (gathering.shell(crowd), gathering.spot())
+  height = 1 - saturate(1 + gathering.idle / fall_seconds).powi(2)
+  pose = Pose {
+    at: spot.at,
+    facing: spot.facing.rotate(direction(height * 2)),
+    size: F32(shell.size),
+  }
+
+  @shadows.push(Pose { ..pose, at: pose.at + light.shadow_offset(pose.size * 0.2 + height * 220) })
+  @shells.push(ShellSprite(shell.id, Pose { ..pose, size: pose.size * (1 + height * 1.5) }, true))
 }
