@@ -45,7 +45,7 @@ test "the first screen has the sea, the sand, and each large crab where it stand
 
   // The same seed and the same steps give the same crowd as the page's.
   var crowd = Crowd.scattered(2400, 1)
-  for _ in 0..2 { crowd.step(0.1) }
+  for _ in 0..3 { crowd.step(0.1) }
   for walker in crowd.walkers {
     head = walker.at + walker.facing * walker.size * 0.55
     if walker.size > 50 and pixel_of(head) is not none { expect is_crab(color_on(tab, head)) }

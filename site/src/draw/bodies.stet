@@ -10,13 +10,17 @@ const skins: List<Rgb> =
   [0xe2492d, 0xf06a35, 0xd13a3a, 0xee8144, 0xc9502f, 0xb5476b].map(hex => srgb(u32(hex)))
 
 const cream = srgb(0xffe9cf)
+const flesh = srgb(0xffb5a8)
 const ink = srgb(0x1c1420)
 
-pub data BodySprite { pose: Pose, skin: Rgb, stride: F32 }
+// A crab is only bare, with its soft tail showing, while it leaps between shells.
+pub data BodySprite { pose: Pose, skin: Rgb, stride: F32, is_bare: Bool = false }
 
 pub fn skin_of(crab: Size) -> Rgb { skins[crab % skins.size] }
 
-pub fn BodySprite.quad(self) -> Quad { @pose.quad(-0.6, 1.45, 1.15) }
+pub fn BodySprite.quad(self) -> Quad {
+  @pose.quad(if @is_bare { -0.9 } else { -0.35 }, 1.45, 1.15)
+}
 
 // The color is premultiplied. The two sides are mirror images, half a stride apart.
 pub fn BodySprite.color_at(self, place: Vec2, light: Light) -> Rgba {
@@ -32,6 +36,10 @@ pub fn BodySprite.color_at(self, place: Vec2, light: Light) -> Rgba {
   feeler = limb(mirrored, vec2(0.65, 0.03), vec2(1.35, 0.25 + fidget * 0.16), 0.012, 0.004)
 
   var color = with_part(transparent, legs(mirrored, stride), skin, pixel)
+  if @is_bare {
+    color = with_part(color, tail(at), light.shade_flat(flesh), pixel)
+  }
+
   color = with_part(color, claw(mirrored, claw_size, fidget), tipped, pixel)
   color = paint(color, skin * 0.5, coverage(feeler, pixel) * smoothstep(0.07, 0.01, pixel))
   color = with_part(color, head(mirrored), skin.mix(light.shade_flat(cream), 0.2), pixel)
@@ -73,6 +81,14 @@ fn claw(at: Vec2, size: F32, fidget: F32) -> F32 {
     0.016,
   )
   min(min(arm, hand), min(finger, thumb))
+}
+
+// It curls to one side, to fit a shell's spiral.
+fn tail(at: Vec2) -> F32 {
+  (waist, bend, hook) = (vec2(-0.25, -0.04), vec2(-0.55, 0.14), vec2(-0.5, 0.42))
+  upper = min(limb(at, vec2(0.15, 0), waist, 0.2, 0.24), limb(at, waist, bend, 0.24, 0.18))
+  lower = min(limb(at, bend, hook, 0.18, 0.11), limb(at, hook, vec2(-0.28, 0.46), 0.11, 0.05))
+  min(upper, lower)
 }
 
 fn head(at: Vec2) -> F32 {

@@ -5,6 +5,7 @@ import graphics { Frame, RenderPass }
 import shading { Camera2d, black }
 import ../world/beach { Beach }
 import ../world/shore
+import ./bodies { BodySprite }
 import ./light { Light }
 import ./rocks
 import ./sand
@@ -46,16 +47,21 @@ fn draw_crabs(edit pass: RenderPass, sprites: Sprites, light: Light) {
     shadow => shadows.quad(shadow),
     (pixel, shadow) => shadows.color_at(pixel.position_2d(), shadow, light),
   )
-  pass.draw_quads(
-    Buffer.of(sprites.bodies),
-    :premultiplied,
-    body => body.quad(),
-    (pixel, body) => body.color_at(pixel.position_2d(), light),
-  )
+  draw_bodies(edit pass, sprites.bodies, light)
   pass.draw_quads(
     Buffer.of(sprites.shells),
     :alpha,
     shell => shell.quad(),
     (pixel, shell) => shell.color_at(pixel.position_2d(), light),
+  )
+  draw_bodies(edit pass, sprites.leapers, light)
+}
+
+fn draw_bodies(edit pass: RenderPass, sprites: [BodySprite], light: Light) {
+  pass.draw_quads(
+    Buffer.of(sprites),
+    :premultiplied,
+    body => body.quad(),
+    (pixel, body) => body.color_at(pixel.position_2d(), light),
   )
 }

@@ -16,6 +16,7 @@ pub data Sprites {
   shadows: List<Pose> = [],
   bodies: List<BodySprite> = [],
   shells: List<ShellSprite> = [],
+  leapers: List<BodySprite> = [],
 }
 
 pub fn Sprites.of(beach: Beach, camera: Camera2d, light: Light) -> Sprites {
@@ -39,13 +40,27 @@ fn Sprites.add_crab(edit self, crowd: Crowd, id: CrabId, light: Light) {
   home = crowd.colony.crabs[id].home
   pose = Pose { at: walker.at, facing: walker.facing, size: F32(home.size) }
   @shadows.push(Pose { ..pose, at: pose.at + light.shadow_offset(pose.size * 0.25) })
-  @bodies.push(BodySprite {
+  @shells.push(ShellSprite(home.id, pose, walker.errand is :leaping(_, _)))
+
+  body = BodySprite {
     pose: Pose { ..pose, size: walker.size * 0.85 },
     skin: bodies.skin_of(id),
     stride: walker.stride,
-  })
+  }
 
-  @shells.push(ShellSprite(home.id, pose, false))
+  if walker.errand is :leaping(from, progress) {
+    @leapers.push(in_midair(body, from, progress))
+  } else {
+    @bodies.push(body)
+  }
+}
+
+fn in_midair(body: BodySprite, from: Vec2, progress: F32) -> BodySprite {
+  Pose { at, facing, size } = body.pose
+  height = progress * (1 - progress) * 4
+  swerve = facing.perpendicular() * (height * size * 0.5)
+  pose = Pose { at: from.mix(at, progress) + swerve, facing, size: size * (1 + height * 0.3) }
+  BodySprite { ..body, pose, stride: progress * 15, is_bare: true }
 }
 
 // A falling shell spins, and looks larger for being nearer.

@@ -40,6 +40,8 @@ fn Beach.step(edit self, seconds: F32) {
   @crowd.step(seconds)
   for edit gathering in @gatherings {
     gathering.clear_space(edit @crowd, seconds)
-    gathering.step(edit @crowd, seconds)
+    _ = gathering.step(edit @crowd, seconds)
   }
+
+  @gatherings.retain(gathering => @crowd.colony.vacancies.has(gathering.vacancy))
 }

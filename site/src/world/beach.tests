@@ -1,5 +1,5 @@
 import shading { vec2 }
-import ./helpers { drop_among, first_line, open_sand, whole_beach }
+import ./helpers { drop_among, first_line, homes_of, open_sand, whole_beach }
 
 test "crabs line up beside a shell that's too large, with the largest nearest" {
   var beach = drop_among([15, 25, 10, 20], 40)
@@ -28,4 +28,34 @@ test "the seventeenth empty shell is refused" {
   for _ in 0..16 { expect beach.drop(30, open_sand, whole_beach) }
   expect not beach.drop(30, open_sand, whole_beach)
   expect beach.crowd.colony.vacancies.size == 16
+}
+
+test "the line forms first, and then everyone moves up at once and a hatchling gets the last shell" {
+  var beach = drop_among([15, 25, 10, 20], 30)
+  for _ in 0..200 {
+    if first_line(beach).size < 4 { beach.advance(0.1) }
+  }
+
+  expect homes_of(beach) == [15, 25, 10, 20]
+
+  beach.advance(2.5)
+  expect homes_of(beach) == [20, 30, 15, 25, 10]
+  expect beach.gatherings.is_empty()
+}
+
+test "a shell that nobody can take is buried after a minute, and its line goes home" {
+  var beach = drop_among([15, 20], 60)
+  beach.advance(59)
+  expect beach.gatherings.size == 1
+  beach.advance(10)
+  expect beach.gatherings.is_empty() and homes_of(beach) == [15, 20]
+  expect beach.crowd.walkers.all(walker => walker.errand is :strolling)
+}
+
+test "nobody hatches on a full beach" {
+  count = each(2999, 3000)
+  var beach = Beach(Crowd.scattered(count, 1))
+  expect beach.drop(9, open_sand, whole_beach)
+  beach.advance(2)
+  expect beach.crowd.walkers.size == 3000
 }

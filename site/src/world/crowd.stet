@@ -5,10 +5,13 @@ import ../rules/fit { Millimeters, worst_misfit }
 import ./dice { Dice }
 import ./neighbors { Neighbors }
 import ./shore
+import ./track { Spot }
 import ./walker { Walker }
 
 const smallest_home = 9
 const largest_home = 57
+const largest_cradle = 11
+const most_crabs = 3000
 
 // On average, a crab with room to grow takes this many seconds to add a millimeter.
 const growth_seconds = 30
@@ -51,6 +54,16 @@ pub fn Crowd.add_crab(
 ) -> CrabId? {
   id = try @colony.add_crab(size, home)
   @walkers.push(Walker { at, facing, size: F32(size) })
+  id
+}
+
+// Has a hatchling dig out of the sand and take the shell, if it's small enough and there's room.
+pub fn Crowd.hatch(edit self, home: VacancyId, spot: Spot) -> CrabId? {
+  size = @vacancy(home).shell.size
+  if size > largest_cradle or @walkers.size >= most_crabs { return none }
+  id = try @add_crab(size, home, spot.at - spot.facing * 25, spot.facing)
+  @walkers[id].size = 4
+  @walkers[id].leap_to(spot)
   id
 }
 

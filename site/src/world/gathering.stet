@@ -1,9 +1,10 @@
-// What goes on around one empty shell: crabs come, inspect it, and line up behind it.
+// What goes on around one empty shell: crabs come, inspect it, line up behind it, and move up.
 import ../rules/colony { CrabId, Shell, VacancyId }
 import ../rules/fit { Millimeters }
 import ./crowd { Crowd }
 import ./scent { Scent, has_hope }
 import ./track { Spot, Track }
+import ./walker { leap_seconds }
 
 pub const fall_seconds = 0.5
 const call_seconds = 0.3
@@ -15,6 +16,13 @@ const wary_seconds = 16
 // On average, a crab gives up after waiting this long.
 const patience_seconds = 150
 
+// A shell that nobody has taken for this long starts to sink, and is gone a little later.
+const unwanted_seconds = 60
+const sinking_seconds = 3
+
+// A gathering is over once a crab has hatched or the shell is buried.
+pub type Event = moved(CrabId) | hatched(CrabId) | buried
+
 data Visitor { crab: CrabId, inspected_for: F32 = 0 }
 
 // The empty shell lies `along` its track, and `idle` is how long it has been there. That's negative
@@ -24,6 +32,7 @@ pub type Gathering {
   pub readonly track: Track,
   pub readonly idle: F32 = -fall_seconds,
   along: F32 = 0,
+  is_rushing: Bool = false,
   until_call: F32 = 0,
   visitors: List<Visitor> = [],
 }
@@ -33,6 +42,9 @@ pub fn Gathering.new(vacancy: VacancyId, track: Track) -> Gathering { Gathering 
 pub fn Gathering.spot(self) -> Spot { @track.spot(@along) }
 
 pub fn Gathering.shell(self, crowd: Crowd) -> Shell { crowd.vacancy(@vacancy).shell }
+
+// How far the shell has sunk into the sand, from 0 to 1.
+pub fn Gathering.sunk(self) -> F32 { ((@idle - unwanted_seconds) / sinking_seconds).clamp(0, 1) }
 
 // A crab in the line, and how far along the track it should stand.
 pub data Place { crab: CrabId, along: F32 }
@@ -49,13 +61,48 @@ pub fn Gathering.places(self, crowd: Crowd) -> List<Place> {
   places
 }
 
-pub fn Gathering.step(edit self, edit crowd: Crowd, seconds: F32) {
+pub fn Gathering.step(edit self, edit crowd: Crowd, seconds: F32) -> Event? {
   @idle += seconds
-  if @idle < 0 { return }
+  if @idle < 0 { return none }
+  if @idle > unwanted_seconds { return @sink(edit crowd) }
+
   @until_call -= seconds
-  if @until_call <= 0 { @call(edit crowd) }
+  if @until_call <= 0 and not @is_rushing { @call(edit crowd) }
   @receive_visitors(edit crowd, seconds)
   @keep_line(edit crowd, seconds)
+  if @idle < leap_seconds { return none }
+
+  if @is_ready(crowd) { return :moved(try @move_up(edit crowd)) }
+  if crowd.colony.next_mover(@vacancy) is none { @is_rushing = false }
+  if not @visitors.is_empty() { return none }
+  :hatched(try crowd.hatch(@vacancy, @spot()))
+}
+
+// A rush waits a while for stragglers before it begins, but not once it has.
+fn Gathering.is_ready(self, crowd: Crowd) -> Bool {
+  front = @places(crowd).first() else return false
+  if @is_rushing or @idle > wary_seconds * 2 { return @is_filled(front, crowd) }
+  @visitors.is_empty() and @places(crowd).all(place => @is_filled(place, crowd))
+}
+
+fn Gathering.is_filled(self, place: Place, crowd: Crowd) -> Bool {
+  (crowd.walkers[place.crab].at - @track.spot(place.along).at).length() < 3
+}
+
+// The two shells stay where they lie while the crab leaps from one to the other, so the vacancy
+// travels down the line.
+fn Gathering.move_up(edit self, edit crowd: Crowd) -> CrabId? {
+  front = try @places(crowd).first()
+  mover = try crowd.colony.swap(@vacancy)
+  crowd.walkers[mover].leap_to(@spot())
+  (@along, @idle, @is_rushing) = (front.along, 0, true)
+  mover
+}
+
+fn Gathering.sink(edit self, edit crowd: Crowd) -> Event? {
+  for place in @places(crowd) { crowd.send_away(place.crab, @spot().at) }
+  for visitor in replace(edit @visitors, []) { crowd.send_away(visitor.crab, @spot().at) }
+  if @sunk() == 1 and crowd.colony.bury(@vacancy) { :buried } else { none }
 }
 
 fn Gathering.sizes_waiting(self, crowd: Crowd) -> List<Millimeters> {
@@ -98,7 +145,7 @@ fn Gathering.keep_line(self, edit crowd: Crowd, seconds: F32) {
   for place in @places(crowd) {
     spot = @track.spot(place.along)
     crowd.walkers[place.crab].stand_at(spot, seconds)
-    if crowd.dice.chance(seconds / patience_seconds) {
+    if not @is_rushing and crowd.dice.chance(seconds / patience_seconds) {
       crowd.send_away(place.crab, spot.at + spot.facing.perpendicular())
     }
   }

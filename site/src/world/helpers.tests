@@ -24,3 +24,7 @@ pub fn drop_among(homes: [Millimeters], size: Millimeters) -> Beach {
 pub fn first_line(beach: Beach) -> List<Size> {
   beach.gatherings[0].places(beach.crowd).map(place => place.crab)
 }
+
+pub fn homes_of(beach: Beach) -> List<Millimeters> {
+  beach.crowd.colony.crabs.map(crab => crab.home.size)
+}

@@ -7,8 +7,19 @@ import ./track { Spot }
 // How fast a crab can turn, in radians a second.
 const turn_rate = 7
 
-// A crab that's been called is steered by its gathering. One that's leaving ignores every shell.
-pub type Errand = strolling | called | leaving(seconds_left: F32)
+pub const leap_seconds = 0.3
+
+// How long a crab shows off its new shell.
+const parade_seconds = 24
+
+// A crab that's been called is steered by its gathering. One that's leaping is on its way from its
+// old shell to its new one, and `progress` runs from 0 to 1. One that's leaving ignores every
+// shell.
+pub type Errand =
+  | strolling
+  | called
+  | leaping(from: Vec2, progress: F32)
+  | leaving(seconds_left: F32)
 
 // `size` follows the crab's size in the colony, but smoothly. `stride` is the phase of its legs. It
 // keeps to `pace`, a share of its top speed, and to `veer` for `whim` seconds, and then picks
@@ -34,11 +45,21 @@ pub fn Walker.step(edit self, seconds: F32, edit dice: Dice) {
   match @errand {
     :called => return
     :strolling => @wander(seconds, edit dice)
+    :leaping(from, progress) if progress < 1 =>
+      @errand = :leaping(from, min(progress + seconds / leap_seconds, 1))
+    :leaping(_, _) => {
+      side: F32 = if dice.chance(0.5) { 1 } else { -1 }
+      @set_off(@facing.rotate(direction(side * dice.between(0.7, 1.7))), parade_seconds)
+    }
     :leaving(left) => {
       @wander(seconds, edit dice)
       @errand = if left > seconds { :leaving(left - seconds) } else { :strolling }
     }
   }
+}
+
+pub fn Walker.leap_to(edit self, shell: Spot) {
+  (@errand, @at, @facing) = (:leaping(@at, 0), shell.at, shell.facing)
 }
 
 // Turns toward a direction, and hurries off for a while.
@@ -106,7 +127,7 @@ pub fn Walker.back_off(edit self, from: Vec2, reach: F32, seconds: F32) {
   if @errand is not :strolling { return }
   away = @at - from
   overlap = reach - away.length()
-  if overlap > 0 {
-    _ = @walk(away.normalize() else @facing, overlap * saturate(seconds * 5))
-  }
+  if overlap <= 0 { return }
+  _ = @walk(away.normalize() else @facing, overlap * saturate(seconds * 5))
+  @turn_toward(away, seconds * 0.25)
 }
