@@ -29,6 +29,11 @@ pub fn Light.shade(self, color: Rgb, normal: Vec3) -> Rgb {
 
 pub fn Light.shade_flat(self, color: Rgb) -> Rgb { @shade(color, vec3(0, 0, 1)) }
 
+// How a dye looks, which keeps its color in the dark.
+pub fn Light.glow(self, dye: Rgb) -> Rgb {
+  @shade_flat(dye).mix(dye * 1.15 + 0.05 * @night, 0.4 + @night * 0.6)
+}
+
 // The highlight on a polished surface.
 pub fn Light.gleam(self, normal: Vec3) -> Rgb {
   halfway = (@toward_sun + vec3(0, 0, 1)).normalize_or_zero()

@@ -2,12 +2,14 @@
 import browser
 import gpu { Buffer }
 import graphics { Frame, RenderPass }
-import shading { Camera2d, black }
+import shading { Camera2d, black, srgb }
 import ../world/beach { Beach }
 import ../world/shore
 import ./bodies { BodySprite }
 import ./light { Light }
+import ./rings
 import ./rocks
+import ./threads
 import ./sand
 import ./sea
 import ./shadows
@@ -20,6 +22,7 @@ pub fn draw(canvas: HTMLCanvasElement, beach: Beach, camera: Camera2d) {
   frame.render_to_screen(black, (edit pass) => {
     pass.camera = camera
     draw_shore(edit pass, light)
+    draw_gifts(edit pass, beach, light)
     draw_crabs(edit pass, sprites, light)
   })
 }
@@ -37,6 +40,25 @@ fn draw_shore(edit pass: RenderPass, light: Light) {
     :premultiplied,
     rock => rocks.quad(rock),
     (pixel, rock) => rocks.color_at(pixel.position_2d(), rock, light),
+  )
+}
+
+fn draw_gifts(edit pass: RenderPass, beach: Beach, light: Light) {
+  for gift in beach.gifts {
+    (dye, strength) = (srgb(gift.dye.hex), gift.strength())
+    pass.draw_quads(
+      Buffer.of(gift.stitches),
+      :premultiplied,
+      stitch => threads.quad(stitch),
+      (pixel, stitch) => threads.color_at(pixel.position_2d(), stitch, dye, strength, light),
+    )
+  }
+
+  pass.draw_quads(
+    Buffer.of(rings.all_on(beach)),
+    :alpha,
+    ring => ring.quad(),
+    (pixel, ring) => ring.color_at(pixel.position_2d(), light),
   )
 }
 

@@ -70,7 +70,7 @@ fn Sprites.add_empty_shell(edit self, crowd: Crowd, gathering: Gathering, light:
   pose = Pose {
     at: spot.at,
     facing: spot.facing.rotate(direction(height * 2)),
-    size: F32(shell.size),
+    size: F32(shell.size) * (1 - gathering.sunk() * 0.95),
   }
 
   @shadows.push(Pose { ..pose, at: pose.at + light.shadow_offset(pose.size * 0.2 + height * 220) })

@@ -3,15 +3,20 @@ import shading { Camera2d, Vec2 }
 import ../rules/fit { Millimeters }
 import ./crowd { Crowd }
 import ./gathering { Gathering }
+import ./gift { Dye, Gift }
 import ./shore
 import ./track { Track }
 
 const most_empty_shells = 16
+const most_threads = 20
 const longest_step = 0.1
 
+// `gifts` has those whose threads still show, oldest first.
 pub type Beach {
   pub readonly crowd: Crowd,
   pub readonly gatherings: List<Gathering> = [],
+  pub readonly gifts: List<Gift> = [],
+  pub readonly gifts_given: Size = 0,
   pub readonly time: F64 = 0,
 }
 
@@ -26,8 +31,16 @@ pub fn Beach.drop(edit self, size: Millimeters, place: Vec2, view: Camera2d) -> 
   line_length = F32(size * size) * 0.24
   others = @gatherings.map(gathering => gathering.track)
   track = Track.plan(shore.nearest_sand(place, shore.shell_room), line_length, others, view)
-  @gatherings.push(Gathering(@crowd.colony.add_shell(size), track))
+  id = @crowd.colony.add_shell(size)
+  @gatherings.push(Gathering(id, track))
+  @gifts.push(Gift(id, size, Dye.all[@gifts_given % Dye.all.size], track.start))
+  @gifts_given += 1
   true
+}
+
+// It's none once the gift's last shell has been taken or buried.
+pub fn Beach.gathering_for(self, gift: Gift) -> read Gathering? {
+  @gatherings.first_where(gathering => gathering.vacancy == gift.id)
 }
 
 pub fn Beach.advance(edit self, seconds: F32) {
@@ -38,10 +51,30 @@ pub fn Beach.advance(edit self, seconds: F32) {
 fn Beach.step(edit self, seconds: F32) {
   @time += seconds
   @crowd.step(seconds)
+  @step_gatherings(seconds)
+  @step_gifts(seconds)
+}
+
+fn Beach.step_gatherings(edit self, seconds: F32) {
   for edit gathering in @gatherings {
     gathering.clear_space(edit @crowd, seconds)
-    _ = gathering.step(edit @crowd, seconds)
+    mover = gathering.step(edit @crowd, seconds) else continue
+    for edit gift in @gifts {
+      if gift.id == gathering.vacancy {
+        gift.tie(mover, @crowd.walkers[mover], gathering.spot().at)
+      }
+    }
   }
 
   @gatherings.retain(gathering => @crowd.colony.vacancies.has(gathering.vacancy))
+}
+
+fn Beach.step_gifts(edit self, seconds: F32) {
+  surplus = @gifts.size - most_threads
+  for rank, edit gift in @gifts {
+    if rank < surplus { gift.fade_early() }
+    gift.step(@crowd.walkers, @crowd.colony.vacancies.has(gift.id), seconds)
+  }
+
+  @gifts.retain(gift => gift.strength() > 0)
 }

@@ -20,9 +20,6 @@ const patience_seconds = 150
 const unwanted_seconds = 60
 const sinking_seconds = 3
 
-// A gathering is over once a crab has hatched or the shell is buried.
-pub type Event = moved(CrabId) | hatched(CrabId) | buried
-
 data Visitor { crab: CrabId, inspected_for: F32 = 0 }
 
 // The empty shell lies `along` its track, and `idle` is how long it has been there. That's negative
@@ -61,10 +58,15 @@ pub fn Gathering.places(self, crowd: Crowd) -> List<Place> {
   places
 }
 
-pub fn Gathering.step(edit self, edit crowd: Crowd, seconds: F32) -> Event? {
+// Returns the crab that has just taken the shell, if any. The gathering is over when the colony no
+// longer has its vacancy, which is when a hatchling takes the shell or the sand buries it.
+pub fn Gathering.step(edit self, edit crowd: Crowd, seconds: F32) -> CrabId? {
   @idle += seconds
   if @idle < 0 { return none }
-  if @idle > unwanted_seconds { return @sink(edit crowd) }
+  if @idle > unwanted_seconds {
+    @sink(edit crowd)
+    return none
+  }
 
   @until_call -= seconds
   if @until_call <= 0 and not @is_rushing { @call(edit crowd) }
@@ -72,10 +74,9 @@ pub fn Gathering.step(edit self, edit crowd: Crowd, seconds: F32) -> Event? {
   @keep_line(edit crowd, seconds)
   if @idle < leap_seconds { return none }
 
-  if @is_ready(crowd) { return :moved(try @move_up(edit crowd)) }
+  if @is_ready(crowd) { return @move_up(edit crowd) }
   if crowd.colony.next_mover(@vacancy) is none { @is_rushing = false }
-  if not @visitors.is_empty() { return none }
-  :hatched(try crowd.hatch(@vacancy, @spot()))
+  if @visitors.is_empty() { crowd.hatch(@vacancy, @spot()) } else { none }
 }
 
 // A rush waits a while for stragglers before it begins, but not once it has.
@@ -99,10 +100,10 @@ fn Gathering.move_up(edit self, edit crowd: Crowd) -> CrabId? {
   mover
 }
 
-fn Gathering.sink(edit self, edit crowd: Crowd) -> Event? {
+fn Gathering.sink(edit self, edit crowd: Crowd) {
   for place in @places(crowd) { crowd.send_away(place.crab, @spot().at) }
   for visitor in replace(edit @visitors, []) { crowd.send_away(visitor.crab, @spot().at) }
-  if @sunk() == 1 and crowd.colony.bury(@vacancy) { :buried } else { none }
+  if @sunk() == 1 { _ = crowd.colony.bury(@vacancy) }
 }
 
 fn Gathering.sizes_waiting(self, crowd: Crowd) -> List<Millimeters> {

@@ -1,0 +1,72 @@
+// The circles that a gift marks on the sand, in its own color.
+import shading { Quad, Rgb, Rgba, Vec2, abs, fract, saturate, srgb, white }
+import ../world/beach { Beach }
+import ../world/crowd { Crowd }
+import ../world/gathering { Gathering }
+import ../world/gift { Knot }
+import ./light { Light }
+import ./shapes { coverage }
+
+const ripple_seconds = 0.9
+
+// The band reaches inward from `radius`, so one that's thicker than that is a disk.
+pub type Ring { at: Vec2, radius: F32, thickness: F32, color: Rgba }
+
+fn disk(at: Vec2, radius: F32, color: Rgba) -> Ring {
+  Ring { at, radius, thickness: radius * 2, color }
+}
+
+pub fn Ring.quad(self) -> Quad { Quad.square(@at, @radius + 4) }
+
+pub fn Ring.color_at(self, place: Vec2, light: Light) -> Rgba {
+  edge = abs((place - @at).length() - @radius + @thickness / 2) - @thickness / 2
+  light.glow(@color.rgb()).with_alpha(@color.a * coverage(edge, light.pixel))
+}
+
+pub fn all_on(beach: Beach) -> List<Ring> {
+  var rings = List<Ring>()
+  for gift in beach.gifts {
+    dye = srgb(gift.dye.hex)
+    for knot in gift.knots { mark_knot(edit rings, knot, dye, gift.strength()) }
+    if beach.gathering_for(gift) is some(gathering) {
+      mark_line(edit rings, gathering, beach.crowd, dye)
+    }
+  }
+
+  rings
+}
+
+// A bead, which sends out a ripple as it's tied.
+fn mark_knot(edit rings: List<Ring>, knot: Knot, dye: Rgb, strength: F32) {
+  radius = (5 + knot.size * 0.14) * strength
+  rings.push(disk(knot.at, radius, dye.opaque()))
+  rings.push(disk(knot.at, radius * 0.45, white.with_alpha(strength)))
+
+  left = 1 - knot.age / ripple_seconds
+  if left > 0 {
+    spread = (30 + knot.size * 1.8) * (1 - left.powi(3))
+    rings.push(Ring {
+      at: knot.at,
+      radius: spread,
+      thickness: left * 14,
+      color: dye.with_alpha(left),
+    })
+  }
+}
+
+// A halo around the empty shell, with its scent spreading out, and a mat for each crab in the line.
+fn mark_line(edit rings: List<Ring>, gathering: Gathering, crowd: Crowd, dye: Rgb) {
+  at = gathering.spot().at
+  radius = (F32(gathering.shell(crowd).size) * 0.9 + 8) * (1 - gathering.sunk())
+  rings.push(disk(at, radius, dye.with_alpha(0.3)))
+  rings.push(Ring { at, radius, thickness: 3.5, color: dye.opaque() })
+
+  wave = fract(max(gathering.idle, 0) / 2)
+  faded = dye.with_alpha(saturate(0.7 - wave * 0.7 - gathering.sunk()))
+  rings.push(Ring { at, radius: radius + wave * 110, thickness: 2.5, color: faded })
+
+  for place in gathering.places(crowd) {
+    size = crowd.walkers[place.crab].size
+    rings.push(disk(gathering.track.spot(place.along).at, size * 0.9 + 2, dye.with_alpha(0.38)))
+  }
+}
