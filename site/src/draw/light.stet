@@ -15,12 +15,15 @@ pub fn Light.new(time: F32, pixel: F32) -> Light {
   Light {
     time,
     pixel,
-    sun: rgb(1.05, 0.56, 0.26).mix(rgb(0.74, 0.7, 0.57), day).mix(rgb(0.07, 0.115, 0.22), night),
-    sky: rgb(0.27, 0.24, 0.38).mix(rgb(0.41, 0.42, 0.54), day).mix(rgb(0.025, 0.04, 0.11), night),
+    sun: rgb(1.05, 0.56, 0.26).mix(rgb(0.74, 0.7, 0.57), day).mix(rgb(0.055, 0.1, 0.32), night),
+    sky: rgb(0.27, 0.24, 0.38).mix(rgb(0.41, 0.42, 0.54), day).mix(rgb(0.012, 0.025, 0.15), night),
     toward_sun: vec3(-0.65 * orbit.x, -0.45, 0.5 + 0.45 * max(day, night)).normalize_or_zero(),
     night,
   }
 }
+
+// The crabs get more than their share of the moonlight, so that they can still be watched.
+pub fn Light.on_crabs(self) -> Light { Light { ..self, sky: @sky + rgb(0.3, 0.27, 0.25) * @night } }
 
 // How a matte surface looks when it faces along `normal`.
 pub fn Light.shade(self, color: Rgb, normal: Vec3) -> Rgb {

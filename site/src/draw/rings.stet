@@ -1,5 +1,5 @@
 // The circles that a gift marks on the sand, in its own color.
-import shading { Quad, Rgb, Rgba, Vec2, abs, fract, saturate, srgb, white }
+import shading { Quad, Rgb, Rgba, Vec2, abs, fract, saturate, sin, srgb, white }
 import ../world/beach { Beach }
 import ../world/crowd { Crowd }
 import ../world/gathering { Gathering }
@@ -9,8 +9,9 @@ import ./shapes { coverage }
 
 const ripple_seconds = 0.9
 
-// The band reaches inward from `radius`, so one that's thicker than that is a disk.
-pub type Ring { at: Vec2, radius: F32, thickness: F32, color: Rgba }
+// The band reaches inward from `radius`, so one that's thicker than that is a disk. `petals` is
+// how deeply its edge is scalloped.
+pub type Ring { at: Vec2, radius: F32, thickness: F32, color: Rgba, petals: F32 = 0 }
 
 fn disk(at: Vec2, radius: F32, color: Rgba) -> Ring {
   Ring { at, radius, thickness: radius * 2, color }
@@ -19,7 +20,9 @@ fn disk(at: Vec2, radius: F32, color: Rgba) -> Ring {
 pub fn Ring.quad(self) -> Quad { Quad.square(@at, @radius + 4) }
 
 pub fn Ring.color_at(self, place: Vec2, light: Light) -> Rgba {
-  edge = abs((place - @at).length() - @radius + @thickness / 2) - @thickness / 2
+  offset = place - @at
+  radius = @radius - @petals * (1 - abs(sin(offset.y.atan2(offset.x + 0.0001) * 2.5 + @at.x)))
+  edge = abs(offset.length() - radius + @thickness / 2) - @thickness / 2
   light.glow(@color.rgb()).with_alpha(@color.a * coverage(edge, light.pixel))
 }
 
@@ -28,19 +31,22 @@ pub fn all_on(beach: Beach) -> List<Ring> {
   for gift in beach.gifts {
     dye = srgb(gift.dye.hex)
     for knot in gift.knots { mark_knot(edit rings, knot, dye, gift.strength()) }
+  }
+
+  for gift in beach.gifts {
     if beach.gathering_for(gift) is some(gathering) {
-      mark_line(edit rings, gathering, beach.crowd, dye)
+      mark_line(edit rings, gathering, beach.crowd, srgb(gift.dye.hex))
     }
   }
 
   rings
 }
 
-// A bead, which sends out a ripple as it's tied.
+// A small flower, which sends out a ripple as it's tied.
 fn mark_knot(edit rings: List<Ring>, knot: Knot, dye: Rgb, strength: F32) {
-  radius = (5 + knot.size * 0.14) * strength
-  rings.push(disk(knot.at, radius, dye.opaque()))
-  rings.push(disk(knot.at, radius * 0.45, white.with_alpha(strength)))
+  radius = (5.5 + knot.size * 0.17) * strength
+  rings.push(Ring { ..disk(knot.at, radius, dye.with_alpha(strength)), petals: radius * 0.5 })
+  rings.push(disk(knot.at, radius * 0.28, white.with_alpha(strength)))
 
   left = 1 - knot.age / ripple_seconds
   if left > 0 {
@@ -58,8 +64,8 @@ fn mark_knot(edit rings: List<Ring>, knot: Knot, dye: Rgb, strength: F32) {
 fn mark_line(edit rings: List<Ring>, gathering: Gathering, crowd: Crowd, dye: Rgb) {
   at = gathering.spot().at
   radius = (F32(gathering.shell(crowd).size) * 0.9 + 8) * (1 - gathering.sunk())
-  rings.push(disk(at, radius, dye.with_alpha(0.3)))
-  rings.push(Ring { at, radius, thickness: 3.5, color: dye.opaque() })
+  mat = dye.mix(white, 0.42).with_alpha(0.8)
+  rings.push(disk(at, radius, mat))
 
   wave = fract(max(gathering.idle, 0) / 2)
   faded = dye.with_alpha(saturate(0.7 - wave * 0.7 - gathering.sunk()))
@@ -67,6 +73,8 @@ fn mark_line(edit rings: List<Ring>, gathering: Gathering, crowd: Crowd, dye: Rg
 
   for place in gathering.places(crowd) {
     size = crowd.walkers[place.crab].size
-    rings.push(disk(gathering.track.spot(place.along).at, size * 0.9 + 2, dye.with_alpha(0.38)))
+    rings.push(disk(gathering.track.spot(place.along).at, size * 0.9 + 2, mat))
   }
+
+  rings.push(Ring { at, radius, thickness: 3.5, color: dye.opaque() })
 }

@@ -74,7 +74,7 @@ fn draw_crabs(edit pass: RenderPass, sprites: Sprites, light: Light) {
     Buffer.of(sprites.shells),
     :alpha,
     shell => shell.quad(),
-    (pixel, shell) => shell.color_at(pixel.position_2d(), light),
+    (pixel, shell) => shell.color_at(pixel.position_2d(), light.on_crabs()),
   )
   draw_bodies(edit pass, sprites.leapers, light)
 }
@@ -84,6 +84,6 @@ fn draw_bodies(edit pass: RenderPass, sprites: [BodySprite], light: Light) {
     Buffer.of(sprites),
     :premultiplied,
     body => body.quad(),
-    (pixel, body) => body.color_at(pixel.position_2d(), light),
+    (pixel, body) => body.color_at(pixel.position_2d(), light.on_crabs()),
   )
 }

@@ -5,7 +5,7 @@ import ./light { Light }
 import ./shapes { coverage, limb, paint }
 
 // The stain on the sand beside a thread is this many times as wide as the thread.
-const stain_width = 3.5
+const stain_width = 6
 
 pub fn quad(stitch: Stitch) -> Quad {
   Quad.stroke(stitch.from, stitch.to, stitch.width * stain_width / 2 + 2)
@@ -31,7 +31,7 @@ pub fn color_at(at: Vec2, stitch: Stitch, dye: Rgb, strength: F32, light: Light)
     0
   }
 
-  stained = paint(transparent, light.glow(dye), stain * strength * 0.25)
+  stained = paint(transparent, light.glow(dye), stain * strength * (0.12 + light.night * 0.18))
   edge = limb(at, stitch.from, stitch.to, radius * strength, radius * strength)
   paint(stained, cord, coverage(edge, light.pixel) * smoothstep(0, 0.3, strength))
 }

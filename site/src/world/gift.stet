@@ -5,8 +5,9 @@ import ../rules/colony { CrabId, VacancyId }
 import ../rules/fit { Millimeters }
 import ./walker { Walker }
 
-const stitch_length = 15
-const lasting_seconds = 150
+const shortest_stitch = 3
+const longest_stitch = 24
+const lasting_seconds = 160
 const fading_seconds = 12
 
 pub table Dye | hex: u32 {
@@ -27,7 +28,7 @@ pub data Knot { at: Vec2, size: F32, age: F32 = 0 }
 // A strand's last stitch stretches to follow its crab.
 data Strand { crab: CrabId, last: Size }
 
-// `reach` is the farthest that any of its thread lies from `origin`.
+// `reach` is the farthest that its thread has been carried from `origin`.
 pub type Gift {
   pub readonly id: VacancyId,
   pub readonly size: Millimeters,
@@ -47,9 +48,9 @@ pub fn Gift.new(id: VacancyId, size: Millimeters, dye: Dye, origin: Vec2) -> Gif
 
 // Records that a crab has taken the empty shell, and that the vacancy has passed on to `left_at`.
 pub fn Gift.tie(edit self, crab: CrabId, walker: Walker, left_at: Vec2) {
-  (from, width, run) = (walker.at, 2.2 + walker.size * 0.05, @spine_length)
+  (from, width, run) = (walker.at, 1.8 + walker.size * 0.035, @spine_length)
   @knots.push(Knot { at: from, size: walker.size })
-  @stitches.push(Stitch { from, to: left_at, width: width * 1.6, run })
+  @stitches.push(Stitch { from, to: left_at, width: width * 1.5, run })
   @strands.push(Strand { crab, last: @stitches.size })
   @stitches.push(Stitch { from, to: from, width, run })
   @spine_length += (left_at - from).length()
@@ -59,11 +60,11 @@ pub fn Gift.tie(edit self, crab: CrabId, walker: Walker, left_at: Vec2) {
 // The thread only starts to age once its shells are all taken and its crabs have let go.
 pub fn Gift.step(edit self, walkers: [Walker], has_empty_shell: Bool, seconds: F32) {
   for edit knot in @knots { knot.age += seconds }
-  @strands.retain(strand => walkers[strand.crab].errand is :leaping(_, _) | :leaving(_))
+  @strands.retain(strand => walkers[strand.crab].errand is :leaping(_, _) | :parading(_))
   for edit strand in @strands {
-    at = walkers[strand.crab].at
-    strand.pull(edit @stitches, at)
-    @reach = max(@reach, (at - @origin).length())
+    walker = walkers[strand.crab]
+    strand.pull(edit @stitches, walker)
+    @reach = max(@reach, (walker.at - @origin).length())
   }
 
   @seconds_left = if has_empty_shell or not @strands.is_empty() {
@@ -73,11 +74,14 @@ pub fn Gift.step(edit self, walkers: [Walker], has_empty_shell: Bool, seconds: F
   }
 }
 
-fn Strand.pull(edit self, edit stitches: List<Stitch>, to: Vec2) {
+// Stitches are shorter where the crab turns, so that a curl looks smooth.
+fn Strand.pull(edit self, edit stitches: List<Stitch>, walker: Walker) {
+  to = walker.at
   stitches[@last].to = to
   Stitch { from, width, run, .. } = stitches[@last]
   length = (to - from).length()
-  if length < stitch_length { return }
+  has_turned = (to - from).dot(walker.facing) < length * 0.997
+  if length < (if has_turned { shortest_stitch } else { longest_stitch }) { return }
   @last = stitches.size
   stitches.push(Stitch { from: to, to, width, run: run + length })
 }

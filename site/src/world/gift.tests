@@ -8,7 +8,7 @@ test "a gift that nobody has taken has no thread" {
 
 test "an unbroken thread runs from where the gift fell to each crab that it helped, and no other" {
   var beach = drop_among([15, 25, 10, 20, 50], 30)
-  beach.advance(20)
+  beach.advance(15)  // The crabs are halfway through their parades.
   gift = beach.gifts[0]
   expect gift.knots.size == 5
 
@@ -20,8 +20,20 @@ test "an unbroken thread runs from where the gift fell to each crab that it help
 
   expect beach.crowd.walkers.map(walker => ends.has(walker.at))
     == [true, true, true, true, false, true]
-  expect ends.any(end => (end - open_sand).length() == gift.reach)
-  expect ends.all(end => (end - open_sand).length() <= gift.reach)
+}
+
+test "a gift's reach is the farthest that its thread has been carried" {
+  var beach = drop_among([15, 25, 10, 20], 30), farthest: F32 = 0
+  for _ in 0..600 {
+    beach.advance(0.05)
+    for stitch in beach.gifts[0].stitches {
+      farthest = max(farthest, (stitch.to - open_sand).length())
+    }
+
+    expect beach.gifts[0].reach == farthest
+  }
+
+  expect farthest > 200
 }
 
 test "a thread lasts a few minutes, and then wears away" {

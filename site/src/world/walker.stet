@@ -1,5 +1,5 @@
 // Where one crab is, and how it moves. Which shell it has is the colony's business.
-import shading { Vec2, clamp, direction, saturate, sin }
+import shading { Vec2, clamp, direction, saturate }
 import ./dice { Dice }
 import ./shore
 import ./track { Spot }
@@ -10,15 +10,16 @@ const turn_rate = 7
 pub const leap_seconds = 0.3
 
 // How long a crab shows off its new shell.
-const parade_seconds = 24
+const parade_seconds = 13
 
-// A crab that's been called is steered by its gathering. One that's leaping is on its way from its
-// old shell to its new one, and `progress` runs from 0 to 1. One that's leaving ignores every
-// shell.
+// Only a strolling crab heeds an empty shell, and once it's been called, that shell's gathering
+// steers it. It leaps from its old shell to its new one, and then parades that. A `progress` runs
+// from 0 to 1.
 pub type Errand =
   | strolling
   | called
   | leaping(from: Vec2, progress: F32)
+  | parading(progress: F32)
   | leaving(seconds_left: F32)
 
 // `size` follows the crab's size in the colony, but smoothly. `stride` is the phase of its legs. It
@@ -47,10 +48,8 @@ pub fn Walker.step(edit self, seconds: F32, edit dice: Dice) {
     :strolling => @wander(seconds, edit dice)
     :leaping(from, progress) if progress < 1 =>
       @errand = :leaping(from, min(progress + seconds / leap_seconds, 1))
-    :leaping(_, _) => {
-      side: F32 = if dice.chance(0.5) { 1 } else { -1 }
-      @set_off(@facing.rotate(direction(side * dice.between(0.7, 1.7))), parade_seconds)
-    }
+    :leaping(_, _) => @start_parade(edit dice)
+    :parading(progress) => @parade(progress, seconds)
     :leaving(left) => {
       @wander(seconds, edit dice)
       @errand = if left > seconds { :leaving(left - seconds) } else { :strolling }
@@ -60,6 +59,23 @@ pub fn Walker.step(edit self, seconds: F32, edit dice: Dice) {
 
 pub fn Walker.leap_to(edit self, shell: Spot) {
   (@errand, @at, @facing) = (:leaping(@at, 0), shell.at, shell.facing)
+}
+
+// It leaves by either side of the line, unless one of them leads to the sea.
+fn Walker.start_parade(edit self, edit dice: Dice) {
+  (@errand, @pace) = (:parading(0), dice.between(0.09, 0.24) + @size * 0.0015)
+  @veer = if dice.chance(0.5) { 1 } else { -1 }
+  if not shore.is_on_sand(@at + @facing.rotate(direction(@veer * 1.2)) * 280) { @veer = -@veer }
+}
+
+// The crab peels away from the line, swings gently back, and ends with a twirl. That's what gives
+// its thread the shape of a fern's frond.
+fn Walker.parade(edit self, progress: F32, seconds: F32) {
+  turning = 2.4 * (1 - progress).powi(16) - 0.16 + 4 * progress.powi(4)
+  @facing = @facing.rotate(direction(@veer * turning * seconds))
+  dash = 0.5 * (1 - progress).powi(16)
+  @go_forward(dash + @pace * (1.6 - progress), seconds)
+  @errand = if progress < 1 { :parading(progress + seconds / parade_seconds) } else { :strolling }
 }
 
 // Turns toward a direction, and hurries off for a while.
@@ -85,8 +101,16 @@ fn Walker.wander(edit self, seconds: F32, edit dice: Dice) {
 
   if @pace == 0 { return }
   @facing = @facing.rotate(direction(@veer * seconds)).normalize_or_zero()
-  rebuff = @walk(@facing, @pace * @top_speed() * seconds)
-  if rebuff != Vec2.zero() { @turn_toward(rebuff, seconds * 0.4) }
+  @go_forward(@pace, seconds)
+}
+
+// It looks a second or so ahead, so as to curve away from the sea and the rocks.
+fn Walker.go_forward(edit self, pace: F32, seconds: F32) {
+  speed = pace * @top_speed()
+  ahead = @at + @facing * (speed * 1.2)
+  rebuff = shore.nearest_sand(ahead, @size * 0.6) - ahead
+  if rebuff != Vec2.zero() { @turn_toward(rebuff, seconds * 0.2) }
+  @walk(@facing, speed * seconds)
 }
 
 // Walks up to a shell, and sidles around it. Returns whether it's near enough to touch it.
@@ -94,9 +118,9 @@ pub fn Walker.inspect(edit self, shell_at: Vec2, shell_size: F32, seconds: F32) 
   toward = (shell_at - @at).normalize_or_zero()
   gap = (shell_at - @at).length() - shell_size * 0.5 - @size * 0.8
   @turn_toward(toward, seconds)
-  if gap > 0 { _ = @walk(toward, min(gap, @top_speed() * seconds)) }
+  if gap > 0 { @walk(toward, min(gap, @top_speed() * seconds)) }
   if gap > 10 { return false }
-  _ = @walk(toward.perpendicular(), 45 * seconds)
+  @walk(toward.perpendicular(), 45 * seconds)
   true
 }
 
@@ -104,15 +128,12 @@ pub fn Walker.inspect(edit self, shell_at: Vec2, shell_size: F32, seconds: F32) 
 pub fn Walker.stand_at(edit self, spot: Spot, seconds: F32) {
   (toward, gap) = ((spot.at - @at).normalize_or_zero(), (spot.at - @at).length())
   @turn_toward(if gap > 110 { toward } else { spot.facing }, seconds)
-  _ = @walk(toward, min(gap, @top_speed() * 1.3 * seconds))
+  @walk(toward, min(gap, @top_speed() * 1.3 * seconds))
 }
 
-// Returns how far the sea or a rock turned it aside.
-fn Walker.walk(edit self, toward: Vec2, distance: F32) -> Vec2 {
-  wanted = @at + toward * distance
-  @at = shore.nearest_sand(wanted, @size * 0.5)
+fn Walker.walk(edit self, toward: Vec2, distance: F32) {
+  @at = shore.nearest_sand(@at + toward * distance, @size * 0.5)
   @stride += distance * 11 / (@size + 12)
-  @at - wanted
 }
 
 fn Walker.angle_to(self, toward: Vec2) -> F32 { @facing.cross(toward).atan2(@facing.dot(toward)) }
@@ -128,6 +149,6 @@ pub fn Walker.back_off(edit self, from: Vec2, reach: F32, seconds: F32) {
   away = @at - from
   overlap = reach - away.length()
   if overlap <= 0 { return }
-  _ = @walk(away.normalize() else @facing, overlap * saturate(seconds * 5))
+  @walk(away.normalize() else @facing, overlap * saturate(seconds * 5))
   @turn_toward(away, seconds * 0.25)
 }
