@@ -22,3 +22,18 @@ canvas { position: fixed; inset: 0; width: 100%; height: 100%; touch-action: non
 .tray small { color: inherit; font-size: 0.7rem; opacity: 0.8; }
 .tray .picture { display: grid; place-items: center; height: 40px; }
 .tray svg { width: 0.62em; height: 0.62em; stroke-width: 1.5; }
+
+.title { top: 1rem; left: 1rem; width: 19.5rem; pointer-events: none; }
+.title h1 { margin: 0; font-size: 1.5rem; }
+.title p { margin: 0.2rem 0 0; font-size: 0.85rem; line-height: 1.35; }
+
+.ledger { top: 1rem; right: 1rem; width: 16rem; padding: 0.4rem; }
+.ledger dl { display: flex; justify-content: space-between; gap: 0.5rem; margin: 0; padding: 0.3rem 0.6rem; }
+.ledger dl div { display: flex; flex-direction: column-reverse; }
+.ledger dd { margin: 0; font-size: 1.1rem; font-weight: 600; line-height: 1.2; font-variant-numeric: tabular-nums; }
+.ledger dt, .ledger small { display: block; font-size: 0.75rem; color: var(--muted-foreground); }
+.ledger ul { margin: 0; padding: 0; list-style: none; }
+.ledger li { margin: 0; }
+.ledger button { display: flex; align-items: center; gap: 0.6rem; width: 100%; padding: 0.25rem 0.6rem; border-radius: 10px; font-size: 0.85rem; line-height: 1.2; }
+.ledger button:hover, .ledger button[aria-pressed="true"] { background: rgb(13 127 140 / 0.14); }
+.ledger svg { flex: none; width: 0.8rem; height: 0.8rem; }

@@ -1,11 +1,17 @@
 // The page: the beach, and the panels that lie over it.
 import widgets/toasts
+import ./ledger { Ledger }
 import ./stage { Stage }
 import ./tray { Tray }
 
 view Page() {
   <main class="light">
     <Stage/>
+    <header class="panel title">
+      <h1>"The Shell Exchange"</h1>
+      <p>"Pick a shell and tap the sand. Crabs line up by size, then all move house at once."</p>
+    </header>
+    <Ledger/>
     <Tray/>
     <toasts.ToastList/>
     if stage.has_gpu == false {

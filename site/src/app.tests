@@ -72,6 +72,8 @@ test "a click drops a shell there" {
   click_on(tab, place)
   wait(700ms)
   expect not is_sand(color_on(tab, place))
+  expect tab.texts(css(".ledger dd")) == ["2,400", "1", "0", "0"]
+  expect tab.texts(css(".ledger li")) == ["50 mm shell Nobody in line yet"]
 }
 
 test "one shell in the tray is chosen at a time" {

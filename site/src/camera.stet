@@ -27,9 +27,7 @@ pub fn Camera.new(width: F64, height: F64) -> Camera {
 
 pub fn Camera.resize(edit self, width: F64, height: F64) {
   (@width, @height) = (max(width, 1), max(height, 1))
-
-  // A gesture that goes nowhere brings the view back inside the beach.
-  @zoom_by(1)
+  @keep_on_beach()
 }
 
 pub fn Camera.follow(edit self, motion: Motion) {
@@ -39,6 +37,14 @@ pub fn Camera.follow(edit self, motion: Motion) {
 pub fn Camera.zoom_by(edit self, scale: F64) {
   @follow(Motion { x: @width / 2, y: @height / 2, scale })
 }
+
+pub fn Camera.look_at(edit self, place: Vec2) {
+  @zoom = Zoom.new(@zoom.scale, F64(place.x) / shore.width, F64(place.y) / shore.height)
+  @keep_on_beach()
+}
+
+// A gesture that goes nowhere brings the view back inside the beach.
+fn Camera.keep_on_beach(edit self) { @zoom_by(1) }
 
 pub fn Camera.can_zoom_in(self) -> Bool { @zoom.scale < @most_zoom() }
 pub fn Camera.can_zoom_out(self) -> Bool { @zoom.scale > 1 }

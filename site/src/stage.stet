@@ -8,6 +8,8 @@ import extra/zoomable/buttons
 import widgets/toasts
 import ./camera { Camera }
 import ./draw/scene
+import ./rules/colony { VacancyId }
+import ./world/summary { Entry, Summary }
 import ./tray
 import ./world/beach { Beach }
 import ./world/crowd { Crowd }
@@ -16,6 +18,11 @@ var screen: HTMLCanvasElement? = none
 pub var has_gpu: Bool? = none
 var camera = Camera(F64(Window.size().0), F64(Window.size().1))
 var pointers = gestures.Pointers.new()
+
+pub var latest = Summary {}
+
+// The gift that the player has picked out from the others.
+pub var featured: VacancyId? = none
 
 // The places on the beach that have been tapped since the last frame.
 var taps: List<Vec2> = []
@@ -49,7 +56,24 @@ task play {
     fit_to_window(canvas)
     for place in replace(edit @taps, []) { touch(edit beach, place) }
     beach.advance(seconds)
-    scene.draw(canvas, beach, @camera.shown())
+    report_on(beach)
+    scene.draw(canvas, beach, @camera.shown(), @featured)
+  }
+}
+
+fn report_on(beach: Beach) {
+  fresh = Summary.of(beach)
+  if fresh != @latest { @latest = fresh }
+  if not @latest.entries.any(entry => @featured == entry.id) { @featured = none }
+}
+
+// Picks a gift out and turns to it, or lets it go if it's picked out already.
+pub fn feature(entry: Entry) {
+  if @featured == entry.id {
+    @featured = none
+  } else {
+    @featured = entry.id
+    @camera.look_at(entry.origin)
   }
 }
 

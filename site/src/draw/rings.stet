@@ -1,5 +1,7 @@
 // The circles that a gift marks on the sand, in its own color.
 import shading { Quad, Rgb, Rgba, Vec2, abs, fract, saturate, sin, srgb, white }
+import ../rules/colony { VacancyId }
+import ./threads
 import ../world/beach { Beach }
 import ../world/crowd { Crowd }
 import ../world/gathering { Gathering }
@@ -26,11 +28,22 @@ pub fn Ring.color_at(self, place: Vec2, light: Light) -> Rgba {
   light.glow(@color.rgb()).with_alpha(@color.a * coverage(edge, light.pixel))
 }
 
-pub fn all_on(beach: Beach) -> List<Ring> {
+pub fn all_on(beach: Beach, featured: VacancyId?) -> List<Ring> {
   var rings = List<Ring>()
   for gift in beach.gifts {
     dye = srgb(gift.dye.hex)
-    for knot in gift.knots { mark_knot(edit rings, knot, dye, gift.strength()) }
+    for knot in gift.knots {
+      mark_knot(edit rings, knot, dye, threads.boldness(gift, featured))
+    }
+
+    if featured == gift.id {
+      rings.push(Ring {
+        at: gift.origin,
+        radius: gift.reach,
+        thickness: 6,
+        color: dye.with_alpha(0.5),
+      })
+    }
   }
 
   for gift in beach.gifts {

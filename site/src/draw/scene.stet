@@ -3,6 +3,7 @@ import browser
 import gpu { Buffer }
 import graphics { Frame, RenderPass }
 import shading { Camera2d, black, srgb }
+import ../rules/colony { VacancyId }
 import ../world/beach { Beach }
 import ../world/shore
 import ./bodies { BodySprite }
@@ -15,14 +16,15 @@ import ./sea
 import ./shadows
 import ./sprites { Sprites }
 
-pub fn draw(canvas: HTMLCanvasElement, beach: Beach, camera: Camera2d) {
+// While one gift is featured, the threads of the others are faint.
+pub fn draw(canvas: HTMLCanvasElement, beach: Beach, camera: Camera2d, featured: VacancyId?) {
   frame = Frame.new(canvas)
   light = Light(F32(beach.time), camera.size.y / F32(frame.height))
   sprites = Sprites.of(beach, camera, light)
   frame.render_to_screen(black, (edit pass) => {
     pass.camera = camera
     draw_shore(edit pass, light)
-    draw_gifts(edit pass, beach, light)
+    draw_gifts(edit pass, beach, featured, light)
     draw_crabs(edit pass, sprites, light)
   })
 }
@@ -43,9 +45,9 @@ fn draw_shore(edit pass: RenderPass, light: Light) {
   )
 }
 
-fn draw_gifts(edit pass: RenderPass, beach: Beach, light: Light) {
+fn draw_gifts(edit pass: RenderPass, beach: Beach, featured: VacancyId?, light: Light) {
   for gift in beach.gifts {
-    (dye, strength) = (srgb(gift.dye.hex), gift.strength())
+    (dye, strength) = (srgb(gift.dye.hex), threads.boldness(gift, featured))
     pass.draw_quads(
       Buffer.of(gift.stitches),
       :premultiplied,
@@ -55,7 +57,7 @@ fn draw_gifts(edit pass: RenderPass, beach: Beach, light: Light) {
   }
 
   pass.draw_quads(
-    Buffer.of(rings.all_on(beach)),
+    Buffer.of(rings.all_on(beach, featured)),
     :alpha,
     ring => ring.quad(),
     (pixel, ring) => ring.color_at(pixel.position_2d(), light),

@@ -1,11 +1,16 @@
 // The colored threads, as twisted cord. They shine by their own light at night.
 import shading { Quad, Rgb, Rgba, Vec2, abs, fract, sin, smoothstep, transparent, vec2, white }
-import ../world/gift { Stitch }
+import ../rules/colony { VacancyId }
+import ../world/gift { Gift, Stitch }
 import ./light { Light }
 import ./shapes { coverage, limb, paint }
 
 // The stain on the sand beside a thread is this many times as wide as the thread.
 const stain_width = 6
+
+pub fn boldness(gift: Gift, featured: VacancyId?) -> F32 {
+  if featured is none or featured == gift.id { gift.strength() } else { gift.strength() * 0.2 }
+}
 
 pub fn quad(stitch: Stitch) -> Quad {
   Quad.stroke(stitch.from, stitch.to, stitch.width * stain_width / 2 + 2)

@@ -17,6 +17,8 @@ pub type Beach {
   pub readonly gatherings: List<Gathering> = [],
   pub readonly gifts: List<Gift> = [],
   pub readonly gifts_given: Size = 0,
+  pub readonly moves: Size = 0,
+  pub readonly longest_chain: Size = 0,
   pub readonly time: F64 = 0,
 }
 
@@ -59,11 +61,11 @@ fn Beach.step_gatherings(edit self, seconds: F32) {
   for edit gathering in @gatherings {
     gathering.clear_space(edit @crowd, seconds)
     mover = gathering.step(edit @crowd, seconds) else continue
-    for edit gift in @gifts {
-      if gift.id == gathering.vacancy {
-        gift.tie(mover, @crowd.walkers[mover], gathering.spot().at)
-      }
-    }
+    rank = @gifts.find_where(gift => gift.id == gathering.vacancy)
+      else panic("a gift outlasts its gathering")
+    @gifts[rank].tie(mover, @crowd.walkers[mover], gathering.spot().at)
+    @moves += 1
+    @longest_chain = max(@longest_chain, @gifts[rank].knots.size)
   }
 
   @gatherings.retain(gathering => @crowd.colony.vacancies.has(gathering.vacancy))

@@ -1,0 +1,34 @@
+// The panel that keeps the totals, and tells what has come of the latest gifts.
+import ./stage
+import ./world/summary { Entry }
+
+pub view Ledger() {
+  <aside class="panel ledger" aria-label="Ledger">
+    <dl>
+      <Total label="Crabs" count={stage.latest.crabs}/>
+      <Total label="Gifts" count={stage.latest.gifts}/>
+      <Total label="Moves" count={stage.latest.moves}/>
+      <Total label="Best chain" count={stage.latest.longest_chain}/>
+    </dl>
+    <ul>
+      for entry in stage.latest.entries { <GiftRow entry={entry}/> }
+    </ul>
+  </aside>
+}
+
+view Total(label: Str, count: Size) {
+  <div><dt>{label}</dt><dd>{count.with_commas()}</dd></div>
+}
+
+view GiftRow(entry: Entry) {
+  hex = entry.dye.hex
+
+  <li>
+    <button class="plain" aria-pressed={stage.featured == entry.id} on.click={stage.feature(entry)}>
+      <svg viewBox="-5 -5 10 10" aria-hidden="true">
+        <circle r="5" fill="rgb({hex >> 16} {(hex >> 8) & 255} {hex & 255})"/>
+      </svg>
+      <span>{entry.title}<small>{entry.news}</small></span>
+    </button>
+  </li>
+}
