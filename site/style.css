@@ -37,3 +37,5 @@ canvas { position: fixed; inset: 0; width: 100%; height: 100%; touch-action: non
 .ledger button { display: flex; align-items: center; gap: 0.6rem; width: 100%; padding: 0.25rem 0.6rem; border-radius: 10px; font-size: 0.85rem; line-height: 1.2; }
 .ledger button:hover, .ledger button[aria-pressed="true"] { background: rgb(13 127 140 / 0.14); }
 .ledger svg { flex: none; width: 0.8rem; height: 0.8rem; }
+
+.caption { bottom: 7.2rem; left: 50%; translate: -50%; width: max-content; max-width: 90vw; margin: 0; padding: 0.3rem 0.9rem; font-size: 0.85rem; pointer-events: none; }

@@ -12,6 +12,7 @@ view Page() {
       <p>"Pick a shell and tap the sand. Crabs line up by size, then all move house at once."</p>
     </header>
     <Ledger/>
+    if stage.crab_caption is some(caption) { <p class="panel caption">{caption}</p> }
     <Tray/>
     <toasts.ToastList/>
     if stage.has_gpu == false {

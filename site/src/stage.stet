@@ -8,7 +8,8 @@ import extra/zoomable/buttons
 import widgets/toasts
 import ./camera { Camera }
 import ./draw/scene
-import ./rules/colony { VacancyId }
+import ./rules/colony { CrabId, VacancyId }
+import ./world/caption
 import ./world/summary { Entry, Summary }
 import ./tray
 import ./world/beach { Beach }
@@ -18,6 +19,10 @@ var screen: HTMLCanvasElement? = none
 pub var has_gpu: Bool? = none
 var camera = Camera(F64(Window.size().0), F64(Window.size().1))
 var pointers = gestures.Pointers.new()
+
+// Where the mouse is in the window, and what there is to say of the crab under it.
+var mouse: (F64, F64)? = none
+pub var crab_caption: Text? = none
 
 pub var latest = Summary {}
 
@@ -65,6 +70,17 @@ fn report_on(beach: Beach) {
   fresh = Summary.of(beach)
   if fresh != @latest { @latest = fresh }
   if not @latest.entries.any(entry => @featured == entry.id) { @featured = none }
+  @crab_caption = crab_under_mouse(beach).map(id => caption.describe(beach.crowd.colony, id))
+}
+
+fn crab_under_mouse(beach: Beach) -> CrabId? {
+  (x, y) = try @mouse
+  beach.crowd.crab_at(@camera.place_at(x, y))
+}
+
+fn follow_pointer(event: PointerEvent) {
+  if not event.touch { @mouse = (event.x, event.y) }
+  if @pointers.move(event) is some(motion) { @camera.follow(motion) }
 }
 
 // Picks a gift out and turns to it, or lets it go if it's picked out already.
@@ -78,6 +94,7 @@ pub fn feature(entry: Entry) {
 }
 
 fn touch(edit beach: Beach, place: Vec2) {
+  if beach.shoo(place) { return }
   if not beach.drop(tray.chosen.size, place, @camera.shown()) {
     toasts.show("The crabs have enough shells to look at for now.")
   }
@@ -104,7 +121,8 @@ pub view Stage() {
     on.keydown={steer_by_key(event)}
     on.keydown.enter={@taps.push(@camera.place_at(@camera.width / 2, @camera.height / 2))}
     on.pointerdown={if event.button == 0 { @pointers.press(event) }}
-    on.pointermove={if @pointers.move(event) is some(motion) { @camera.follow(motion) }}
+    on.pointermove={follow_pointer(event)}
+    on.pointerleave={@mouse = none}
     on.pointerup={if @pointers.lift(event) { @taps.push(@camera.place_at(event.x, event.y)) }}
     on.pointercancel={@pointers.cancel(event)}
     on.wheel.prevent={@camera.follow(gestures.wheel(event, always_zooms: true))}

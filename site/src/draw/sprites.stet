@@ -43,7 +43,7 @@ fn Sprites.add_crab(edit self, crowd: Crowd, id: CrabId, light: Light) {
   @shells.push(ShellSprite(home.id, pose, walker.errand is :leaping(_, _)))
 
   body = BodySprite {
-    pose: Pose { ..pose, size: walker.size * 0.85 },
+    pose: Pose { ..pose, size: walker.size * (0.85 - walker.tucked * 0.42) },
     skin: bodies.skin_of(id),
     stride: walker.stride,
   }

@@ -40,6 +40,14 @@ pub fn Beach.drop(edit self, size: Millimeters, place: Vec2, view: Camera2d) -> 
   true
 }
 
+// Chases the crab at this place out of its line. Returns false if no crab is waiting there.
+pub fn Beach.shoo(edit self, place: Vec2) -> Bool {
+  id = @crowd.crab_at(place) else return false
+  if @crowd.colony.crabs[id].waiting_at is none { return false }
+  @crowd.send_away(id)
+  true
+}
+
 // It's none once the gift's last shell has been taken or buried.
 pub fn Beach.gathering_for(self, gift: Gift) -> read Gathering? {
   @gatherings.first_where(gathering => gathering.vacancy == gift.id)

@@ -59,3 +59,26 @@ test "nobody hatches on a full beach" {
   beach.advance(2)
   expect beach.crowd.walkers.size == 3000
 }
+
+test "when a crab is shooed from the middle of a line, those behind it close the gap" {
+  var beach = drop_among([15, 25, 10, 20], 40)
+  beach.advance(8)
+  gap = beach.crowd.walkers[3].at
+  expect beach.shoo(gap)
+  expect not beach.shoo(gap)
+
+  beach.advance(3)
+  expect first_line(beach) == [1, 0, 2]
+  expect beach.crowd.crab_at(gap) == 0
+  expect (beach.crowd.walkers[3].at - gap).length() > 80
+}
+
+test "the thud of a shell makes the crabs nearby duck, and then they come out again" {
+  var beach = Beach(Crowd.scattered(2400, 1))
+  expect beach.drop(40, open_sand, whole_beach)
+  beach.advance(0.8)
+  ducked = beach.crowd.walkers.filter(walker => walker.tucked > 0.5)
+  expect ducked.size > 10 and ducked.all(walker => (walker.at - open_sand).length() < 220)
+  beach.advance(2)
+  expect beach.crowd.walkers.all(walker => walker.tucked == 0)
+}

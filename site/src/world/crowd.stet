@@ -71,10 +71,31 @@ pub fn Crowd.vacancy(self, id: VacancyId) -> read Vacancy {
   @colony.vacancies.get(id) else panic("a gathering has outlived its shell")
 }
 
-// Takes a crab out of any line that it's in, and has it hurry away from a place.
-pub fn Crowd.send_away(edit self, id: CrabId, from: Vec2) {
+// Takes a crab out of any line that it's in, and has it hurry off.
+pub fn Crowd.send_away(edit self, id: CrabId) {
   @colony.leave(id)
-  @walkers[id].set_off(@walkers[id].at - from, 6)
+  @walkers[id].hurry_off(edit @dice)
+}
+
+// Makes the strolling crabs in a circle duck into their shells for a moment.
+pub fn Crowd.startle(edit self, at: Vec2, radius: F32) {
+  @neighbors.each_near(at, radius, id => {
+    edit walker = @walkers[id]
+    if walker.errand is :strolling and (walker.at - at).length() < radius {
+      walker.fright = @dice.between(0.4, 1.3)
+    }
+  })
+}
+
+// The crab at this place. Where two overlap, it's the one whose middle is nearer.
+pub fn Crowd.crab_at(self, place: Vec2) -> CrabId? {
+  var found: CrabId? = none, least: F32 = fit.largest_size
+  @neighbors.each_near(place, fit.largest_size * 2, id => {
+    distance = (@walkers[id].at - place).length()
+    if distance < min(least, @walkers[id].radius()) { (found, least) = (id, distance) }
+  })
+
+  found
 }
 
 // Has the strolling crabs keep out of a circle.

@@ -61,6 +61,7 @@ pub fn Gathering.places(self, crowd: Crowd) -> List<Place> {
 // Returns the crab that has just taken the shell, if any. The gathering is over when the colony no
 // longer has its vacancy, which is when a hatchling takes the shell or the sand buries it.
 pub fn Gathering.step(edit self, edit crowd: Crowd, seconds: F32) -> CrabId? {
+  if -seconds <= @idle < 0 { crowd.startle(@spot().at, F32(@shell(crowd).size) * 5) }
   @idle += seconds
   if @idle < 0 { return none }
   if @idle > unwanted_seconds {
@@ -101,8 +102,8 @@ fn Gathering.move_up(edit self, edit crowd: Crowd) -> CrabId? {
 }
 
 fn Gathering.sink(edit self, edit crowd: Crowd) {
-  for place in @places(crowd) { crowd.send_away(place.crab, @spot().at) }
-  for visitor in replace(edit @visitors, []) { crowd.send_away(visitor.crab, @spot().at) }
+  for place in @places(crowd) { crowd.send_away(place.crab) }
+  for visitor in replace(edit @visitors, []) { crowd.send_away(visitor.crab) }
   if @sunk() == 1 { _ = crowd.colony.bury(@vacancy) }
 }
 
@@ -139,15 +140,14 @@ fn Gathering.receive_visitors(edit self, edit crowd: Crowd, seconds: F32) {
   done = @visitors.find_where(visitor => visitor.inspected_for > inspection_seconds) else return
   id = @visitors.remove(done).crab
   stays = has_hope(crowd.colony.crabs[id], @shell(crowd), @sizes_waiting(crowd))
-  if not (stays and crowd.colony.join(id, @vacancy)) { crowd.send_away(id, at) }
+  if not (stays and crowd.colony.join(id, @vacancy)) { crowd.send_away(id) }
 }
 
 fn Gathering.keep_line(self, edit crowd: Crowd, seconds: F32) {
   for place in @places(crowd) {
-    spot = @track.spot(place.along)
-    crowd.walkers[place.crab].stand_at(spot, seconds)
+    crowd.walkers[place.crab].stand_at(@track.spot(place.along), seconds)
     if not @is_rushing and crowd.dice.chance(seconds / patience_seconds) {
-      crowd.send_away(place.crab, spot.at + spot.facing.perpendicular())
+      crowd.send_away(place.crab)
     }
   }
 }

@@ -34,6 +34,8 @@ pub data Walker {
   pace: F32 = 0,
   veer: F32 = 0,
   whim: F32 = 0,
+  fright: F32 = 0,  // It stays in its shell for this many more seconds.
+  tucked: F32 = 0,  // This is how far in it has drawn, from 0 to 1.
 }
 
 // How much room it takes up.
@@ -43,9 +45,11 @@ pub fn Walker.radius(self) -> F32 { @size * 0.9 }
 fn Walker.top_speed(self) -> F32 { 85 + @size * 1.1 }
 
 pub fn Walker.step(edit self, seconds: F32, edit dice: Dice) {
+  @fright = max(@fright - seconds, 0)
+  @tucked = saturate(@tucked + (if @fright > 0 { seconds * 9 } else { -seconds * 2 }))
   match @errand {
     :called => return
-    :strolling => @wander(seconds, edit dice)
+    :strolling => if @fright == 0 { @wander(seconds, edit dice) }
     :leaping(from, progress) if progress < 1 =>
       @errand = :leaping(from, min(progress + seconds / leap_seconds, 1))
     :leaping(_, _) => @start_parade(edit dice)
@@ -78,10 +82,10 @@ fn Walker.parade(edit self, progress: F32, seconds: F32) {
   @errand = if progress < 1 { :parading(progress + seconds / parade_seconds) } else { :strolling }
 }
 
-// Turns toward a direction, and hurries off for a while.
-pub fn Walker.set_off(edit self, toward: Vec2, seconds: F32) {
-  (@errand, @pace, @whim) = (:leaving(seconds), 0.8, 0.4)
-  @veer = @angle_to(toward) / @whim
+// It darts to one side, and keeps away for a while.
+pub fn Walker.hurry_off(edit self, edit dice: Dice) {
+  (@errand, @pace, @whim) = (:leaving(6), 1.2, 0.4)
+  @veer = if dice.chance(0.5) { 4 } else { -4 }
 }
 
 // A strolling crab spends half of its time picking at the sand.
