@@ -34,7 +34,7 @@ canvas { position: fixed; inset: 0; width: 100%; height: 100%; touch-action: non
 .ledger dt, .ledger small { display: block; font-size: 0.75rem; color: var(--muted-foreground); }
 .ledger ul { margin: 0; padding: 0; list-style: none; }
 .ledger li { margin: 0; }
-.ledger button { display: flex; align-items: center; gap: 0.6rem; width: 100%; padding: 0.25rem 0.6rem; border-radius: 10px; font-size: 0.85rem; line-height: 1.2; }
+.ledger button { display: flex; align-items: center; justify-content: start; gap: 0.6rem; width: 100%; padding: 0.25rem 0.6rem; border-radius: 10px; font-size: 0.85rem; line-height: 1.2; }
 .ledger button:hover, .ledger button[aria-pressed="true"] { background: rgb(13 127 140 / 0.14); }
 .ledger svg { flex: none; width: 0.8rem; height: 0.8rem; }
 

@@ -1,79 +1,78 @@
 import shading { Vec2, vec2 }
-import test_tabs { BrowserTab, TestColor, css, open_blank_tab, open_tab, wait }
-import ./camera { Camera }
-import ./world/crowd { Crowd }
+import test_tabs { TestColor, css, open_tab }
+import ./visit { Visit }
+import ./world/shore
 
 with test_tabs
-
-const canvas = css("canvas")
-
-fn open_beach() -> BrowserTab {
-  tab = open_blank_tab()
-  tab.add_gpu()
-  tab.resize(800, 600)
-  tab.set_frame_rate(10)
-  tab.visit("/")
-  wait(300ms)
-  tab
-}
 
 fn is_sea(color: TestColor) -> Bool { color.b > color.r + 30 and color.g > color.r + 30 }
 
 fn is_sand(color: TestColor) -> Bool {
-  color.r > color.g > color.b > 140 and color.r > color.b + 30
+  color.r > 220 and 10 < color.r - color.g < 40 and 25 < color.g - color.b < 60
 }
 
 fn is_crab(color: TestColor) -> Bool { color.r > color.g + 40 and color.r > color.b + 30 }
+fn is_dark(color: TestColor) -> Bool { max(color.r, max(color.g, color.b)) < 110 }
 
-// Where a place on the beach is in the first view, unless it's outside.
-fn pixel_of(place: Vec2) -> Vec2? {
-  shown = Camera(800, 600).shown()
-  pixel = (place - shown.top_left) * (800 / shown.size.x)
-  if 0 < pixel.x < 800 and 0 < pixel.y < 600 { pixel } else { none }
+// Granite is a little warm in the morning sun, but less so than sand is, even in shadow.
+fn is_gray(color: TestColor) -> Bool { (color.r - color.b).abs() < 30 and color.r < 200 }
+
+fn is_blue(color: TestColor) -> Bool { color.b > 190 and color.r < 110 }
+
+// The middle of the opening of a gathering's shell.
+fn opening_color(visit: Visit, rank: Size) -> TestColor {
+  gathering = visit.twin.beach.gatherings[rank]
+  size = F32(gathering.shell(visit.twin.beach.crowd).size)
+  visit.color_at(gathering.spot().at + gathering.spot().facing * size * 0.36)
 }
 
-fn color_on(tab: BrowserTab, place: Vec2) -> TestColor {
-  pixel = pixel_of(place) else panic("that place is out of view")
-  tab.color_at(canvas, pixel.x, pixel.y)
+// A place near the bottom of the view, with no crab or shadow on it.
+fn bare_place(visit: Visit) -> Vec2 {
+  walkers = visit.twin.beach.crowd.walkers
+  List
+      .filled_by(100, k => vec2(1900 + F32(k) * 10, 980))
+      .first_where(at => walkers.all(walker => (walker.at - at).length() > walker.size * 2))
+    else panic("the sand is covered")
 }
 
-test "the first screen has the sea, the sand, and each large crab where it stands" {
-  set_time_limit(2m)
-  tab = open_beach()
-  expect is_sea(tab.color_at(canvas, 400, 5))
-  expect List.filled_by(10, k => tab.color_at(canvas, F64(k) * 80, 400)).count(is_sand) >= 6
+test "the first screen has the sea, the sand, a rock, an empty shell and a line of crabs" {
+  set_time_limit(3m)
+  var visit = Visit()
+  visit.look()
+  expect is_sea(visit.color_at(vec2(2400, 220)))
+  expect is_sand(visit.color_at(bare_place(visit)))
+  expect is_gray(visit.color_at(shore.rocks[11].at))
+  expect is_dark(opening_color(visit, 0))
 
-  // The same seed and the same steps give the same crowd as the page's.
-  var crowd = Crowd.scattered(2400, 1)
-  for _ in 0..3 { crowd.step(0.1) }
-  for walker in crowd.walkers {
-    head = walker.at + walker.facing * walker.size * 0.55
-    if walker.size > 50 and pixel_of(head) is not none { expect is_crab(color_on(tab, head)) }
-  }
+  beach = visit.twin.beach
+  line = beach.gatherings[0].places(beach.crowd)
+  expect line.size >= 6
+  expect visit.tab.texts(css(".ledger li")) == ["54 mm shell {line.size} in line"]
+
+  large = beach.crowd.walkers.filter(walker => walker.size > 45 and walker.errand is :strolling)
+  heads = large
+    .map(walker => walker.at + walker.facing * walker.size * 0.53)
+    .filter(head => visit.shows(head))
+  expect heads.size >= 2
+  for head in heads { expect is_crab(visit.color_at(head)) }
+}
+
+test "a click drops the chosen shell there, in a ring of the next color" {
+  set_time_limit(3m)
+  var visit = Visit()
+  visit.tab.click("Medium")
+  visit.click(vec2(2600, 640), 40)
+  visit.run(5)
+  visit.look()
+  expect is_dark(opening_color(visit, 1))
+  expect is_blue(visit.color_at(vec2(2600, 640 - 42)))
+  expect visit.tab.texts(css(".ledger dd")) == ["2,400", "2", "0", "0"]
+  expect visit.tab.texts(css(".ledger li"))[0] == "40 mm shell Nobody in line yet"
 }
 
 test "a browser with no GPU is told what it needs" {
   tab = open_tab("/")
   expect tab.is_visible("This beach needs a browser that has WebGPU.")
-}
-
-fn click_on(tab: BrowserTab, place: Vec2) {
-  pixel = pixel_of(place) else panic("that place is out of view")
-  tab.point_at(canvas, pixel.x, pixel.y)
-  tab.pointer_down()
-  tab.pointer_up()
-}
-
-test "a click drops a shell there" {
-  set_time_limit(2m)
-  tab = open_beach()
-  place = vec2(2400, 730)
-  expect is_sand(color_on(tab, place))
-  click_on(tab, place)
-  wait(700ms)
-  expect not is_sand(color_on(tab, place))
-  expect tab.texts(css(".ledger dd")) == ["2,400", "1", "0", "0"]
-  expect tab.texts(css(".ledger li")) == ["50 mm shell Nobody in line yet"]
 }
 
 test "one shell in the tray is chosen at a time" {

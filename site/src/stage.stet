@@ -13,7 +13,7 @@ import ./world/caption
 import ./world/summary { Entry, Summary }
 import ./tray
 import ./world/beach { Beach }
-import ./world/crowd { Crowd }
+import ./world/world { World }
 
 var screen: HTMLCanvasElement? = none
 pub var has_gpu: Bool? = none
@@ -48,8 +48,8 @@ task find_gpu {
 task play {
   run while @screen is some(canvas)
 
-  // None of the beach is kept on the GPU, so it outlasts the loss of one.
-  var beach = Beach(Crowd.scattered(2400, 1))
+  // None of the world is kept on the GPU, so it outlasts the loss of one.
+  var world = World(@camera.shown())
   var last_frame = await Window.next_frame()
   loop {
     now = await Window.next_frame()
@@ -59,10 +59,10 @@ task play {
     last_frame = now
     if @has_gpu != true { continue }
     fit_to_window(canvas)
-    for place in replace(edit @taps, []) { touch(edit beach, place) }
-    beach.advance(seconds)
-    report_on(beach)
-    scene.draw(canvas, beach, @camera.shown(), @featured)
+    for place in replace(edit @taps, []) { touch(edit world, place) }
+    world.advance(seconds, @camera.shown())
+    report_on(world.beach)
+    scene.draw(canvas, world, @camera.shown(), @featured)
   }
 }
 
@@ -93,9 +93,8 @@ pub fn feature(entry: Entry) {
   }
 }
 
-fn touch(edit beach: Beach, place: Vec2) {
-  if beach.shoo(place) { return }
-  if not beach.drop(tray.chosen.size, place, @camera.shown()) {
+fn touch(edit world: World, place: Vec2) {
+  if not world.touch(place, tray.chosen.size, @camera.shown()) {
     toasts.show("The crabs have enough shells to look at for now.")
   }
 }

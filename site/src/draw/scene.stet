@@ -6,6 +6,9 @@ import shading { Camera2d, black, srgb }
 import ../rules/colony { VacancyId }
 import ../world/beach { Beach }
 import ../world/shore
+import ../world/gull { Flight }
+import ../world/world { World }
+import ./shapes { Pose }
 import ./bodies { BodySprite }
 import ./light { Light }
 import ./rings
@@ -17,7 +20,8 @@ import ./shadows
 import ./sprites { Sprites }
 
 // While one gift is featured, the threads of the others are faint.
-pub fn draw(canvas: HTMLCanvasElement, beach: Beach, camera: Camera2d, featured: VacancyId?) {
+pub fn draw(canvas: HTMLCanvasElement, world: World, camera: Camera2d, featured: VacancyId?) {
+  beach = world.beach
   frame = Frame.new(canvas)
   light = Light(F32(beach.time), camera.size.y / F32(frame.height))
   sprites = Sprites.of(beach, camera, light)
@@ -26,6 +30,7 @@ pub fn draw(canvas: HTMLCanvasElement, beach: Beach, camera: Camera2d, featured:
     draw_shore(edit pass, light)
     draw_gifts(edit pass, beach, featured, light)
     draw_crabs(edit pass, sprites, light)
+    if world.gull.flight is some(flight) { draw_gull(edit pass, flight, light) }
   })
 }
 
@@ -87,5 +92,14 @@ fn draw_bodies(edit pass: RenderPass, sprites: [BodySprite], light: Light) {
     :premultiplied,
     body => body.quad(),
     (pixel, body) => body.color_at(pixel.position_2d(), light.on_crabs()),
+  )
+}
+
+fn draw_gull(edit pass: RenderPass, flight: Flight, light: Light) {
+  pass.draw_quads(
+    Buffer.of([Pose { at: flight.at(), facing: flight.heading, size: 300 }]),
+    :multiply,
+    pose => shadows.gull_quad(pose),
+    (pixel, pose) => shadows.gull_color_at(pixel.position_2d(), pose, light),
   )
 }

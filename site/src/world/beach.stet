@@ -1,4 +1,4 @@
-// The whole world: the crabs, and the shells that have been dropped among them.
+// The crabs, and the shells that have been dropped among them.
 import shading { Camera2d, Vec2 }
 import ../rules/fit { Millimeters }
 import ./crowd { Crowd }
@@ -47,6 +47,8 @@ pub fn Beach.shoo(edit self, place: Vec2) -> Bool {
   @crowd.send_away(id)
   true
 }
+
+pub fn Beach.startle(edit self, at: Vec2, radius: F32) { @crowd.startle(at, radius) }
 
 // It's none once the gift's last shell has been taken or buried.
 pub fn Beach.gathering_for(self, gift: Gift) -> read Gathering? {

@@ -1,0 +1,72 @@
+// A page in a tab, and a twin of its world. The twin is given the same touches and the same steps,
+// so it can tell a test where in the picture to look.
+import shading { Camera2d, Vec2 }
+import test_tabs { BrowserTab, TestColor, css, open_blank_tab, wait }
+import ./camera { Camera }
+import ./rules/fit { Millimeters }
+import ./world/world { World }
+
+pub const canvas = css("canvas")
+const width = 960
+const height = 640
+
+pub data Visit { tab: BrowserTab, twin: World, view: Camera2d }
+
+// Drawing in software is slow, so it's off except for the frames that a test looks at.
+pub fn Visit.new() -> Visit {
+  tab = open_blank_tab()
+  tab.add_gpu()
+  tab.resize(width, height)
+  tab.set_frame_rate(10)
+  tab.visit("/")
+  tab.set_gpu_drawing(false)
+  view = Camera(width, height).shown()
+  Visit { tab, twin: World(view), view }
+}
+
+pub fn Visit.run(edit self, frames: Int) {
+  for _ in 0..frames { @twin.advance(0.1, @view) }
+  wait(100ms * frames)
+}
+
+pub fn Visit.run_until(edit self, is_done: fn(World) -> Bool) {
+  var frames = 0
+  while not is_done(@twin) {
+    @twin.advance(0.1, @view)
+    frames += 1
+    expect frames < 600
+  }
+
+  wait(100ms * frames)
+}
+
+// Lets two more frames pass, and draws them.
+pub fn Visit.look(edit self) {
+  @tab.set_gpu_drawing(true)
+  @run(2)
+  @tab.set_gpu_drawing(false)
+}
+
+pub fn Visit.shows(self, place: Vec2) -> Bool {
+  pixel = @pixel_of(place)
+  0 < pixel.x < width and 0 < pixel.y < height
+}
+
+fn Visit.pixel_of(self, place: Vec2) -> Vec2 { (place - @view.top_left) * (width / @view.size.x) }
+
+pub fn Visit.color_at(self, place: Vec2) -> TestColor {
+  @tab.color_at(canvas, @pixel_of(place).x, @pixel_of(place).y)
+}
+
+pub fn Visit.point_at(self, place: Vec2) {
+  @tab.point_at(canvas, @pixel_of(place).x.round(), @pixel_of(place).y.round())
+}
+
+// `size` is that of the shell which the test expects to be chosen.
+pub fn Visit.click(edit self, place: Vec2, size: Millimeters) {
+  @point_at(place)
+  @tab.pointer_down()
+  @tab.pointer_up()
+  pixel = @pixel_of(place)
+  _ = @twin.touch(Camera(width, height).place_at(pixel.x.round(), pixel.y.round()), size, @view)
+}

@@ -1,0 +1,39 @@
+// A gull, which brings a shell whenever the beach has had none for a while. Only its shadow shows.
+import shading { Camera2d, Vec2, vec2 }
+import ./beach { Beach }
+import ./dice { Dice }
+
+const speed = 520
+const quiet_seconds = 16
+const scare_radius = 190
+
+// The gull is `past` its target by this much, which goes from minus `range` to plus `range`.
+pub data Flight { target: Vec2, heading: Vec2, past: F32, range: F32 }
+
+pub fn Flight.at(self) -> Vec2 { @target + @heading * @past }
+
+pub type Gull { pub readonly flight: Flight? = none, quiet_for: F32 = 0, dice: Dice }
+
+pub fn Gull.new(seed: u16) -> Gull { Gull { dice: Dice(seed) } }
+
+pub fn Gull.step(edit self, edit beach: Beach, view: Camera2d, seconds: F32) {
+  @quiet_for = if beach.gatherings.is_empty() { @quiet_for + seconds } else { 0 }
+  if @flight is none and @quiet_for > quiet_seconds { @flight = @plan_flight(view) }
+
+  edit flight = @flight else return
+  was_short = flight.past < 0
+  flight.past += speed * seconds
+  beach.startle(flight.at(), scare_radius)
+  if was_short and flight.past >= 0 {
+    _ = beach.drop(@dice.between(30, 59).to_int_clamped(30, 58), flight.target, view)
+  }
+
+  if flight.past > flight.range { @flight = none }
+}
+
+// It aims near the middle of the view, and starts and ends out of sight.
+fn Gull.plan_flight(edit self, view: Camera2d) -> Flight {
+  aim = vec2(@dice.between(0.2, 0.8), @dice.between(0.35, 0.75))
+  range = view.size.length() * 0.8 + scare_radius
+  Flight { target: view.top_left + view.size * aim, heading: @dice.heading(), past: -range, range }
+}

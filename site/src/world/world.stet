@@ -1,0 +1,28 @@
+// The beach and its gull, as the page plays them. `view` is the part that the player can see.
+import shading { Camera2d, Vec2, vec2 }
+import ../rules/fit { Millimeters }
+import ./beach { Beach }
+import ./crowd { Crowd }
+import ./gull { Gull }
+
+const first_crabs = 2400
+
+pub type World { pub readonly beach: Beach, pub readonly gull: Gull }
+
+// A shell fell a few seconds ago, so the first screen already has a line on it.
+pub fn World.new(view: Camera2d) -> World {
+  var beach = Beach(Crowd.scattered(first_crabs, 1))
+  _ = beach.drop(54, view.top_left + view.size * vec2(0.3, 0.52), view)
+  beach.advance(9)
+  World { beach, gull: Gull(2) }
+}
+
+// Shoos a waiting crab, or else drops a shell. Returns false if there's no room for another.
+pub fn World.touch(edit self, place: Vec2, size: Millimeters, view: Camera2d) -> Bool {
+  @beach.shoo(place) or @beach.drop(size, place, view)
+}
+
+pub fn World.advance(edit self, seconds: F32, view: Camera2d) {
+  @gull.step(edit @beach, view, seconds)
+  @beach.advance(seconds)
+}
