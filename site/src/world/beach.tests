@@ -82,3 +82,24 @@ test "the thud of a shell makes the crabs nearby duck, and then they come out ag
   beach.advance(2)
   expect beach.crowd.walkers.all(walker => walker.tucked == 0)
 }
+
+test "gift after gift in one patch each house a long line, and the patch keeps its crabs" {
+  set_time_limit(4m)
+  var beach = Beach(Crowd.scattered(2400, 1))
+  at_first = crabs_in_patch(beach)
+  for k in 0..12 {
+    moves_before = beach.moves
+    expect beach.drop(50, vec2(2000 + F32(k * 373 % 800), 650 + F32(k * 191 % 400)), whole_beach)
+    for _ in 0..40 {
+      if not beach.gatherings.is_empty() { beach.advance(1) }
+    }
+
+    expect beach.gatherings.is_empty() and beach.moves - moves_before >= 9
+  }
+
+  expect crabs_in_patch(beach) > at_first * 3 / 4
+}
+
+fn crabs_in_patch(beach: Beach) -> Int {
+  beach.crowd.walkers.count(walker => 1700 < walker.at.x < 3100 and walker.at.y < 1200)
+}

@@ -53,7 +53,7 @@ pub fn Crowd.add_crab(
   facing: Vec2,
 ) -> CrabId? {
   id = try @colony.add_crab(size, home)
-  @walkers.push(Walker { at, facing, size: F32(size) })
+  @walkers.push(Walker { at, haunt: at, facing, size: F32(size) })
   id
 }
 

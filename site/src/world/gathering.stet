@@ -11,9 +11,9 @@ const call_seconds = 0.3
 const inspection_seconds = 0.8
 
 // Crabs that could take the shell are wary, and hold back for up to this long while a line forms.
-const wary_seconds = 16
+const wary_seconds = 12
 
-// On average, a crab gives up after waiting this long.
+// Once those have had their chance, a crab gives up after this much longer, on average.
 const patience_seconds = 150
 
 // A shell that nobody has taken for this long starts to sink, and is gone a little later.
@@ -122,7 +122,7 @@ fn Gathering.call(edit self, edit crowd: Crowd) {
   }
 
   var drawn = scent.nearest(crowd, :too_large)
-  if drawn is none and (@visitors.is_empty() or @idle > wary_seconds) {
+  if drawn is none and (@visitors.size <= 1 or @idle > wary_seconds) {
     drawn = scent.nearest(crowd, :better)
   }
 
@@ -144,9 +144,10 @@ fn Gathering.receive_visitors(edit self, edit crowd: Crowd, seconds: F32) {
 }
 
 fn Gathering.keep_line(self, edit crowd: Crowd, seconds: F32) {
+  is_dragging_on = @idle > wary_seconds and crowd.colony.next_mover(@vacancy) is none
   for place in @places(crowd) {
     crowd.walkers[place.crab].stand_at(@track.spot(place.along), seconds)
-    if not @is_rushing and crowd.dice.chance(seconds / patience_seconds) {
+    if is_dragging_on and crowd.dice.chance(seconds / patience_seconds) {
       crowd.send_away(place.crab)
     }
   }

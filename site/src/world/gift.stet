@@ -80,7 +80,7 @@ fn Strand.pull(edit self, edit stitches: List<Stitch>, walker: Walker) {
   stitches[@last].to = to
   Stitch { from, width, run, .. } = stitches[@last]
   length = (to - from).length()
-  has_turned = (to - from).dot(walker.facing) < length * 0.997
+  has_turned = (to - from).dot(walker.facing) < length * 0.999
   if length < (if has_turned { shortest_stitch } else { longest_stitch }) { return }
   @last = stitches.size
   stitches.push(Stitch { from: to, to, width, run: run + length })

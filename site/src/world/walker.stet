@@ -7,6 +7,9 @@ import ./track { Spot }
 // How fast a crab can turn, in radians a second.
 const turn_rate = 7
 
+// A crab that has strayed this far from its haunt drifts back, or a busy patch would empty out.
+const haunt_radius = 280
+
 pub const leap_seconds = 0.3
 
 // How long a crab shows off its new shell.
@@ -27,6 +30,7 @@ pub type Errand =
 // again.
 pub data Walker {
   at: Vec2,
+  haunt: Vec2,
   facing: Vec2,
   size: F32,
   errand: Errand = :strolling,
@@ -65,11 +69,11 @@ pub fn Walker.leap_to(edit self, shell: Spot) {
   (@errand, @at, @facing) = (:leaping(@at, 0), shell.at, shell.facing)
 }
 
-// It leaves by either side of the line, unless one of them leads to the sea.
+// It leaves by either side of the line, and dawdles if there isn't much sand on that side.
 fn Walker.start_parade(edit self, edit dice: Dice) {
   (@errand, @pace) = (:parading(0), dice.between(0.09, 0.24) + @size * 0.0015)
   @veer = if dice.chance(0.5) { 1 } else { -1 }
-  if not shore.is_on_sand(@at + @facing.rotate(direction(@veer * 1.2)) * 280) { @veer = -@veer }
+  if not shore.is_on_sand(@at + @facing.rotate(direction(@veer * 1.2)) * 280) { @pace *= 0.25 }
 }
 
 // The crab peels away from the line, swings gently back, and ends with a twirl. That's what gives
@@ -95,7 +99,8 @@ fn Walker.change_mind(edit self, edit dice: Dice) {
     (@pace, @veer) = (dice.between(0.3, 0.4), dice.between(-0.45, 0.45))
   } else {
     @pace = if dice.chance(0.5) { 0 } else { dice.between(0.08, 0.22) }
-    @veer = dice.between(-0.7, 0.7)
+    has_strayed = (@haunt - @at).length() > haunt_radius
+    @veer = if has_strayed { @angle_to(@haunt - @at) / @whim } else { dice.between(-0.7, 0.7) }
   }
 }
 
