@@ -39,3 +39,24 @@ canvas { position: fixed; inset: 0; width: 100%; height: 100%; touch-action: non
 .ledger svg { flex: none; width: 0.8rem; height: 0.8rem; }
 
 .caption { bottom: 7.2rem; left: 50%; translate: -50%; width: max-content; max-width: 90vw; margin: 0; padding: 0.3rem 0.9rem; font-size: 0.85rem; pointer-events: none; }
+
+.controls { bottom: 1rem; left: 1rem; display: flex; gap: 0.15rem; padding: 0.25rem; }
+.controls button[aria-pressed="true"] { background: var(--primary); color: var(--primary-foreground); }
+.toasts { --toasts-inset: auto 1rem 10rem auto; }
+
+@media (max-width: 760px) {
+  .title { top: 0.5rem; left: 0.5rem; width: 6.6rem; padding: 0.6rem 0.7rem; }
+  .title h1 { font-size: 1.05rem; line-height: 1.1; }
+  .title p { font-size: 0.7rem; }
+  .title span { display: none; }
+  .ledger { top: 0.5rem; right: 0.5rem; max-width: calc(100vw - 8.1rem); }
+  .tray { bottom: 0.5rem; }
+  .tray button { width: min(4.1rem, 17.5vw); }
+  .controls { bottom: 6.7rem; left: 0.5rem; }
+  .zoom { bottom: 6.5rem; right: 0; }
+  .caption { bottom: 10rem; }
+}
+
+@media (max-width: 760px), (max-height: 480px) {
+  .ledger li:nth-child(n + 3) { display: none; }
+}

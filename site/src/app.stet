@@ -1,19 +1,24 @@
 // The page: the beach, and the panels that lie over it.
 import widgets/toasts
+import ./controls { Controls }
 import ./ledger { Ledger }
 import ./stage { Stage }
 import ./tray { Tray }
 
 view Page() {
-  <main class="light">
+  <main class="light" on.keydown={controls.press(event)}>
     <Stage/>
     <header class="panel title">
       <h1>"The Shell Exchange"</h1>
-      <p>"Pick a shell and tap the sand. Crabs line up by size, then all move house at once."</p>
+      <p>
+        "Pick a shell and tap the sand. "
+        <span>"Crabs line up by size, then all move house at once."</span>
+      </p>
     </header>
     <Ledger/>
     if stage.crab_caption is some(caption) { <p class="panel caption">{caption}</p> }
     <Tray/>
+    <Controls/>
     <toasts.ToastList/>
     if stage.has_gpu == false {
       <p class="panel no-gpu" role="alert">"This beach needs a browser that has WebGPU."</p>

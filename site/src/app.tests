@@ -1,5 +1,6 @@
 import shading { Vec2, vec2 }
-import test_tabs { TestColor, css, open_tab }
+import test_tabs { TestColor, css, open_tab, wait }
+import ./world/summary { Summary }
 import ./visit { Visit }
 import ./world/shore
 
@@ -80,4 +81,44 @@ test "one shell in the tray is chosen at a time" {
   expect tab.texts(css(".tray [aria-pressed=true] small")) == ["50 mm"]
   tab.click("Tiny")
   expect tab.texts(css(".tray [aria-pressed=true] small")) == ["20 mm"]
+}
+
+test "the keys choose a shell and open the help" {
+  tab = open_tab("/")
+  tab.press("5")
+  expect tab.texts(css(".tray [aria-pressed=true] small")) == ["60 mm"]
+  tab.press("?")
+  expect tab.is_visible("Back to the beach")
+  tab.click("Back to the beach")
+  expect not tab.is_visible("Back to the beach")
+}
+
+test "a pause stops the beach, and fast forward runs it at three times the speed" {
+  set_time_limit(3m)
+  var visit = Visit()
+  visit.run(1)
+  visit.tab.click("Pause")
+  before = visit.tab.texts(css(".ledger"))
+  wait(20s)
+  expect visit.tab.texts(css(".ledger")) == before
+
+  visit.tab.press("p")
+  visit.tab.click("Fast forward")
+  wait(7s)
+  for _ in 0..70 { visit.twin.advance(F32(0.1) * 3, visit.view) }
+  expect visit.twin.beach.moves > 0
+  expect visit.tab.texts(css(".ledger small")) == [Summary.of(visit.twin.beach).entries[0].news]
+}
+
+test "the panels fit a phone or a tablet without overlapping" {
+  set_time_limit(3m)
+  tab = open_tab("/")
+  for width in [360, 768] {
+    tab.resize(width, 740)
+    boxes = tab.bounding_boxes(css(".title, .ledger, .tray, .controls, .zoom button"))
+    for rank, box in boxes {
+      expect box.x >= 0 and box.x + box.width <= F64(width)
+      expect not boxes[..rank].any(other => other.overlaps(box))
+    }
+  }
 }

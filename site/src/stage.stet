@@ -7,6 +7,7 @@ import extra/gestures
 import extra/zoomable/buttons
 import widgets/toasts
 import ./camera { Camera }
+import ./controls
 import ./draw/scene
 import ./rules/colony { CrabId, VacancyId }
 import ./world/caption
@@ -60,7 +61,7 @@ task play {
     if @has_gpu != true { continue }
     fit_to_window(canvas)
     for place in replace(edit @taps, []) { touch(edit world, place) }
-    world.advance(seconds, @camera.shown())
+    world.advance(seconds * controls.speed, @camera.shown())
     report_on(world.beach)
     scene.draw(canvas, world, @camera.shown(), @featured)
   }

@@ -12,6 +12,8 @@ pub table Choice | label: Str | size: Millimeters {
 
 pub var chosen = Choice.large
 
+pub fn choose(choice: Choice) { @chosen = choice }
+
 pub view Tray() {
   <div class="panel tray" role="group" aria-label="Shell to drop">
     for choice in Choice.all {
@@ -19,7 +21,7 @@ pub view Tray() {
         class="plain"
         aria-label={choice.label}
         aria-pressed={choice == @chosen}
-        on.click={@chosen = choice}
+        on.click={choose(choice)}
       >
         <span class="picture" style.font-size="{choice.size}px"><Icon name={icons.shell}/></span>
         {choice.label}
