@@ -3,9 +3,10 @@ import icons { Drawing, Icon }
 import widgets/dialog
 import widgets/shortcuts { Command }
 import widgets/tooltips
+import ./chimes
 import ./tray { Choice }
 
-type Action = choose(Choice) | pause | hurry | help
+type Action = choose(Choice) | pause | hurry | sound | help
 
 var is_paused = false
 var is_hurrying = false
@@ -23,38 +24,42 @@ live commands = Choice.all.map(choice => Command {
   + [
     Command { id: Action.pause, label: "Pause", keys: "p" },
     Command { id: Action.hurry, label: "Fast forward", keys: "f" },
+    Command { id: Action.sound, label: "Sound", keys: "s" },
     Command { id: Action.help, label: "Help", keys: "?" },
   ]
 
 pub fn press(event: KeyEvent) {
-  pressed = @listener.press(event, @commands) else return
-  match pressed {
+  if @listener.press(event, @commands) is some(wanted) { perform(wanted) }
+}
+
+fn perform(wanted: Action) {
+  match wanted {
     :choose(choice) => tray.choose(choice)
     :pause => @is_paused = not @is_paused
     :hurry => @is_hurrying = not @is_hurrying
+    :sound => chimes.toggle()
     :help => @shows_help = true
   }
 }
 
 pub view Controls() {
   <div class="panel controls">
-    <Switch label="Pause" icon={icons.pause} is_on={edit @is_paused}/>
-    <Switch label="Fast forward" icon={icons.fast_forward} is_on={edit @is_hurrying}/>
-    <button class="ghost icon" aria-label="Help" data-tip="Help" on.click={@shows_help = true}>
-      <Icon name={icons.info}/>
-    </button>
+    <Tool label="Pause" icon={icons.pause} does={:pause} is_on={@is_paused}/>
+    <Tool label="Fast forward" icon={icons.fast_forward} does={:hurry} is_on={@is_hurrying}/>
+    <Tool label="Sound" icon={icons.music} does={:sound} is_on={chimes.is_on}/>
+    <Tool label="Help" icon={icons.info} does={:help}/>
   </div>
   <tooltips.Tooltips/>
   if @shows_help { <Help on.close={@shows_help = false}/> }
 }
 
-view Switch(label: Str, icon: Drawing, edit is_on: Bool) {
+view Tool(label: Str, icon: Drawing, does: Action, is_on: Bool? = none) {
   <button
     class="ghost icon"
     aria-label={label}
     data-tip={label}
-    aria-pressed={@is_on}
-    on.click={@is_on = not @is_on}
+    aria-pressed={is_on}
+    on.click={perform(does)}
   >
     <Icon name={icon}/>
   </button>

@@ -7,6 +7,7 @@ import extra/gestures
 import extra/zoomable/buttons
 import widgets/toasts
 import ./camera { Camera }
+import ./chimes
 import ./controls
 import ./draw/scene
 import ./rules/colony { CrabId, VacancyId }
@@ -68,6 +69,10 @@ task play {
 }
 
 fn report_on(beach: Beach) {
+  if beach.moves > @latest.moves and beach.last_mover is some(id) {
+    chimes.ring(beach.crowd.colony.crabs[id].size)
+  }
+
   fresh = Summary.of(beach)
   if fresh != @latest { @latest = fresh }
   if not @latest.entries.any(entry => @featured == entry.id) { @featured = none }

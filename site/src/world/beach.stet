@@ -1,5 +1,6 @@
 // The crabs, and the shells that have been dropped among them.
 import shading { Camera2d, Vec2 }
+import ../rules/colony { CrabId }
 import ../rules/fit { Millimeters }
 import ./crowd { Crowd }
 import ./gathering { Gathering }
@@ -19,6 +20,7 @@ pub type Beach {
   pub readonly gifts_given: Size = 0,
   pub readonly moves: Size = 0,
   pub readonly longest_chain: Size = 0,
+  pub readonly last_mover: CrabId? = none,
   pub readonly time: F64 = 0,
 }
 
@@ -75,6 +77,7 @@ fn Beach.step_gatherings(edit self, seconds: F32) {
       else panic("a gift outlasts its gathering")
     @gifts[rank].tie(mover, @crowd.walkers[mover], gathering.spot().at)
     @moves += 1
+    @last_mover = mover
     @longest_chain = max(@longest_chain, @gifts[rank].knots.size)
   }
 
