@@ -15,6 +15,7 @@ import ./rings
 import ./rocks
 import ./threads
 import ./sand
+import ./scenery
 import ./sea
 import ./shadows
 import ./sprites { Sprites }
@@ -36,6 +37,12 @@ pub fn draw(canvas: HTMLCanvasElement, world: World, camera: Camera2d, featured:
 
 fn draw_shore(edit pass: RenderPass, light: Light) {
   pass.fill(pixel => sand.color_at(pixel.position_2d(), light))
+  pass.draw_quads(
+    Buffer.of(scenery.props),
+    :premultiplied,
+    prop => prop.quad(),
+    (pixel, prop) => prop.color_at(pixel.position_2d(), light),
+  )
   pass.draw_quads(
     Buffer.of([sea.quad]),
     :premultiplied,
