@@ -15,6 +15,7 @@ canvas { position: fixed; inset: 0; width: 100%; height: 100%; touch-action: non
 
 .no-gpu { top: 45%; left: 50%; translate: -50% -50%; }
 .zoom { position: fixed; right: 0.5rem; bottom: 0.5rem; }
+.zoom button { background: rgb(255 252 245 / 0.93); box-shadow: 0 2px 8px rgb(50 35 20 / 0.22); }
 
 .tray { bottom: 1rem; left: 50%; translate: -50%; display: flex; gap: 0.15rem; padding: 0.35rem; }
 .tray button { display: grid; justify-items: center; gap: 0; width: 4.1rem; padding: 0.2rem 0; border-radius: 12px; font-size: 0.85rem; line-height: 1.2; }

@@ -40,7 +40,7 @@ test "the first screen has the sea, the sand, a rock, an empty shell and a line 
   set_time_limit(3m)
   var visit = Visit()
   visit.look()
-  expect is_sea(visit.color_at(vec2(2400, 220)))
+  expect is_sea(visit.color_at(vec2(2400, 275)))
   expect is_sand(visit.color_at(bare_place(visit)))
   expect is_gray(visit.color_at(shore.rocks[11].at))
   expect is_dark(opening_color(visit, 0))
@@ -51,11 +51,11 @@ test "the first screen has the sea, the sand, a rock, an empty shell and a line 
   expect visit.tab.texts(css(".ledger li")) == ["54 mm shell {line.size} in line"]
 
   large = beach.crowd.walkers.filter(walker => walker.size > 45 and walker.errand is :strolling)
-  heads = large
-    .map(walker => walker.at + walker.facing * walker.size * 0.53)
-    .filter(head => visit.shows(head))
-  expect heads.size >= 2
-  for head in heads { expect is_crab(visit.color_at(head)) }
+  claws = large
+    .map(walker => walker.at + vec2(0.68, -0.26).rotate(walker.facing) * walker.size)
+    .filter(claw => visit.shows(claw))
+  expect claws.size >= 2
+  for claw in claws { expect is_crab(visit.color_at(claw)) }
 }
 
 test "a click drops the chosen shell there, in a ring of the next color" {

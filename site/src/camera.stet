@@ -8,8 +8,8 @@ import ./world/shore
 const opening_scale = 0.9
 const closest_scale = 4.0
 
-// The first view has its top this far down, so that it shows a strip of the sea.
-const opening_top = 210.0
+// The sea takes up this much of the first view.
+const opening_sea = 0.26
 
 // `width` and `height` are the window's, in CSS pixels.
 pub type Camera { pub readonly width: F64, pub readonly height: F64, zoom: Zoom = Zoom.new() }
@@ -19,7 +19,7 @@ pub fn Camera.new(width: F64, height: F64) -> Camera {
 
   // A small window stands farther back, so that a whole line of crabs still fits.
   scale = min(opening_scale, min(camera.width, camera.height) / 800)
-  middle = opening_top + camera.height / scale / 2
+  middle = F64(shore.tide_line(shore.width / 2)) + camera.height / scale * (0.5 - opening_sea)
   camera.zoom = Zoom.new(scale / camera.farthest_scale(), 0.5, middle / shore.height)
   camera.resize(width, height)
   camera

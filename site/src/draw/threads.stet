@@ -21,7 +21,7 @@ pub fn color_at(at: Vec2, stitch: Stitch, dye: Rgb, strength: F32, light: Light)
   span = stitch.to - stitch.from
   forward = span.normalize() else vec2(1, 0)
   (along, across) = ((at - stitch.from).dot(forward), (at - stitch.from).cross(forward))
-  radius = max(stitch.width, light.pixel * 1.3) / 2
+  radius = max(stitch.width, light.pixel * 2) / 2
   run = stitch.run + along
 
   twist = sin((run + across * 1.6) * 1.7 / radius) * smoothstep(radius, radius * 0.3, light.pixel)

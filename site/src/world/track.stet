@@ -28,9 +28,12 @@ pub fn Track.plan(start: Vec2, length: F32, others: [Track], view: Camera2d) -> 
 
 fn awkwardness(at: Vec2, taken: [Vec2], view: Camera2d) -> Int {
   in_view = (at - view.top_left) / view.size
-  if shore.nearest_sand(at, clearance) != at { return 20 }
-  if taken.any(other => (other - at).length() < clearance * 2.5) { return 8 }
-  if 0.12 < in_view.x < 0.88 and 0.12 < in_view.y < 0.8 { 0 } else { 1 }
+  if shore.nearest_sand(at, clearance) != at { return 40 }
+  if taken.any(other => (other - at).length() < clearance * 2.5) { return 16 }
+  if not (0.12 < in_view.x < 0.88 and 0.12 < in_view.y < 0.75) { return 2 }
+
+  // Near the water, the crabs would have no room to parade afterward.
+  if at.y < shore.tide_line(at.x) + 230 { 1 } else { 0 }
 }
 
 pub fn Track.spot(self, distance: F32) -> Spot {

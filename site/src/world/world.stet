@@ -12,7 +12,7 @@ pub type World { pub readonly beach: Beach, pub readonly gull: Gull }
 // A shell fell a few seconds ago, so the first screen already has a line on it.
 pub fn World.new(view: Camera2d) -> World {
   var beach = Beach(Crowd.scattered(first_crabs, 1))
-  _ = beach.drop(54, view.top_left + view.size * vec2(0.3, 0.52), view)
+  _ = beach.drop(54, view.top_left + view.size * vec2(0.28, 0.56), view)
   beach.advance(9)
   World { beach, gull: Gull(2) }
 }
