@@ -1,7 +1,8 @@
 import shading { Vec2, vec2 }
 import test_tabs { TestColor, css, open_tab, wait }
 import ./world/summary { Summary }
-import ./visit { Visit }
+import ./visit { Visit, canvas }
+import ./world/beach { Beach }
 import ./world/shore
 
 with test_tabs
@@ -18,6 +19,8 @@ fn is_dark(color: TestColor) -> Bool { max(color.r, max(color.g, color.b)) < 110
 // Granite is a little warm in the morning sun, but less so than sand is, even in shadow.
 fn is_gray(color: TestColor) -> Bool { (color.r - color.b).abs() < 30 and color.r < 200 }
 
+fn is_pink(color: TestColor) -> Bool { color.r > color.g + 25 and color.b > color.g }
+fn is_flesh(color: TestColor) -> Bool { color.r > color.g + 45 and 150 < color.b < color.g }
 fn is_blue(color: TestColor) -> Bool { color.b > 190 and color.r < 110 }
 
 // The middle of the opening of a gathering's shell.
@@ -27,21 +30,13 @@ fn opening_color(visit: Visit, rank: Size) -> TestColor {
   visit.color_at(gathering.spot().at + gathering.spot().facing * size * 0.36)
 }
 
-// A place near the bottom of the view, with no crab or shadow on it.
-fn bare_place(visit: Visit) -> Vec2 {
-  walkers = visit.twin.beach.crowd.walkers
-  List
-      .filled_by(100, k => vec2(1900 + F32(k) * 10, 980))
-      .first_where(at => walkers.all(walker => (walker.at - at).length() > walker.size * 2))
-    else panic("the sand is covered")
-}
-
 test "the first screen has the sea, the sand, a rock, an empty shell and a line of crabs" {
   set_time_limit(3m)
   var visit = Visit()
   visit.look()
   expect is_sea(visit.color_at(vec2(2400, 275)))
-  expect is_sand(visit.color_at(bare_place(visit)))
+  bare = uncovered(visit, List.filled_by(100, k => vec2(1900 + F32(k) * 10, 980)))
+  expect is_sand(visit.color_at(bare[0]))
   expect is_gray(visit.color_at(shore.rocks[11].at))
   expect is_dark(opening_color(visit, 0))
 
@@ -56,6 +51,17 @@ test "the first screen has the sea, the sand, a rock, an empty shell and a line 
     .filter(claw => visit.shows(claw))
   expect claws.size >= 2
   for claw in claws { expect is_crab(visit.color_at(claw)) }
+
+  // Every ninth shell is slate blue.
+  var blue_shells = 0
+  for id, crab in beach.crowd.colony.crabs {
+    at = beach.crowd.walkers[id].at
+    if crab.home.id % 9 != 2 or crab.size < 30 or not visit.shows(at) { continue }
+    expect visit.color_at(at).b > visit.color_at(at).r
+    blue_shells += 1
+  }
+
+  expect blue_shells > 0
 }
 
 test "a click drops the chosen shell there, in a ring of the next color" {
@@ -69,6 +75,119 @@ test "a click drops the chosen shell there, in a ring of the next color" {
   expect is_blue(visit.color_at(vec2(2600, 640 - 42)))
   expect visit.tab.texts(css(".ledger dd")) == ["2,400", "2", "0", "0"]
   expect visit.tab.texts(css(".ledger li"))[0] == "40 mm shell Nobody in line yet"
+}
+
+test "a waiting crab is on its mat, and leaves when it's clicked" {
+  set_time_limit(3m)
+  var visit = Visit()
+  visit.run(1)
+  visit.run_until(world => is_settled(world.beach))
+  visit.tab.click("Pause")
+  visit.look_while_paused()
+
+  gathering = visit.twin.beach.gatherings[0]
+  line = gathering.places(visit.twin.beach.crowd)
+  third = visit.twin.beach.crowd.walkers[line[2].crab]
+  crab = visit.twin.beach.crowd.colony.crabs[line[2].crab]
+  expect is_pink(visit.color_at(third.at + vec2(-0.35, 0.7).rotate(third.facing) * third.size))
+
+  visit.point_at(third.at)
+  wait(100ms)
+  expect visit.tab.texts(css(".caption"))
+    == ["{crab.size} mm crab in a shell of {crab.home.size} mm: number 3 in line. Click to shoo it"]
+
+  visit.click(third.at, 50)
+  wait(100ms)
+  expect visit.tab.texts(css(".ledger li")) == ["54 mm shell {line.size - 1} in line"]
+}
+
+// Whether every crab in the first line has reached its place.
+fn is_settled(beach: Beach) -> Bool {
+  gathering = beach.gatherings[0]
+  gathering.places(beach.crowd).all(
+    place => (beach.crowd.walkers[place.crab].at - gathering.track.spot(place.along).at).length()
+      < 1
+  )
+}
+
+test "a rush shows a bare crab between two shells, and leaves knots and a thread" {
+  set_time_limit(4m)
+  var visit = Visit()
+  visit.run_until(world => world.beach.moves == 1)
+  visit.look()
+  leaper = visit.twin.beach.crowd.walkers[visit.twin.beach.last_mover else panic("one moved")]
+  :leaping(from, progress) = leaper.errand else panic("the mover is in the air")
+  tail = vec2(-0.27, 0.36).rotate(leaper.facing) * leaper.size
+  expect is_flesh(visit.color_at(from.mix(leaper.at, progress) + tail))
+
+  visit.run(150)
+  visit.look()
+  gift = visit.twin.beach.gifts[0]
+  eyes = uncovered(visit, gift.knots.filter(knot => knot.size > 25).map(knot => knot.at))
+  expect eyes.size >= 2
+  for at in eyes { expect visit.color_at(at).b > 235 }
+  thread = uncovered(
+    visit,
+    gift.stitches.filter(stitch => stitch.width > 3).map(stitch => stitch.to),
+  ).filter(at => gift.knots.all(knot => (knot.at - at).length() > 20))
+  for k in 0..10 { expect is_pink(visit.color_at(thread[thread.size * k / 10])) }
+
+  (housed, meters) = (gift.knots.size, (F64(gift.reach) / 1000).to_fixed(1))
+  expect housed >= 10
+  expect visit.tab.texts(css(".ledger dd")) == ["2,401", "1", "{housed}", "{housed}"]
+  expect visit.tab.texts(css(".ledger li")) == ["54 mm shell {housed} housed, reaching {meters} m"]
+  expect visit.tab.attribute(css(".ledger circle"), "fill") == "rgb(232 38 122)"
+}
+
+// The places that are in view, with no crab or shadow on them.
+fn uncovered(visit: Visit, places: [Vec2]) -> List<Vec2> {
+  walkers = visit.twin.beach.crowd.walkers
+  places.filter(
+    at => visit.shows(at) and walkers.all(walker => (walker.at - at).length() > walker.size * 1.5)
+  )
+}
+
+test "a gull's shadow crosses a quiet beach, and it leaves a shell" {
+  set_time_limit(4m)
+  var visit = Visit()
+  visit.run_until(world => world.gull.flight is some(flight) and flight.past > -170)
+  visit.look()
+  flight = visit.twin.gull.flight else panic("the gull is flying")
+  body =
+    uncovered(visit, List.filled_by(20, k => flight.at() + flight.heading * (F32(k) * 10 - 100)))
+  expect visit.color_at(body[0]).r < 205
+  visit.run(5)
+  expect visit.tab.texts(css(".ledger dd"))[1] == "2"
+}
+
+test "a drag moves the view and drops nothing, and picking a gift brings it to the middle" {
+  set_time_limit(3m)
+  var visit = Visit()
+  visit.tab.point_at(canvas, 700, 500)
+  visit.tab.pointer_down()
+  visit.tab.point_at(canvas, 700, 100)
+  visit.tab.pointer_up()
+  visit.view.top_left += vec2(0, 500)
+  visit.look()
+  expect is_gray(visit.color_at(shore.rocks[11].at))
+  expect visit.tab.texts(css(".ledger dd"))[1] == "1"
+
+  visit.tab.click(css(".ledger button"))
+  visit.view.top_left = visit.twin.beach.gifts[0].origin - visit.view.size / 2
+  visit.look()
+  expect is_dark(opening_color(visit, 0))
+}
+
+test "the beach comes back as it was after the GPU is lost" {
+  set_time_limit(3m)
+  var visit = Visit()
+  visit.click(vec2(2600, 640), 50)
+  visit.run(7)
+  visit.tab.click("Pause")
+  visit.tab.lose_gpu()
+  wait(10s)
+  visit.look_while_paused()
+  expect is_dark(opening_color(visit, 1))
 }
 
 test "a browser with no GPU is told what it needs" {

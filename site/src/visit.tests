@@ -47,6 +47,12 @@ pub fn Visit.look(edit self) {
   @tab.set_gpu_drawing(false)
 }
 
+pub fn Visit.look_while_paused(self) {
+  @tab.set_gpu_drawing(true)
+  wait(200ms)
+  @tab.set_gpu_drawing(false)
+}
+
 pub fn Visit.shows(self, place: Vec2) -> Bool {
   pixel = @pixel_of(place)
   0 < pixel.x < width and 0 < pixel.y < height
