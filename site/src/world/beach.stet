@@ -1,5 +1,5 @@
 // The crabs, and the shells that have been dropped among them.
-import shading { Camera2d, Vec2 }
+import shading { Camera2d, Vec2, direction, sqrt }
 import ../rules/colony { CrabId }
 import ../rules/fit { Millimeters }
 import ./crowd { Crowd }
@@ -11,6 +11,10 @@ import ./track { Track }
 const most_empty_shells = 16
 const most_threads = 20
 const longest_step = 0.1
+const shell_spacing = 100
+
+// Turning by this much each time spreads places evenly around a point.
+const golden_angle = 2.4
 
 // `gifts` has those whose threads still show, oldest first.
 pub type Beach {
@@ -34,12 +38,24 @@ pub fn Beach.drop(edit self, size: Millimeters, place: Vec2, view: Camera2d) -> 
   // A larger shell draws both more crabs and larger ones.
   line_length = F32(size * size) * 0.24
   others = @gatherings.map(gathering => gathering.track)
-  track = Track.plan(shore.nearest_sand(place, shore.shell_room), line_length, others, view)
+  track = Track.plan(@landing_place(place), line_length, others, view)
   id = @crowd.colony.add_shell(size)
   @gatherings.push(Gathering(id, track))
   @gifts.push(Gift(id, size, Dye.all[@gifts_given % Dye.all.size], track.start))
   @gifts_given += 1
   true
+}
+
+// Spirals out from the aim, so that a shell doesn't land on another empty one.
+fn Beach.landing_place(self, aim: Vec2) -> Vec2 {
+  first = shore.nearest_sand(aim, shore.shell_room)
+  for k in 0..300 {
+    offset = direction(F32(k) * golden_angle) * (sqrt(F32(k)) * shell_spacing / 2)
+    at = shore.nearest_sand(first + offset, shore.shell_room)
+    if @gatherings.all(other => (other.spot().at - at).length() >= shell_spacing) { return at }
+  }
+
+  first
 }
 
 // Chases the crab at this place out of its line. Returns false if no crab is waiting there.

@@ -103,3 +103,39 @@ test "gift after gift in one patch each house a long line, and the patch keeps i
 fn crabs_in_patch(beach: Beach) -> Int {
   beach.crowd.walkers.count(walker => 1700 < walker.at.x < 3100 and walker.at.y < 1200)
 }
+
+test "shells that are aimed at one place land apart, even in a corner" {
+  var beach = Beach(Crowd.scattered(0, 1))
+  aim = each(open_sand, vec2(0, 0))
+  for _ in 0..16 { expect beach.drop(30, aim, whole_beach) }
+  for rank, gift in beach.gifts {
+    expect beach.gifts[..rank].all(other => (other.origin - gift.origin).length() > 99)
+  }
+}
+
+type Play = drop(size: Millimeters, x: i8, y: i8) | shoo(crab: u8) | wait(twentieths: u8)
+
+test "however gifts compete for the same crabs, everyone is strolling in the end" (
+  plays: List<Play>,
+) {
+  set_time_limit(4m)
+  var beach = drop_among([9, 10, 12, 13, 16, 16, 20, 23, 26, 30, 33, 37], 40)
+  for play in plays {
+    match play {
+      :drop(size, x, y) => _ = beach.drop(size, open_sand + vec2(F32(x), F32(y)) * 20, whole_beach)
+      :shoo(crab) => _ = beach.shoo(beach.crowd.walkers[crab % 12].at)
+      :wait(twentieths) => beach.advance(F32(twentieths) / 20)
+    }
+
+    expect beach.gatherings.size == beach.crowd.colony.vacancies.size
+    expect beach.crowd.walkers.all(walker => shore.is_on_sand(walker.at))
+  }
+
+  for _ in 0..60 {
+    if not beach.gatherings.is_empty() { beach.advance(10) }
+  }
+
+  beach.advance(15)
+  expect beach.gatherings.is_empty()
+  expect beach.crowd.walkers.all(walker => walker.errand is :strolling)
+}

@@ -18,7 +18,7 @@ pub fn Gull.new(seed: u16) -> Gull { Gull { dice: Dice(seed) } }
 
 pub fn Gull.step(edit self, edit beach: Beach, view: Camera2d, seconds: F32) {
   @quiet_for = if beach.gatherings.is_empty() { @quiet_for + seconds } else { 0 }
-  if @flight is none and @quiet_for > quiet_seconds { @flight = @plan_flight(view) }
+  if @flight is none and @quiet_for > quiet_seconds { @flight = @plan_flight(beach, view) }
 
   edit flight = @flight else return
   was_short = flight.past < 0
@@ -31,9 +31,18 @@ pub fn Gull.step(edit self, edit beach: Beach, view: Camera2d, seconds: F32) {
   if flight.past > flight.range { @flight = none }
 }
 
-// It aims near the middle of the view, and starts and ends out of sight.
-fn Gull.plan_flight(edit self, view: Camera2d) -> Flight {
-  aim = vec2(@dice.between(0.2, 0.8), @dice.between(0.35, 0.75))
+// It aims for a part of the view that has few knots on it, and starts and ends out of sight.
+fn Gull.plan_flight(edit self, beach: Beach, view: Camera2d) -> Flight {
+  var aims = List<Vec2>()
+  for _ in 0..8 {
+    aims.push(view.top_left + view.size * vec2(@dice.between(0.15, 0.85), @dice.between(0.35, 0.8)))
+  }
+
+  target = aims.min_by(aim => knots_near(aim, beach)) else panic("there are aims")
   range = view.size.length() * 0.8 + scare_radius
-  Flight { target: view.top_left + view.size * aim, heading: @dice.heading(), past: -range, range }
+  Flight { target, heading: @dice.heading(), past: -range, range }
+}
+
+fn knots_near(at: Vec2, beach: Beach) -> Int {
+  beach.gifts.sum(gift => gift.knots.count(knot => (knot.at - at).length() < 350))
 }
