@@ -54,6 +54,10 @@ spec fn has_shell(colony: Colony, shell: Shell) -> Bool {
     or (any _, vacancy in colony.vacancies { vacancy.shell == shell })
 }
 
+spec fn waiters_at(colony: Colony, at: VacancyId) -> [Waiter] {
+  if colony.vacancies.get(at) is some(vacancy) { vacancy.line.waiters } else { [] }
+}
+
 spec fn nobody_moved(before: [Crab], after: [Crab]) -> Bool {
   after.size >= before.size and every id, crab in before { after[id].home == crab.home }
 }
@@ -128,6 +132,13 @@ pub fn Colony.join(edit self, id: CrabId, at: VacancyId) -> Bool {
   require id < @crabs.size
   claim nobody_moved(old @crabs, @crabs)
   claim every other, vacancy in old @vacancies { @vacancies.get(other)?.shell == vacancy.shell }
+  claim result
+    == (old @crabs[id].waiting_at is none
+      and (old @vacancies).get(at) is some(before)
+      and every waiter in before.line.waiters { waiter.size != @crabs[id].size })
+  claim if result {
+    waiters_at(self, at).has(Waiter { crab: id, size: @crabs[id].size })
+  }
 
   edit crab = @crabs[id]
   edit vacancy = @vacancies.get(at) else return false
@@ -142,6 +153,11 @@ pub fn Colony.leave(edit self, id: CrabId) {
   require id < @crabs.size
   claim nobody_moved(old @crabs, @crabs) and @crabs[id].waiting_at is none
   claim every other, vacancy in old @vacancies { @vacancies.get(other)?.shell == vacancy.shell }
+
+  // Everyone else keeps their order.
+  claim if old @crabs[id].waiting_at is some(left) {
+    waiters_at(self, left) == waiters_at(old self, left).filter(waiter => waiter.crab != id)
+  }
 
   at = @crabs[id].waiting_at else return
   if edit @vacancies.get(at) is some(vacancy) { vacancy.line.leave(id) }
@@ -171,6 +187,13 @@ pub fn Colony.swap(edit self, at: VacancyId) -> CrabId? {
 
   // No shell vanishes, and none appears.
   claim every shell: Shell { has_shell(self, shell) == has_shell(old self, shell) }
+
+  // The two shells change places, and the rest of the line stays.
+  claim if result is some(id) {
+    (old @vacancies).get(at)?.shell == @crabs[id].home
+      and @vacancies.get(at)?.shell == (old @crabs)[id].home
+      and waiters_at(self, at) == waiters_at(old self, at).filter(waiter => waiter.crab != id)
+  }
 
   // The mover ends up with a better fit, and no other crab is touched.
   claim @crabs.size == old @crabs.size
