@@ -176,6 +176,12 @@ test "a drag moves the view and drops nothing, and picking a gift brings it to t
   visit.view.top_left = visit.twin.beach.gifts[0].origin - visit.view.size / 2
   visit.look()
   expect is_dark(opening_color(visit, 0))
+
+  expect visit.tab.count(css(".ledger [aria-pressed=true]")) == 1
+  visit.tab.press_in(canvas, "enter")
+  wait(100ms)
+  expect visit.tab.texts(css(".ledger dd"))[1] == "2"
+  expect visit.tab.count(css(".ledger [aria-pressed=true]")) == 0
 }
 
 test "the beach comes back as it was after the GPU is lost" {

@@ -74,8 +74,11 @@ fn report_on(beach: Beach) {
   }
 
   fresh = Summary.of(beach)
+
+  // A new gift ends the featuring of an old one, or its own thread would be faint.
+  is_listed = fresh.entries.any(entry => @featured == entry.id)
+  if fresh.gifts > @latest.gifts or not is_listed { @featured = none }
   if fresh != @latest { @latest = fresh }
-  if not @latest.entries.any(entry => @featured == entry.id) { @featured = none }
   @crab_caption = crab_under_mouse(beach).map(id => caption.describe(beach.crowd.colony, id))
 }
 

@@ -22,8 +22,10 @@ pub fn Light.new(time: F32, pixel: F32) -> Light {
   }
 }
 
-// The crabs get more than their share of the moonlight, so that they can still be watched.
-pub fn Light.on_crabs(self) -> Light { Light { ..self, sky: @sky + rgb(0.3, 0.27, 0.25) * @night } }
+// Living things get more than their share of the moonlight, so that they keep their colors.
+pub fn Light.brightened(self) -> Light {
+  Light { ..self, sky: @sky + rgb(0.3, 0.27, 0.25) * @night }
+}
 
 // How a matte surface looks when it faces along `normal`.
 pub fn Light.shade(self, color: Rgb, normal: Vec3) -> Rgb {

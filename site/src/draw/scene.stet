@@ -41,7 +41,7 @@ fn draw_shore(edit pass: RenderPass, light: Light) {
     Buffer.of(scenery.props),
     :premultiplied,
     prop => prop.quad(),
-    (pixel, prop) => prop.color_at(pixel.position_2d(), light),
+    (pixel, prop) => prop.color_at(pixel.position_2d(), light.brightened()),
   )
   pass.draw_quads(
     Buffer.of([sea.quad]),
@@ -88,7 +88,7 @@ fn draw_crabs(edit pass: RenderPass, sprites: Sprites, light: Light) {
     Buffer.of(sprites.shells),
     :alpha,
     shell => shell.quad(),
-    (pixel, shell) => shell.color_at(pixel.position_2d(), light.on_crabs()),
+    (pixel, shell) => shell.color_at(pixel.position_2d(), light.brightened()),
   )
   draw_bodies(edit pass, sprites.leapers, light)
 }
@@ -98,7 +98,7 @@ fn draw_bodies(edit pass: RenderPass, sprites: [BodySprite], light: Light) {
     Buffer.of(sprites),
     :premultiplied,
     body => body.quad(),
-    (pixel, body) => body.color_at(pixel.position_2d(), light.on_crabs()),
+    (pixel, body) => body.color_at(pixel.position_2d(), light.brightened()),
   )
 }
 

@@ -48,7 +48,7 @@ pub fn Prop.quad(self) -> Quad { Quad.square(@pose.at, @pose.size * 1.2) }
 pub fn Prop.color_at(self, at: Vec2, light: Light) -> Rgba {
   edge = outline(@kind, @pose.local(at))
   shadow = outline(@kind, @pose.local(at - light.shadow_offset(@pose.size * 0.06)))
-  shadowed = paint(transparent, light.sky * 0.3, smoothstep(0.05, -0.03, shadow) * 0.3)
+  shadowed = paint(transparent, light.sun * 0.12, smoothstep(0.05, -0.03, shadow) * 0.3)
   color = light.shade_flat(@color * mix(0.62, 1, smoothstep(0, -0.06, edge)))
   paint(shadowed, color, coverage(edge * @pose.size, light.pixel))
 }
