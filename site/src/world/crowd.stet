@@ -57,10 +57,12 @@ pub fn Crowd.add_crab(
   id
 }
 
+pub fn Crowd.is_full(self) -> Bool { @walkers.size >= most_crabs }
+
 // Has a hatchling dig out of the sand and take the shell, if it's small enough and there's room.
 pub fn Crowd.hatch(edit self, home: VacancyId, spot: Spot) -> CrabId? {
   size = @vacancy(home).shell.size
-  if size > largest_cradle or @walkers.size >= most_crabs { return none }
+  if size > largest_cradle or @is_full() { return none }
   id = try @add_crab(size, home, spot.at - spot.facing * 25, spot.facing)
   @walkers[id].size = 4
   @walkers[id].leap_to(spot)

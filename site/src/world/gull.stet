@@ -17,7 +17,9 @@ pub type Gull { pub readonly flight: Flight? = none, quiet_for: F32 = 0, dice: D
 pub fn Gull.new(seed: u16) -> Gull { Gull { dice: Dice(seed) } }
 
 pub fn Gull.step(edit self, edit beach: Beach, view: Camera2d, seconds: F32) {
-  @quiet_for = if beach.gatherings.is_empty() { @quiet_for + seconds } else { 0 }
+  // Each gift adds a large shell, so a gull that never stopped would jam the beach with giants.
+  is_needed = beach.gatherings.is_empty() and not beach.crowd.is_full()
+  @quiet_for = if is_needed { @quiet_for + seconds } else { 0 }
   if @flight is none and @quiet_for > quiet_seconds { @flight = @plan_flight(beach, view) }
 
   edit flight = @flight else return

@@ -26,3 +26,9 @@ test "no gull comes while there's an empty shell" {
   fly_for(60, edit gull, edit beach)
   expect beach.gifts_given == 1
 }
+
+test "no gull comes to a full beach" {
+  var gull = Gull(1), beach = Beach(Crowd.scattered(3000, 1))
+  fly_for(25, edit gull, edit beach)
+  expect beach.gifts_given == 0
+}
