@@ -139,3 +139,10 @@ test "however gifts compete for the same crabs, everyone is strolling in the end
   expect beach.gatherings.is_empty()
   expect beach.crowd.walkers.all(walker => walker.errand is :strolling)
 }
+
+test "a cascade ends the same way at any frame rate" {
+  rate = each(15, 60, 240)
+  var beach = drop_among([15, 25, 10, 20], 30)
+  for _ in 0..rate * 15 { beach.advance(1 / F32(rate)) }
+  expect homes_of(beach) == [20, 30, 15, 25, 10]
+}
