@@ -73,6 +73,9 @@ test "a click drops the chosen shell there, in a ring of the next color" {
   visit.look()
   expect is_dark(opening_color(visit, 1))
   expect is_blue(visit.color_at(vec2(2600, 640 - 42)))
+
+  // The morning sun is at the top left, so the shell's shadow falls the other way.
+  expect visit.color_at(vec2(2622, 660)).r < visit.color_at(vec2(2573, 615)).r - 15
   expect visit.tab.texts(css(".ledger dd")) == ["2,400", "2", "0", "0"]
   expect visit.tab.texts(css(".ledger li"))[0] == "40 mm shell Nobody in line yet"
 }
