@@ -1,9 +1,9 @@
 import shading { Vec2, vec2 }
 import test_tabs { TestColor, css, open_tab, wait }
-import ./world/summary { Summary }
 import ./visit { Visit, canvas }
 import ./world/beach { Beach }
 import ./world/shore
+import ./world/summary { Summary }
 
 with test_tabs
 
@@ -232,6 +232,9 @@ test "a pause stops the beach, and fast forward runs it at three times the speed
 
   visit.tab.press("p")
   visit.tab.click("Fast forward")
+
+  // Nothing hears the notes, but a fault in playing one would stop the page.
+  visit.tab.click("Sound")
   wait(7s)
   for _ in 0..70 { visit.twin.advance(F32(0.1) * 3, visit.view) }
   expect visit.twin.beach.moves > 0

@@ -11,10 +11,10 @@ import ./chimes
 import ./controls
 import ./draw/scene
 import ./rules/colony { CrabId, VacancyId }
-import ./world/caption
-import ./world/summary { Entry, Summary }
 import ./tray
 import ./world/beach { Beach }
+import ./world/caption
+import ./world/summary { Entry, Summary }
 import ./world/world { World }
 
 var screen: HTMLCanvasElement? = none

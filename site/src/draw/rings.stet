@@ -1,13 +1,13 @@
 // The circles that a gift marks on the sand, in its own color.
 import shading { Quad, Rgb, Rgba, Vec2, abs, fract, saturate, sin, srgb, white }
 import ../rules/colony { VacancyId }
-import ./threads
 import ../world/beach { Beach }
 import ../world/crowd { Crowd }
 import ../world/gathering { Gathering }
 import ../world/gift { Knot }
 import ./light { Light }
 import ./shapes { coverage }
+import ./threads
 
 const ripple_seconds = 0.9
 

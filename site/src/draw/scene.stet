@@ -5,20 +5,20 @@ import graphics { Frame, RenderPass }
 import shading { Camera2d, black, srgb }
 import ../rules/colony { VacancyId }
 import ../world/beach { Beach }
-import ../world/shore
 import ../world/gull { Flight }
+import ../world/shore
 import ../world/world { World }
-import ./shapes { Pose }
 import ./bodies { BodySprite }
 import ./light { Light }
 import ./rings
 import ./rocks
-import ./threads
 import ./sand
 import ./scenery
 import ./sea
 import ./shadows
+import ./shapes { Pose }
 import ./sprites { Sprites }
+import ./threads
 
 // While one gift is featured, the threads of the others are faint.
 pub fn draw(canvas: HTMLCanvasElement, world: World, camera: Camera2d, featured: VacancyId?) {

@@ -3,7 +3,8 @@ import ../rules/colony { Colony, Crab, CrabId }
 
 pub fn describe(colony: Colony, id: CrabId) -> Text {
   crab = colony.crabs[id]
-  "{crab.size} mm crab in a shell of {crab.home.size} mm: {place_in_line(colony, id) else comfort(crab)}"
+  state = place_in_line(colony, id) else comfort(crab)
+  "{crab.size} mm crab in a shell of {crab.home.size} mm: {state}"
 }
 
 fn comfort(crab: Crab) -> Text {
