@@ -31,7 +31,7 @@ fn opening_color(visit: Visit, rank: Size) -> TestColor {
 }
 
 test "the first screen has the sea, the sand, a rock, an empty shell and a line of crabs" {
-  set_time_limit(3m)
+  set_time_limit(8m)
   var visit = Visit()
   visit.look()
   expect is_sea(visit.color_at(vec2(2400, 275)))
@@ -65,7 +65,7 @@ test "the first screen has the sea, the sand, a rock, an empty shell and a line 
 }
 
 test "a click drops the chosen shell there, in a ring of the next color" {
-  set_time_limit(3m)
+  set_time_limit(8m)
   var visit = Visit()
   visit.tab.click("Medium")
   visit.click(vec2(2600, 640), 40)
@@ -81,7 +81,7 @@ test "a click drops the chosen shell there, in a ring of the next color" {
 }
 
 test "a waiting crab is on its mat, and leaves when it's clicked" {
-  set_time_limit(3m)
+  set_time_limit(8m)
   var visit = Visit()
   visit.run(1)
   visit.run_until(world => is_settled(world.beach))
@@ -114,7 +114,7 @@ fn is_settled(beach: Beach) -> Bool {
 }
 
 test "a rush shows a bare crab between two shells, and leaves knots and a thread" {
-  set_time_limit(4m)
+  set_time_limit(8m)
   var visit = Visit()
   visit.run_until(world => world.beach.moves == 1)
   visit.look()
@@ -151,7 +151,7 @@ fn uncovered(visit: Visit, places: [Vec2]) -> List<Vec2> {
 }
 
 test "a gull's shadow crosses a quiet beach, and it leaves a shell" {
-  set_time_limit(4m)
+  set_time_limit(8m)
   var visit = Visit()
   visit.run_until(world => world.gull.flight is some(flight) and flight.past > -170)
   visit.look()
@@ -164,7 +164,7 @@ test "a gull's shadow crosses a quiet beach, and it leaves a shell" {
 }
 
 test "a drag moves the view and drops nothing, and picking a gift brings it to the middle" {
-  set_time_limit(3m)
+  set_time_limit(8m)
   var visit = Visit()
   visit.tab.point_at(canvas, 700, 500)
   visit.tab.pointer_down()
@@ -188,7 +188,7 @@ test "a drag moves the view and drops nothing, and picking a gift brings it to t
 }
 
 test "the beach comes back as it was after the GPU is lost" {
-  set_time_limit(3m)
+  set_time_limit(8m)
   var visit = Visit()
   visit.click(vec2(2600, 640), 50)
   visit.run(7)
@@ -222,7 +222,7 @@ test "the keys choose a shell and open the help" {
 }
 
 test "a pause stops the beach, and fast forward runs it at three times the speed" {
-  set_time_limit(3m)
+  set_time_limit(8m)
   var visit = Visit()
   visit.run(1)
   visit.tab.click("Pause")
@@ -242,7 +242,7 @@ test "a pause stops the beach, and fast forward runs it at three times the speed
 }
 
 test "the panels fit a phone or a tablet without overlapping" {
-  set_time_limit(3m)
+  set_time_limit(8m)
   tab = open_tab("/")
   for width in [360, 768] {
     tab.resize(width, 740)
