@@ -12,7 +12,7 @@ It's written in Stet, and needs a browser that has WebGPU.
 
 - Pick one of five sizes, and tap the sand to drop a shell. A larger shell draws a longer line.
 - Point at a crab to see how its shell fits. Tap one that's waiting to shoo it, and the line closes up.
-- Pick a gift in the list to see its thread alone, with a circle as far out as it reached.
+- Pick a gift in the list to make its thread stand out, with a circle as far out as it reached.
 - Drag to look around, and scroll or pinch to zoom. With the beach focused, the arrows, + and - do that too, and Enter taps the middle.
 - Pause, fast forward, or turn on a note for each move. `?` lists the keys.
 - Or just watch. A gull brings a shell when the beach is quiet. A day lasts five minutes, and the threads glow at night.
@@ -27,7 +27,7 @@ Who lives where and who waits where is kept in a `Colony` (site/src/rules), whic
 - **Every line is ordered from largest to smallest.** When a crab leaves or moves up, the others stay, in the same order.
 - No crab is in two lines, and no crab's shell is more than 4 mm too small or too large.
 
-The rest is **only tested**: which crabs come and when a swap is asked for, that crabs walk to their places and keep to the sand, the threads, the gull, the ledger's figures, and the picture. The order that's proved is the colony's, so on the screen a newcomer takes a moment to reach its place. The page tests run the shaders on a software GPU, and look for the sea, sand, rocks, crabs, shells, a shadow, a line, a leap, a thread and the gull. No test looks for the scenery, or listens to the sound, and the page hasn't been tried on a real GPU.
+The rest is **only tested**: which crabs come and when a swap is asked for, that crabs walk to their places and keep to the sand, the threads, the gull, the ledger's figures, and the picture. The order that's proved is the colony's, so on the screen a newcomer takes a moment to reach its place. The page tests run the shaders on a software GPU, and look for the sea, sand, rocks, crabs, shells, a shadow, a line, a leap, a thread and the gull. No test looks for the plants, starfish or sand dollars, or listens to the sound, and the page hasn't been tried on a real GPU.
 
 ## Where the brief was silent
 
