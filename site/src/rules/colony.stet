@@ -45,6 +45,13 @@ pub type Colony {
         and @crabs[waiter.crab].waiting_at == id
     }
   }
+  // A crab that's marked as waiting stands in that line.
+  claim every id, crab in @crabs {
+    if crab.waiting_at is some(at) {
+      @vacancies.get(at) is some(vacancy)
+        and vacancy.line.waiters.has(Waiter { crab: id, size: crab.size })
+    }
+  }
   claim every crab in @crabs { crab.home.id < @next_shell }
   claim every id, vacancy in @vacancies { id < @next_shell and vacancy.shell.id < @next_shell }
 
@@ -60,6 +67,17 @@ spec fn waiters_at(colony: Colony, at: VacancyId) -> [Waiter] {
 
 spec fn nobody_moved(before: [Crab], after: [Crab]) -> Bool {
   after.size >= before.size and every id, crab in before { after[id].home == crab.home }
+}
+
+// Every other empty shell is as it was, and so is its line.
+spec fn only_vacancy_changed(before: Colony, after: Colony, at: VacancyId) -> Bool {
+  every other: VacancyId {
+    other == at or after.vacancies.get(other) == before.vacancies.get(other)
+  }
+}
+
+spec fn only_crab_changed(before: [Crab], after: [Crab], id: CrabId) -> Bool {
+  after.size == before.size and every other, crab in before { other == id or after[other] == crab }
 }
 
 // In any colony, each line runs from its largest crab to its smallest.
@@ -138,7 +156,14 @@ pub fn Colony.join(edit self, id: CrabId, at: VacancyId) -> Bool {
       and every waiter in before.line.waiters { waiter.size != @crabs[id].size })
   claim if result {
     waiters_at(self, at).has(Waiter { crab: id, size: @crabs[id].size })
+      and @crabs[id] == Crab { ..old @crabs[id], waiting_at: at }
+  } else {
+    identical(self, old self)
   }
+
+  // Nobody loses a place to the newcomer, and nobody else gains one.
+  claim every waiter in waiters_at(old self, at) { waiters_at(self, at).has(waiter) }
+  claim only_crab_changed(old @crabs, @crabs, id) and only_vacancy_changed(old self, self, at)
 
   edit crab = @crabs[id]
   edit vacancy = @vacancies.get(at) else return false
@@ -154,10 +179,15 @@ pub fn Colony.leave(edit self, id: CrabId) {
   claim nobody_moved(old @crabs, @crabs) and @crabs[id].waiting_at is none
   claim every other, vacancy in old @vacancies { @vacancies.get(other)?.shell == vacancy.shell }
 
-  // Everyone else keeps their order.
+  // Everyone else keeps their order, in that line and in the others.
   claim if old @crabs[id].waiting_at is some(left) {
     waiters_at(self, left) == waiters_at(old self, left).filter(waiter => waiter.crab != id)
+      and only_vacancy_changed(old self, self, left)
+  } else {
+    identical(self, old self)
   }
+
+  claim only_crab_changed(old @crabs, @crabs, id) and @crabs[id].size == old @crabs[id].size
 
   at = @crabs[id].waiting_at else return
   if edit @vacancies.get(at) is some(vacancy) { vacancy.line.leave(id) }
@@ -194,6 +224,9 @@ pub fn Colony.swap(edit self, at: VacancyId) -> CrabId? {
       and @vacancies.get(at)?.shell == (old @crabs)[id].home
       and waiters_at(self, at) == waiters_at(old self, at).filter(waiter => waiter.crab != id)
   }
+
+  // The other lines aren't touched.
+  claim only_vacancy_changed(old self, self, at)
 
   // The mover ends up with a better fit, and no other crab is touched.
   claim @crabs.size == old @crabs.size
