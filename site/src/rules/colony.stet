@@ -36,7 +36,7 @@ pub type Colony {
     every b, other in @vacancies { a == b or one.shell.id != other.shell.id }
   }
   // No crab's shell is ever far too tight or far too heavy.
-  claim every crab in @crabs { misfit(crab.size, crab.home.size) <= worst_misfit }
+  claim every crab in @crabs { misfit(crab.size, crab.home.size) <= 4 }
   // A line has the true size of each of its crabs, and none of them is in another line.
   claim every id, vacancy in @vacancies {
     every waiter in vacancy.line.waiters {
@@ -95,8 +95,8 @@ pub fn Colony.new() -> Colony { Colony {} }
 // Adds an empty shell.
 pub fn Colony.add_shell(edit self, size: Millimeters) -> VacancyId {
   claim @vacancies.get(result)?.shell == Shell { id: result, size }
-  claim @crabs == old @crabs
-  claim every id, vacancy in old @vacancies { @vacancies.get(id) == vacancy }
+  claim waiters_at(self, result).is_empty() and not (old @vacancies).has(result)
+  claim @crabs == old @crabs and only_vacancy_changed(old self, self, result)
 
   id = @next_shell
   @next_shell += 1
@@ -108,6 +108,20 @@ pub fn Colony.add_shell(edit self, size: Millimeters) -> VacancyId {
 pub fn Colony.add_crab(edit self, size: Millimeters, at: VacancyId) -> CrabId? {
   claim nobody_moved(old @crabs, @crabs)
   claim every shell: Shell { has_shell(self, shell) == has_shell(old self, shell) }
+  claim (result is not none)
+    == ((old @vacancies).get(at) is some(offer)
+      and offer.line.waiters.is_empty()
+      and size - 4 <= offer.shell.size <= size + 4)
+
+  // The new crab has that shell, and nothing else changes.
+  claim if result is some(id) {
+    id == old @crabs.size
+      and (old @vacancies).get(at) is some(taken)
+      and @crabs == old @crabs + [Crab { size, home: taken.shell }]
+      and only_vacancy_changed(old self, self, at)
+  } else {
+    identical(self, old self)
+  }
 
   vacancy = try @vacancies.get(at)
   if misfit(size, vacancy.shell.size) > worst_misfit { return none }
@@ -119,14 +133,9 @@ pub fn Colony.add_crab(edit self, size: Millimeters, at: VacancyId) -> CrabId? {
 
 // Removes an empty shell, unless a crab is waiting beside it. Nothing else takes a shell away.
 pub fn Colony.bury(edit self, at: VacancyId) -> Bool {
-  claim @crabs == old @crabs
-  claim every id, vacancy in old @vacancies {
-    if id == at and vacancy.line.waiters.is_empty() {
-      result and not @vacancies.has(id)
-    } else {
-      @vacancies.get(id) == vacancy
-    }
-  }
+  claim result == ((old @vacancies).has(at) and waiters_at(old self, at).is_empty())
+  claim if result { not @vacancies.has(at) } else { identical(self, old self) }
+  claim @crabs == old @crabs and only_vacancy_changed(old self, self, at)
 
   vacancy = @vacancies.get(at) else return false
   if not vacancy.line.waiters.is_empty() { return false }
@@ -139,6 +148,12 @@ pub fn Colony.bury(edit self, at: VacancyId) -> Bool {
 pub fn Colony.grow(edit self, id: CrabId) {
   require id < @crabs.size
   claim nobody_moved(old @crabs, @crabs) and identical(@vacancies, old @vacancies)
+  claim only_crab_changed(old @crabs, @crabs, id)
+
+  spec before = old @crabs[id]
+  spec has_room = before.size < min(before.home.size + 4, largest_size)
+  claim @crabs[id].size
+    == before.size + (if has_room and before.waiting_at is none { 1 } else { 0 })
 
   edit crab = @crabs[id]
   if crab.is_cramped() or crab.size == largest_size or crab.waiting_at is not none { return }
