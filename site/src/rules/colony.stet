@@ -20,11 +20,18 @@ pub fn Crab.is_cramped(self) -> Bool { @size - @home.size >= worst_misfit }
 
 pub fn Crab.judge(self, offer: Shell) -> Verdict { fit.judge(@size, @home.size, offer.size) }
 
+// `added` and `buried` are the books that the claims keep of the shells. They're never stored.
 pub type Colony {
   pub readonly crabs: List<Crab> = [],
   pub readonly vacancies: Map<VacancyId, Vacancy> = Map(),
+  pub readonly added: ProofOnly<List<Shell>> = proof_only([]),
+  pub readonly buried: ProofOnly<List<Shell>> = proof_only([]),
   next_shell: Int = 0,
 }
+  // The colony has every shell that was ever added and hasn't been buried, and no others.
+  claim every shell: Shell {
+    has_shell(self, shell) == (@added.has(shell) and not @buried.has(shell))
+  }
   // No shell holds two crabs, and an empty shell holds none and lies in just one place.
   claim every a, one in @crabs {
     every b, other in @crabs { a == b or one.home.id != other.home.id }
@@ -53,7 +60,10 @@ pub type Colony {
     }
   }
   claim every crab in @crabs { crab.home.id < @next_shell }
+  claim every shell in @buried { shell.id < @next_shell }
   claim every id, vacancy in @vacancies { id < @next_shell and vacancy.shell.id < @next_shell }
+  claim every method except [add_shell, bury] { same_shells(old self, self) }
+  claim every method except [swap] { nobody_moved(old @crabs, @crabs) }
 
 // Whether the shell is anywhere in the colony, on a crab's back or empty.
 spec fn has_shell(colony: Colony, shell: Shell) -> Bool {
@@ -61,11 +71,16 @@ spec fn has_shell(colony: Colony, shell: Shell) -> Bool {
     or (any _, vacancy in colony.vacancies { vacancy.shell == shell })
 }
 
+// No shell has come or gone.
+pub spec fn same_shells(before: Colony, after: Colony) -> Bool {
+  after.added == before.added and after.buried == before.buried
+}
+
 spec fn waiters_at(colony: Colony, at: VacancyId) -> [Waiter] {
   if colony.vacancies.get(at) is some(vacancy) { vacancy.line.waiters } else { [] }
 }
 
-spec fn nobody_moved(before: [Crab], after: [Crab]) -> Bool {
+pub spec fn nobody_moved(before: [Crab], after: [Crab]) -> Bool {
   after.size >= before.size and every id, crab in before { after[id].home == crab.home }
 }
 
@@ -97,10 +112,12 @@ pub fn Colony.add_shell(edit self, size: Millimeters) -> VacancyId {
   claim @vacancies.get(result)?.shell == Shell { id: result, size }
   claim waiters_at(self, result).is_empty() and not (old @vacancies).has(result)
   claim @crabs == old @crabs and only_vacancy_changed(old self, self, result)
+  claim @added == old @added + [Shell { id: result, size }] and @buried == old @buried
 
   id = @next_shell
   @next_shell += 1
   @vacancies[id] = Vacancy { shell: Shell { id, size }, line: Line() }
+  @added = proof_only(@added + [Shell { id, size }])
   id
 }
 
@@ -136,9 +153,14 @@ pub fn Colony.bury(edit self, at: VacancyId) -> Bool {
   claim result == ((old @vacancies).has(at) and waiters_at(old self, at).is_empty())
   claim if result { not @vacancies.has(at) } else { identical(self, old self) }
   claim @crabs == old @crabs and only_vacancy_changed(old self, self, at)
+  claim @added == old @added
+  claim if result and (old @vacancies).get(at) is some(sunk) {
+    @buried == old @buried + [sunk.shell]
+  }
 
   vacancy = @vacancies.get(at) else return false
   if not vacancy.line.waiters.is_empty() { return false }
+  @buried = proof_only(@buried + [vacancy.shell])
   _ = @vacancies.swap_remove(at)
   true
 }
