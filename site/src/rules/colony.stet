@@ -84,6 +84,16 @@ pub spec fn nobody_moved(before: [Crab], after: [Crab]) -> Bool {
   after.size >= before.size and every id, crab in before { after[id].home == crab.home }
 }
 
+// No crab has gone or shrunk. Each has the shell that it had, or a larger one that fits it better
+// than that would. This holds across any number of changes if it holds for each.
+pub spec fn only_moved_up(before: [Crab], after: [Crab]) -> Bool {
+  after.size >= before.size and every id, was in before {
+    now = after[id]
+    is_better = misfit(now.size, now.home.size) < misfit(now.size, was.home.size)
+    now.size >= was.size and (now.home == was.home or (now.home.size > was.home.size and is_better))
+  }
+}
+
 // Every other empty shell is as it was, and so is its line.
 spec fn only_vacancy_changed(before: Colony, after: Colony, at: VacancyId) -> Bool {
   every other: VacancyId {

@@ -39,7 +39,7 @@ pub fn Beach.drop(edit self, size: Millimeters, place: Vec2, view: Camera2d) -> 
   line_length = F32(size * size) * 0.24
   others = @gatherings.map(gathering => gathering.track)
   track = Track.plan(@landing_place(place), line_length, others, view)
-  id = @crowd.colony.add_shell(size)
+  id = @crowd.add_shell(size)
   @gatherings.push(Gathering(id, track))
   @gifts.push(Gift(id, size, Dye.all[@gifts_given % Dye.all.size], track.start))
   @gifts_given += 1

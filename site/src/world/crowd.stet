@@ -1,6 +1,8 @@
 // All of the crabs: the colony, which keeps the rules, and a walker for each crab in it.
 import shading { Vec2, mix, saturate, vec2 }
-import ../rules/colony { Colony, CrabId, Vacancy, VacancyId }
+import ../rules/colony {
+  Colony, CrabId, Vacancy, VacancyId, nobody_moved, only_moved_up, same_shells,
+}
 import ../rules/fit { Millimeters, worst_misfit }
 import ./dice { Dice }
 import ./neighbors { Neighbors }
@@ -17,22 +19,29 @@ const most_crabs = 3000
 const growth_seconds = 30
 
 // A crab has the same position in `walkers` as in the colony.
-pub data Crowd {
-  colony: Colony = Colony(),
-  walkers: List<Walker> = [],
+pub type Crowd {
+  pub readonly colony: Colony = Colony(),
+  pub walkers: List<Walker> = [],
+  pub dice: Dice,
   neighbors: Neighbors = Neighbors([]),
-  dice: Dice,
 }
+  // Only a cramped crab waits, which is why each move is to a larger shell.
+  claim every crab in @colony.crabs { crab.waiting_at is none or crab.is_cramped() }
+  claim every method { only_moved_up(old @colony.crabs, @colony.crabs) }
+  claim every method except [swap] { nobody_moved(old @colony.crabs, @colony.crabs) }
+  claim every method except [add_shell, bury] { same_shells(old @colony, @colony) }
+
+pub fn Crowd.new(seed: u16) -> Crowd { Crowd { dice: Dice(seed) } }
 
 // Crabs of all sizes, all over the beach. Most of them have outgrown their shells.
 pub fn Crowd.scattered(count: Size, seed: u16) -> Crowd {
-  var crowd = Crowd { dice: Dice(seed) }
+  var crowd = Crowd(seed)
   for rank in 0..count {
     home = home_size(F32(rank) / F32(count))
     squeeze = crowd.dice.between(0, 12).to_int_clamped(0, worst_misfit)
     x = crowd.dice.between(0, shore.width)
     place = shore.nearest_sand(vec2(x, crowd.dice.between(shore.tide_line(x), shore.height)), 10)
-    _ = crowd.add_crab(home + squeeze, crowd.colony.add_shell(home), place, crowd.dice.heading())
+    _ = crowd.add_crab(home + squeeze, crowd.add_shell(home), place, crowd.dice.heading())
   }
 
   crowd
@@ -43,6 +52,17 @@ fn home_size(share: F32) -> Millimeters {
   (1 / mix(1.0 / smallest_home, 1.0 / (largest_home + 1), share)).to_int_clamped(
     smallest_home, largest_home,
   )
+}
+
+pub fn Crowd.add_shell(edit self, size: Millimeters) -> VacancyId { @colony.add_shell(size) }
+pub fn Crowd.bury(edit self, at: VacancyId) -> Bool { @colony.bury(at) }
+pub fn Crowd.swap(edit self, at: VacancyId) -> CrabId? { @colony.swap(at) }
+
+pub fn Crowd.join(edit self, id: CrabId, at: VacancyId) -> Bool {
+  require id < @colony.crabs.size
+  proved require @colony.crabs[id].is_cramped()
+
+  @colony.join(id, at)
 }
 
 pub fn Crowd.add_crab(

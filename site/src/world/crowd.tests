@@ -21,9 +21,9 @@ test "crabs wander, stay on the sand, and outgrow their shells" {
 }
 
 test "two crabs in the very same place move apart" {
-  var crowd = Crowd { dice: Dice(1) }
+  var crowd = Crowd(1)
   for _ in 0..2 {
-    _ = crowd.add_crab(30, crowd.colony.add_shell(30), vec2(2400, 1000), vec2(1, 0))
+    _ = crowd.add_crab(30, crowd.add_shell(30), vec2(2400, 1000), vec2(1, 0))
   }
 
   crowd.neighbors = Neighbors(crowd.walkers)

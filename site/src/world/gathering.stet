@@ -95,7 +95,7 @@ fn Gathering.is_filled(self, place: Place, crowd: Crowd) -> Bool {
 // travels down the line.
 fn Gathering.move_up(edit self, edit crowd: Crowd) -> CrabId? {
   front = try @places(crowd).first()
-  mover = try crowd.colony.swap(@vacancy)
+  mover = try crowd.swap(@vacancy)
   crowd.walkers[mover].leap_to(@spot())
   (@along, @idle, @is_rushing) = (front.along, 0, true)
   mover
@@ -104,7 +104,7 @@ fn Gathering.move_up(edit self, edit crowd: Crowd) -> CrabId? {
 fn Gathering.sink(edit self, edit crowd: Crowd) {
   for place in @places(crowd) { crowd.send_away(place.crab) }
   for visitor in replace(edit @visitors, []) { crowd.send_away(visitor.crab) }
-  if @sunk() == 1 { _ = crowd.colony.bury(@vacancy) }
+  if @sunk() == 1 { _ = crowd.bury(@vacancy) }
 }
 
 fn Gathering.sizes_waiting(self, crowd: Crowd) -> List<Millimeters> {
@@ -140,7 +140,7 @@ fn Gathering.receive_visitors(edit self, edit crowd: Crowd, seconds: F32) {
   done = @visitors.find_where(visitor => visitor.inspected_for > inspection_seconds) else return
   id = @visitors.remove(done).crab
   stays = has_hope(crowd.colony.crabs[id], @shell(crowd), @sizes_waiting(crowd))
-  if not (stays and crowd.colony.join(id, @vacancy)) { crowd.send_away(id) }
+  if not (stays and crowd.join(id, @vacancy)) { crowd.send_away(id) }
 }
 
 fn Gathering.keep_line(self, edit crowd: Crowd, seconds: F32) {

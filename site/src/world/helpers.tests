@@ -2,17 +2,16 @@ import shading { Camera2d, direction, vec2 }
 import ../rules/fit { Millimeters }
 import ./beach { Beach }
 import ./crowd { Crowd }
-import ./dice { Dice }
 
 pub const open_sand = vec2(2400, 1200)
 pub const whole_beach = Camera2d { top_left: vec2(0, 0), size: vec2(4800, 2900) }
 
 // A shell that's dropped in a ring of cramped crabs, whose own shells have these sizes.
 pub fn drop_among(homes: [Millimeters], size: Millimeters) -> Beach {
-  var crowd = Crowd { dice: Dice(1) }
+  var crowd = Crowd(1)
   for id, home in homes {
     at = open_sand + direction(F32(id)) * 200
-    _ = crowd.add_crab(home + 4, crowd.colony.add_shell(home), at, vec2(1, 0))
+    _ = crowd.add_crab(home + 4, crowd.add_shell(home), at, vec2(1, 0))
   }
 
   var beach = Beach(crowd)
