@@ -1,6 +1,6 @@
 // The crabs, and the shells that have been dropped among them.
 import shading { Camera2d, Vec2, direction, sqrt }
-import ../rules/colony { CrabId }
+import ../rules/colony { CrabId, nobody_moved, only_moved_up }
 import ../rules/fit { Millimeters }
 import ./crowd { Crowd }
 import ./gathering { Gathering }
@@ -26,6 +26,17 @@ pub type Beach {
   pub readonly longest_chain: Size = 0,
   pub readonly last_mover: CrabId? = none,
   pub readonly time: F64 = 0,
+}
+  claim every method { follows(old self, self) }
+
+// The beach may pass from one state to the other: crabs have only moved up, no shell has dropped
+// out of the colony's books, and each new one is a gift.
+pub spec fn follows(before: Beach, after: Beach) -> Bool {
+  (was, now) = (before.crowd.colony, after.crowd.colony)
+  only_moved_up(was.crabs, now.crabs)
+    and now.added.size - was.added.size == after.gifts_given - before.gifts_given
+    and (every shell in was.added { now.added.has(shell) })
+    and (every shell in was.buried { now.buried.has(shell) })
 }
 
 pub fn Beach.new(take crowd: Crowd) -> Beach { Beach { crowd } }
@@ -87,6 +98,9 @@ fn Beach.step(edit self, seconds: F32) {
 
 fn Beach.step_gatherings(edit self, seconds: F32) {
   for edit gathering in @gatherings {
+    invariant only_moved_up(old @crowd.colony.crabs, @crowd.colony.crabs)
+    invariant every shell in old @crowd.colony.buried { @crowd.colony.buried.has(shell) }
+
     gathering.clear_space(edit @crowd, seconds)
     mover = gathering.step(edit @crowd, seconds) else continue
     rank = @gifts.find_where(gift => gift.id == gathering.vacancy)

@@ -1,5 +1,5 @@
 // What goes on around one empty shell: crabs come, inspect it, line up behind it, and move up.
-import ../rules/colony { CrabId, Shell, VacancyId }
+import ../rules/colony { CrabId, Shell, VacancyId, only_moved_up }
 import ../rules/fit { Millimeters }
 import ./crowd { Crowd }
 import ./scent { Scent, has_hope }
@@ -61,6 +61,15 @@ pub fn Gathering.places(self, crowd: Crowd) -> List<Place> {
 // Returns the crab that has just taken the shell, if any. The gathering is over when the colony no
 // longer has its vacancy, which is when a hatchling takes the shell or the sand buries it.
 pub fn Gathering.step(edit self, edit crowd: Crowd, seconds: F32) -> CrabId? {
+  spec was = old crowd.colony
+  claim only_moved_up(was.crabs, crowd.colony.crabs) and crowd.colony.added == was.added
+
+  // It buries no shell but its own, and that only after a minute.
+  claim crowd.colony.buried == was.buried
+    or (old @idle + seconds > 60
+      and was.vacancies.get(@vacancy) is some(sunk)
+      and crowd.colony.buried == was.buried + [sunk.shell])
+
   if -seconds <= @idle < 0 { crowd.startle(@spot().at, F32(@shell(crowd).size) * 5) }
   @idle += seconds
   if @idle < 0 { return none }

@@ -1,13 +1,16 @@
 // The beach and its gull, as the page plays them. `view` is the part that the player can see.
 import shading { Camera2d, Vec2, vec2 }
+import ../rules/colony { nobody_moved }
 import ../rules/fit { Millimeters }
-import ./beach { Beach }
+import ./beach { Beach, follows }
 import ./crowd { Crowd }
 import ./gull { Gull }
 
 const first_crabs = 2400
 
 pub type World { pub readonly beach: Beach, pub readonly gull: Gull }
+  claim every method { follows(old @beach, @beach) }
+  claim every method { @beach.gifts_given <= old @beach.gifts_given + 1 }
 
 // A shell fell a few seconds ago, so the first screen already has a line on it.
 pub fn World.new(view: Camera2d) -> World {
@@ -19,6 +22,13 @@ pub fn World.new(view: Camera2d) -> World {
 
 // Shoos a waiting crab, or else drops a shell. Returns false if there's no room for another.
 pub fn World.touch(edit self, place: Vec2, size: Millimeters, view: Camera2d) -> Bool {
+  spec was = old @beach.crowd.colony
+  claim nobody_moved(was.crabs, @beach.crowd.colony.crabs)
+  claim @beach.crowd.colony.buried == was.buried
+  claim every shell in @beach.crowd.colony.added {
+    was.added.has(shell) or (result and shell.size == size)
+  }
+
   @beach.shoo(place) or @beach.drop(size, place, view)
 }
 
