@@ -4,6 +4,11 @@ import ./controls { Controls }
 import ./ledger { Ledger }
 import ./stage { Stage }
 import ./tray { Tray }
+import ./rules/colony { Colony }
+import ./world/gathering { Gathering }
+
+// Nothing on the page can bury a shell without going through the step that waits out its minute.
+claim never uses Colony.bury except [Gathering.step]
 
 view Page() {
   <main class="light" on.keydown={controls.press(event)}>

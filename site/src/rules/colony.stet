@@ -145,6 +145,7 @@ pub fn Colony.add_crab(edit self, size: Millimeters, at: VacancyId) -> CrabId? {
     id == old @crabs.size
       and (old @vacancies).get(at) is some(taken)
       and @crabs == old @crabs + [Crab { size, home: taken.shell }]
+      and not @vacancies.has(at)
       and only_vacancy_changed(old self, self, at)
   } else {
     identical(self, old self)

@@ -27,6 +27,10 @@ pub type Beach {
   pub readonly last_mover: CrabId? = none,
   pub readonly time: F64 = 0,
 }
+  // No empty shell is left without a gathering, which is what gives it a place on the sand.
+  claim every id, _ in @crowd.colony.vacancies {
+    any gathering in @gatherings { gathering.vacancy == id }
+  }
   claim every method { follows(old self, self) }
 
 // The beach may pass from one state to the other: crabs have only moved up, no shell has dropped
@@ -39,7 +43,11 @@ pub spec fn follows(before: Beach, after: Beach) -> Bool {
     and (every shell in was.buried { now.buried.has(shell) })
 }
 
-pub fn Beach.new(take crowd: Crowd) -> Beach { Beach { crowd } }
+pub fn Beach.new(take crowd: Crowd) -> Beach {
+  require crowd.colony.vacancies.is_empty()
+
+  Beach { crowd }
+}
 
 // Drops a shell on the nearest sand. Its line will keep within `view` if it can. Returns false if
 // there are too many empty shells already.

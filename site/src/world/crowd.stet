@@ -81,6 +81,8 @@ pub fn Crowd.is_full(self) -> Bool { @walkers.size >= most_crabs }
 
 // Has a hatchling dig out of the sand and take the shell, if it's small enough and there's room.
 pub fn Crowd.hatch(edit self, home: VacancyId, spot: Spot) -> CrabId? {
+  claim every id, left in @colony.vacancies { (old @colony.vacancies).get(id) == left }
+
   size = @vacancy(home).shell.size
   if size > largest_cradle or @is_full() { return none }
   id = try @add_crab(size, home, spot.at - spot.facing * 25, spot.facing)

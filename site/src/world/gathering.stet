@@ -1,5 +1,5 @@
 // What goes on around one empty shell: crabs come, inspect it, line up behind it, and move up.
-import ../rules/colony { CrabId, Shell, VacancyId, only_moved_up }
+import ../rules/colony { Colony, CrabId, Shell, VacancyId, only_moved_up, same_shells }
 import ../rules/fit { Millimeters }
 import ./crowd { Crowd }
 import ./scent { Scent, has_hope }
@@ -70,6 +70,15 @@ pub fn Gathering.step(edit self, edit crowd: Crowd, seconds: F32) -> CrabId? {
       and was.vacancies.get(@vacancy) is some(sunk)
       and crowd.colony.buried == was.buried + [sunk.shell])
 
+  // The minute passes at the pace of the clock, and starts over for each shell that's left empty.
+  claim @vacancy == old @vacancy
+  claim if crowd.colony.vacancies.get(@vacancy) is some(now) {
+    is_same = was.vacancies.get(@vacancy)?.shell == now.shell
+    if is_same { identical(@idle, old @idle + seconds) } else { @idle == 0 }
+  }
+
+  claim every id, _ in crowd.colony.vacancies { was.vacancies.has(id) }
+
   if -seconds <= @idle < 0 { crowd.startle(@spot().at, F32(@shell(crowd).size) * 5) }
   @idle += seconds
   if @idle < 0 { return none }
@@ -82,11 +91,19 @@ pub fn Gathering.step(edit self, edit crowd: Crowd, seconds: F32) -> CrabId? {
   if @until_call <= 0 and not @is_rushing { @call(edit crowd) }
   @receive_visitors(edit crowd, seconds)
   @keep_line(edit crowd, seconds)
+  prove shells_stay(was, crowd.colony)
   if @idle < leap_seconds { return none }
 
   if @is_ready(crowd) { return @move_up(edit crowd) }
   if crowd.colony.next_mover(@vacancy) is none { @is_rushing = false }
   if @visitors.is_empty() { crowd.hatch(@vacancy, @spot()) } else { none }
+}
+
+// No shell has come or gone, and the same ones are empty.
+spec fn shells_stay(before: Colony, after: Colony) -> Bool {
+  same_shells(before, after) and only_moved_up(before.crabs, after.crabs) and every id: VacancyId {
+    after.vacancies.get(id)?.shell == before.vacancies.get(id)?.shell
+  }
 }
 
 // A rush waits a while for stragglers before it begins, but not once it has.
@@ -111,6 +128,12 @@ fn Gathering.move_up(edit self, edit crowd: Crowd) -> CrabId? {
 }
 
 fn Gathering.sink(edit self, edit crowd: Crowd) {
+  spec was = old crowd.colony
+  claim crowd.colony.buried == was.buried
+    or (was.vacancies.get(@vacancy) is some(sunk)
+      and crowd.colony.buried == was.buried + [sunk.shell])
+  claim every id, left in crowd.colony.vacancies { was.vacancies.get(id)?.shell == left.shell }
+
   for place in @places(crowd) { crowd.send_away(place.crab) }
   for visitor in replace(edit @visitors, []) { crowd.send_away(visitor.crab) }
   if @sunk() == 1 { _ = crowd.bury(@vacancy) }
@@ -141,6 +164,8 @@ fn Gathering.call(edit self, edit crowd: Crowd) {
 }
 
 fn Gathering.receive_visitors(edit self, edit crowd: Crowd, seconds: F32) {
+  claim shells_stay(old crowd.colony, crowd.colony)
+
   (at, size) = (@spot().at, F32(@shell(crowd).size))
   for edit visitor in @visitors {
     if crowd.walkers[visitor.crab].inspect(at, size, seconds) { visitor.inspected_for += seconds }
@@ -153,6 +178,8 @@ fn Gathering.receive_visitors(edit self, edit crowd: Crowd, seconds: F32) {
 }
 
 fn Gathering.keep_line(self, edit crowd: Crowd, seconds: F32) {
+  claim shells_stay(old crowd.colony, crowd.colony)
+
   is_dragging_on = @idle > wary_seconds and crowd.colony.next_mover(@vacancy) is none
   for place in @places(crowd) {
     crowd.walkers[place.crab].stand_at(@track.spot(place.along), seconds)
