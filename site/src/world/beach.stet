@@ -3,7 +3,7 @@ import shading { Camera2d, Vec2, direction, sqrt }
 import ../rules/colony { CrabId, nobody_moved, only_moved_up }
 import ../rules/fit { Millimeters }
 import ./crowd { Crowd }
-import ./gathering { Gathering }
+import ./gathering { Gathering, longest_line }
 import ./gift { Dye, Gift }
 import ./shore
 import ./track { Track }
@@ -54,10 +54,8 @@ pub fn Beach.new(take crowd: Crowd) -> Beach {
 pub fn Beach.drop(edit self, size: Millimeters, place: Vec2, view: Camera2d) -> Bool {
   if @gatherings.size >= most_empty_shells { return false }
 
-  // A larger shell draws both more crabs and larger ones.
-  line_length = F32(size * size) * 0.24
   others = @gatherings.map(gathering => gathering.track)
-  track = Track.plan(@landing_place(place), line_length, others, view)
+  track = Track.plan(@landing_place(place), longest_line(size), others, view)
   id = @crowd.add_shell(size)
   @gatherings.push(Gathering(id, track))
   @gifts.push(Gift(id, size, Dye.all[@gifts_given % Dye.all.size], track.start))

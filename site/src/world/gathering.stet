@@ -1,8 +1,8 @@
 // What goes on around one empty shell: crabs come, inspect it, line up behind it, and move up.
 import ../rules/colony { Colony, CrabId, Shell, VacancyId, only_moved_up, same_shells }
-import ../rules/fit { Millimeters }
+import ../rules/fit { Millimeters, worst_misfit }
 import ./crowd { Crowd }
-import ./scent { Scent, has_hope }
+import ./scent { Scent, has_hope, least_gain }
 import ./track { Spot, Track }
 import ./walker { leap_seconds }
 
@@ -47,10 +47,24 @@ pub fn Gathering.sunk(self) -> F32 { ((@idle - unwanted_seconds) / sinking_secon
 pub data Place { crab: CrabId, along: F32 }
 
 // Each crab stands just near enough to hold the shell ahead.
+fn gap_behind(ahead: Int, size: Int) -> F32 { F32(ahead) * 0.85 + F32(size) * 0.8 }
+
+// How far the line reaches if every size of crab that has hope of this shell comes.
+pub fn longest_line(shell: Millimeters) -> F32 {
+  var along: F32 = 0, ahead: Int = shell, home = shell - least_gain
+  while home >= 1 {
+    size = home + worst_misfit
+    along += gap_behind(ahead, size)
+    (ahead, home) = (size, home - least_gain)
+  }
+
+  along
+}
+
 pub fn Gathering.places(self, crowd: Crowd) -> List<Place> {
   var places = List<Place>(), along = @along, ahead = @shell(crowd).size
   for waiter in crowd.vacancy(@vacancy).line.waiters {
-    along += F32(ahead) * 0.85 + F32(waiter.size) * 0.8
+    along += gap_behind(ahead, waiter.size)
     ahead = waiter.size
     places.push(Place { crab: waiter.crab, along })
   }

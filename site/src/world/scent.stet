@@ -6,7 +6,7 @@ import ./crowd { Crowd }
 
 // A crab won't trouble to move for less than this. So two crabs that are closer than this in size
 // are after the same shell, and only one of them stays.
-const least_gain = 3
+pub const least_gain = 3
 
 // `rivals` are the sizes of the crabs that have come already.
 pub data Scent { shell: Shell, at: Vec2, reach: F32, rivals: List<Millimeters> }
