@@ -13,6 +13,9 @@ const most_threads = 20
 const longest_step = 0.1
 const shell_spacing = 100
 
+// This many places reach two and a half meters from the aim.
+const landing_tries = 630
+
 // Turning by this much each time spreads places evenly around a point.
 const golden_angle = 2.4
 
@@ -50,12 +53,11 @@ pub fn Beach.new(take crowd: Crowd) -> Beach {
 }
 
 // Drops a shell on the nearest sand. Its line will keep within `view` if it can. Returns false if
-// there are too many empty shells already.
+// there are too many empty shells already, or their lines leave no room for another.
 pub fn Beach.drop(edit self, size: Millimeters, place: Vec2, view: Camera2d) -> Bool {
   if @gatherings.size >= most_empty_shells { return false }
 
-  others = @gatherings.map(gathering => gathering.track)
-  track = Track.plan(@landing_place(place), longest_line(size), others, view)
+  track = @track_near(place, size, view) else return false
   id = @crowd.add_shell(size)
   @gatherings.push(Gathering(id, track))
   @gifts.push(Gift(id, size, Dye.all[@gifts_given % Dye.all.size], track.start))
@@ -63,16 +65,20 @@ pub fn Beach.drop(edit self, size: Millimeters, place: Vec2, view: Camera2d) -> 
   true
 }
 
-// Spirals out from the aim, so that a shell doesn't land on another empty one.
-fn Beach.landing_place(self, aim: Vec2) -> Vec2 {
+// Spirals out from the aim, to a place that's apart from the empty shells and has room for a line.
+fn Beach.track_near(self, aim: Vec2, size: Millimeters, view: Camera2d) -> Track? {
+  berths = longest_line(size)
+  taken = @gatherings.flat_map(gathering => gathering.track.plots())
   first = shore.nearest_sand(aim, shore.shell_room)
-  for k in 0..300 {
-    offset = direction(F32(k) * golden_angle) * (sqrt(F32(k)) * shell_spacing / 2)
+  for k in 0..landing_tries {
+    // The places thin out with distance, so that a long search doesn't hold up the frame.
+    offset = direction(F32(k) * golden_angle) * (sqrt(F32(k)) * shell_spacing / 2 + F32(k) * 2)
     at = shore.nearest_sand(first + offset, shore.shell_room)
-    if @gatherings.all(other => (other.spot().at - at).length() >= shell_spacing) { return at }
+    if @gatherings.any(other => (other.spot().at - at).length() < shell_spacing) { continue }
+    if Track.plan(at, berths, taken, view) is some(track) { return track }
   }
 
-  first
+  none
 }
 
 // Chases the crab at this place out of its line. Returns false if no crab is waiting there.

@@ -3,7 +3,7 @@ import ../rules/colony { Colony, CrabId, Shell, VacancyId, only_moved_up, same_s
 import ../rules/fit { Millimeters, worst_misfit }
 import ./crowd { Crowd }
 import ./scent { Scent, has_hope, least_gain }
-import ./track { Spot, Track }
+import ./track { Berth, Spot, Track }
 import ./walker { leap_seconds }
 
 pub const fall_seconds = 0.5
@@ -49,16 +49,19 @@ pub data Place { crab: CrabId, along: F32 }
 // Each crab stands just near enough to hold the shell ahead.
 fn gap_behind(ahead: Int, size: Int) -> F32 { F32(ahead) * 0.85 + F32(size) * 0.8 }
 
-// How far the line reaches if every size of crab that has hope of this shell comes.
-pub fn longest_line(shell: Millimeters) -> F32 {
+// The berths of a shell, and of every size of crab that could have hope of it. A shorter line fits
+// in the same strip of sand, since each crab that's missing only brings smaller ones forward.
+pub fn longest_line(shell: Millimeters) -> List<Berth> {
+  var berths: List<Berth> = [Berth { along: 0, radius: F32(shell) * 0.9 }]
   var along: F32 = 0, ahead: Int = shell, home = shell - least_gain
   while home >= 1 {
     size = home + worst_misfit
     along += gap_behind(ahead, size)
+    berths.push(Berth { along, radius: F32(size) * 0.9 })
     (ahead, home) = (size, home - least_gain)
   }
 
-  along
+  berths
 }
 
 pub fn Gathering.places(self, crowd: Crowd) -> List<Place> {

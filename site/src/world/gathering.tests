@@ -1,6 +1,7 @@
 // These read the lines off the sand, as a player does, and not from the colony's list.
 import shading { Camera2d, Vec2, direction, vec2 }
 import ./beach { Beach }
+import ./helpers { drop_among, open_sand, whole_beach }
 import ./shore
 
 // An empty shell, or a crab that's standing still.
@@ -76,8 +77,9 @@ fn view_around(at: Vec2) -> Camera2d {
   Camera2d { top_left, size }
 }
 
-// Drops a shell among a crab of every size that could wait for it, and watches them all move up.
-fn watch_full_line(size: Millimeters, aim: Vec2, view: Camera2d) {
+// Drops a shell among a crab of every size that could wait for it, and watches them move up.
+// Returns whether they all lined up first, since a rush can start before the last is called.
+fn watch_full_line(size: Millimeters, aim: Vec2, view: Camera2d) -> Bool {
   var crowd = Crowd(1)
   for home in 9 + size % 3..size by 3 {
     at = shore.nearest_sand(shore.nearest_sand(aim, 32) + direction(F32(home)) * 200, 32)
@@ -88,29 +90,30 @@ fn watch_full_line(size: Millimeters, aim: Vec2, view: Camera2d) {
   var beach = Beach(crowd), onlooker = Onlooker {}
   expect beach.drop(size, aim, view)
   onlooker.watch(edit beach, 600)
+  expect beach.gatherings.is_empty() and beach.moves > 0
 
   // The front crab leaps in the very step that completes the line, so it may never be seen there.
-  expect onlooker.longest_line >= crabs - 1 and beach.moves == crabs + 1
+  onlooker.longest_line >= crabs - 1 and beach.moves == crabs + 1
 }
 
 const corners = [vec2(0, 0), vec2(4800, 0), vec2(0, 2900), vec2(4800, 2900)]
 
 test "a full line stands in order in a corner" {
   aim = each(corners)
-  watch_full_line(each(20, 30, 40, 50, 60), aim, view_around(aim))
+  expect watch_full_line(each(20, 30, 40, 50, 60), aim, view_around(aim))
 }
 
 test "a full line stands in order anywhere along the sea" {
   set_time_limit(4m)
   aim = vec2(F32(each(0..48)) * 100, each(0, 600))
-  watch_full_line(each(50, 60), aim, view_around(aim))
+  expect watch_full_line(each(50, 60), aim, view_around(aim))
 }
 
 test "a full line stands in order on any side of a rock" {
   set_time_limit(4m)
   rock = each(shore.rocks)
   aim = rock.at + direction(F32(each(0..6))) * rock.radius
-  watch_full_line(each(50, 60), aim, view_around(aim))
+  expect watch_full_line(each(50, 60), aim, view_around(aim))
 }
 
 type GiftSize = Int where 20 <= it <= 60
@@ -124,5 +127,44 @@ test "a full line stands in order wherever it is, at any zoom" (
   set_time_limit(4m)
   aim = vec2(F32(x) * 19, F32(y) * 11.4)
   shown = vec2(100, 200) + vec2(18, 10) * F32(zoom)
-  watch_full_line(size, aim, Camera2d { top_left: aim - shown / 2, size: shown })
+  _ = watch_full_line(size, aim, Camera2d { top_left: aim - shown / 2, size: shown })
+}
+
+// The real beach is dense enough to give every one of these gifts a line.
+fn watch_gifts(gifts: [(Millimeters, Vec2)], view: Camera2d) -> Onlooker {
+  var beach = Beach(Crowd.scattered(2400, 1)), onlooker = Onlooker {}
+  for (size, aim) in gifts {
+    expect beach.drop(size, aim, view)
+    onlooker.watch(edit beach, 3)
+  }
+
+  onlooker.watch(edit beach, 400)
+  onlooker
+}
+
+test "sixteen gifts in one place each have a line in order, and no line runs through another" {
+  set_time_limit(4m)
+  aim = each(open_sand, corners[0], corners[3], vec2(2400, 0), shore.rocks[3].at)
+  sizes: List<Millimeters> = each([60], [30], [20, 60, 30, 50, 40])
+  onlooker = watch_gifts(List.filled_by(16, k => (sizes[k % sizes.size], aim)), view_around(aim))
+  expect onlooker.most_lines >= 12 and sizes.all(size => onlooker.longest_line >= size / 6)
+}
+
+type Gifts = List<(GiftSize, i8, i8)> where it.size <= 16
+
+test "any gifts in one view have lines in order that keep apart" (gifts: Gifts, x: u8, y: u8) {
+  set_time_limit(8m)
+  middle = vec2(F32(x) * 19, F32(y) * 11.4)
+  aimed =
+    gifts.map(((size, dx, dy)) => (Millimeters(size), middle + vec2(F32(dx) * 5, F32(dy) * 3)))
+  _ = watch_gifts(aimed, view_around(middle))
+}
+
+test "a shell that's aimed at a line lands just beside it" {
+  var beach = drop_among([10, 15, 20, 25, 30, 35, 40], 60), onlooker = Onlooker {}
+  onlooker.watch(edit beach, 100)
+  aim = beach.crowd.walkers[each(0..7)].at
+  expect beach.drop(each(20, 60), aim, whole_beach)
+  onlooker.look(beach)
+  expect onlooker.longest_line == 7 and (beach.gifts[1].origin - aim).length() < 200
 }
