@@ -24,16 +24,35 @@ Who lives where and who waits where is kept in a `Colony` (site/src/rules), whic
 - **A shell holds at most one crab,** and a shell that's on offer holds none.
 - **No shell vanishes during a swap,** and none appears. The crab's shell and the empty one change places.
 - **A crab trades only for a shell that fits it better,** which means one that's nearer to its own size. When a swap is asked for, it happens exactly if that's true of the crab at the front of the line. Nothing else changes a crab's shell.
-- **Every line is ordered from largest to smallest.** When a crab leaves or moves up, the others stay, in the same order.
-- No crab is in two lines, and no crab's shell is more than 4 mm too small or too large.
+- **Every line is ordered from largest to smallest.** When a crab joins, leaves or moves up, the others in its line stay, in the same order, and no other line or crab changes.
+- A crab is marked as waiting exactly when it stands in that line, so none is in two. No crab's shell is more than 4 mm too small or too large.
+- A new crab gets the empty shell that it asks for exactly if that's within 4 mm of its size and has no line.
+- The colony has every shell that was ever added and hasn't been buried, and no others.
 
-The rest is **only tested**: which crabs come and when a swap is asked for, that crabs walk to their places and keep to the sand, the threads, the gull, the ledger's figures, and the picture. The order that's proved is the colony's, so on the screen a newcomer takes a moment to reach its place. The page tests run the shaders on a software GPU, and look for the sea, sand, rocks, crabs, shells, a shadow, a line, a leap, a thread and the gull. No test looks for the plants, starfish or sand dollars, or listens to the sound, and the page hasn't been tried on a real GPU.
+These are **proved** of a whole frame or tap, and of any method that's later added to `World` or `Beach`:
+
+- **Every shell is accounted for.** One that was there is still there, or has been buried. At most one appears, and it's counted as a gift. Each empty shell has a place on the beach.
+- **Each crab that moved has a larger shell that fits it better** than its old one would, at the size that the crab is when the frame ends. No crab vanishes or shrinks.
+
+It's also proved that a tap changes no crab's shell, buries nothing, and can only add a shell of the size that it was given. And nothing on the page can bury a shell but `Gathering.step`, which buries only its own, once the seconds that it has been given add up to over a minute. That count starts again at each swap.
+
+### Where the proofs stop
+
+The proofs are about calls that return, and don't rule out a panic. A few things are **checked at run time**, such as that a crab's id is in range, and that a new `Beach` starts with no empty shells. The rest is **only tested**:
+
+- **That anything happens at all:** which crabs come, when a swap or a hatchling is asked for, and that a tap drops a shell or shoos a crab.
+- **That the seconds are the frames' own.** world/world.tests counts the shells and judges each move after every frame and tap, and times each burial by a separate clock. The page tests check that the page keeps one `World`, and doesn't start another.
+- **The order on the sand,** since the order that's proved is the colony's. world/gathering.tests goes from the shell to the nearest crab, and on to the next nearest, and expects each to be smaller. It tries full lines in the corners, along the sea and around each rock, and up to 16 gifts at once. A line is read only when all its crabs are in place, and none may take 15 seconds to get there. No two crabs that are in place may be piled up, even from different lines. Crabs that are walking do cross lines.
+- That crabs keep to the sand, the threads, the gull, the ledger's figures, and the picture.
+
+The page tests run the shaders on a software GPU, and look for the sea, sand, rocks, crabs, shells, a shadow, a line, a leap, a thread and the gull. No test looks for the plants, starfish or sand dollars, or listens to the sound, and the page hasn't been tried on a real GPU.
 
 ## Where the brief was silent
 
 - A crab hunts for a shell once it's 4 mm larger than its own, and stops growing until it has moved. Of two crabs less than 3 mm apart, only one waits in a line.
 - A shell that nobody takes for a minute sinks into the sand, once its line has gone. That's the only way that one leaves the beach.
 - There can be 16 empty shells at once. One that's aimed at the sea, a rock or another empty shell lands on sand nearby.
+- Lines don't cross, since their order couldn't then be read. Each empty shell keeps a strip of sand for the longest line that it could draw, and a new one lands where there's room for its own. With a few gifts that's usually where it was aimed, but the last of 16 huge ones in a corner can land 2 m away, out of view. If no room is found within 2.5 m, the drop is refused.
 - Hatchlings and the gull stop coming at 3,000 crabs.
 - A thread lasts about three minutes, or less if there are more than 20.
 - Nothing is saved, so a reload starts over.
