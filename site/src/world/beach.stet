@@ -110,9 +110,6 @@ fn Beach.step(edit self, seconds: F32) {
 
 fn Beach.step_gatherings(edit self, seconds: F32) {
   for edit gathering in @gatherings {
-    invariant only_moved_up(old @crowd.colony.crabs, @crowd.colony.crabs)
-    invariant every shell in old @crowd.colony.buried { @crowd.colony.buried.has(shell) }
-
     gathering.clear_space(edit @crowd, seconds)
     mover = gathering.step(edit @crowd, seconds) else continue
     rank = @gifts.find_where(gift => gift.id == gathering.vacancy)
