@@ -29,7 +29,7 @@ Who lives where and who waits where is kept in a `Colony` (site/src/rules), whic
 - A new crab gets the empty shell that it asks for exactly if that's within 4 mm of its size and has no line.
 - The colony has every shell that was ever added and hasn't been buried, and no others.
 
-These are **proved** of a whole frame or tap, and of any method that's later added to `World` or `Beach`:
+These are **proved** of a whole frame or tap, and of any method that's later added to `World`:
 
 - **Every shell is accounted for.** One that was there is still there, or has been buried. At most one appears, and it's counted as a gift. Each empty shell has a place on the beach.
 - **Each crab that moved has a larger shell that fits it better** than its old one would, at the size that the crab is when the frame ends. No crab vanishes or shrinks.
@@ -41,7 +41,7 @@ It's also proved that a tap changes no crab's shell, buries nothing, and can onl
 The proofs are about calls that return, and don't rule out a panic. A few things are **checked at run time**, such as that a crab's id is in range, and that a new `Beach` starts with no empty shells. The rest is **only tested**:
 
 - **That anything happens at all:** which crabs come, when a swap or a hatchling is asked for, and that a tap drops a shell or shoos a crab.
-- **That the seconds are the frames' own.** world/world.tests counts the shells and judges each move after every frame and tap, and times each burial by a separate clock. The page tests check that the page keeps one `World`, and doesn't start another.
+- **That the seconds are the frames' own.** world/world.tests counts the shells and judges each move after every frame and tap, and times each burial by a separate clock. Nothing proves that the page keeps the same `World`, but the page tests compare it with a twin.
 - **The order on the sand,** since the order that's proved is the colony's. world/gathering.tests goes from the shell to the nearest crab, and on to the next nearest, and expects each to be smaller. It tries full lines in the corners, along the sea and around each rock, and up to 16 gifts at once. A line is read only when all its crabs are in place, and none may take 15 seconds to get there. No two crabs that are in place may be piled up, even from different lines. Crabs that are walking do cross lines.
 - That crabs keep to the sand, the threads, the gull, the ledger's figures, and the picture.
 
