@@ -17,6 +17,12 @@ test "only one of two rivals waits, and a crab that's too large for the shell do
   expect first_line(beach) is [0] | [1]
 }
 
+test "a crab that's big enough gets the shell, though one that's just too small came first" {
+  var beach = drop_among([32, 33, 28], 40)
+  beach.advance(20)
+  expect homes_of(beach) == [32, 40, 33]
+}
+
 test "a shell that's aimed at the sea or a rock lands on the sand" {
   var beach = Beach(Crowd.scattered(0, 1))
   expect beach.drop(30, each(vec2(2400, 100), shore.rocks[0].at), whole_beach)
