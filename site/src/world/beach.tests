@@ -23,6 +23,24 @@ test "a crab that's big enough gets the shell, though one that's just too small 
   expect homes_of(beach) == [32, 40, 33]
 }
 
+type Home = Int where 20 <= it <= 45
+type Homes = List<Home> where it.size <= 20
+
+test "whoever else is there, a gift is taken exactly if some crab would gain by it" (homes: Homes) {
+  var beach = drop_among(homes.map(home => Millimeters(home)), 40)
+  for _ in 0..300 {
+    beach.advance(0.1)
+
+    // Two rivals never wait together.
+    for _, vacancy in beach.crowd.colony.vacancies {
+      line = vacancy.line.waiters
+      for place in 1..line.size { expect line[place - 1].size - line[place].size >= 3 }
+    }
+  }
+
+  expect (beach.moves > 0) == homes.any(home => 33 <= home <= 37)
+}
+
 test "a shell that's aimed at the sea or a rock lands on the sand" {
   var beach = Beach(Crowd.scattered(0, 1))
   expect beach.drop(30, each(vec2(2400, 100), shore.rocks[0].at), whole_beach)

@@ -12,6 +12,10 @@ pub const least_gain = 3
 pub data Scent { shell: Shell, at: Vec2, reach: F32, rivals: List<Millimeters> }
 
 pub fn has_hope(crab: Crab, shell: Shell, rivals: [Millimeters]) -> Bool {
+  // A crab that wants the shell now is never kept from it by crabs that are too small for it.
+  spec wants_it = crab.size == crab.home.size + 4 and crab.size - 1 <= shell.size <= crab.size + 3
+  claim if wants_it and (every rival in rivals { rival + 4 <= shell.size }) { result }
+
   crab.is_cramped()
     and shell.size - crab.home.size >= least_gain
     and rivals.all(rival => (rival - crab.size).abs() >= least_gain)
