@@ -2,7 +2,7 @@
 import ../rules/colony { Colony, CrabId, Shell, VacancyId, only_moved_up, same_shells }
 import ../rules/fit { Millimeters, worst_misfit }
 import ./crowd { Crowd }
-import ./scent { Scent, has_hope, least_gain }
+import ./scent { Scent, are_rivals, has_hope, least_gain }
 import ./track { Berth, Spot, Track }
 import ./walker { leap_seconds }
 
@@ -191,7 +191,15 @@ fn Gathering.receive_visitors(edit self, edit crowd: Crowd, seconds: F32) {
   done = @visitors.find_where(visitor => visitor.inspected_for > inspection_seconds) else return
   id = @visitors.remove(done).crab
   stays = has_hope(crowd.colony.crabs[id], @shell(crowd), @sizes_waiting(crowd))
-  if not (stays and crowd.join(id, @vacancy)) { crowd.send_away(id) }
+  if stays and crowd.join(id, @vacancy) { @oust_rival(edit crowd, id) } else { crowd.send_away(id) }
+}
+
+// A newcomer that's big enough for the shell takes the place of a rival that isn't.
+fn Gathering.oust_rival(self, edit crowd: Crowd, newcomer: CrabId) {
+  size = crowd.colony.crabs[newcomer].size
+  behind =
+    crowd.vacancy(@vacancy).line.waiters.first_where(waiter => waiter.size < size) else return
+  if are_rivals(behind.size, size) { crowd.send_away(behind.crab) }
 }
 
 fn Gathering.keep_line(self, edit crowd: Crowd, seconds: F32) {

@@ -1,7 +1,7 @@
 // Which crab an empty shell draws next.
 import shading { Vec2 }
 import ../rules/colony { Crab, CrabId, Shell }
-import ../rules/fit { Millimeters, Verdict }
+import ../rules/fit { Millimeters, Verdict, worst_misfit }
 import ./crowd { Crowd }
 
 // A crab won't trouble to move for less than this. So two crabs that are closer than this in size
@@ -11,14 +11,18 @@ pub const least_gain = 3
 // `rivals` are the sizes of the crabs that have come already.
 pub data Scent { shell: Shell, at: Vec2, reach: F32, rivals: List<Millimeters> }
 
+pub fn are_rivals(one: Millimeters, other: Millimeters) -> Bool { (one - other).abs() < least_gain }
+
+// Of two rivals the first to come stays, unless only the second is big enough for the shell.
 pub fn has_hope(crab: Crab, shell: Shell, rivals: [Millimeters]) -> Bool {
   // A crab that wants the shell now is never kept from it by crabs that are too small for it.
   spec wants_it = crab.size == crab.home.size + 4 and crab.size - 1 <= shell.size <= crab.size + 3
   claim if wants_it and (every rival in rivals { rival + 4 <= shell.size }) { result }
 
+  least_size = shell.size - worst_misfit + 1
   crab.is_cramped()
     and shell.size - crab.home.size >= least_gain
-    and rivals.all(rival => (rival - crab.size).abs() >= least_gain)
+    and rivals.all(rival => not are_rivals(rival, crab.size) or rival < least_size <= crab.size)
 }
 
 // The nearest idle crab that has something to hope for, and would give the shell this verdict.
