@@ -97,6 +97,17 @@ test "when a crab is shooed from the middle of a line, those behind it close the
   expect (beach.crowd.walkers[3].at - gap).length() > 80
 }
 
+test "a rush that's stopped by a gap goes on when a big enough crab comes to fill it" {
+  var beach = drop_among([10, 15, 20, 25, 30, 35], 40)
+  while beach.moves == 0 and beach.time < 30 { beach.advance(0.1) }
+  expect beach.shoo(beach.crowd.walkers[3].at)
+  beach.advance(3)
+  expect homes_of(beach) == [10, 15, 20, 25, 35, 40]
+
+  beach.advance(20)
+  expect homes_of(beach) == [15, 20, 25, 30, 35, 40, 10]
+}
+
 test "the thud of a shell makes the crabs nearby duck, and then they come out again" {
   var beach = Beach(Crowd.scattered(2400, 1))
   expect beach.drop(40, open_sand, whole_beach)
