@@ -108,6 +108,37 @@ test "a rush that's stopped by a gap goes on when a big enough crab comes to fil
   expect homes_of(beach) == [15, 20, 25, 30, 35, 40, 10]
 }
 
+type Gap = Int where 1 <= it <= 7
+type Few = Int where 0 <= it <= 3
+
+// A crab whose shell is `gap` smaller than the last one's. It may be shooed after a few moves.
+data Rung { gap: Gap, shooed_after: Few? }
+type Ladder = List<Rung> where it.size <= 8
+
+test "whoever is shooed, no shell sinks while a crab that's yet to move would gain by it" (
+  ladder: Ladder,
+) {
+  set_time_limit(4m)
+  homes =
+    List.filled_by(ladder.size, id => Millimeters(58 - ladder[..id + 1].sum(rung => rung.gap)))
+  var beach = drop_among(homes, 58), shooed = Set<Int>()
+  while beach.gatherings.first() is some(gathering) {
+    if gathering.sunk() > 0 {
+      sinking = gathering.shell(beach.crowd).size
+      for id, home in homes {
+        expect homes_of(beach)[id] != home or not (3 <= sinking - home <= 7)
+      }
+    }
+
+    for id, rung in ladder {
+      is_due = rung.shooed_after is some(moves) and moves == beach.moves and not shooed.has(id)
+      if is_due and beach.shoo(beach.crowd.walkers[id].at) { shooed.add(id) }
+    }
+
+    beach.advance(0.1)
+  }
+}
+
 test "the thud of a shell makes the crabs nearby duck, and then they come out again" {
   var beach = Beach(Crowd.scattered(2400, 1))
   expect beach.drop(40, open_sand, whole_beach)
