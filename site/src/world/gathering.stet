@@ -111,8 +111,12 @@ pub fn Gathering.step(edit self, edit crowd: Crowd, seconds: F32) -> CrabId? {
   prove shells_stay(was, crowd.colony)
   if @idle < leap_seconds { return none }
 
-  if @is_ready(crowd) { return @move_up(edit crowd) }
-  if crowd.colony.next_mover(@vacancy) is none { @is_rushing = false }
+  if crowd.colony.next_mover(@vacancy) is none {
+    @is_rushing = false
+  } else if @is_ready(crowd) {
+    return @move_up(edit crowd)
+  }
+
   if @visitors.is_empty() { crowd.hatch(@vacancy, @spot()) } else { none }
 }
 
@@ -136,9 +140,9 @@ fn Gathering.is_filled(self, place: Place, crowd: Crowd) -> Bool {
 
 // The two shells stay where they lie while the crab leaps from one to the other, so the vacancy
 // travels down the line.
-fn Gathering.move_up(edit self, edit crowd: Crowd) -> CrabId? {
-  front = try @places(crowd).first()
-  mover = try crowd.swap(@vacancy)
+fn Gathering.move_up(edit self, edit crowd: Crowd) -> CrabId {
+  front = @places(crowd)[0]
+  mover = crowd.swap(@vacancy) else panic("the front crab is big enough")
   crowd.walkers[mover].leap_to(@spot())
   (@along, @idle, @is_rushing) = (front.along, 0, true)
   mover
