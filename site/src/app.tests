@@ -187,6 +187,19 @@ test "a drag moves the view and drops nothing, and picking a gift brings it to t
   expect visit.tab.count(css(".ledger [aria-pressed=true]")) == 0
 }
 
+const out_of_view = "There was no room there, so the shell landed out of view."
+
+test "a shell that lands out of view is announced" {
+  set_time_limit(8m)
+  tab = Visit().tab
+  for _ in 0..2 { tab.click("Zoom in") }
+  for _ in 0..25 { tab.press_in(canvas, "up") }
+  tab.press("enter")
+  wait(100ms)
+  expect tab.texts(css(".ledger dd"))[1] == "2"
+  expect tab.is_visible(out_of_view)
+}
+
 test "the beach comes back as it was after the GPU is lost" {
   set_time_limit(8m)
   var visit = Visit()
