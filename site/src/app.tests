@@ -200,6 +200,28 @@ test "a shell that lands out of view is announced" {
   expect tab.is_visible(out_of_view)
 }
 
+test "each click on the sand shows its shell, or says why not" {
+  set_time_limit(8m)
+  var visit = Visit(), unseen = 0
+  aim = visit.view.top_left + visit.view.size * each(vec2(0.01, 0.5), vec2(0.8, 0.8))
+  visit.tab.click("Huge")
+  for _ in 0..15 {
+    visit.click(aim, 60)
+    visit.run(1)
+    is_seen = visit.shows(visit.twin.beach.gifts[visit.twin.beach.gifts_given - 1].origin)
+    expect visit.tab.is_visible(out_of_view) == not is_seen
+    if not is_seen {
+      visit.tab.click("Dismiss")
+      unseen += 1
+    }
+  }
+
+  expect unseen > 0
+  visit.click(aim, 60)
+  visit.run(1)
+  expect visit.tab.is_visible("The crabs have enough shells to look at for now.")
+}
+
 test "the beach comes back as it was after the GPU is lost" {
   set_time_limit(8m)
   var visit = Visit()
