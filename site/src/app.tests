@@ -200,6 +200,21 @@ test "a shell that lands out of view is announced" {
   expect tab.is_visible(out_of_view)
 }
 
+test "the notice's button turns to the shell" {
+  set_time_limit(8m)
+  var visit = Visit()
+  visit.tab.click("Huge")
+  for _ in 0..2 {
+    visit.click(visit.view.top_left + visit.view.size * vec2(0.01, 0.5), 60)
+  }
+
+  visit.run(5)
+  visit.tab.click("Show")
+  visit.view.top_left = visit.twin.beach.gifts[2].origin - visit.view.size / 2
+  visit.look()
+  expect is_dark(opening_color(visit, 2))
+}
+
 test "each click on the sand shows its shell, or says why not" {
   set_time_limit(8m)
   var visit = Visit(), unseen = 0

@@ -62,6 +62,11 @@ pub fn Camera.shown(self) -> Camera2d {
   Camera2d { top_left, size: @place_at(@width, @height) - top_left }
 }
 
+pub fn Camera.shows(self, place: Vec2) -> Bool {
+  Camera2d { top_left, size } = @shown()
+  0 < place.x - top_left.x < size.x and 0 < place.y - top_left.y < size.y
+}
+
 fn Camera.farthest_scale(self) -> F64 { max(@width / shore.width, @height / shore.height) }
 fn Camera.most_zoom(self) -> F64 { max(closest_scale / @farthest_scale(), 1) }
 fn Camera.across(self) -> Extent { Extent.new(@width, shore.width * @farthest_scale()) }

@@ -103,9 +103,19 @@ pub fn feature(entry: Entry) {
 }
 
 fn touch(edit world: World, place: Vec2) {
+  given = world.beach.gifts_given
   if not world.touch(place, tray.chosen.size, @camera.shown()) {
     toasts.show("The crabs have enough shells to look at for now.")
+  } else if world.beach.gifts_given > given and world.beach.gifts.last() is some(gift) {
+    if not @camera.shows(gift.origin) { offer_to_show(gift.origin) }
   }
+}
+
+action offer_to_show(landing: Vec2) {
+  restart if running
+
+  notice = "There was no room there, so the shell landed out of view."
+  if await toasts.show_with_button(notice, "Show") { @camera.look_at(landing) }
 }
 
 fn fit_to_window(canvas: HTMLCanvasElement) {
