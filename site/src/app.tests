@@ -249,6 +249,25 @@ test "the beach comes back as it was after the GPU is lost" {
   expect is_dark(opening_color(visit, 1))
 }
 
+test "taps on a beach that has lost its GPU aren't saved up" {
+  set_time_limit(8m)
+  tab = Visit().tab
+  tab.lose_gpu()
+  for _ in 0..5 { tab.click(canvas) }
+  wait(8s)
+  expect tab.texts(css(".ledger dd"))[1] == "1"
+}
+
+test "holding Enter drops one shell" {
+  set_time_limit(8m)
+  tab = Visit().tab
+  tab.focus(canvas)
+  tab.key_down("enter")
+  for _ in 0..20 { tab.key_repeat("enter") }
+  wait(100ms)
+  expect tab.texts(css(".ledger dd"))[1] == "2"
+}
+
 test "a browser with no GPU is told what it needs" {
   tab = open_tab("/")
   expect tab.is_visible("This beach needs a browser that has WebGPU.")
