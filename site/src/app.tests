@@ -268,6 +268,35 @@ test "holding Enter drops one shell" {
   expect tab.texts(css(".ledger dd"))[1] == "2"
 }
 
+type Gesture = click | finger | enter | held_enter | right_click | drag | arrow
+
+test "a tap on a live beach drops one shell, and nothing else drops any" {
+  set_time_limit(8m)
+  (tab, is_live) = (Visit().tab, each(true, false))
+  tab.click("Pause")
+  var gifts = 1
+  for gesture in Gesture.all {
+    if not is_live { tab.lose_gpu(missing_for: 1s) }
+    match gesture {
+      :click => tab.click(canvas)
+      :finger => tab.tap(canvas)
+      :enter => tab.press_in(canvas, "enter")
+      :held_enter => {
+        tab.key_down("enter")
+        tab.key_repeat("enter")
+        tab.key_up("enter")
+      }
+      :right_click => tab.right_click(canvas)
+      :drag => tab.drag(canvas, css(".ledger dl"))
+      :arrow => tab.press_in(canvas, "left")
+    }
+
+    wait(if is_live { 100ms } else { 3s })
+    if is_live and gesture is :click | :finger | :enter | :held_enter { gifts += 1 }
+    expect (gesture, tab.texts(css(".ledger dd"))[1]) == (gesture, "{gifts}")
+  }
+}
+
 test "a browser with no GPU is told what it needs" {
   tab = open_tab("/")
   expect tab.is_visible("This beach needs a browser that has WebGPU.")
