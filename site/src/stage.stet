@@ -59,9 +59,10 @@ task play {
     // A hidden tab gets no frames, so the gap is limited.
     seconds = F32(min(now - last_frame, 100) / 1000)
     last_frame = now
+    tapped = replace(edit @taps, [])
     if @has_gpu != true { continue }
     fit_to_window(canvas)
-    for place in replace(edit @taps, []) { touch(edit world, place) }
+    for place in tapped { touch(edit world, place) }
     world.advance(seconds * controls.speed, @camera.shown())
     report_on(world.beach)
     scene.draw(canvas, world, @camera.shown(), @featured)
@@ -137,7 +138,7 @@ pub view Stage() {
     tabindex="0"
     on.mount={@screen = element}
     on.keydown={steer_by_key(event)}
-    on.keydown.enter={@taps.push(@camera.place_at(@camera.width / 2, @camera.height / 2))}
+    on.keydown.enter={if not event.repeat { @taps.push(@camera.place_at(@camera.width / 2, @camera.height / 2)) }}
     on.pointerdown={if event.button == 0 { @pointers.press(event) }}
     on.pointermove={follow_pointer(event)}
     on.pointerleave={@mouse = none}
