@@ -212,3 +212,17 @@ test "a cascade ends the same way at any frame rate" {
   for _ in 0..rate * 15 { beach.advance(1 / F32(rate)) }
   expect homes_of(beach) == [20, 30, 15, 25, 10]
 }
+
+// The crabs that the page rings a note for, after a frame of this length.
+fn heard_in(edit beach: Beach, seconds: F32) -> List<CrabId> {
+  moves = beach.moves
+  beach.advance(seconds)
+  if beach.moves > moves and beach.last_mover is some(id) { [id] } else { [] }
+}
+
+test "two crabs that move in one frame each get a note" {
+  var beach = drop_among([], 10)
+  expect beach.drop(9, open_sand, whole_beach)
+  beach.advance(0.7)
+  expect heard_in(edit beach, 0.3) == [0, 1]
+}
