@@ -226,3 +226,22 @@ test "two crabs that move in one frame each get a note" {
   beach.advance(0.7)
   expect heard_in(edit beach, 0.3) == [0, 1]
 }
+
+test "the notes of each frame are those of the crabs that got a shell in it" {
+  set_time_limit(4m)
+  frames = each(70, 200, 1200)
+  var beach = Beach(Crowd.scattered(2400, 1))
+  for k in 0..12 { expect beach.drop(20 + k % 5 * 10, open_sand, whole_beach) }
+  for _ in 0..frames {
+    before = homes_of(beach)
+    heard = heard_in(edit beach, 20 / F32(frames))
+    var housed = List<CrabId>()
+    for id, home in homes_of(beach) {
+      if before.get(id) != home { housed.push(id) }
+    }
+
+    expect heard.sorted() == housed
+  }
+
+  expect beach.moves > 50
+}
