@@ -117,8 +117,9 @@ test "a rush shows a bare crab between two shells, and leaves knots and a thread
   set_time_limit(8m)
   var visit = Visit()
   visit.run_until(world => world.beach.moves == 1)
+  mover = visit.twin.beach.movers[0]
   visit.look()
-  leaper = visit.twin.beach.crowd.walkers[visit.twin.beach.last_mover else panic("one moved")]
+  leaper = visit.twin.beach.crowd.walkers[mover]
   :leaping(from, progress) = leaper.errand else panic("the mover is in the air")
   tail = vec2(-0.27, 0.36).rotate(leaper.facing) * leaper.size
   expect is_flesh(visit.color_at(from.mix(leaper.at, progress) + tail))

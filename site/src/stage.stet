@@ -70,9 +70,7 @@ task play {
 }
 
 fn report_on(beach: Beach) {
-  if beach.moves > @latest.moves and beach.last_mover is some(id) {
-    chimes.ring(beach.crowd.colony.crabs[id].size)
-  }
+  for id in beach.movers { chimes.ring(beach.crowd.colony.crabs[id].size) }
 
   fresh = Summary.of(beach)
 

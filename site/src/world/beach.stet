@@ -19,7 +19,8 @@ const landing_tries = 630
 // Turning by this much each time spreads places evenly around a point.
 const golden_angle = 2.4
 
-// `gifts` has those whose threads still show, oldest first.
+// `gifts` has those whose threads still show, oldest first. `movers` has the crabs that got a shell
+// in the latest `advance`.
 pub type Beach {
   pub readonly crowd: Crowd,
   pub readonly gatherings: List<Gathering> = [],
@@ -27,7 +28,7 @@ pub type Beach {
   pub readonly gifts_given: Size = 0,
   pub readonly moves: Size = 0,
   pub readonly longest_chain: Size = 0,
-  pub readonly last_mover: CrabId? = none,
+  pub readonly movers: List<CrabId> = [],
   pub readonly time: F64 = 0,
 }
   // No empty shell is left without a gathering, which is what gives it a place on the sand.
@@ -97,6 +98,7 @@ pub fn Beach.gathering_for(self, gift: Gift) -> read Gathering? {
 }
 
 pub fn Beach.advance(edit self, seconds: F32) {
+  @movers.clear()
   steps = (seconds / longest_step).ceil().to_int_clamped()
   for _ in 0..steps { @step(seconds / F32(steps)) }
 }
@@ -116,7 +118,7 @@ fn Beach.step_gatherings(edit self, seconds: F32) {
       else panic("a gift outlasts its gathering")
     @gifts[rank].tie(mover, @crowd.walkers[mover], gathering.spot().at)
     @moves += 1
-    @last_mover = mover
+    @movers.push(mover)
     @longest_chain = max(@longest_chain, @gifts[rank].knots.size)
   }
 

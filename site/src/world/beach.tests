@@ -213,18 +213,12 @@ test "a cascade ends the same way at any frame rate" {
   expect homes_of(beach) == [20, 30, 15, 25, 10]
 }
 
-// The crabs that the page rings a note for, after a frame of this length.
-fn heard_in(edit beach: Beach, seconds: F32) -> List<CrabId> {
-  moves = beach.moves
-  beach.advance(seconds)
-  if beach.moves > moves and beach.last_mover is some(id) { [id] } else { [] }
-}
-
 test "two crabs that move in one frame each get a note" {
   var beach = drop_among([], 10)
   expect beach.drop(9, open_sand, whole_beach)
   beach.advance(0.7)
-  expect heard_in(edit beach, 0.3) == [0, 1]
+  beach.advance(0.3)
+  expect beach.movers == [0, 1]
 }
 
 test "the notes of each frame are those of the crabs that got a shell in it" {
@@ -234,13 +228,13 @@ test "the notes of each frame are those of the crabs that got a shell in it" {
   for k in 0..12 { expect beach.drop(20 + k % 5 * 10, open_sand, whole_beach) }
   for _ in 0..frames {
     before = homes_of(beach)
-    heard = heard_in(edit beach, 20 / F32(frames))
+    beach.advance(20 / F32(frames))
     var housed = List<CrabId>()
     for id, home in homes_of(beach) {
       if before.get(id) != home { housed.push(id) }
     }
 
-    expect heard.sorted() == housed
+    expect beach.movers.sorted() == housed
   }
 
   expect beach.moves > 50
