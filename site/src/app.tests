@@ -104,6 +104,25 @@ test "a waiting crab is on its mat, and leaves when it's clicked" {
   expect visit.tab.texts(css(".ledger li")) == ["54 mm shell {line.size - 1} in line"]
 }
 
+test "the keys find out what the mouse does, about the crabs that they pass" {
+  set_time_limit(8m)
+  tab = Visit().tab
+  tab.click("Pause")
+  var crabs = 0
+  for _ in 0..12 {
+    tab.hover("Pause")
+    tab.press_in(canvas, "down")
+    wait(100ms)
+    by_keys = tab.texts(css(".caption"))
+    tab.hover(canvas)
+    wait(100ms)
+    expect by_keys == tab.texts(css(".caption"))
+    crabs += by_keys.size
+  }
+
+  expect crabs > 0
+}
+
 // Whether every crab in the first line has reached its place.
 fn is_settled(beach: Beach) -> Bool {
   gathering = beach.gatherings[0]
