@@ -1,3 +1,5 @@
+import extra/gestures
+
 type Pixels = Int where 200 <= it <= 4000
 type Step = drag(i16, i16) | zoom_in | zoom_out | resize(Pixels, Pixels)
 
@@ -23,4 +25,34 @@ test "a drag keeps the same sand under the pointer" {
   held = camera.place_at(600, 400)
   camera.follow(Motion { x: 500, y: 350, dx: -100, dy: -50 })
   expect (camera.place_at(500, 350) - held).length() < 0.1
+}
+
+fn after_key(take camera: Camera, key: Str, shift: Bool) -> Camera {
+  event = KeyEvent { key, shift, target_is_self: true }
+  camera.follow(gestures.key(event, camera.width, camera.height) else panic("that key steers"))
+  camera
+}
+
+fn miss(camera: Camera, target: Vec2) -> F32 {
+  (camera.place_at(camera.width / 2, camera.height / 2) - target).length()
+}
+
+test "the keys can aim at the smallest crab, anywhere on the sand" (
+  width: Pixels,
+  height: Pixels,
+  x: u8,
+  y: u8,
+) {
+  target = shore.nearest_sand(vec2(F32(x) * 19, F32(y) * 11.4), 5)
+  var camera = Camera(F64(width), F64(height))
+  for _ in 0..5 { camera = after_key(camera, "+", false) }
+  for shift in [false, true] {
+    for key in ["ArrowLeft", "ArrowRight", "ArrowUp", "ArrowDown"] {
+      while miss(after_key(camera, key, shift), target) < miss(camera, target) {
+        camera = after_key(camera, key, shift)
+      }
+    }
+  }
+
+  expect miss(camera, target) < 8
 }
