@@ -13,6 +13,7 @@ canvas { position: fixed; inset: 0; width: 100%; height: 100%; touch-action: non
   box-shadow: 0 4px 18px rgb(50 35 20 / 0.22);
 }
 
+.sight { position: fixed; z-index: 1; width: 18px; height: 18px; translate: -50% -50%; border: 2px solid white; border-radius: 50%; box-shadow: 0 0 0 2px #1c1420; pointer-events: none; }
 .no-gpu { top: 45%; left: 50%; translate: -50% -50%; }
 .zoom { position: fixed; right: 0.5rem; bottom: 0.5rem; }
 .zoom button { background: rgb(255 252 245 / 0.93); box-shadow: 0 2px 8px rgb(50 35 20 / 0.22); }

@@ -123,6 +123,23 @@ test "the keys find out what the mouse does, about the crabs that they pass" {
   expect crabs > 0
 }
 
+test "the keys have a sight, which goes on to the beach's edge, and Enter drops a shell there" {
+  set_time_limit(8m)
+  var visit = Visit()
+  for _ in 0..25 { visit.tab.press_in(canvas, "left") }
+  for key in ["right", "shift+right", "down"] { visit.tab.press(key) }
+  box = visit.tab.bounding_box(css(".sight"))
+  (x, y) = (box.x + box.width / 2, box.y + box.height / 2)
+  expect (x - 105.6).abs() < 0.1
+
+  visit.tab.press("enter")
+  visit.run(5)
+  visit.look()
+  expect is_blue(visit.tab.color_at(canvas, x, y - 41))
+  visit.tab.press("tab")
+  expect visit.tab.count(css(".sight")) == 0
+}
+
 // Whether every crab in the first line has reached its place.
 fn is_settled(beach: Beach) -> Bool {
   gathering = beach.gatherings[0]

@@ -1,5 +1,5 @@
 // Which part of the beach the window shows. The beach always covers the whole window.
-import shading { Camera2d, Vec2, vec2 }
+import shading { Camera2d, Vec2, saturate, vec2 }
 import extra/gestures { Motion }
 import extra/zoomable/zoom { Extent, Zoom }
 import ./world/shore
@@ -11,8 +11,17 @@ const closest_scale = 4.0
 // The sea takes up this much of the first view.
 const opening_sea = 0.26
 
-// `width` and `height` are the window's, in CSS pixels.
-pub type Camera { pub readonly width: F64, pub readonly height: F64, zoom: Zoom = Zoom.new() }
+// A fine step is this share of an arrow key's usual one.
+const fine_step = 0.1
+
+// `width` and `height` are the window's, in CSS pixels. `sight` is the pixel that the keyboard aims
+// at. That's the middle one, unless the beach's edge has stopped the view from following it.
+pub type Camera {
+  pub readonly width: F64,
+  pub readonly height: F64,
+  pub readonly sight: (F64, F64) = (0, 0),
+  zoom: Zoom = Zoom.new(),
+}
 
 pub fn Camera.new(width: F64, height: F64) -> Camera {
   var camera = Camera { width: max(width, 1), height: max(height, 1) }
@@ -32,6 +41,15 @@ pub fn Camera.resize(edit self, width: F64, height: F64) {
 
 pub fn Camera.follow(edit self, motion: Motion) {
   @zoom.follow(motion, @across(), @down(), @most_zoom())
+  @sight = (@width / 2, @height / 2)
+}
+
+// Moves the sight over the beach as a key asks, and the view with it.
+pub fn Camera.steer(edit self, motion: Motion, is_fine: Bool) {
+  share = if is_fine { fine_step } else { 1.0 }
+  aim = @place_at(@sight.0 - motion.dx * share, @sight.1 - motion.dy * share)
+  @zoom_by(motion.scale)
+  @look_at(aim)
 }
 
 pub fn Camera.zoom_by(edit self, scale: F64) {
@@ -41,6 +59,8 @@ pub fn Camera.zoom_by(edit self, scale: F64) {
 pub fn Camera.look_at(edit self, place: Vec2) {
   @zoom = Zoom.new(@zoom.scale, F64(place.x) / shore.width, F64(place.y) / shore.height)
   @keep_on_beach()
+  in_view = ((place - @shown().top_left) / @shown().size).map(saturate)
+  @sight = (F64(in_view.x) * @width, F64(in_view.y) * @height)
 }
 
 // A gesture that goes nowhere brings the view back inside the beach.
@@ -56,6 +76,9 @@ pub fn Camera.place_at(self, x: F64, y: F64) -> Vec2 {
     F32(zoom.point_at(y, @zoom.y, @zoom.scale, @down()) * shore.height),
   )
 }
+
+// The place on the beach that's in the sight.
+pub fn Camera.aim(self) -> Vec2 { @place_at(@sight.0, @sight.1) }
 
 pub fn Camera.shown(self) -> Camera2d {
   top_left = @place_at(0, 0)

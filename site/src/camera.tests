@@ -29,13 +29,12 @@ test "a drag keeps the same sand under the pointer" {
 
 fn after_key(take camera: Camera, key: Str, shift: Bool) -> Camera {
   event = KeyEvent { key, shift, target_is_self: true }
-  camera.follow(gestures.key(event, camera.width, camera.height) else panic("that key steers"))
+  motion = gestures.key(event, camera.width, camera.height) else panic("that key steers")
+  camera.steer(motion, shift)
   camera
 }
 
-fn miss(camera: Camera, target: Vec2) -> F32 {
-  (camera.place_at(camera.width / 2, camera.height / 2) - target).length()
-}
+fn miss(camera: Camera, target: Vec2) -> F32 { (camera.aim() - target).length() }
 
 test "the keys can aim at the smallest crab, anywhere on the sand" (
   width: Pixels,

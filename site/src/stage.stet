@@ -22,8 +22,10 @@ pub var has_gpu: Bool? = none
 var camera = Camera(F64(Window.size().0), F64(Window.size().1))
 var pointers = gestures.Pointers.new()
 
-// Where the mouse is in the window, and what there is to say of the crab under it.
-var mouse: (F64, F64)? = none
+type Pointer = mouse(x: F64, y: F64) | keys | nothing
+
+// What the player last pointed with, and what there is to say of the crab under it.
+var pointer = Pointer.nothing
 pub var crab_caption: Text? = none
 
 pub var latest = Summary {}
@@ -78,16 +80,19 @@ fn report_on(beach: Beach) {
   is_listed = fresh.entries.any(entry => @featured == entry.id)
   if fresh.gifts > @latest.gifts or not is_listed { @featured = none }
   if fresh != @latest { @latest = fresh }
-  @crab_caption = crab_under_mouse(beach).map(id => caption.describe(beach.crowd.colony, id))
+  @crab_caption = crab_pointed_at(beach).map(id => caption.describe(beach.crowd.colony, id))
 }
 
-fn crab_under_mouse(beach: Beach) -> CrabId? {
-  (x, y) = try @mouse
-  beach.crowd.crab_at(@camera.place_at(x, y))
+fn crab_pointed_at(beach: Beach) -> CrabId? {
+  match @pointer {
+    :mouse(x, y) => beach.crowd.crab_at(@camera.place_at(x, y))
+    :keys => beach.crowd.crab_at(@camera.aim())
+    :nothing => none
+  }
 }
 
 fn follow_pointer(event: PointerEvent) {
-  if not event.touch { @mouse = (event.x, event.y) }
+  if not event.touch { @pointer = :mouse(event.x, event.y) }
   if @pointers.move(event) is some(motion) { @camera.follow(motion) }
 }
 
@@ -126,7 +131,13 @@ fn fit_to_window(canvas: HTMLCanvasElement) {
 fn steer_by_key(event: KeyEvent) {
   motion = gestures.key(event, @camera.width, @camera.height) else return
   event.prevent_default()
-  @camera.follow(motion)
+  @pointer = :keys
+  @camera.steer(motion, event.shift)
+}
+
+fn tap_by_key(event: KeyEvent) {
+  @pointer = :keys
+  if not event.repeat { @taps.push(@camera.aim()) }
 }
 
 pub view Stage() {
@@ -136,14 +147,18 @@ pub view Stage() {
     tabindex="0"
     on.mount={@screen = element}
     on.keydown={steer_by_key(event)}
-    on.keydown.enter={if not event.repeat { @taps.push(@camera.place_at(@camera.width / 2, @camera.height / 2)) }}
+    on.keydown.enter={tap_by_key(event)}
+    on.blur={if @pointer == :keys { @pointer = :nothing }}
     on.pointerdown={if event.button == 0 { @pointers.press(event) }}
     on.pointermove={follow_pointer(event)}
-    on.pointerleave={@mouse = none}
+    on.pointerleave={if @pointer != :keys { @pointer = :nothing }}
     on.pointerup={if @pointers.lift(event) { @taps.push(@camera.place_at(event.x, event.y)) }}
     on.pointercancel={@pointers.cancel(event)}
     on.wheel.prevent={@camera.follow(gestures.wheel(event, always_zooms: true))}
   ></canvas>
+  if @pointer == :keys {
+    <div class="sight" style.left="{@camera.sight.0}px" style.top="{@camera.sight.1}px"></div>
+  }
   <div class="zoom">
     <buttons.Buttons
       can_zoom_in={@camera.can_zoom_in()}
