@@ -356,6 +356,16 @@ test "the keys choose a shell and open the help" {
   expect not tab.is_visible("Back to the beach")
 }
 
+test "a held key flips its switch once, however long it's held" {
+  (key, label) = each(("p", "Pause"), ("f", "Fast forward"), ("s", "Sound"))
+  tab = open_tab("/")
+  tab.key_down(key)
+  for _ in 0..3 {
+    tab.key_repeat(key)
+    expect tab.attribute(label, "aria-pressed") == "true"
+  }
+}
+
 test "a pause stops the beach, and fast forward runs it at three times the speed" {
   set_time_limit(8m)
   var visit = Visit()
