@@ -29,6 +29,7 @@ live commands = Choice.all.map(choice => Command {
   ]
 
 pub fn press(event: KeyEvent) {
+  if event.repeat { return }
   if @listener.press(event, @commands) is some(wanted) { perform(wanted) }
 }
 
