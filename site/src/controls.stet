@@ -81,7 +81,9 @@ view Help(on.close) {
           "Each crab that moves trails a thread. Pick a gift in the list to see how far it went."
         </li>
         <li>"Drag to look around, and scroll or pinch to zoom."</li>
-        <li>"Or Tab to the beach, aim with the arrows (Shift for small steps), and tap with Enter."</li>
+        <li>
+          "Or Tab to the beach, aim with the arrows (Shift for small steps), and tap with Enter."
+        </li>
       </ul>
       <shortcuts.Sheet commands={@commands}/>
       <button class="primary" on.click={on.close()}>"Back to the beach"</button>

@@ -33,8 +33,15 @@ pub type Gathering {
   until_call: F32 = 0,
   visitors: List<Visitor> = [],
 }
+  // Only a step brings the burial nearer.
+  claim every method except [step] { identical(@idle, old @idle) or @idle == 0 }
+  claim every method { @vacancy == old @vacancy }
 
-pub fn Gathering.new(vacancy: VacancyId, track: Track) -> Gathering { Gathering { vacancy, track } }
+pub fn Gathering.new(vacancy: VacancyId, track: Track) -> Gathering {
+  claim result.vacancy == vacancy and result.idle <= 0
+
+  Gathering { vacancy, track }
+}
 
 pub fn Gathering.spot(self) -> Spot { @track.spot(@along) }
 
