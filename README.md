@@ -8,12 +8,20 @@ It's written in Stet, and needs a browser that has WebGPU.
     stet prove    # proves the rules
     stet test     # runs the tests, some of them in Chromium
 
+## Questions for the owner
+
+- **Should a line wait for ever?** The brief has lines form "until a big enough crab arrives". Here a line is sent home after a minute, and its shell sinks. That befell about one gift in ten when huge ones were dropped every few seconds. Shells could stay instead, but those that no crab can take would fill the 16 places.
+- **May lines cross?** Here they don't, so a shell can land away from the tap, even out of view. If they could, it would land much nearer, but their order would be harder to read.
+- **Should each thread have a color of its own?** There are 8 colors, used in turn, and about 20 threads at most, so two can match. More colors would be harder to tell apart.
+- **Should the beach be saved?** Nothing is, so a reload starts over.
+
 ## What you can do
 
 - Pick one of five sizes, and tap the sand to drop a shell. A larger shell draws a longer line.
 - Point at a crab to see how its shell fits. Tap one that's waiting to shoo it, and the line closes up.
 - Pick a gift in the list to make its thread stand out, with a circle as far out as it reached.
-- Drag to look around, and scroll or pinch to zoom. With the beach focused, the arrows, + and - do that too, and Enter taps the middle.
+- Drag to look around, and scroll or pinch to zoom.
+- Or use the keys. With the beach focused, the arrows move a sight that points as the mouse does, in small steps with Shift. + and - zoom, and Enter taps.
 - Pause, fast forward, or turn on a note for each move. `?` lists the keys.
 - Or just watch. A gull brings a shell when the beach is quiet. A day lasts five minutes, and the threads glow at night.
 
@@ -34,13 +42,13 @@ These are **proved** of a whole frame or tap, and of any method that's later add
 - **Every shell is accounted for.** One that was there is still there, or has been buried. At most one appears, and it's counted as a gift. Each empty shell has a place on the beach.
 - **Each crab that moved has a larger shell that fits it better** than its old one would, at the size that the crab is when the frame ends. No crab vanishes or shrinks.
 
-It's also proved that a tap changes no crab's shell, buries nothing, and can only add a shell of the size that it was given. And nothing on the page can bury a shell but `Gathering.step`, which buries only its own, once the seconds that it has been given add up to over a minute. That count starts again at each swap.
+It's also proved that a tap changes no crab's shell, buries nothing, and can only add a shell of the size that it was given. And nothing on the page can bury a shell but `Gathering.step`, which buries only its own, once the seconds that it has been given add up to over a minute. That count has no head start, only that step adds to it, and it starts again at each swap.
 
 ### Where the proofs stop
 
 The proofs are about calls that return, and don't rule out a panic. A few things are **checked at run time**, such as that a crab's id is in range, and that a new `Beach` starts with no empty shells. The rest is **only tested**:
 
-- **That anything happens at all:** which crabs come, when a swap or a hatchling is asked for, and that a tap drops a shell or shoos a crab.
+- **That anything happens at all:** which crabs come, when a swap or a hatchling is asked for, and that a tap drops a shell or shoos a crab. It's proved that rivals too small for a shell never cost a bigger crab its hope of it. That the crab then comes and takes the shell is tested by world/beach.tests, among generated crabs and shooings.
 - **That the seconds are the frames' own.** world/world.tests counts the shells and judges each move after every frame and tap, and times each burial by a separate clock. Nothing proves that the page keeps the same `World`, but the page tests compare it with a twin.
 - **The order on the sand,** since the order that's proved is the colony's. world/gathering.tests goes from the shell to the nearest crab, and on to the next nearest, and expects each to be smaller. It tries full lines in the corners, along the sea and around each rock, and up to 16 gifts at once. A line is read only when all its crabs are in place, and none may take 15 seconds to get there. No two crabs that are in place may be piled up, even from different lines. Crabs that are walking do cross lines.
 - That crabs keep to the sand, the threads, the gull, the ledger's figures, and the picture.
@@ -49,13 +57,15 @@ The page tests run the shaders on a software GPU, and look for the sea, sand, ro
 
 ## Where the brief was silent
 
-- A crab hunts for a shell once it's 4 mm larger than its own, and stops growing until it has moved. Of two crabs less than 3 mm apart, only one waits in a line.
-- A shell that nobody takes for a minute sinks into the sand, once its line has gone. That's the only way that one leaves the beach.
+- A crab hunts for a shell once it's 4 mm larger than its own, and stops growing until it has moved. It won't trouble to move for less than 3 mm more room.
+- Of two crabs less than 3 mm apart, only one waits in a line. That's the first to come, unless only the second is big enough for the shell.
+- A rush stops at a gap in its line, and goes on when a big enough crab comes. After 12 seconds with no taker, crabs start to give up, at random.
+- A shell that nobody takes for a minute sinks into the sand, and its line is sent home. That's the only way that a shell leaves the beach.
 - There can be 16 empty shells at once. One that's aimed at the sea, a rock or another empty shell lands on sand nearby.
-- Lines don't cross, since their order couldn't then be read. Each empty shell keeps a strip of sand for the longest line that it could draw, and a new one lands where there's room for its own. With a few gifts that's usually where it was aimed, but the last of 16 huge ones in a corner can land 2 m away, out of view. If no room is found within 2.5 m, the drop is refused.
+- Lines don't cross, since their order couldn't then be read. Each empty shell keeps a strip of sand for the longest line that it could draw, and a new one lands where there's room for its own. With a few gifts that's usually where it was aimed, but the last of 16 huge ones in a corner can land 2 m away. If the player's shell lands out of view, as even a second one can, a notice offers to show it. If no room is found within 2.5 m, the drop is refused.
 - Hatchlings and the gull stop coming at 3,000 crabs.
 - A thread lasts about three minutes, or less if there are more than 20.
-- Nothing is saved, so a reload starts over.
+- While the browser has no GPU, the beach stands still and ignores taps.
 
 ## The code
 
