@@ -8,13 +8,6 @@ It's written in Stet, and needs a browser that has WebGPU.
     stet prove    # proves the rules
     stet test     # runs the tests, some of them in Chromium
 
-## Questions for the owner
-
-- **Should a line wait for ever?** The brief has lines form "until a big enough crab arrives". Here a line is sent home after a minute, and its shell sinks. That befell about one gift in ten when huge ones were dropped every few seconds. Shells could stay instead, but those that no crab can take would fill the 16 places.
-- **May lines cross?** Here they don't, so a shell can land away from the tap, even out of view. If they could, it would land much nearer, but their order would be harder to read.
-- **Should each thread have a color of its own?** There are 8 colors, used in turn, and about 20 threads at most, so two can match. More colors would be harder to tell apart.
-- **Should the beach be saved?** Nothing is, so a reload starts over.
-
 ## What you can do
 
 - Pick one of five sizes, and tap the sand to drop a shell. A larger shell draws a longer line.
@@ -60,11 +53,12 @@ The page tests run the shaders on a software GPU, and look for the sea, sand, ro
 - A crab hunts for a shell once it's 4 mm larger than its own, and stops growing until it has moved. It won't trouble to move for less than 3 mm more room.
 - Of two crabs less than 3 mm apart, only one waits in a line. That's the first to come, unless only the second is big enough for the shell.
 - A rush stops at a gap in its line, and goes on when a big enough crab comes. After 12 seconds with no taker, crabs start to give up, at random.
-- A shell that nobody takes for a minute sinks into the sand, and its line is sent home. That's the only way that a shell leaves the beach.
+- A shell that nobody takes for a minute sinks into the sand, and its line is sent home, so no line waits for ever. That's the only way that a shell leaves the beach.
 - There can be 16 empty shells at once. One that's aimed at the sea, a rock or another empty shell lands on sand nearby.
-- Lines don't cross, since their order couldn't then be read. Each empty shell keeps a strip of sand for the longest line that it could draw, and a new one lands where there's room for its own. With a few gifts that's usually where it was aimed, but the last of 16 huge ones in a corner can land 2 m away. If the player's shell lands out of view, as even a second one can, a notice offers to show it. If no room is found within 2.5 m, the drop is refused.
+- Lines never cross, since their order couldn't then be read, even though that moves a shell from the tap. Each empty shell keeps a strip of sand for the longest line that it could draw, and a new one lands where there's room for its own. With a few gifts that's usually where it was aimed, but the last of 16 huge ones in a corner can land 2 m away. If the player's shell lands out of view, as even a second one can, a notice offers to show it. If no room is found within 2.5 m, the drop is refused.
 - Hatchlings and the gull stop coming at 3,000 crabs.
-- A thread lasts about three minutes, or less if there are more than 20.
+- A thread lasts about three minutes, or less if there are more than 20. There are eight colors, used in turn, so two threads can match.
+- Nothing is saved, so a reload starts a new beach.
 - While the browser has no GPU, the beach stands still and ignores taps.
 
 ## The code
