@@ -7,21 +7,21 @@ import ./rules/fit { Millimeters }
 import ./world/world { World }
 
 pub const canvas = css("canvas")
-const width = 960
-const height = 640
 
-pub data Visit { tab: BrowserTab, twin: World, view: Camera2d }
+pub data Visit { tab: BrowserTab, twin: World, view: Camera2d, first_camera: Camera }
 
 // Drawing in software is slow, so it's off except for the frames that a test looks at.
-pub fn Visit.new() -> Visit {
+pub fn Visit.new(width: Int = 960, height: Int = 640, has_touch: Bool = false) -> Visit {
   tab = open_blank_tab()
+  if has_touch { tab.add_touch_screen() }
   tab.add_gpu()
   tab.resize(width, height)
   tab.set_frame_rate(10)
   tab.visit("/")
   tab.set_gpu_drawing(false)
-  view = Camera(width, height).shown()
-  Visit { tab, twin: World(view), view }
+  first_camera = Camera(F64(width), F64(height))
+  view = first_camera.shown()
+  Visit { tab, twin: World(view), view, first_camera }
 }
 
 pub fn Visit.run(edit self, frames: Int) {
@@ -55,10 +55,10 @@ pub fn Visit.look_while_paused(self) {
 
 pub fn Visit.shows(self, place: Vec2) -> Bool {
   pixel = @pixel_of(place)
-  0 < pixel.x < width and 0 < pixel.y < height
+  0 < pixel.x < @first_camera.width and 0 < pixel.y < @first_camera.height
 }
 
-fn Visit.pixel_of(self, place: Vec2) -> Vec2 { (place - @view.top_left) * (width / @view.size.x) }
+fn Visit.pixel_of(self, place: Vec2) -> Vec2 { (place - @view.top_left) * (F32(@first_camera.width) / @view.size.x) }
 
 pub fn Visit.color_at(self, place: Vec2) -> TestColor {
   @tab.color_at(canvas, @pixel_of(place).x, @pixel_of(place).y)
@@ -74,5 +74,5 @@ pub fn Visit.click(edit self, place: Vec2, size: Millimeters) {
   @tab.pointer_down()
   @tab.pointer_up()
   pixel = @pixel_of(place)
-  _ = @twin.touch(Camera(width, height).place_at(pixel.x.round(), pixel.y.round()), size, @view)
+  _ = @twin.touch(@first_camera.place_at(pixel.x.round(), pixel.y.round()), size, @view)
 }
