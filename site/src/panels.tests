@@ -1,5 +1,5 @@
 import test_tabs { BrowserTab, css, wait }
-import ./visit { Visit }
+import ./visit { Visit, canvas }
 
 with test_tabs
 
@@ -25,4 +25,22 @@ test "at 740 by 360, the buttons are along the bottom edge, beside the tray" {
   wait(200ms)
   expect_panels_fit(tab, 740, 360)
   expect_one_bottom_row(tab, 360)
+}
+
+test "in any window the panels keep apart, and on any sideways phone they keep to the edges" {
+  set_time_limit(8m)
+  tab = Visit(has_touch: each(true, false)).tab
+  tab.click("Pause")
+  for _ in 0..4 { tab.press_in(canvas, "enter") }
+  wait(200ms)
+  expect tab.count(css(".ledger li")) == 5
+
+  sideways = [(568, 320), (640, 360), (667, 375), (740, 300), (760, 480), (761, 360), (932, 430)]
+  others = [(320, 568), (375, 740), (760, 481), (761, 740), (1280, 760)]
+  for (width, height) in sideways[..] + others {
+    tab.resize(width, height)
+    expect_panels_fit(tab, width, height)
+    expect not tab.overflows_horizontally(css(".tray button"))
+    if sideways.has((width, height)) { expect_one_bottom_row(tab, height) }
+  }
 }
