@@ -59,6 +59,7 @@ The page tests run the shaders on a software GPU, and look for the sea, sand, ro
 - Hatchlings and the gull stop coming at 3,000 crabs.
 - A thread lasts about three minutes, or less if there are more than 20. There are eight colors, used in turn, so two threads can match.
 - Nothing is saved, so a reload starts a new beach.
+- The switches and the zoom buttons are along the bottom edge, beside the tray, on a sideways phone too. They're above the tray in a window that's under 560 pixels wide, or up to 760 wide and over 480 tall.
 - While the browser has no GPU, the beach stands still and ignores taps.
 
 ## The code

@@ -18,7 +18,8 @@ canvas { position: fixed; inset: 0; width: 100%; height: 100%; touch-action: non
 .zoom { position: fixed; right: 0.5rem; bottom: 0.5rem; }
 .zoom button { background: rgb(255 252 245 / 0.93); box-shadow: 0 2px 8px rgb(50 35 20 / 0.22); }
 
-.tray { bottom: 1rem; left: 50%; translate: -50%; display: flex; gap: 0.15rem; padding: 0.35rem; }
+/* The tray is in the middle, unless the switches need the room. */
+.tray { bottom: 1rem; left: max(50%, 24rem); translate: -50%; display: flex; gap: 0.15rem; padding: 0.35rem; }
 .tray button { display: grid; justify-items: center; gap: 0; width: 4.1rem; padding: 0.2rem 0; border-radius: 12px; font-size: 0.85rem; line-height: 1.2; }
 .tray button[aria-pressed="true"] { background: var(--primary); color: var(--primary-foreground); }
 .tray small { color: inherit; font-size: 0.7rem; opacity: 0.8; }
@@ -52,11 +53,20 @@ canvas { position: fixed; inset: 0; width: 100%; height: 100%; touch-action: non
   .title p { font-size: 0.7rem; }
   .title span { display: none; }
   .ledger { top: 0.5rem; right: 0.5rem; max-width: calc(100vw - 8.1rem); }
-  .tray { bottom: 0.5rem; }
+  .tray { bottom: 0.5rem; left: 50%; }
   .tray button { width: min(4.1rem, 17.5vw); }
   .controls { bottom: 6.7rem; left: 0.5rem; }
   .zoom { bottom: 6.5rem; right: 0; }
   .caption { bottom: 10rem; }
+}
+
+/* A sideways phone has one row along the bottom, and the tray gets what the buttons leave of it. */
+@media (min-width: 560px) and (max-width: 760px) and (max-height: 480px) {
+  .tray { left: calc(50% + 2.7rem); }
+  .tray button { width: min(4.1rem, (100vw - 21.4rem) / 5); font-size: min(0.85rem, 2vw); }
+  .controls { bottom: 0.5rem; }
+  .zoom { bottom: 0; }
+  .caption { bottom: 6.4rem; }
 }
 
 @media (max-width: 760px), (max-height: 480px) {
