@@ -1,6 +1,6 @@
 import shading { Vec2, vec2 }
 import test_tabs { TestColor, css, open_tab, wait }
-import ./visit { Visit, canvas }
+import ./visit { Visit, canvas, is_dark, out_of_view }
 import ./world/beach { Beach }
 import ./world/shore
 import ./world/summary { Summary }
@@ -14,7 +14,6 @@ fn is_sand(color: TestColor) -> Bool {
 }
 
 fn is_crab(color: TestColor) -> Bool { color.r > color.g + 40 and color.r > color.b + 30 }
-fn is_dark(color: TestColor) -> Bool { max(color.r, max(color.g, color.b)) < 110 }
 
 // Granite is a little warm in the morning sun, but less so than sand is, even in shadow.
 fn is_gray(color: TestColor) -> Bool { (color.r - color.b).abs() < 30 and color.r < 200 }
@@ -22,13 +21,6 @@ fn is_gray(color: TestColor) -> Bool { (color.r - color.b).abs() < 30 and color.
 fn is_pink(color: TestColor) -> Bool { color.r > color.g + 25 and color.b > color.g }
 fn is_flesh(color: TestColor) -> Bool { color.r > color.g + 45 and 150 < color.b < color.g }
 fn is_blue(color: TestColor) -> Bool { color.b > 190 and color.r < 110 }
-
-// The middle of the opening of a gathering's shell.
-fn opening_color(visit: Visit, rank: Size) -> TestColor {
-  gathering = visit.twin.beach.gatherings[rank]
-  size = F32(gathering.shell(visit.twin.beach.crowd).size)
-  visit.color_at(gathering.spot().at + gathering.spot().facing * size * 0.36)
-}
 
 test "the first screen has the sea, the sand, a rock, an empty shell and a line of crabs" {
   set_time_limit(8m)
@@ -38,7 +30,7 @@ test "the first screen has the sea, the sand, a rock, an empty shell and a line 
   bare = uncovered(visit, List.filled_by(100, k => vec2(1900 + F32(k) * 10, 980)))
   expect is_sand(visit.color_at(bare[0]))
   expect is_gray(visit.color_at(shore.rocks[11].at))
-  expect is_dark(opening_color(visit, 0))
+  expect is_dark(visit.opening_color(0))
 
   beach = visit.twin.beach
   line = beach.gatherings[0].places(beach.crowd)
@@ -71,7 +63,7 @@ test "a click drops the chosen shell there, in a ring of the next color" {
   visit.click(vec2(2600, 640), 40)
   visit.run(5)
   visit.look()
-  expect is_dark(opening_color(visit, 1))
+  expect is_dark(visit.opening_color(1))
   expect is_blue(visit.color_at(vec2(2600, 640 - 42)))
 
   // The morning sun is at the top left, so the shell's shadow falls the other way.
@@ -215,7 +207,7 @@ test "a drag moves the view and drops nothing, and picking a gift brings it to t
   visit.tab.click(css(".ledger button"))
   visit.view.top_left = visit.twin.beach.gifts[0].origin - visit.view.size / 2
   visit.look()
-  expect is_dark(opening_color(visit, 0))
+  expect is_dark(visit.opening_color(0))
 
   expect visit.tab.count(css(".ledger [aria-pressed=true]")) == 1
   visit.tab.press_in(canvas, "enter")
@@ -223,8 +215,6 @@ test "a drag moves the view and drops nothing, and picking a gift brings it to t
   expect visit.tab.texts(css(".ledger dd"))[1] == "2"
   expect visit.tab.count(css(".ledger [aria-pressed=true]")) == 0
 }
-
-const out_of_view = "There was no room there, so the shell landed out of view."
 
 test "a shell that lands out of view is announced" {
   set_time_limit(8m)
@@ -249,7 +239,7 @@ test "the notice's button turns to the shell" {
   visit.tab.click("Show")
   visit.view.top_left = visit.twin.beach.gifts[2].origin - visit.view.size / 2
   visit.look()
-  expect is_dark(opening_color(visit, 2))
+  expect is_dark(visit.opening_color(2))
 }
 
 test "each click on the sand shows its shell, or says why not" {
@@ -283,7 +273,7 @@ test "the beach comes back as it was after the GPU is lost" {
   visit.tab.lose_gpu()
   wait(10s)
   visit.look_while_paused()
-  expect is_dark(opening_color(visit, 1))
+  expect is_dark(visit.opening_color(1))
 }
 
 test "taps on a beach that has lost its GPU aren't saved up" {

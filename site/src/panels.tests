@@ -1,5 +1,6 @@
+import shading { Vec2 }
 import test_tabs { BrowserTab, css, wait }
-import ./visit { Visit, canvas }
+import ./visit { Visit, canvas, is_dark, out_of_view }
 
 with test_tabs
 
@@ -43,4 +44,32 @@ test "in any window the panels keep apart, and on any sideways phone they keep t
     expect not tab.overflows_horizontally(css(".tray button"))
     if sideways.has((width, height)) { expect_one_bottom_row(tab, height) }
   }
+}
+
+fn is_behind_a_panel(visit: Visit, place: Vec2) -> Bool {
+  Vec2 { x, y } = visit.pixel_of(place)
+  visit.tab.bounding_boxes(every_panel)
+    .any(box => box.x <= x <= box.x + box.width and box.y <= y <= box.y + box.height)
+}
+
+test "a shell that lands behind the tray is announced, and Show uncovers it" {
+  set_time_limit(8m)
+  var visit = Visit(width: 1280, height: 760)
+  visit.tab.click("Pause")
+  for gifts in 2..=3 {
+    visit.click(visit.first_camera.place_at(640, 620), 50)
+    wait(200ms)
+    expect visit.tab.texts(css(".ledger dd"))[1] == "{gifts}"
+    expect visit.tab.is_visible(out_of_view) == (gifts == 3)
+  }
+
+  landing = visit.twin.beach.gifts[2].origin
+  expect is_behind_a_panel(visit, landing)
+  visit.tab.click("Show")
+  visit.view.top_left = landing - visit.view.size / 2
+  expect not is_behind_a_panel(visit, landing)
+  visit.tab.click("Pause")
+  visit.run(5)
+  visit.look()
+  expect is_dark(visit.opening_color(2))
 }

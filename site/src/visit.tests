@@ -7,6 +7,7 @@ import ./rules/fit { Millimeters }
 import ./world/world { World }
 
 pub const canvas = css("canvas")
+pub const out_of_view = "There was no room there, so the shell landed out of view."
 
 pub data Visit { tab: BrowserTab, twin: World, view: Camera2d, first_camera: Camera }
 
@@ -58,11 +59,20 @@ pub fn Visit.shows(self, place: Vec2) -> Bool {
   0 < pixel.x < @first_camera.width and 0 < pixel.y < @first_camera.height
 }
 
-fn Visit.pixel_of(self, place: Vec2) -> Vec2 { (place - @view.top_left) * (F32(@first_camera.width) / @view.size.x) }
+pub fn Visit.pixel_of(self, place: Vec2) -> Vec2 { (place - @view.top_left) * (F32(@first_camera.width) / @view.size.x) }
 
 pub fn Visit.color_at(self, place: Vec2) -> TestColor {
   @tab.color_at(canvas, @pixel_of(place).x, @pixel_of(place).y)
 }
+
+// The middle of the opening of a gathering's shell.
+pub fn Visit.opening_color(self, rank: Size) -> TestColor {
+  gathering = @twin.beach.gatherings[rank]
+  size = F32(gathering.shell(@twin.beach.crowd).size)
+  @color_at(gathering.spot().at + gathering.spot().facing * size * 0.36)
+}
+
+pub fn is_dark(color: TestColor) -> Bool { max(color.r, max(color.g, color.b)) < 110 }
 
 pub fn Visit.point_at(self, place: Vec2) {
   @tab.point_at(canvas, @pixel_of(place).x.round(), @pixel_of(place).y.round())
