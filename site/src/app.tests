@@ -1,6 +1,6 @@
 import shading { Vec2, vec2 }
 import test_tabs { TestColor, css, open_tab, wait }
-import ./visit { Visit, canvas, is_dark, out_of_view }
+import ./visit { Visit, canvas, every_panel, is_dark, out_of_view }
 import ./world/beach { Beach }
 import ./world/shore
 import ./world/summary { Summary }
@@ -250,7 +250,7 @@ test "each click on the sand shows its shell, or says why not" {
   for _ in 0..15 {
     visit.click(aim, 60)
     visit.run(1)
-    is_seen = visit.shows(visit.twin.beach.gifts[visit.twin.beach.gifts_given - 1].origin)
+    is_seen = visit.clearly_shows(visit.twin.beach.gifts[visit.twin.beach.gifts_given - 1].origin)
     expect visit.tab.is_visible(out_of_view) == not is_seen
     if not is_seen {
       visit.tab.click("Dismiss")
@@ -381,7 +381,7 @@ test "the panels fit a phone or a tablet without overlapping" {
   tab = open_tab("/")
   for width in [360, 768] {
     tab.resize(width, 740)
-    boxes = tab.bounding_boxes(css(".title, .ledger, .tray, .controls, .zoom button"))
+    boxes = tab.bounding_boxes(every_panel)
     for rank, box in boxes {
       expect box.x >= 0 and box.x + box.width <= F64(width)
       expect not boxes[..rank].any(other => other.overlaps(box))

@@ -1,10 +1,9 @@
 import shading { Vec2 }
 import test_tabs { BrowserTab, css, wait }
-import ./visit { Visit, canvas, is_dark, out_of_view }
+import ./visit { Visit, canvas, every_panel, is_dark, out_of_view }
 
 with test_tabs
 
-const every_panel = css(".title, .ledger, .tray, .controls, .zoom button")
 const bottom_row = css(".tray, .controls, .zoom button")
 
 fn expect_panels_fit(tab: BrowserTab, width: Int, height: Int) {
@@ -46,30 +45,90 @@ test "in any window the panels keep apart, and on any sideways phone they keep t
   }
 }
 
-fn is_behind_a_panel(visit: Visit, place: Vec2) -> Bool {
-  Vec2 { x, y } = visit.pixel_of(place)
-  visit.tab.bounding_boxes(every_panel)
-    .any(box => box.x <= x <= box.x + box.width and box.y <= y <= box.y + box.height)
-}
-
 test "a shell that lands behind the tray is announced, and Show uncovers it" {
   set_time_limit(8m)
   var visit = Visit(width: 1280, height: 760)
   visit.tab.click("Pause")
   for gifts in 2..=3 {
-    visit.click(visit.first_camera.place_at(640, 620), 50)
+    visit.click(visit.camera.place_at(640, 620), 50)
     wait(200ms)
     expect visit.tab.texts(css(".ledger dd"))[1] == "{gifts}"
     expect visit.tab.is_visible(out_of_view) == (gifts == 3)
   }
 
   landing = visit.twin.beach.gifts[2].origin
-  expect is_behind_a_panel(visit, landing)
+  expect visit.is_behind(css(".tray"), landing)
   visit.tab.click("Show")
   visit.view.top_left = landing - visit.view.size / 2
-  expect not is_behind_a_panel(visit, landing)
+  expect visit.clearly_shows(landing)
   visit.tab.click("Pause")
   visit.run(5)
   visit.look()
   expect is_dark(visit.opening_color(2))
+}
+
+// Presses on the sand just above or below a panel, and lets go `slip` pixels nearer to it. Returns
+// where the shell lands.
+fn click_beside(edit visit: Visit, panel: Str, slip: F64) -> Vec2 {
+  box = visit.tab.bounding_box(panel)
+  (edge, inward) = if box.y < 20 { (box.y + box.height, -1.0) } else { (box.y, 1.0) }
+  (x, y) = ((box.x + box.width / 2).round(), edge.round() - inward)
+  visit.tab.point_at(canvas, x, y)
+  visit.tab.pointer_down()
+  visit.tab.point_at(canvas, x, y + slip * inward)
+  visit.tab.pointer_up()
+  expect visit.twin.touch(visit.camera.place_at(x, y + slip * inward), 20, visit.view)
+  wait(200ms)
+  visit.twin.beach.gifts[visit.twin.beach.gifts_given - 1].origin
+}
+
+test "on either side of any panel's edge, a shell is announced exactly if it's hidden" {
+  set_time_limit(8m)
+  (width, height) = each((1280, 760), (740, 360), (375, 740))
+  slip = each(0.0, 2.0)
+  var visit = Visit(width: width, height: height, has_touch: width < 800)
+  for label in ["Pause", "Tiny"] { visit.tab.click(label) }
+
+  // The list grows over a shell that's dropped just below it.
+  ledger = css(".ledger")
+  for panel in [ledger, css(".title"), css(".tray"), css(".controls"), "Zoom in", "Show all"] {
+    // Each shell gets fresh sand, away from the sea.
+    visit.drag(-70, -150)
+    landing = click_beside(edit visit, panel, slip)
+    is_hidden = slip > 0 or panel == ledger
+    expect (panel, visit.is_behind(panel, landing)) == (panel, is_hidden)
+    expect (panel, visit.tab.is_visible(out_of_view)) == (panel, is_hidden)
+    if is_hidden { visit.tab.click("Dismiss") }
+  }
+}
+
+test "a shell in clear view leaves the notice of a hidden one standing" {
+  set_time_limit(8m)
+  var visit = Visit(width: 1280, height: 760)
+  visit.tab.click("Pause")
+  pause = each(0ms, 200ms)
+  for y in [620.0, 620.0, 300.0] {
+    visit.click(visit.camera.place_at(640, y), 50)
+    wait(pause)
+  }
+
+  wait(200ms)
+  expect visit.clearly_shows(visit.twin.beach.gifts[3].origin)
+  expect visit.tab.is_visible(out_of_view)
+}
+
+test "the gull's shell gets no notice, even behind a panel" {
+  set_time_limit(8m)
+  var visit = Visit()
+  visit.run_until(world => world.gull.flight is not none)
+  target = visit.pixel_of(visit.twin.gull.flight?.target else panic("the gull is flying"))
+  for _ in 0..2 {
+    visit.drag(75 - (target.x / 2).round(), 30 - (target.y / 2).round())
+  }
+
+  visit.run_until(world => world.beach.gifts_given == 2)
+  visit.run(2)
+  expect visit.is_behind(css(".title"), visit.twin.beach.gifts[1].origin)
+  expect visit.tab.texts(css(".ledger dd"))[1] == "2"
+  expect not visit.tab.is_visible(out_of_view)
 }

@@ -1,15 +1,18 @@
 // A page in a tab, and a twin of its world. The twin is given the same touches and the same steps,
 // so it can tell a test where in the picture to look.
 import shading { Camera2d, Vec2 }
+import extra/gestures { Motion }
 import test_tabs { BrowserTab, TestColor, css, open_blank_tab, wait }
 import ./camera { Camera }
 import ./rules/fit { Millimeters }
 import ./world/world { World }
 
 pub const canvas = css("canvas")
+pub const every_panel = css(".title, .ledger, .tray, .controls, .zoom button")
 pub const out_of_view = "There was no room there, so the shell landed out of view."
 
-pub data Visit { tab: BrowserTab, twin: World, view: Camera2d, first_camera: Camera }
+// Clicks are aimed by `camera`. A test that only looks can work out `view` for itself.
+pub data Visit { tab: BrowserTab, twin: World, view: Camera2d, camera: Camera }
 
 // Drawing in software is slow, so it's off except for the frames that a test looks at.
 pub fn Visit.new(width: Int = 960, height: Int = 640, has_touch: Bool = false) -> Visit {
@@ -20,9 +23,9 @@ pub fn Visit.new(width: Int = 960, height: Int = 640, has_touch: Bool = false) -
   tab.set_frame_rate(10)
   tab.visit("/")
   tab.set_gpu_drawing(false)
-  first_camera = Camera(F64(width), F64(height))
-  view = first_camera.shown()
-  Visit { tab, twin: World(view), view, first_camera }
+  camera = Camera(F64(width), F64(height))
+  view = camera.shown()
+  Visit { tab, twin: World(view), view, camera }
 }
 
 pub fn Visit.run(edit self, frames: Int) {
@@ -56,10 +59,20 @@ pub fn Visit.look_while_paused(self) {
 
 pub fn Visit.shows(self, place: Vec2) -> Bool {
   pixel = @pixel_of(place)
-  0 < pixel.x < @first_camera.width and 0 < pixel.y < @first_camera.height
+  0 < pixel.x < @camera.width and 0 < pixel.y < @camera.height
 }
 
-pub fn Visit.pixel_of(self, place: Vec2) -> Vec2 { (place - @view.top_left) * (F32(@first_camera.width) / @view.size.x) }
+pub fn Visit.clearly_shows(self, place: Vec2) -> Bool {
+  @shows(place) and not @is_behind(every_panel, place)
+}
+
+pub fn Visit.is_behind(self, target: Str, place: Vec2) -> Bool {
+  Vec2 { x, y } = @pixel_of(place)
+  boxes = @tab.bounding_boxes(target)
+  boxes.any(box => box.x <= x <= box.x + box.width and box.y <= y <= box.y + box.height)
+}
+
+pub fn Visit.pixel_of(self, place: Vec2) -> Vec2 { (place - @view.top_left) * (F32(@camera.width) / @view.size.x) }
 
 pub fn Visit.color_at(self, place: Vec2) -> TestColor {
   @tab.color_at(canvas, @pixel_of(place).x, @pixel_of(place).y)
@@ -78,11 +91,22 @@ pub fn Visit.point_at(self, place: Vec2) {
   @tab.point_at(canvas, @pixel_of(place).x.round(), @pixel_of(place).y.round())
 }
 
+// Drags the sand from the middle of the window, by this many pixels.
+pub fn Visit.drag(edit self, dx: F64, dy: F64) {
+  (x, y) = ((@camera.width / 2).round(), (@camera.height / 2).round())
+  @tab.point_at(canvas, x, y)
+  @tab.pointer_down()
+  @tab.point_at(canvas, x + dx, y + dy)
+  @tab.pointer_up()
+  @camera.follow(Motion { x: x + dx, y: y + dy, dx, dy })
+  @view = @camera.shown()
+}
+
 // `size` is that of the shell which the test expects to be chosen.
 pub fn Visit.click(edit self, place: Vec2, size: Millimeters) {
   @point_at(place)
   @tab.pointer_down()
   @tab.pointer_up()
   pixel = @pixel_of(place)
-  _ = @twin.touch(@first_camera.place_at(pixel.x.round(), pixel.y.round()), size, @view)
+  _ = @twin.touch(@camera.place_at(pixel.x.round(), pixel.y.round()), size, @view)
 }
