@@ -55,7 +55,9 @@ The page tests run the shaders on a software GPU, and look for the sea, sand, ro
 - A rush stops at a gap in its line, and goes on when a big enough crab comes. After 12 seconds with no taker, crabs start to give up, at random.
 - A shell that nobody takes for a minute sinks into the sand, and its line is sent home, so no line waits for ever. That's the only way that a shell leaves the beach.
 - There can be 16 empty shells at once. One that's aimed at the sea, a rock or another empty shell lands on sand nearby.
-- Lines never cross, since their order couldn't then be read, even though that moves a shell from the tap. Each empty shell keeps a strip of sand for the longest line that it could draw, and a new one lands where there's room for its own. With a few gifts that's usually where it was aimed, but the last of 16 huge ones in a corner can land 2 m away. If the player's shell lands out of view, as even a second one can, a notice offers to show it. If no room is found within 2.5 m, the drop is refused.
+- Lines never cross, since their order couldn't then be read, even though that moves a shell from the tap. Each empty shell keeps a strip of sand for the longest line that it could draw, and a new one lands where there's room for its own. With a few gifts that's usually where it was aimed, but the last of 16 huge ones in a corner can land 2 m away. If no room is found within 2.5 m, the drop is refused.
+- **Every shell that the player drops lands in view, or a notice offers to show it.** It's out of view if its middle is outside the window, or in the rectangle of the title, the list of gifts, the tray, the switches or a zoom button, as they are once the gift is listed. Captions and notices don't count, since they soon go. There's one notice at a time, for the latest such shell, and none for the gull's.
+- Show brings the shell as near to the middle of the window as the beach's edge allows, and doesn't zoom. So a shell that's close to the edge can still be behind a panel, as within about 100 pixels of the far side, where the tray is. Zooming in and dragging uncovers it.
 - Hatchlings and the gull stop coming at 3,000 crabs.
 - A thread lasts about three minutes, or less if there are more than 20. There are eight colors, used in turn, so two threads can match.
 - Nothing is saved, so a reload starts a new beach.

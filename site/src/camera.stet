@@ -77,6 +77,13 @@ pub fn Camera.place_at(self, x: F64, y: F64) -> Vec2 {
   )
 }
 
+pub fn Camera.pixel_of(self, place: Vec2) -> (F64, F64) {
+  (
+    zoom.drawn_at(F64(place.x) / shore.width, @zoom.x, @zoom.scale, @across()),
+    zoom.drawn_at(F64(place.y) / shore.height, @zoom.y, @zoom.scale, @down()),
+  )
+}
+
 // The place on the beach that's in the sight.
 pub fn Camera.aim(self) -> Vec2 { @place_at(@sight.0, @sight.1) }
 

@@ -55,3 +55,22 @@ test "the keys can aim at the smallest crab, anywhere on the sand" (
 
   expect miss(camera, target) < 8
 }
+
+test "looking at a place brings it to the middle, unless the beach's edge stops the view" (
+  width: Pixels,
+  height: Pixels,
+  x: u8,
+  y: u8,
+  closeness: u8,
+) {
+  place = vec2(F32(x) * 18.8, F32(y) * 11.3)
+  var camera = Camera(F64(width), F64(height))
+  camera.zoom_by(F64(closeness) / 32)
+  camera.look_at(place)
+  (across, down) = camera.pixel_of(place)
+  expect (camera.place_at(across, down) - place).length() < 0.1
+
+  half = camera.shown().size / 2
+  if half.x < place.x < shore.width - half.x { expect (across - camera.width / 2).abs() < 0.1 }
+  if half.y < place.y < shore.height - half.y { expect (down - camera.height / 2).abs() < 0.1 }
+}

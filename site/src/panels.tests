@@ -67,38 +67,48 @@ test "a shell that lands behind the tray is announced, and Show uncovers it" {
   expect is_dark(visit.opening_color(2))
 }
 
-// Presses on the sand just above or below a panel, and lets go `slip` pixels nearer to it. Returns
-// where the shell lands.
+// Presses just above or below a panel, and lets go `slip` pixels nearer to it, on sand that has
+// room for a tiny shell. Returns where that lands.
 fn click_beside(edit visit: Visit, panel: Str, slip: F64) -> Vec2 {
   box = visit.tab.bounding_box(panel)
   (edge, inward) = if box.y < 20 { (box.y + box.height, -1.0) } else { (box.y, 1.0) }
-  (x, y) = ((box.x + box.width / 2).round(), edge.round() - inward)
-  visit.tab.point_at(canvas, x, y)
+  (x, down) = ((box.x + box.width / 2).round(), edge.round() - 2 * inward)
+  up = down + slip * inward
+  while not has_room(visit, visit.camera.place_at(x, up)) { visit.drag(90, -60) }
+
+  visit.tab.point_at(canvas, x, down)
   visit.tab.pointer_down()
-  visit.tab.point_at(canvas, x, y + slip * inward)
+  visit.tab.point_at(canvas, x, up)
   visit.tab.pointer_up()
-  expect visit.twin.touch(visit.camera.place_at(x, y + slip * inward), 20, visit.view)
-  wait(200ms)
-  visit.twin.beach.gifts[visit.twin.beach.gifts_given - 1].origin
+  landing = visit.camera.place_at(x, up)
+  expect visit.twin.touch(landing, 20, visit.view)
+  wait(100ms)
+  landing
+}
+
+fn has_room(visit: Visit, aim: Vec2) -> Bool {
+  var trial = copy visit.twin
+  trial.touch(aim, 20, visit.view)
+    and trial.beach.gifts.get(visit.twin.beach.gifts.size)?.origin == aim
 }
 
 test "on either side of any panel's edge, a shell is announced exactly if it's hidden" {
   set_time_limit(8m)
   (width, height) = each((1280, 760), (740, 360), (375, 740))
-  slip = each(0.0, 2.0)
   var visit = Visit(width: width, height: height, has_touch: width < 800)
   for label in ["Pause", "Tiny"] { visit.tab.click(label) }
 
-  // The list grows over a shell that's dropped just below it.
   ledger = css(".ledger")
-  for panel in [ledger, css(".title"), css(".tray"), css(".controls"), "Zoom in", "Show all"] {
-    // Each shell gets fresh sand, away from the sea.
-    visit.drag(-70, -150)
-    landing = click_beside(edit visit, panel, slip)
-    is_hidden = slip > 0 or panel == ledger
-    expect (panel, visit.is_behind(panel, landing)) == (panel, is_hidden)
-    expect (panel, visit.tab.is_visible(out_of_view)) == (panel, is_hidden)
-    if is_hidden { visit.tab.click("Dismiss") }
+  for slip in [0.0, 3.0] {
+    for panel in [ledger, css(".title"), "Zoom in", css(".tray"), css(".controls"), "Show all"] {
+      landing = click_beside(edit visit, panel, slip)
+
+      // The list grows over the first shell, which is dropped just below it.
+      is_hidden = slip > 0 or panel == ledger
+      expect (panel, slip, visit.is_behind(panel, landing)) == (panel, slip, is_hidden)
+      expect (panel, slip, visit.tab.is_visible(out_of_view)) == (panel, slip, is_hidden)
+      if is_hidden { visit.tab.click("Dismiss") }
+    }
   }
 }
 

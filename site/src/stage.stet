@@ -10,6 +10,7 @@ import ./camera { Camera }
 import ./chimes
 import ./controls
 import ./draw/scene
+import ./panels
 import ./rules/colony { CrabId, VacancyId }
 import ./tray
 import ./world/beach { Beach }
@@ -111,8 +112,17 @@ fn touch(edit world: World, place: Vec2) {
   if not world.touch(place, tray.chosen.size, @camera.shown()) {
     toasts.show("The crabs have enough shells to look at for now.")
   } else if world.beach.gifts_given > given and world.beach.gifts.last() is some(gift) {
-    if not @camera.shows(gift.origin) { offer_to_show(gift.origin) }
+    announce_if_hidden(gift.origin)
   }
+}
+
+action announce_if_hidden(landing: Vec2) {
+  overlap if running
+
+  // The gift's own row may be what covers it, so that has to be drawn first.
+  await next_draw()
+  (x, y) = @camera.pixel_of(landing)
+  if not @camera.shows(landing) or panels.cover(x, y) { offer_to_show(landing) }
 }
 
 action offer_to_show(landing: Vec2) {

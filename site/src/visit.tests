@@ -1,8 +1,8 @@
 // A page in a tab, and a twin of its world. The twin is given the same touches and the same steps,
 // so it can tell a test where in the picture to look.
 import shading { Camera2d, Vec2 }
-import extra/gestures { Motion }
 import test_tabs { BrowserTab, TestColor, css, open_blank_tab, wait }
+import extra/gestures { Motion }
 import ./camera { Camera }
 import ./rules/fit { Millimeters }
 import ./world/world { World }
@@ -72,7 +72,9 @@ pub fn Visit.is_behind(self, target: Str, place: Vec2) -> Bool {
   boxes.any(box => box.x <= x <= box.x + box.width and box.y <= y <= box.y + box.height)
 }
 
-pub fn Visit.pixel_of(self, place: Vec2) -> Vec2 { (place - @view.top_left) * (F32(@camera.width) / @view.size.x) }
+pub fn Visit.pixel_of(self, place: Vec2) -> Vec2 {
+  (place - @view.top_left) * (F32(@camera.width) / @view.size.x)
+}
 
 pub fn Visit.color_at(self, place: Vec2) -> TestColor {
   @tab.color_at(canvas, @pixel_of(place).x, @pixel_of(place).y)
