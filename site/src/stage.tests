@@ -1,6 +1,6 @@
 // What fingers do on the beach.
 import test_tabs { BrowserTab, css, wait }
-import ./visit { Visit, canvas }
+import ./visit { Visit, canvas, is_dark }
 
 with test_tabs
 
@@ -45,4 +45,98 @@ test "a hold away from the line drops nothing, and a short tap there does" {
   expect gift_count(tab) == "1"
   _ = rest_finger(tab, 280, 520, 100ms)
   expect gift_count(tab) == "2"
+}
+
+test "a finger taps exactly if it lifts within half a second of real time, at any speed" {
+  set_time_limit(8m)
+  tab = paused_phone().tab
+  var gifts = 1
+
+  // The beach is paused, then at its usual speed, and then in fast forward.
+  for key in ["4", "p", "f"] {
+    tab.press(key)
+    for time in [0ms, 490ms, 510ms, 1200ms] {
+      // This is in the sea, where there's never a crab to shoo.
+      _ = rest_finger(tab, 187, 155, time)
+      if time < 500ms { gifts += 1 }
+      expect (key, time, gift_count(tab)) == (key, time, "{gifts}")
+    }
+  }
+}
+
+type Ending = lift | second_finger | finger_on_panel | interruption | lost_gpu | drag
+
+test "however a hold ends, its caption goes, and nothing is shooed or dropped" {
+  set_time_limit(8m)
+  tab = paused_phone().tab
+  for ending in Ending.all {
+    // No real finger is quite still.
+    tab.finger_down(canvas, 145, 316)
+    tab.finger_move(canvas, 147, 317)
+    wait(400ms)
+    expect captions(tab).is_empty()
+    wait(200ms)
+    tab.finger_move(canvas, 146, 318)
+    expect (ending, captions(tab)) == (ending, [fourth_in_line])
+
+    match ending {
+      :lift => tab.finger_up()
+      :second_finger => tab.finger_down(canvas, 280, 520, finger: 2)
+      :finger_on_panel => tab.finger_down(css(".ledger dl"), 20, 20, finger: 2)
+      :interruption => tab.cancel_touch()
+      :lost_gpu => {
+        tab.lose_gpu(missing_for: 1s)
+        tab.finger_up()
+      }
+      :drag => tab.finger_move(canvas, 247, 317)
+    }
+
+    expect (ending, captions(tab).size) == (ending, 0)
+    wait(if ending == :lost_gpu { 3s } else { 700ms })
+    expect (ending, captions(tab).size) == (ending, 0)
+    if ending is :second_finger | :finger_on_panel { tab.finger_up(finger: 2) }
+    if ending is :second_finger | :finger_on_panel | :drag { tab.finger_up() }
+    wait(200ms)
+    expect (ending, gift_count(tab), news(tab)) == (ending, "1", ["11 in line"])
+  }
+}
+
+test "in fast forward, a slow tap drops a shell, and so does a mouse button that's held" {
+  set_time_limit(8m)
+  tab = Visit(width: 375, height: 740, has_touch: true).tab
+  tab.tap("Fast forward")
+  _ = rest_finger(tab, 280, 520, 300ms)
+  expect gift_count(tab) == "2"
+
+  tab.point_at(canvas, 320, 250)
+  tab.pointer_down()
+  wait(2s)
+  tab.pointer_up()
+  wait(200ms)
+  expect gift_count(tab) == "3"
+}
+
+test "a hold's caption keeps up with a crab that walks off, until the finger drags the view" {
+  set_time_limit(8m)
+  var visit = Visit(width: 375, height: 740, has_touch: true)
+  finger = visit.camera.place_at(200, 500)
+  visit.run(1)
+  visit.tab.finger_down(canvas, 200, 500)
+  visit.run(5)
+  walkers = visit.twin.beach.crowd.walkers
+  id = List.filled_by(walkers.size, k => k).min_by(k => (walkers[k].at - finger).length())
+    else panic("there are crabs")
+  expect walkers[id].errand is :strolling
+
+  // A finger reaches 47 mm here.
+  visit.run_until(world => (world.beach.crowd.walkers[id].at - finger).length() > 60)
+  crab = visit.twin.beach.crowd.colony.crabs[id]
+  expect captions(visit.tab)[0].starts_with("{crab.size} mm crab in a shell of {crab.home.size} mm")
+
+  visit.tab.finger_move(canvas, 300, 500)
+  visit.tab.finger_up()
+  visit.view.top_left += finger - visit.camera.place_at(300, 500)
+  visit.look()
+  expect is_dark(visit.opening_color(0))
+  expect captions(visit.tab).is_empty() and gift_count(visit.tab) == "1"
 }
