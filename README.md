@@ -11,7 +11,7 @@ It's written in Stet, and needs a browser that has WebGPU.
 ## What you can do
 
 - Pick one of five sizes, and tap the sand to drop a shell. A larger shell draws a longer line.
-- Point at a crab to see how its shell fits. Tap one that's waiting to shoo it, and the line closes up.
+- Point at a crab, or hold a finger on it, to see how its shell fits. Tap one that's waiting to shoo it, and the line closes up.
 - Pick a gift in the list to make its thread stand out, with a circle as far out as it reached.
 - Drag to look around, and scroll or pinch to zoom.
 - Or use the keys. With the beach focused, the arrows move a sight that points as the mouse does, in small steps with Shift. + and - zoom, and Enter taps.
@@ -37,6 +37,8 @@ These are **proved** of a whole frame or tap, and of any method that's later add
 
 It's also proved that a tap changes no crab's shell, buries nothing, and can only add a shell of the size that it was given. And nothing on the page can bury a shell but `Gathering.step`, which buries only its own, once the seconds that it has been given add up to over a minute. That count has no head start, only that step adds to it, and it starts again at each swap.
 
+Of the gestures (site/src/hand.stet), it's proved that **a finger that has been down for half a second isn't taken for a tap** when it lifts, so long as no other has come down since, and that a hold never changes its crab.
+
 ### Where the proofs stop
 
 The proofs are about calls that return, and don't rule out a panic. A few things are **checked at run time**, such as that a crab's id is in range, and that a new `Beach` starts with no empty shells. The rest is **only tested**:
@@ -44,6 +46,8 @@ The proofs are about calls that return, and don't rule out a panic. A few things
 - **That anything happens at all:** which crabs come, when a swap or a hatchling is asked for, and that a tap drops a shell or shoos a crab. It's proved that rivals too small for a shell never cost a bigger crab its hope of it. That the crab then comes and takes the shell is tested by world/beach.tests, among generated crabs and shooings.
 - **That the seconds are the frames' own.** world/world.tests counts the shells and judges each move after every frame and tap, and times each burial by a separate clock. Nothing proves that the page keeps the same `World`, but the page tests compare it with a twin.
 - **The order on the sand,** since the order that's proved is the colony's. world/gathering.tests goes from the shell to the nearest crab, and on to the next nearest, and expects each to be smaller. It tries full lines in the corners, along the sea and around each rock, and up to 16 gifts at once. A line is read only when all its crabs are in place, and none may take 15 seconds to get there. No two crabs that are in place may be piled up, even from different lines. Crabs that are walking do cross lines.
+- **The rest of a hold:** which crab it picks, when its caption comes and goes, that two fingers never tap, and that the page shoos or drops only for a tap.
+- **That a hidden shell is announced,** which panels.tests tries on both sides of each panel's edge in three windows, and that the panels keep apart.
 - That crabs keep to the sand, the threads, the gull, the ledger's figures, and the picture.
 
 The page tests run the shaders on a software GPU, and look for the sea, sand, rocks, crabs, shells, a shadow, a line, a leap, a thread and the gull. No test looks for the plants, starfish or sand dollars, or listens to the sound, and the page hasn't been tried on a real GPU.
@@ -58,6 +62,8 @@ The page tests run the shaders on a software GPU, and look for the sea, sand, ro
 - Lines never cross, since their order couldn't then be read, even though that moves a shell from the tap. Each empty shell keeps a strip of sand for the longest line that it could draw, and a new one lands where there's room for its own. With a few gifts that's usually where it was aimed, but the last of 16 huge ones in a corner can land 2 m away. If no room is found within 2.5 m, the drop is refused.
 - **Every shell that the player drops lands in view, or a notice offers to show it.** It's out of view if its middle is outside the window, or in the rectangle of the title, the list of gifts, the tray, the switches or a zoom button, as they are once the gift is listed. Captions and notices don't count, since they soon go. There's one notice at a time, for the latest such shell, and none for the gull's.
 - Show brings the shell as near to the middle of the window as the beach's edge allows, and doesn't zoom. So a shell that's close to the edge can still be behind a panel, as within about 100 pixels of the far side, where the tray is. Zooming in and dragging uncovers it.
+- One finger that's kept still for half a second from when it comes down is a hold. That's real time, even in a pause or fast forward. **A hold never shoos a crab or drops a shell.** A mouse or a pen never holds, and nor does a finger that has dragged or pinched.
+- A hold picks the crab whose middle is nearest, within 22 pixels, or else the one that a mouse would point at. Its caption keeps up with that crab until the finger lifts, drags, is interrupted, or is joined by another, even on a panel.
 - Hatchlings and the gull stop coming at 3,000 crabs.
 - A thread lasts about three minutes, or less if there are more than 20. There are eight colors, used in turn, so two threads can match.
 - Nothing is saved, so a reload starts a new beach.
@@ -66,6 +72,6 @@ The page tests run the shaders on a software GPU, and look for the sea, sand, ro
 
 ## The code
 
-In site/src, rules/ has what's proved, world/ moves everything on the CPU, and draw/ has the shaders. Start with world/gathering.stet, which is what goes on around one empty shell. stage.stet runs each frame. There are no images, since each shape is cut out of a quad by its shader.
+In site/src, rules/ has what's proved, world/ moves everything on the CPU, and draw/ has the shaders. Start with world/gathering.stet, which is what goes on around one empty shell. stage.stet runs each frame, and hand.stet adds the hold, which extra/gestures doesn't have. There are no images, since each shape is cut out of a quad by its shader.
 
 The page uses Stet's look, icons, dialog, toasts, tooltips, shortcuts and gestures, and the rules and buttons of extra/zoomable. It leaves out the `Zoomable` frame, which enlarges markup, because the canvas has to be drawn afresh at each scale to stay sharp. The list of gifts is five buttons, with no columns to sort, so it isn't an extra/data_table.

@@ -5,6 +5,9 @@
 html, body { height: 100%; overflow: hidden; background: #f0dcb4; }
 canvas { position: fixed; inset: 0; width: 100%; height: 100%; touch-action: none; outline-offset: -3px; }
 
+/* A held finger mustn't start a selection, or bring up the browser's menu. */
+canvas, .caption { -webkit-user-select: none; user-select: none; -webkit-touch-callout: none; }
+
 .panel {
   position: fixed;
   padding: 0.75rem 1rem;
@@ -58,6 +61,11 @@ canvas { position: fixed; inset: 0; width: 100%; height: 100%; touch-action: non
   .controls { bottom: 6.7rem; left: 0.5rem; }
   .zoom { bottom: 6.5rem; right: 0; }
   .caption { bottom: 10rem; }
+}
+
+/* In a tall, narrow window, a notice would hide the caption. */
+@media (max-width: 760px) and (min-height: 481px) {
+  main:has(.toast) .caption { bottom: 16rem; }
 }
 
 /* A sideways phone has one row along the bottom, and the tray gets what the buttons leave of it. */

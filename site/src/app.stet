@@ -14,7 +14,11 @@ claim never uses Colony.bury except [Gathering.step]
 claim never uses Colony.swap except [Gathering.step]
 
 view Page() {
-  <main class="light" on.keydown={controls.press(event)}>
+  <main
+    class="light"
+    on.keydown={controls.press(event)}
+    on.pointerdown={stage.press_anywhere(event)}
+  >
     <Stage/>
     <header class="panel title">
       <h1>"The Shell Exchange"</h1>

@@ -1,5 +1,5 @@
 import shading { Vec2, vec2 }
-import test_tabs { TestColor, css, open_tab, wait }
+import test_tabs { TestColor, css, open_tab, role, wait }
 import ./visit { Visit, canvas, every_panel, is_dark, out_of_view }
 import ./world/beach { Beach }
 import ./world/shore
@@ -342,6 +342,7 @@ test "the keys choose a shell and open the help" {
   expect tab.texts(css(".tray [aria-pressed=true] small")) == ["60 mm"]
   tab.press("?")
   expect tab.is_visible("Back to the beach")
+  expect tab.has_text(role(:dialog), "hold a finger on it")
   tab.click("Back to the beach")
   expect not tab.is_visible("Back to the beach")
 }

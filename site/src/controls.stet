@@ -76,6 +76,7 @@ view Help(on.close) {
       </p>
       <ul>
         <li>"Tap the sand to drop a shell. Larger ones draw longer lines."</li>
+        <li>"Point at a crab, or hold a finger on it, to see how its shell fits."</li>
         <li>"Tap a waiting crab to shoo it, and see the line close up."</li>
         <li>
           "Each crab that moves trails a thread. Pick a gift in the list to see how far it went."

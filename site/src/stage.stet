@@ -10,6 +10,7 @@ import ./camera { Camera }
 import ./chimes
 import ./controls
 import ./draw/scene
+import ./hand { Hand }
 import ./panels
 import ./rules/colony { CrabId, VacancyId }
 import ./tray
@@ -21,13 +22,17 @@ import ./world/world { World }
 var screen: HTMLCanvasElement? = none
 pub var has_gpu: Bool? = none
 var camera = Camera(F64(Window.size().0), F64(Window.size().1))
-var pointers = gestures.Pointers.new()
+var hand = Hand()
 
 type Pointer = mouse(x: F64, y: F64) | keys | nothing
 
 // What the player last pointed with, and what there is to say of the crab under it.
 var pointer = Pointer.nothing
-pub var crab_caption: Text? = none
+var pointed_caption: Text? = none
+
+// A hold's caption goes as soon as the hold does, even if no frames are being drawn.
+var held_caption: Text? = none
+pub live crab_caption = if @hand.hold is :holding(_) { @held_caption } else { @pointed_caption }
 
 pub var latest = Summary {}
 
@@ -67,6 +72,7 @@ task play {
     fit_to_window(canvas)
     for place in tapped { touch(edit world, place) }
     world.advance(seconds * controls.speed, @camera.shown())
+    @hand.step(now, @camera, world.beach.crowd)
     report_on(world.beach)
     scene.draw(canvas, world, @camera.shown(), @featured)
   }
@@ -81,7 +87,12 @@ fn report_on(beach: Beach) {
   is_listed = fresh.entries.any(entry => @featured == entry.id)
   if fresh.gifts > @latest.gifts or not is_listed { @featured = none }
   if fresh != @latest { @latest = fresh }
-  @crab_caption = crab_pointed_at(beach).map(id => caption.describe(beach.crowd.colony, id))
+
+  colony = beach.crowd.colony
+  @pointed_caption = crab_pointed_at(beach).map(id => caption.describe(colony, id, :click))
+  if @hand.hold is :holding(crab) {
+    @held_caption = crab.map(id => caption.describe(colony, id, :tap))
+  }
 }
 
 fn crab_pointed_at(beach: Beach) -> CrabId? {
@@ -94,8 +105,10 @@ fn crab_pointed_at(beach: Beach) -> CrabId? {
 
 fn follow_pointer(event: PointerEvent) {
   if not event.touch { @pointer = :mouse(event.x, event.y) }
-  if @pointers.move(event) is some(motion) { @camera.follow(motion) }
+  if @hand.move(event) is some(motion) { @camera.follow(motion) }
 }
+
+pub fn press_anywhere(event: PointerEvent) { @hand.press_anywhere(event) }
 
 // Picks a gift out and turns to it, or lets it go if it's picked out already.
 pub fn feature(entry: Entry) {
@@ -159,11 +172,12 @@ pub view Stage() {
     on.keydown={steer_by_key(event)}
     on.keydown.enter={tap_by_key(event)}
     on.blur={if @pointer == :keys { @pointer = :nothing }}
-    on.pointerdown={if event.button == 0 { @pointers.press(event) }}
+    on.pointerdown={if event.button == 0 { @hand.press(event) }}
     on.pointermove={follow_pointer(event)}
     on.pointerleave={if @pointer != :keys { @pointer = :nothing }}
-    on.pointerup={if @pointers.lift(event) { @taps.push(@camera.place_at(event.x, event.y)) }}
-    on.pointercancel={@pointers.cancel(event)}
+    on.pointerup={if @hand.lift(event) { @taps.push(@camera.place_at(event.x, event.y)) }}
+    on.pointercancel={@hand.cancel(event)}
+    on.contextmenu={if event.touch { event.prevent_default() }}
     on.wheel.prevent={@camera.follow(gestures.wheel(event, always_zooms: true))}
   ></canvas>
   if @pointer == :keys {

@@ -1,6 +1,6 @@
 // What fingers do on the beach.
 import test_tabs { BrowserTab, css, wait }
-import ./visit { Visit, canvas, is_dark }
+import ./visit { Visit, canvas, every_panel, is_dark, out_of_view }
 
 with test_tabs
 
@@ -119,24 +119,46 @@ test "in fast forward, a slow tap drops a shell, and so does a mouse button that
 test "a hold's caption keeps up with a crab that walks off, until the finger drags the view" {
   set_time_limit(8m)
   var visit = Visit(width: 375, height: 740, has_touch: true)
-  finger = visit.camera.place_at(200, 500)
-  visit.run(1)
-  visit.tab.finger_down(canvas, 200, 500)
-  visit.run(5)
-  walkers = visit.twin.beach.crowd.walkers
-  id = List.filled_by(walkers.size, k => k).min_by(k => (walkers[k].at - finger).length())
-    else panic("there are crabs")
-  expect walkers[id].errand is :strolling
+
+  // The twin goes ahead, to see where a large crab will be when the hold begins.
+  for _ in 0..5 { visit.twin.advance(0.1, visit.view) }
+  walkers = copy visit.twin.beach.crowd.walkers
+  near = visit.camera.place_at(140, 480)
+  id = walkers.find_last_where(
+    walker => walker.errand is :strolling and (walker.at - near).length() < 200
+  ) else panic("crabs stroll there")
+  finger = walkers[id].at
+  Vec2 { x, y } = visit.pixel_of(finger)
+  visit.tab.finger_down(canvas, x, y)
+  wait(500ms)
 
   // A finger reaches 47 mm here.
   visit.run_until(world => (world.beach.crowd.walkers[id].at - finger).length() > 60)
   crab = visit.twin.beach.crowd.colony.crabs[id]
   expect captions(visit.tab)[0].starts_with("{crab.size} mm crab in a shell of {crab.home.size} mm")
 
-  visit.tab.finger_move(canvas, 300, 500)
+  visit.tab.finger_move(canvas, x + 100, y)
   visit.tab.finger_up()
-  visit.view.top_left += finger - visit.camera.place_at(300, 500)
+  visit.view.top_left += finger - visit.camera.place_at(x + 100, y)
   visit.look()
   expect is_dark(visit.opening_color(0))
   expect captions(visit.tab).is_empty() and gift_count(visit.tab) == "1"
+}
+
+test "no panel or notice hides a hold's caption, whichever way the phone is held" {
+  set_time_limit(8m)
+  tab = paused_phone().tab
+
+  // This shell lands under the row that the list gains.
+  for _ in 0..2 { tab.press_in(canvas, "down") }
+  _ = rest_finger(tab, 300, 125, 0ms)
+  expect tab.is_visible(out_of_view)
+  tab.finger_down(canvas, 147, 317 - 148)
+  wait(600ms)
+  for (width, height) in [(375, 740), (320, 568), (740, 360), (844, 390)] {
+    tab.resize(width, height)
+    shown = tab.bounding_box(css(".caption"))
+    others = tab.bounding_boxes(every_panel) + tab.bounding_boxes(css(".toast"))
+    expect (width, others.count(other => other.overlaps(shown))) == (width, 0)
+  }
 }

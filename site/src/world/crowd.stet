@@ -122,6 +122,17 @@ pub fn Crowd.crab_at(self, place: Vec2) -> CrabId? {
   found
 }
 
+// The crab whose middle is nearest to a place, if that's within `reach`.
+pub fn Crowd.nearest_crab(self, place: Vec2, reach: F32) -> CrabId? {
+  var found: CrabId? = none, least = reach
+  for id, walker in @walkers {
+    distance = (walker.at - place).length()
+    if distance <= least { (found, least) = (id, distance) }
+  }
+
+  found
+}
+
 // Has the strolling crabs keep out of a circle.
 pub fn Crowd.make_room(edit self, at: Vec2, radius: F32, seconds: F32) {
   @neighbors.each_near(at, radius + fit.largest_size, id => {

@@ -1,0 +1,83 @@
+// The pointers that are down on the beach. extra/gestures tells a tap from a drag or a pinch, and
+// this adds the hold: one finger that's kept still, which picks a crab.
+import extra/gestures { Motion, Pointers }
+import ./camera { Camera }
+import ./rules/colony { CrabId }
+import ./world/crowd { Crowd }
+
+const hold_milliseconds = 500.0
+const reach_pixels = 22.0
+
+// A hold that's `coming` has the pixel where its finger is.
+pub type Hold = off | coming(x: F64, y: F64) | holding(CrabId?)
+
+// `finger` is the id of the last one to come down, and `pressed_at` is when it did.
+pub type Hand {
+  pub readonly hold: Hold = :off,
+  pointers: Pointers = Pointers.new(),
+  finger: Int = 0,
+  pressed_at: F64 = 0,
+}
+  // A hold never changes its crab.
+  claim every method {
+    if old @hold is :holding(_) and @hold is :holding(_) { @hold == old @hold }
+  }
+  claim every method except [press] {
+    @finger == old @finger and identical(@pressed_at, old @pressed_at)
+  }
+
+pub fn Hand.new() -> Hand { Hand {} }
+
+pub fn Hand.press(edit self, event: PointerEvent) {
+  claim if event.touch {
+    @finger == event.id and identical(@pressed_at, event.time_stamp)
+  }
+
+  @pointers.press(event)
+  if event.touch { (@finger, @pressed_at) = (event.id, event.time_stamp) }
+  @hold = if event.touch and @pointers.count() == 1 { :coming(event.x, event.y) } else { :off }
+}
+
+// A second finger ends a hold even if it's on a panel, where it's no part of a pinch.
+pub fn Hand.press_anywhere(edit self, event: PointerEvent) {
+  if event.touch and not @is_finger(event) { @hold = :off }
+}
+
+pub fn Hand.move(edit self, event: PointerEvent) -> Motion? {
+  motion = @pointers.move(event)
+  if motion is not none { @hold = :off }
+  if @hold is :coming(_, _) and @is_finger(event) { @hold = :coming(event.x, event.y) }
+  motion
+}
+
+// Returns whether it was a tap.
+pub fn Hand.lift(edit self, event: PointerEvent) -> Bool {
+  // A finger that has picked a crab, or found none, doesn't tap.
+  claim if event.touch and event.id == old @finger and old @hold is :holding(_) { not result }
+
+  // Nor does one that stayed for half a second, even if no frame saw it.
+  claim if event.touch and event.time_stamp - old @pressed_at >= 500 { not result }
+
+  is_tap = @pointers.lift(event)
+  was_hold = @hold is :holding(_) or @has_lasted(event.time_stamp)
+  if @is_finger(event) { @hold = :off }
+  is_tap and not (event.touch and was_hold)
+}
+
+pub fn Hand.cancel(edit self, event: PointerEvent) {
+  @pointers.cancel(event)
+  @hold = :off
+}
+
+// Call this on each frame, with its time. It picks a hold's crab when that's due.
+pub fn Hand.step(edit self, now: F64, camera: Camera, crowd: Crowd) {
+  :coming(x, y) = @hold else return
+  if not @has_lasted(now) { return }
+
+  place = camera.place_at(x, y)
+  reach = camera.place_at(x + reach_pixels, y).x - place.x
+  @hold = :holding(crowd.nearest_crab(place, reach) else crowd.crab_at(place))
+}
+
+fn Hand.is_finger(self, event: PointerEvent) -> Bool { event.touch and event.id == @finger }
+fn Hand.has_lasted(self, now: F64) -> Bool { now - @pressed_at >= hold_milliseconds }
