@@ -50,7 +50,7 @@ The proofs are about calls that return, and don't rule out a panic. A few things
 - **That a hidden shell is announced,** which panels.tests tries on both sides of each panel's edge in three windows, and that the panels keep apart.
 - That crabs keep to the sand, the threads, the gull, the ledger's figures, and the picture.
 
-The page tests run the shaders on a software GPU, and look for the sea, sand, rocks, crabs, shells, a shadow, a line, a leap, a thread and the gull. No test looks for the plants, starfish or sand dollars, or listens to the sound, and the page hasn't been tried on a real GPU.
+The page tests run the shaders on a software GPU, and look for the sea, sand, rocks, crabs, shells, a shadow, a line, a leap, a thread, the gull, weed, a starfish, a sand dollar and grass. No test listens to the sound, and the page hasn't been tried on a real GPU or a real touch screen.
 
 ## Where the brief was silent
 

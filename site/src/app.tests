@@ -27,7 +27,7 @@ test "the first screen has the sea, the sand, a rock, an empty shell and a line 
   var visit = Visit()
   visit.look()
   expect is_sea(visit.color_at(vec2(2400, 275)))
-  bare = uncovered(visit, List.filled_by(100, k => vec2(1900 + F32(k) * 10, 980)))
+  bare = visit.uncovered(List.filled_by(100, k => vec2(1900 + F32(k) * 10, 980)))
   expect is_sand(visit.color_at(bare[0]))
   expect is_gray(visit.color_at(shore.rocks[11].at))
   expect is_dark(visit.opening_color(0))
@@ -155,12 +155,10 @@ test "a rush shows a bare crab between two shells, and leaves knots and a thread
   visit.run(150)
   visit.look()
   gift = visit.twin.beach.gifts[0]
-  eyes = uncovered(visit, gift.knots.filter(knot => knot.size > 25).map(knot => knot.at))
+  eyes = visit.uncovered(gift.knots.filter(knot => knot.size > 25).map(knot => knot.at))
   expect eyes.size >= 2
   for at in eyes { expect visit.color_at(at).b > 235 }
-  thread = uncovered(
-    visit,
-    gift.stitches.filter(stitch => stitch.width > 3).map(stitch => stitch.to),
+  thread = visit.uncovered(gift.stitches.filter(stitch => stitch.width > 3).map(stitch => stitch.to),
   ).filter(at => gift.knots.all(knot => (knot.at - at).length() > 20))
   for k in 0..10 { expect is_pink(visit.color_at(thread[thread.size * k / 10])) }
 
@@ -171,14 +169,6 @@ test "a rush shows a bare crab between two shells, and leaves knots and a thread
   expect visit.tab.attribute(css(".ledger circle"), "fill") == "rgb(232 38 122)"
 }
 
-// The places that are in view, with no crab or shadow on them.
-fn uncovered(visit: Visit, places: [Vec2]) -> List<Vec2> {
-  walkers = visit.twin.beach.crowd.walkers
-  places.filter(
-    at => visit.shows(at) and walkers.all(walker => (walker.at - at).length() > walker.size * 1.5)
-  )
-}
-
 test "a gull's shadow crosses a quiet beach, and it leaves a shell" {
   set_time_limit(8m)
   var visit = Visit()
@@ -186,7 +176,7 @@ test "a gull's shadow crosses a quiet beach, and it leaves a shell" {
   visit.look()
   flight = visit.twin.gull.flight else panic("the gull is flying")
   body =
-    uncovered(visit, List.filled_by(20, k => flight.at() + flight.heading * (F32(k) * 10 - 100)))
+    visit.uncovered(List.filled_by(20, k => flight.at() + flight.heading * (F32(k) * 10 - 100)))
   expect visit.color_at(body[0]).r < 205
   visit.run(5)
   expect visit.tab.texts(css(".ledger dd"))[1] == "2"

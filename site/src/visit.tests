@@ -72,6 +72,14 @@ pub fn Visit.is_behind(self, target: Str, place: Vec2) -> Bool {
   boxes.any(box => box.x <= x <= box.x + box.width and box.y <= y <= box.y + box.height)
 }
 
+// The places that are in view, with no crab or shadow on them.
+pub fn Visit.uncovered(self, places: [Vec2]) -> List<Vec2> {
+  walkers = @twin.beach.crowd.walkers
+  places.filter(
+    at => @shows(at) and walkers.all(walker => (walker.at - at).length() > walker.size * 1.5)
+  )
+}
+
 pub fn Visit.pixel_of(self, place: Vec2) -> Vec2 {
   (place - @view.top_left) * (F32(@camera.width) / @view.size.x)
 }
