@@ -158,7 +158,8 @@ test "a rush shows a bare crab between two shells, and leaves knots and a thread
   eyes = visit.uncovered(gift.knots.filter(knot => knot.size > 25).map(knot => knot.at))
   expect eyes.size >= 2
   for at in eyes { expect visit.color_at(at).b > 235 }
-  thread = visit.uncovered(gift.stitches.filter(stitch => stitch.width > 3).map(stitch => stitch.to),
+  thread = visit.uncovered(
+    gift.stitches.filter(stitch => stitch.width > 3).map(stitch => stitch.to)
   ).filter(at => gift.knots.all(knot => (knot.at - at).length() > 20))
   for k in 0..10 { expect is_pink(visit.color_at(thread[thread.size * k / 10])) }
 
