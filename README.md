@@ -12,6 +12,7 @@ It's written in Stet, and needs a browser that has WebGPU.
 
 - Pick one of five sizes, and tap the sand to drop a shell. A larger shell draws a longer line.
 - Point at a crab, or hold a finger on it, to see how its shell fits. Tap one that's waiting to shoo it, and the line closes up.
+- Press Adopt and tap a crab, to raise it from shell to shell. You can have three, and each has a card that tells its story.
 - Pick a gift in the list to make its thread stand out, with a circle as far out as it reached.
 - Drag to look around, and scroll or pinch to zoom.
 - Or use the keys. With the beach focused, the arrows move a sight that points as the mouse does, in small steps with Shift. + and - zoom, and Enter taps.
@@ -52,19 +53,32 @@ The proofs are about calls that return, and don't rule out a panic. A few things
 
 The page tests run the shaders on a software GPU, and look for the sea, sand, rocks, crabs, shells, a shadow, a line, a leap, a thread, the gull, weed, a starfish, a sand dollar and grass. No test listens to the sound, and the page hasn't been tried on a real GPU or a real touch screen.
 
+## Adopted crabs
+
+- With Adopt on, the next tap on a crab adopts it, even in a pause, and turns Adopt off. It picks as a hold does. A tap that finds no crab, or an adopted one, does nothing. Choosing a shell turns Adopt off too, and it's disabled while you have three.
+- Each gets the first free name of Pebble, Kelp and Winkle, which it wears on a tag, and which begins its caption.
+- Adopting a crab, or picking its name, opens its card, and the view follows it until you drag, use an arrow key, pick a gift or press Show. Picking the name again closes the card.
+- **Its story has exactly the moves that it has made since it was adopted,** oldest first, each with its gift. Stories outlast threads. It's fully grown once its shell is 58 mm or more.
+- While it's cramped and not in line, its card suggests the smallest choice that's at least 3 mm larger than its shell.
+- It grows a millimeter for each 5 seconds of beach time in which it has room, to the same limits as any crab.
+- It heeds only empty shells within 30 cm, which a circle shows while it's cramped. When it's strolling and cramped, it goes at once to the nearest of those where it could get a place in line, unless a rush is under way there. One that was on its way or in line when it was adopted carries on.
+- It never gives up waiting, but a shoo or a sinking shell sends it away.
+- Let go makes it an ordinary crab, frees its name and forgets its story. **Adopting or letting go never changes a shell or a line, and never drops or shoos.**
+
 ## Where the brief was silent
 
 - A crab hunts for a shell once it's 4 mm larger than its own, and stops growing until it has moved. It won't trouble to move for less than 3 mm more room.
-- Of two crabs less than 3 mm apart, only one waits in a line. That's the first to come, unless only the second is big enough for the shell.
-- A rush stops at a gap in its line, and goes on when a big enough crab comes. After 12 seconds with no taker, crabs start to give up, at random.
+- Of two crabs less than 3 mm apart, only one waits in a line. If only one is big enough for the shell, that one stays. Otherwise an adopted crab stays and an ordinary one leaves, and otherwise the first to come stays. A newcomer with two such rivals joins only if it beats both, and otherwise neither leaves.
+- A rush stops at a gap in its line, and goes on when a big enough crab comes. After 12 seconds with no taker, ordinary crabs start to give up, at random.
 - A shell that nobody takes for a minute sinks into the sand, and its line is sent home, so no line waits for ever. That's the only way that a shell leaves the beach.
 - There can be 16 empty shells at once. One that's aimed at the sea, a rock or another empty shell lands on sand nearby.
 - Lines never cross, since their order couldn't then be read, even though that moves a shell from the tap. Each empty shell keeps a strip of sand for the longest line that it could draw, and a new one lands where there's room for its own. With a few gifts that's usually where it was aimed, but the last of 16 huge ones in a corner can land 2 m away. If no room is found within 2.5 m, the drop is refused.
-- **Every shell that the player drops lands in view, or a notice offers to show it.** It's out of view if its middle is outside the window, or in the rectangle of the title, the list of gifts, the tray, the switches or a zoom button, as they are once the gift is listed. Captions and notices don't count, since they soon go. There's one notice at a time, for the latest such shell, and none for the gull's.
+- **Every shell that the player drops lands in view, or a notice offers to show it.** It's out of view if its middle is outside the window, or in the rectangle of the title, the list of gifts, the panel that has Adopt and the card, the tray, the switches or a zoom button, as they are once the gift is listed. Captions and notices don't count, since they soon go. There's one notice at a time, for the latest such shell, and none for the gull's.
 - Show brings the shell as near to the middle of the window as the beach's edge allows, and doesn't zoom. So a shell that's close to the edge can still be behind a panel, as within about 100 pixels of the far side, where the tray is. Zooming in and dragging uncovers it.
 - One finger that's kept still for half a second from when it comes down is a hold. That's real time, even in a pause or fast forward. **A hold never shoos a crab or drops a shell.** A mouse or a pen never holds, and nor does a finger that has dragged or pinched.
 - A hold picks the crab whose middle is nearest, within 22 pixels, or else the one that a mouse would point at. Its caption keeps up with that crab until the finger lifts, drags, is interrupted, or is joined by another, even on a panel.
 - Hatchlings and the gull stop coming at 3,000 crabs.
+- The list of gifts says whether each was yours or the gull's. The opening shell is the gull's.
 - A thread lasts about three minutes, or less if there are more than 20. There are eight colors, used in turn, so two threads can match.
 - Nothing is saved, so a reload starts a new beach.
 - The switches and the zoom buttons are along the bottom edge, beside the tray, on a sideways phone too. They're above the tray in a window that's under 560 pixels wide, or up to 760 wide and over 480 tall.
