@@ -35,7 +35,7 @@ test "the first screen has the sea, the sand, a rock, an empty shell and a line 
   beach = visit.twin.beach
   line = beach.gatherings[0].places(beach.crowd)
   expect line.size >= 6
-  expect visit.tab.texts(css(".ledger li")) == ["54 mm shell {line.size} in line"]
+  expect visit.tab.texts(css(".ledger li")) == ["The gull's 54 mm shell {line.size} in line"]
 
   large = beach.crowd.walkers.filter(walker => walker.size > 45 and walker.errand is :strolling)
   claws = large
@@ -69,7 +69,7 @@ test "a click drops the chosen shell there, in a ring of the next color" {
   // The morning sun is at the top left, so the shell's shadow falls the other way.
   expect visit.color_at(vec2(2622, 660)).r < visit.color_at(vec2(2573, 615)).r - 15
   expect visit.tab.texts(css(".ledger dd")) == ["2,400", "2", "0", "0"]
-  expect visit.tab.texts(css(".ledger li"))[0] == "40 mm shell Nobody in line yet"
+  expect visit.tab.texts(css(".ledger li"))[0] == "Your 40 mm shell Nobody in line yet"
 }
 
 test "a waiting crab is on its mat, and leaves when it's clicked" {
@@ -93,7 +93,7 @@ test "a waiting crab is on its mat, and leaves when it's clicked" {
 
   visit.click(third.at, 50)
   wait(100ms)
-  expect visit.tab.texts(css(".ledger li")) == ["54 mm shell {line.size - 1} in line"]
+  expect visit.tab.texts(css(".ledger li")) == ["The gull's 54 mm shell {line.size - 1} in line"]
 }
 
 test "the keys find out what the mouse does, about the crabs that they pass" {
@@ -166,7 +166,8 @@ test "a rush shows a bare crab between two shells, and leaves knots and a thread
   (housed, meters) = (gift.knots.size, (F64(gift.reach) / 1000).to_fixed(1))
   expect housed >= 10
   expect visit.tab.texts(css(".ledger dd")) == ["2,401", "1", "{housed}", "{housed}"]
-  expect visit.tab.texts(css(".ledger li")) == ["54 mm shell {housed} housed, reaching {meters} m"]
+  expect visit.tab.texts(css(".ledger li"))
+    == ["The gull's 54 mm shell {housed} housed, reaching {meters} m"]
   expect visit.tab.attribute(css(".ledger circle"), "fill") == "rgb(232 38 122)"
 }
 

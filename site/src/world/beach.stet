@@ -4,7 +4,7 @@ import ../rules/colony { CrabId, nobody_moved, only_moved_up }
 import ../rules/fit { Millimeters }
 import ./crowd { Crowd }
 import ./gathering { Gathering, longest_line }
-import ./gift { Dye, Gift }
+import ./gift { Dye, Gift, Giver }
 import ./shore
 import ./track { Track }
 
@@ -55,13 +55,13 @@ pub fn Beach.new(take crowd: Crowd) -> Beach {
 
 // Drops a shell on the nearest sand. Its line will keep within `view` if it can. Returns false if
 // there are too many empty shells already, or their lines leave no room for another.
-pub fn Beach.drop(edit self, size: Millimeters, place: Vec2, view: Camera2d) -> Bool {
+pub fn Beach.drop(edit self, size: Millimeters, place: Vec2, view: Camera2d, giver: Giver = :player) -> Bool {
   if @gatherings.size >= most_empty_shells { return false }
 
   track = @track_near(place, size, view) else return false
   id = @crowd.add_shell(size)
   @gatherings.push(Gathering(id, track))
-  @gifts.push(Gift(id, size, Dye.all[@gifts_given % Dye.all.size], track.start))
+  @gifts.push(Gift(id, size, Dye.all[@gifts_given % Dye.all.size], giver, track.start))
   @gifts_given += 1
   true
 }

@@ -21,6 +21,12 @@ pub table Dye | hex: u32 {
   lime        | 0x7fae00
 }
 
+// `whose` begins a sentence.
+pub table Giver | whose: Str {
+  player        | "Your"
+  gull          | "The gull's"
+}
+
 // `run` is the length of thread between the place where the gift fell and `from`.
 pub data Stitch { from: Vec2, to: Vec2, width: F32, run: F32 }
 pub data Knot { at: Vec2, size: F32, age: F32 = 0 }
@@ -33,6 +39,7 @@ pub type Gift {
   pub readonly id: VacancyId,
   pub readonly size: Millimeters,
   pub readonly dye: Dye,
+  pub readonly giver: Giver,
   pub readonly origin: Vec2,
   pub readonly reach: F32 = 0,
   pub readonly stitches: List<Stitch> = [],
@@ -42,8 +49,8 @@ pub type Gift {
   seconds_left: F32 = lasting_seconds,
 }
 
-pub fn Gift.new(id: VacancyId, size: Millimeters, dye: Dye, origin: Vec2) -> Gift {
-  Gift { id, size, dye, origin }
+pub fn Gift.new(id: VacancyId, size: Millimeters, dye: Dye, giver: Giver, origin: Vec2) -> Gift {
+  Gift { id, size, dye, giver, origin }
 }
 
 // Records that a crab has taken the empty shell, and that the vacancy has passed on to `left_at`.

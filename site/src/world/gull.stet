@@ -27,7 +27,8 @@ pub fn Gull.step(edit self, edit beach: Beach, view: Camera2d, seconds: F32) {
   flight.past += speed * seconds
   beach.startle(flight.at(), scare_radius)
   if was_short and flight.past >= 0 {
-    _ = beach.drop(@dice.between(30, 59).to_int_clamped(30, 58), flight.target, view)
+    size = @dice.between(30, 59).to_int_clamped(30, 58)
+    _ = beach.drop(size, flight.target, view, giver: :gull)
   }
 
   if flight.past > flight.range { @flight = none }

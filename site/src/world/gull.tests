@@ -17,6 +17,7 @@ test "a gull brings one shell to a quiet beach, in view, and flies off" {
 
   fly_for(10, edit gull, edit beach)
   expect beach.gifts_given == 1 and gull.flight is none
+  expect beach.gifts[0].giver == :gull
   at = beach.gifts[0].origin
   expect 3000 < at.x < 4000 and 1500 < at.y < 2200
 }

@@ -23,7 +23,7 @@ pub fn Summary.of(beach: Beach) -> Summary {
     id: gift.id,
     dye: gift.dye,
     origin: gift.origin,
-    title: "{gift.size} mm shell",
+    title: "{gift.giver.whose} {gift.size} mm shell",
     news: news_of(gift, beach),
   })
 

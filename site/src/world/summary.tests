@@ -36,5 +36,5 @@ test "the totals cover every gift, and the list has the latest five" {
   summary = Summary.of(beach)
   expect (summary.crabs, summary.gifts, summary.moves, summary.longest_chain) == (8, 6, 8, 3)
   expect summary.entries.map(entry => entry.title)
-    == [10, 9, 8, 7, 6].map(size => "{size} mm shell")
+    == [10, 9, 8, 7, 6].map(size => "Your {size} mm shell")
 }

@@ -12,10 +12,10 @@ pub type World { pub readonly beach: Beach, pub readonly gull: Gull }
   claim every method { follows(old @beach, @beach) }
   claim every method { @beach.gifts_given <= old @beach.gifts_given + 1 }
 
-// A shell fell a few seconds ago, so the first screen already has a line on it.
+// The gull left a shell a few seconds ago, so the first screen already has a line on it.
 pub fn World.new(view: Camera2d) -> World {
   var beach = Beach(Crowd.scattered(first_crabs, 1))
-  _ = beach.drop(54, view.top_left + view.size * vec2(0.28, 0.56), view)
+  _ = beach.drop(54, view.top_left + view.size * vec2(0.28, 0.56), view, giver: :gull)
   beach.advance(9)
   World { beach, gull: Gull(2) }
 }
