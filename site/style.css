@@ -48,6 +48,7 @@ canvas, .caption { -webkit-user-select: none; user-select: none; -webkit-touch-c
 
 .controls { bottom: 1rem; left: 1rem; display: flex; gap: 0.15rem; padding: 0.25rem; }
 .controls button[aria-pressed="true"] { background: var(--primary); color: var(--primary-foreground); }
+dialog h2 { outline: none; }
 .toasts { --toasts-inset: auto 1rem 10rem auto; }
 
 @media (max-width: 760px) {

@@ -1,5 +1,5 @@
 import shading { Vec2 }
-import test_tabs { BrowserTab, css, wait }
+import test_tabs { BrowserTab, css, role, wait }
 import ./visit { Visit, canvas, every_panel, is_dark, out_of_view }
 
 with test_tabs
@@ -141,4 +141,19 @@ test "the gull's shell gets no notice, even behind a panel" {
   expect visit.is_behind(css(".title"), visit.twin.beach.gifts[1].origin)
   expect visit.tab.texts(css(".ledger dd"))[1] == "2"
   expect not visit.tab.is_visible(out_of_view)
+}
+
+test "the help opens at its top in any window, and Enter closes it" {
+  set_time_limit(8m)
+  tab = Visit(has_touch: true).tab
+  tab.click("Pause")
+  for (width, height) in [(740, 360), (568, 320), (375, 740), (1280, 760)] {
+    tab.resize(width, height)
+    tab.click("Help")
+    wait(500ms)
+    (help, heading) = (tab.bounding_box(role(:dialog)), tab.bounding_box(css("dialog h2")))
+    expect 0 <= help.y <= heading.y and heading.y + heading.height <= F64(height)
+    tab.press("enter")
+    expect not tab.is_visible(role(:dialog))
+  }
 }

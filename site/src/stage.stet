@@ -141,7 +141,7 @@ action announce_if_hidden(landing: Vec2) {
 action offer_to_show(landing: Vec2) {
   restart if running
 
-  notice = "There was no room there, so the shell landed out of view."
+  notice = "The shell landed out of view."
   if await toasts.show_with_button(notice, "Show") { @camera.look_at(landing) }
 }
 

@@ -9,7 +9,7 @@ import ./world/world { World }
 
 pub const canvas = css("canvas")
 pub const every_panel = css(".title, .ledger, .tray, .controls, .zoom button")
-pub const out_of_view = "There was no room there, so the shell landed out of view."
+pub const out_of_view = "The shell landed out of view."
 
 // Clicks are aimed by `camera`. A test that only looks can work out `view` for itself.
 pub data Visit { tab: BrowserTab, twin: World, view: Camera2d, camera: Camera }
