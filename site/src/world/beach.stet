@@ -90,6 +90,9 @@ pub fn Beach.shoo(edit self, place: Vec2) -> Bool {
   true
 }
 
+pub fn Beach.adopt(edit self, id: CrabId) -> Bool { @crowd.adopt(id) }
+pub fn Beach.let_go(edit self, id: CrabId) { @crowd.let_go(id) }
+
 pub fn Beach.startle(edit self, at: Vec2, radius: F32) { @crowd.startle(at, radius) }
 
 // It's none once the gift's last shell has been taken or buried.

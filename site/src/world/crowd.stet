@@ -6,6 +6,7 @@ import ../rules/colony {
 import ../rules/fit { Millimeters, worst_misfit }
 import ./dice { Dice }
 import ./neighbors { Neighbors }
+import ./pet { Name, Pet }
 import ./shore
 import ./track { Spot }
 import ./walker { Walker }
@@ -15,12 +16,13 @@ const largest_home = 57
 const largest_cradle = 11
 const most_crabs = 3000
 
-// On average, a crab with room to grow takes this many seconds to add a millimeter.
+// On average, an ordinary crab with room to grow takes this many seconds to add a millimeter.
 const growth_seconds = 30
 
-// A crab has the same position in `walkers` as in the colony.
+// A crab has the same position in `walkers` as in the colony. `pets` has the adopted ones.
 pub type Crowd {
   pub readonly colony: Colony = Colony(),
+  pub readonly pets: Map<CrabId, Pet> = Map(),
   pub walkers: List<Walker> = [],
   pub dice: Dice,
   neighbors: Neighbors = Neighbors([]),
@@ -30,6 +32,11 @@ pub type Crowd {
   claim every method { only_moved_up(old @colony.crabs, @colony.crabs) }
   claim every method except [swap] { nobody_moved(old @colony.crabs, @colony.crabs) }
   claim every method except [add_shell, bury] { same_shells(old @colony, @colony) }
+  // No two adopted crabs share a name, so there are at most three.
+  claim every id, _ in @pets { id < @colony.crabs.size }
+  claim every a, one in @pets {
+    every b, other in @pets { a == b or one.name != other.name }
+  }
 
 pub fn Crowd.new(seed: u16) -> Crowd { Crowd { dice: Dice(seed) } }
 
@@ -76,6 +83,18 @@ pub fn Crowd.add_crab(
   @walkers.push(Walker { at, haunt: at, facing, size: F32(size) })
   id
 }
+
+// Gives a crab the first free name. Returns false if it's adopted already, or no name is free.
+pub fn Crowd.adopt(edit self, id: CrabId) -> Bool {
+  require id < @colony.crabs.size
+
+  if @pets.has(id) { return false }
+  name = Name.all.first_where(name => @pets.all((_, pet) => pet.name != name)) else return false
+  @pets[id] = Pet { name }
+  true
+}
+
+pub fn Crowd.let_go(edit self, id: CrabId) { _ = @pets.swap_remove(id) }
 
 pub fn Crowd.is_full(self) -> Bool { @walkers.size >= most_crabs }
 
@@ -142,8 +161,12 @@ pub fn Crowd.make_room(edit self, at: Vec2, radius: F32, seconds: F32) {
 }
 
 pub fn Crowd.step(edit self, seconds: F32) {
+  for id, edit pet in @pets {
+    if pet.feed(@colony.crabs[id], seconds) { @colony.grow(id) }
+  }
+
   for id in 0..@walkers.size {
-    if @dice.chance(seconds / growth_seconds) { @colony.grow(id) }
+    if @dice.chance(seconds / growth_seconds) and not @pets.has(id) { @colony.grow(id) }
     edit walker = @walkers[id]
     walker.size = mix(walker.size, F32(@colony.crabs[id].size), saturate(seconds))
     walker.step(seconds, edit @dice)

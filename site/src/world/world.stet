@@ -1,6 +1,6 @@
 // The beach and its gull, as the page plays them. `view` is the part that the player can see.
 import shading { Camera2d, Vec2, vec2 }
-import ../rules/colony { nobody_moved }
+import ../rules/colony { CrabId, nobody_moved }
 import ../rules/fit { Millimeters }
 import ./beach { Beach, follows }
 import ./crowd { Crowd }
@@ -31,6 +31,11 @@ pub fn World.touch(edit self, place: Vec2, size: Millimeters, view: Camera2d) ->
 
   @beach.shoo(place) or @beach.drop(size, place, view)
 }
+
+// Returns false if the crab is adopted already, or three others are.
+pub fn World.adopt(edit self, id: CrabId) -> Bool { @beach.adopt(id) }
+
+pub fn World.let_go(edit self, id: CrabId) { @beach.let_go(id) }
 
 pub fn World.advance(edit self, seconds: F32, view: Camera2d) {
   @gull.step(edit @beach, view, seconds)

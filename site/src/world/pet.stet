@@ -1,0 +1,21 @@
+// A crab that the player has adopted.
+import ../rules/colony { Crab }
+
+const meal_seconds = 5
+
+pub table Name | label: Str {
+  pebble       | "Pebble"
+  kelp         | "Kelp"
+  winkle       | "Winkle"
+}
+
+// `fed_for` is how long it has had room since it last grew.
+pub data Pet { name: Name, fed_for: F64 = 0 }
+
+// Returns whether it's time for the crab to grow a millimeter.
+pub fn Pet.feed(edit self, crab: Crab, seconds: F32) -> Bool {
+  @fed_for = if crab.is_cramped() { 0 } else { @fed_for + F64(seconds) }
+  if @fed_for < meal_seconds { return false }
+  @fed_for -= meal_seconds
+  true
+}
