@@ -115,10 +115,10 @@ fn Beach.step(edit self, seconds: F32) {
 
 fn Beach.step_gatherings(edit self, seconds: F32) {
   for edit gathering in @gatherings {
-    gathering.clear_space(edit @crowd, seconds)
-    mover = gathering.step(edit @crowd, seconds) else continue
     rank = @gifts.find_where(gift => gift.id == gathering.vacancy)
       else panic("a gift outlasts its gathering")
+    gathering.clear_space(edit @crowd, seconds)
+    mover = gathering.step(edit @crowd, @gifts[rank].label(), seconds) else continue
     @gifts[rank].tie(mover, @crowd.walkers[mover], gathering.spot().at)
     @moves += 1
     @movers.push(mover)

@@ -5,8 +5,9 @@ import ../rules/colony {
 }
 import ../rules/fit { Millimeters, worst_misfit }
 import ./dice { Dice }
+import ./gift { Label }
 import ./neighbors { Neighbors }
-import ./pet { Name, Pet }
+import ./pet { Move, Name, Pet }
 import ./shore
 import ./track { Spot }
 import ./walker { Walker }
@@ -63,7 +64,17 @@ fn home_size(share: F32) -> Millimeters {
 
 pub fn Crowd.add_shell(edit self, size: Millimeters) -> VacancyId { @colony.add_shell(size) }
 pub fn Crowd.bury(edit self, at: VacancyId) -> Bool { @colony.bury(at) }
-pub fn Crowd.swap(edit self, at: VacancyId) -> CrabId? { @colony.swap(at) }
+
+// Has the next mover take the gift's empty shell. If it's adopted, that goes into its story.
+pub fn Crowd.swap(edit self, gift: Label) -> CrabId? {
+  mover = try @colony.swap(gift.id)
+  if edit @pets.get(mover) is some(pet) {
+    left = @colony.vacancies.get(gift.id) else panic("a mover leaves its shell empty")
+    pet.story.push(Move { from: left.shell.size, to: @colony.crabs[mover].home.size, gift })
+  }
+
+  mover
+}
 
 pub fn Crowd.join(edit self, id: CrabId, at: VacancyId) -> Bool {
   require id < @colony.crabs.size

@@ -2,6 +2,7 @@
 import ../rules/colony { Colony, CrabId, Shell, VacancyId, only_moved_up, same_shells }
 import ../rules/fit { Millimeters, worst_misfit }
 import ./crowd { Crowd }
+import ./gift { Label }
 import ./scent { Scent, are_rivals, has_hope, least_gain }
 import ./track { Berth, Spot, Track }
 import ./walker { leap_seconds }
@@ -84,7 +85,8 @@ pub fn Gathering.places(self, crowd: Crowd) -> List<Place> {
 
 // Returns the crab that has just taken the shell, if any. The gathering is over when the colony no
 // longer has its vacancy, which is when a hatchling takes the shell or the sand buries it.
-pub fn Gathering.step(edit self, edit crowd: Crowd, seconds: F32) -> CrabId? {
+pub fn Gathering.step(edit self, edit crowd: Crowd, gift: Label, seconds: F32) -> CrabId? {
+  proved require gift.id == @vacancy
   spec was = old crowd.colony
   claim only_moved_up(was.crabs, crowd.colony.crabs) and crowd.colony.added == was.added
 
@@ -121,7 +123,7 @@ pub fn Gathering.step(edit self, edit crowd: Crowd, seconds: F32) -> CrabId? {
   if crowd.colony.next_mover(@vacancy) is none {
     @is_rushing = false
   } else if @is_ready(crowd) {
-    return @move_up(edit crowd)
+    return @move_up(edit crowd, gift)
   }
 
   if @visitors.is_empty() { crowd.hatch(@vacancy, @spot()) } else { none }
@@ -147,9 +149,9 @@ fn Gathering.is_filled(self, place: Place, crowd: Crowd) -> Bool {
 
 // The two shells stay where they lie while the crab leaps from one to the other, so the vacancy
 // travels down the line.
-fn Gathering.move_up(edit self, edit crowd: Crowd) -> CrabId {
+fn Gathering.move_up(edit self, edit crowd: Crowd, gift: Label) -> CrabId {
   front = @places(crowd)[0]
-  mover = crowd.swap(@vacancy) else panic("the front crab is big enough")
+  mover = crowd.swap(gift) else panic("the front crab is big enough")
   crowd.walkers[mover].leap_to(@spot())
   (@along, @idle, @is_rushing) = (front.along, 0, true)
   mover

@@ -27,6 +27,9 @@ pub table Giver | whose: Str {
   gull          | "The gull's"
 }
 
+// What's remembered of a gift, even after its thread has gone.
+pub data Label { id: VacancyId, size: Millimeters, dye: Dye, giver: Giver }
+
 // `run` is the length of thread between the place where the gift fell and `from`.
 pub data Stitch { from: Vec2, to: Vec2, width: F32, run: F32 }
 pub data Knot { at: Vec2, size: F32, age: F32 = 0 }
@@ -52,6 +55,8 @@ pub type Gift {
 pub fn Gift.new(id: VacancyId, size: Millimeters, dye: Dye, giver: Giver, origin: Vec2) -> Gift {
   Gift { id, size, dye, giver, origin }
 }
+
+pub fn Gift.label(self) -> Label { Label { id: @id, size: @size, dye: @dye, giver: @giver } }
 
 // Records that a crab has taken the empty shell, and that the vacancy has passed on to `left_at`.
 pub fn Gift.tie(edit self, crab: CrabId, walker: Walker, left_at: Vec2) {

@@ -1,5 +1,7 @@
 // A crab that the player has adopted.
 import ../rules/colony { Crab }
+import ../rules/fit { Millimeters }
+import ./gift { Label }
 
 const meal_seconds = 5
 
@@ -9,8 +11,11 @@ pub table Name | label: Str {
   winkle       | "Winkle"
 }
 
-// `fed_for` is how long it has had room since it last grew.
-pub data Pet { name: Name, fed_for: F64 = 0 }
+// `from` and `to` are the sizes of the two shells.
+pub data Move { from: Millimeters, to: Millimeters, gift: Label }
+
+// `story` is oldest first. `fed_for` is how long it has had room since it last grew.
+pub data Pet { name: Name, story: List<Move> = [], fed_for: F64 = 0 }
 
 // Returns whether it's time for the crab to grow a millimeter.
 pub fn Pet.feed(edit self, crab: Crab, seconds: F32) -> Bool {

@@ -3,7 +3,8 @@ import ../rules/colony { CrabId }
 import ../rules/fit { Millimeters }
 import ./beach { Beach }
 import ./crowd { Crowd }
-import ./helpers { drop_among, first_line, open_sand }
+import ./gift { Dye, Giver }
+import ./helpers { drop_among, first_line, homes_of, open_sand, whole_beach }
 
 fn name_of(beach: Beach, id: CrabId) -> Name? { beach.crowd.pets.get(id)?.name }
 
@@ -55,4 +56,30 @@ test "a crab that's let go grows at the ordinary pace again" {
   expect beach.crowd.colony.crabs[0].size < 32
   beach.advance(600)
   expect beach.crowd.colony.crabs[0].size == 34
+}
+
+fn story_of(beach: Beach, id: CrabId) -> List<Move> {
+  beach.crowd.pets.get(id)?.story else panic("that crab is adopted")
+}
+
+test "a story begins at the adoption, outlasts its threads, and is forgotten with its crab" {
+  var beach = drop_among([20], 25)
+  beach.advance(5)
+  expect homes_of(beach) == [25] and beach.adopt(0) and story_of(beach, 0).is_empty()
+
+  var moves = List<Move>()
+  for (from, to, giver) in [(25, 30, Giver.gull), (30, 34, :player)] {
+    beach.advance(30)
+    expect beach.drop(to, beach.crowd.walkers[0].at, whole_beach, giver: giver)
+    id = beach.gatherings[beach.gatherings.size - 1].vacancy
+    gift = Label { id, size: to, dye: [Dye.blue, :green][moves.size], giver }
+    moves.push(Move { from, to, gift })
+    beach.advance(5)
+    expect story_of(beach, 0) == moves
+  }
+
+  beach.advance(300)
+  expect beach.gifts.is_empty() and story_of(beach, 0) == moves
+  beach.let_go(0)
+  expect beach.adopt(0) and story_of(beach, 0).is_empty()
 }
