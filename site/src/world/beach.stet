@@ -55,7 +55,13 @@ pub fn Beach.new(take crowd: Crowd) -> Beach {
 
 // Drops a shell on the nearest sand. Its line will keep within `view` if it can. Returns false if
 // there are too many empty shells already, or their lines leave no room for another.
-pub fn Beach.drop(edit self, size: Millimeters, place: Vec2, view: Camera2d, giver: Giver = :player) -> Bool {
+pub fn Beach.drop(
+  edit self,
+  size: Millimeters,
+  place: Vec2,
+  view: Camera2d,
+  giver: Giver = :player,
+) -> Bool {
   if @gatherings.size >= most_empty_shells { return false }
 
   track = @track_near(place, size, view) else return false

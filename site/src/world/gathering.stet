@@ -3,7 +3,7 @@ import ../rules/colony { Colony, CrabId, Shell, VacancyId, only_moved_up, same_s
 import ../rules/fit { Millimeters, worst_misfit }
 import ./crowd { Crowd }
 import ./gift { Label }
-import ./scent { Scent, are_rivals, has_hope, least_gain }
+import ./scent { Scent, Suitor, are_rivals, least_gain }
 import ./track { Berth, Spot, Track }
 import ./walker { leap_seconds }
 
@@ -14,7 +14,7 @@ const inspection_seconds = 0.8
 // Crabs that could take the shell are wary, and hold back for up to this long while a line forms.
 const wary_seconds = 12
 
-// Once those have had their chance, a crab gives up after this much longer, on average.
+// Once those have had their chance, an ordinary crab gives up after this much longer, on average.
 const patience_seconds = 150
 
 // A shell that nobody has taken for this long starts to sink, and is gone a little later.
@@ -169,8 +169,8 @@ fn Gathering.sink(edit self, edit crowd: Crowd) {
   if @sunk() == 1 { _ = crowd.bury(@vacancy) }
 }
 
-fn Gathering.sizes_waiting(self, crowd: Crowd) -> List<Millimeters> {
-  crowd.vacancy(@vacancy).line.waiters.map(waiter => waiter.size)
+fn Gathering.waiting(self, crowd: Crowd) -> List<Suitor> {
+  crowd.vacancy(@vacancy).line.waiters.map(waiter => Suitor.of(crowd, waiter.crab))
 }
 
 // Draws one more crab, if the scent has reached one.
@@ -180,7 +180,7 @@ fn Gathering.call(edit self, edit crowd: Crowd) {
     shell: @shell(crowd),
     at: @spot().at,
     reach: 600 + @idle * 110,
-    rivals: @sizes_waiting(crowd) + @visitors.map(visitor => crowd.colony.crabs[visitor.crab].size),
+    rivals: @waiting(crowd) + @visitors.map(visitor => Suitor.of(crowd, visitor.crab)),
   }
 
   var drawn = scent.nearest(crowd, :too_large)
@@ -203,16 +203,15 @@ fn Gathering.receive_visitors(edit self, edit crowd: Crowd, seconds: F32) {
 
   done = @visitors.find_where(visitor => visitor.inspected_for > inspection_seconds) else return
   id = @visitors.remove(done).crab
-  stays = has_hope(crowd.colony.crabs[id], @shell(crowd), @sizes_waiting(crowd))
-  if stays and crowd.join(id, @vacancy) { @oust_rival(edit crowd, id) } else { crowd.send_away(id) }
+  stays = Suitor.of(crowd, id).has_hope(@shell(crowd), @waiting(crowd))
+  if stays { @oust_rivals(edit crowd, crowd.colony.crabs[id].size) }
+  if not (stays and crowd.join(id, @vacancy)) { crowd.send_away(id) }
 }
 
-// A newcomer that's big enough for the shell takes the place of a rival that isn't.
-fn Gathering.oust_rival(self, edit crowd: Crowd, newcomer: CrabId) {
-  size = crowd.colony.crabs[newcomer].size
-  behind =
-    crowd.vacancy(@vacancy).line.waiters.first_where(waiter => waiter.size < size) else return
-  if are_rivals(behind.size, size) { crowd.send_away(behind.crab) }
+// Makes way for a newcomer of this size, which may have beaten a rival on each side.
+fn Gathering.oust_rivals(self, edit crowd: Crowd, size: Millimeters) {
+  beaten = crowd.vacancy(@vacancy).line.waiters.filter(waiter => are_rivals(waiter.size, size))
+  for rival in beaten { crowd.send_away(rival.crab) }
 }
 
 fn Gathering.keep_line(self, edit crowd: Crowd, seconds: F32) {
@@ -221,9 +220,8 @@ fn Gathering.keep_line(self, edit crowd: Crowd, seconds: F32) {
   is_dragging_on = @idle > wary_seconds and crowd.colony.next_mover(@vacancy) is none
   for place in @places(crowd) {
     crowd.walkers[place.crab].stand_at(@track.spot(place.along), seconds)
-    if is_dragging_on and crowd.dice.chance(seconds / patience_seconds) {
-      crowd.send_away(place.crab)
-    }
+    is_tired = is_dragging_on and crowd.dice.chance(seconds / patience_seconds)
+    if is_tired and not crowd.pets.has(place.crab) { crowd.send_away(place.crab) }
   }
 }
 

@@ -1,4 +1,4 @@
-// These read the lines off the sand, as a player does, and not from the colony's list.
+// Most of these read the lines off the sand, as a player does, and not from the colony's list.
 import shading { Camera2d, Vec2, direction, vec2 }
 import ./beach { Beach }
 import ./helpers { drop_among, open_sand, whole_beach }
@@ -167,4 +167,49 @@ test "a shell that's aimed at a line lands just beside it" {
   expect beach.drop(each(20, 60), aim, whole_beach)
   onlooker.look(beach)
   expect onlooker.longest_line == 7 and (beach.gifts[1].origin - aim).length() < 200
+}
+
+type Nearly50 = Int where 40 <= it <= 51
+data Comer { size: Nearly50, is_adopted: Bool }
+type Comers = List<Comer> where it.size <= 12
+
+// Who waits at a 50 mm shell after one more has come, in the owner's words.
+fn model_line(line: [Size], newcomer: Size, comers: [Comer]) -> List<Size> {
+  new = comers[newcomer]
+  var others = List<Size>()
+  for id in line {
+    first = comers[id]
+    if (first.size - new.size).abs() >= 3 {
+      others.push(id)
+      continue
+    }
+
+    first_stays = match (first.size >= 47, new.size >= 47, first.is_adopted, new.is_adopted) {
+      (true, false, _, _) => true
+      (false, true, _, _) => false
+      (_, _, false, true) => false
+      else => true
+    }
+
+    if first_stays { return line }
+  }
+
+  (others + [newcomer]).sorted_by(id => -comers[id].size)
+}
+
+test "whoever comes to a line, the right ones stay and the rest leave" (comers: Comers) {
+  var crowd = Crowd(1), came = List<Comer>(), line = List<Size>()
+  track = Track.plan(open_sand, longest_line(50), [], whole_beach) else panic("the sand is free")
+  var gathering = Gathering(crowd.add_shell(50), track)
+  for id, Comer { size, is_adopted } in comers {
+    _ = crowd.add_crab(size, crowd.add_shell(size - 4), open_sand, vec2(1, 0))
+    came.push(Comer { size, is_adopted: is_adopted and crowd.adopt(id) })
+    crowd.walkers[id].errand = :called
+    gathering.visitors.push(Visitor { crab: id, inspected_for: 1 })
+    gathering.receive_visitors(edit crowd, 0.1)
+
+    line = model_line(line, id, came)
+    expect gathering.places(crowd).map(place => place.crab) == line
+    for other, walker in crowd.walkers { expect (walker.errand is :called) == line.has(other) }
+  }
 }

@@ -83,3 +83,27 @@ test "a story begins at the adoption, outlasts its threads, and is forgotten wit
   beach.let_go(0)
   expect beach.adopt(0) and story_of(beach, 0).is_empty()
 }
+
+test "adopted crabs wait until their shell sinks, though ordinary ones give up" {
+  var beach = drop_among([26, 10, 42, 14, 18, 22, 30, 34, 38, 46], 60), has_given_up = false
+  for id in 0..3 { expect beach.adopt(id) }
+  beach.advance(11)
+  expect first_line(beach).size == 10
+  while beach.gatherings[0].idle < 59.8 {
+    beach.advance(0.1)
+    expect first_line(beach).filter(id => id < 3) == [2, 0, 1]
+    if first_line(beach).size < 10 { has_given_up = true }
+  }
+
+  beach.advance(0.5)
+  expect has_given_up and first_line(beach).is_empty()
+  expect beach.crowd.walkers[0].errand is :leaving(_) and story_of(beach, 0).is_empty()
+}
+
+test "an adopted crab can be shooed, and stays adopted" {
+  var beach = drop_among([26], 60)
+  expect beach.adopt(0)
+  beach.advance(59)
+  expect beach.shoo(beach.crowd.walkers[0].at)
+  expect first_line(beach).is_empty() and story_of(beach, 0).is_empty()
+}

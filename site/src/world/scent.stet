@@ -8,21 +8,36 @@ import ./crowd { Crowd }
 // are after the same shell, and only one of them stays.
 pub const least_gain = 3
 
-// `rivals` are the sizes of the crabs that have come already.
-pub data Scent { shell: Shell, at: Vec2, reach: F32, rivals: List<Millimeters> }
+// A crab that's after an empty shell.
+pub data Suitor { crab: Crab, is_adopted: Bool }
+
+pub fn Suitor.of(crowd: Crowd, id: CrabId) -> Suitor {
+  Suitor { crab: crowd.colony.crabs[id], is_adopted: crowd.pets.has(id) }
+}
+
+// `rivals` are the crabs that have come already.
+pub data Scent { shell: Shell, at: Vec2, reach: F32, rivals: List<Suitor> }
 
 pub fn are_rivals(one: Millimeters, other: Millimeters) -> Bool { (one - other).abs() < least_gain }
 
-// Of two rivals the first to come stays, unless only the second is big enough for the shell.
-pub fn has_hope(crab: Crab, shell: Shell, rivals: [Millimeters]) -> Bool {
-  // A crab that wants the shell now is never kept from it by crabs that are too small for it.
-  spec wants_it = crab.size == crab.home.size + 4 and crab.size - 1 <= shell.size <= crab.size + 3
-  claim if wants_it and (every rival in rivals { rival + 4 <= shell.size }) { result }
-
+// Of two rivals, the only one that's big enough for the shell stays, or else the only one that's
+// adopted, or else the first to come.
+fn Suitor.beats(self, first: Suitor, shell: Shell) -> Bool {
   least_size = shell.size - worst_misfit + 1
-  crab.is_cramped()
-    and shell.size - crab.home.size >= least_gain
-    and rivals.all(rival => not are_rivals(rival, crab.size) or rival < least_size <= crab.size)
+  is_big_enough = @crab.size >= least_size
+  if is_big_enough != (first.crab.size >= least_size) { return is_big_enough }
+  @is_adopted and not first.is_adopted
+}
+
+// Whether the crab would gain by the shell, and beats every rival among those that came before it.
+pub fn Suitor.has_hope(self, shell: Shell, others: [Suitor]) -> Bool {
+  // A crab that wants the shell now is never kept from it by crabs that are too small for it.
+  spec wants_it = @crab.size == @crab.home.size + 4 and @crab.size - 1 <= shell.size <= @crab.size + 3
+  claim if wants_it and (every other in others { other.crab.size + 4 <= shell.size }) { result }
+
+  @crab.is_cramped()
+    and shell.size - @crab.home.size >= least_gain
+    and others.all(other => not are_rivals(other.crab.size, @crab.size) or @beats(other, shell))
 }
 
 // The nearest idle crab that has something to hope for, and would give the shell this verdict.
@@ -31,8 +46,8 @@ pub fn Scent.nearest(self, crowd: Crowd, verdict: Verdict) -> CrabId? {
   for id, walker in crowd.walkers {
     distance_squared = (walker.at - @at).length_squared()
     if distance_squared >= least or walker.errand is not :strolling { continue }
-    crab = crowd.colony.crabs[id]
-    if has_hope(crab, @shell, @rivals) and crab.judge(@shell) == verdict {
+    suitor = Suitor.of(crowd, id)
+    if suitor.has_hope(@shell, @rivals) and suitor.crab.judge(@shell) == verdict {
       (found, least) = (id, distance_squared)
     }
   }
