@@ -5,6 +5,7 @@ import ../rules/fit { Millimeters }
 import ./crowd { Crowd }
 import ./gathering { Gathering, longest_line }
 import ./gift { Dye, Gift, Giver }
+import ./pet { shy_reach }
 import ./shore
 import ./track { Track }
 
@@ -115,8 +116,24 @@ pub fn Beach.advance(edit self, seconds: F32) {
 fn Beach.step(edit self, seconds: F32) {
   @time += seconds
   @crowd.step(seconds)
+  for id in @crowd.pets.keys() { @house_hunt(id) }
   @step_gatherings(seconds)
   @step_gifts(seconds)
+}
+
+// Sends a strolling adopted crab to the nearest shell that's in its reach and open to it.
+fn Beach.house_hunt(edit self, id: CrabId) {
+  if @crowd.walkers[id].errand is not :strolling { return }
+
+  var nearest: Size? = none, least: F32 = shy_reach
+  for rank, gathering in @gatherings {
+    distance = (gathering.spot().at - @crowd.walkers[id].at).length()
+    if distance <= least and gathering.is_open_to(@crowd, id) {
+      (nearest, least) = (rank, distance)
+    }
+  }
+
+  if nearest is some(rank) { @gatherings[rank].invite(edit @crowd, id) }
 }
 
 fn Beach.step_gatherings(edit self, seconds: F32) {

@@ -239,3 +239,107 @@ test "the notes of each frame are those of the crabs that got a shell in it" {
 
   expect beach.moves > 50
 }
+
+// Adds a cramped crab of this size, well away from `open_sand`.
+fn add_cramped(edit beach: Beach, size: Millimeters, is_adopted: Bool) -> CrabId {
+  home = beach.crowd.add_shell(size - 4)
+  id = beach.crowd.add_crab(size, home, open_sand + vec2(0, 400), vec2(1, 0))
+    else panic("that shell fits")
+  if is_adopted { expect beach.adopt(id) }
+  id
+}
+
+// Keeps a crab this far from `open_sand` for some tenths of a second. Returns whether it's set off.
+fn is_drawn_from(edit beach: Beach, id: CrabId, distance: F32, tenths: Int = 1) -> Bool {
+  for _ in 0..tenths {
+    edit walker = beach.crowd.walkers[id]
+    (walker.at, walker.fright) = (open_sand + vec2(0, distance), 1)
+    beach.advance(0.1)
+    if beach.crowd.walkers[id].errand is :called { return true }
+  }
+
+  false
+}
+
+fn sizes_in_line(beach: Beach) -> List<Millimeters> {
+  first_line(beach).map(id => beach.crowd.colony.crabs[id].size)
+}
+
+test "an adopted crab comes only from within 30 cm, and ousts two rivals or neither" {
+  is_32_adopted = each(false, true)
+  var beach = drop_among([32, 28, 24, 20], 50)
+  beach.advance(6)
+  expect sizes_in_line(beach) == [36, 32, 28, 24]
+  if is_32_adopted { expect beach.adopt(1) }
+
+  id = add_cramped(edit beach, 30, true)
+  expect not is_drawn_from(edit beach, id, 350, tenths: 20)
+  expect not is_drawn_from(edit beach, id, 301, tenths: 5)
+  expect is_drawn_from(edit beach, id, each(250, 299)) == not is_32_adopted
+  beach.advance(3.4)
+  expect sizes_in_line(beach) == if is_32_adopted { [36, 32, 28, 24][..] } else { [36, 30, 24][..] }
+}
+
+test "an adopted crab that's kept out of reach never comes, however far the scent spreads" {
+  var beach = drop_among([], 50)
+  id = add_cramped(edit beach, each(30, 48), true)
+  expect not is_drawn_from(edit beach, id, 350, tenths: 650)
+}
+
+test "being big enough counts for more than being adopted, and that for more than being first" {
+  (winner, loser) = each(((47, false), (46, true)), ((47, true), (48, false)))
+  (first, second) = each((winner, loser), (loser, winner))
+  var beach = drop_among([], 50)
+  beach.advance(1)
+  early = add_cramped(edit beach, first.0, first.1)
+  expect is_drawn_from(edit beach, early, 200, tenths: 4)
+  while first_line(beach).is_empty() { beach.advance(0.1) }
+
+  // The first is kept from its spot in the line, or it could take the shell at once.
+  late = add_cramped(edit beach, second.0, second.1)
+  beach.crowd.walkers[late].at = open_sand + vec2(0, 200)
+  for _ in 0..50 {
+    if first_line(beach) != [early] { break }
+    beach.crowd.walkers[early].at = open_sand + vec2(0, -200)
+    beach.advance(0.1)
+  }
+
+  expect sizes_in_line(beach) == [winner.0]
+}
+
+test "an adopted crab goes to the nearest shell where it could get a place, once that has landed" {
+  var beach = drop_among([], 28)
+  id = add_cramped(edit beach, 30, true)
+  for (size, offset) in [(50, vec2(-280, 100)), (60, vec2(0, 330)), (40, vec2(290, 100))] {
+    expect beach.drop(size, open_sand + offset, whole_beach)
+    expect beach.gifts.last()?.origin == open_sand + offset
+  }
+
+  expect not is_drawn_from(edit beach, id, 100, tenths: 4)
+  expect is_drawn_from(edit beach, id, 100, tenths: 3)
+  beach.advance(4)
+  expect beach.crowd.colony.crabs[id].waiting_at == beach.gifts[2].id
+}
+
+test "an adopted crab doesn't go to a rush, or to a shell that's sinking" {
+  var beach = drop_among([45, 40, 35, 30], 50)
+  while beach.moves == 0 { beach.advance(0.1) }
+  id = add_cramped(edit beach, 14, true)
+  while beach.moves < 4 { expect not is_drawn_from(edit beach, id, 0) }
+
+  expect is_drawn_from(edit beach, id, 0, tenths: 5)
+  beach.advance(60)
+  expect beach.gatherings[0].sunk() > 0
+  beach.crowd.walkers[id].errand = :strolling
+  expect not is_drawn_from(edit beach, id, 0, tenths: 10)
+  expect beach.crowd.walkers[id].errand is :strolling
+}
+
+test "a crab that's adopted on its way from afar carries on" {
+  var beach = drop_among([], 50)
+  id = add_cramped(edit beach, 30, false)
+  expect is_drawn_from(edit beach, id, 550, tenths: 10)
+  expect beach.adopt(id)
+  beach.advance(8)
+  expect first_line(beach) == [id]
+}

@@ -188,7 +188,19 @@ fn Gathering.call(edit self, edit crowd: Crowd) {
     drawn = scent.nearest(crowd, :better)
   }
 
-  crab = drawn else return
+  if drawn is some(crab) { @invite(edit crowd, crab) }
+}
+
+// Whether the shell is lying on the sand, with no rush under way, and this crab could get a place
+// in its line as that stands.
+pub fn Gathering.is_open_to(self, crowd: Crowd, id: CrabId) -> Bool {
+  0 <= @idle <= unwanted_seconds
+    and not @is_rushing
+    and Suitor.of(crowd, id).has_hope(@shell(crowd), @waiting(crowd))
+}
+
+// Has a strolling crab come and inspect the shell.
+pub fn Gathering.invite(edit self, edit crowd: Crowd, crab: CrabId) {
   crowd.walkers[crab].errand = :called
   @visitors.push(Visitor { crab })
 }

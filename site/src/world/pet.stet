@@ -5,6 +5,9 @@ import ./gift { Label }
 
 const meal_seconds = 5
 
+// It's shy, and heeds no empty shell that's more than this many millimeters away.
+pub const shy_reach = 300
+
 pub table Name | label: Str {
   pebble       | "Pebble"
   kelp         | "Kelp"

@@ -41,12 +41,14 @@ pub fn Suitor.has_hope(self, shell: Shell, others: [Suitor]) -> Bool {
 }
 
 // The nearest idle crab that has something to hope for, and would give the shell this verdict.
+// Adopted crabs aren't drawn, but choose a shell for themselves.
 pub fn Scent.nearest(self, crowd: Crowd, verdict: Verdict) -> CrabId? {
   var found: CrabId? = none, least = @reach * @reach
   for id, walker in crowd.walkers {
     distance_squared = (walker.at - @at).length_squared()
     if distance_squared >= least or walker.errand is not :strolling { continue }
     suitor = Suitor.of(crowd, id)
+    if suitor.is_adopted { continue }
     if suitor.has_hope(@shell, @rivals) and suitor.crab.judge(@shell) == verdict {
       (found, least) = (id, distance_squared)
     }
