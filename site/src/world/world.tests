@@ -1,5 +1,7 @@
 import ../rules/colony { Colony, Shell }
+import ./gift { Dye, Giver, Label }
 import ./helpers { drop_among, open_sand, whole_beach }
+import ./pet { Move }
 
 // Someone who counts the shells after each frame or tap, with a watch of their own. They don't rely
 // on the colony's books, or on a gathering's idea of the time.
@@ -107,4 +109,95 @@ test "a tap on a waiting crab shoos it, and a second tap there drops a shell" {
   expect world.beach.crowd.colony.crabs[0].waiting_at is none and world.beach.gifts_given == 1
   expect world.touch(at, 30, whole_beach)
   expect world.beach.crowd.colony.vacancies.values().map(empty => empty.shell.size) == [40, 30]
+}
+
+// Someone who writes each adopted crab's story for themselves, from the shells that they see it in.
+// `gifts` has the gift that each shell was last seen empty for.
+data Biographer {
+  homes: Map<CrabId, Shell> = Map(),
+  stories: Map<CrabId, List<Move>> = Map(),
+  labels: Map<Int, Label> = Map(),
+  gifts: Map<Shell, Label> = Map(),
+}
+
+// Call this after each tap and each short frame. `giver` gave any gift that's new.
+fn Biographer.look(edit self, world: World, giver: Giver) {
+  colony = world.beach.crowd.colony
+  for id, edit home in @homes {
+    now = colony.crabs[id].home
+    if now == home { continue }
+    gift = @gifts.get(now) else panic("a shell lies empty before it's taken")
+    @stories.get_or_insert(id, []).push(Move { from: home.size, to: now.size, gift })
+    home = now
+  }
+
+  for id, empty in colony.vacancies {
+    label = Label { id, size: empty.shell.size, dye: Dye.all[@labels.size % 8], giver }
+    @gifts[empty.shell] = @labels.get_or_insert(id, label)
+    sizes = empty.line.waiters.map(waiter => waiter.size)
+    for place in 1..sizes.size { expect sizes[place - 1] - sizes[place] >= 3 }
+  }
+
+  expect world.beach.crowd.pets.size == @homes.size
+  for id, pet in world.beach.crowd.pets { expect pet.story == (@stories.get(id) else []) }
+}
+
+type Gain = Int where 3 <= it <= 12
+type Care = adopt(u8) | let_go(u8) | give(crab: u8, gain: Gain) | tap(crab: u8) | run(tenths: u8)
+
+// Returns how many moves the stories have at the end.
+fn follow_cares(cares: [Care]) -> Int {
+  var world = World { beach: drop_among([9, 12, 13, 14, 16, 20, 23, 26], 30), gull: Gull(2) }
+  var warden = Warden(world), biographer = Biographer {}
+  biographer.look(world, :player)
+  for care in cares {
+    before = copy world.beach
+    (crabs, walkers) = (before.crowd.colony.crabs, before.crowd.walkers)
+    match care {
+      :adopt(id) => if world.adopt(id % 8) { biographer.homes[id % 8] = crabs[id % 8].home }
+      :let_go(id) => {
+        world.let_go(id % 8)
+        _ = biographer.homes.swap_remove(id % 8)
+        _ = biographer.stories.swap_remove(id % 8)
+      }
+      :give(id, gain) => {
+        size = min(crabs[id % 8].home.size + gain, 60)
+        _ = world.touch(walkers[id % 8].at + vec2(0, 100), size, whole_beach)
+      }
+      :tap(id) => _ = world.touch(walkers[id % 8].at, 30, whole_beach)
+      :run(tenths) => for _ in 0..tenths {
+        world.advance(0.1, whole_beach)
+        warden.look(world, 0.1)
+        biographer.look(world, :gull)
+      }
+    }
+
+    if care is :adopt(_) | :let_go(_) {
+      crowd = world.beach.crowd
+      expect crowd.colony.crabs == crabs and crowd.walkers == walkers
+      expect crowd.colony.vacancies == before.crowd.colony.vacancies
+    }
+
+    warden.look(world, 0)
+    biographer.look(world, :player)
+  }
+
+  biographer.stories.values().sum(story => story.size)
+}
+
+test "whatever the player does, a story has its crab's moves, and every rule holds" (
+  cares: List<Care>,
+) {
+  set_time_limit(4m)
+  _ = follow_cares([Care.adopt(1), :adopt(5)][..] + cares + [Care.run(255)])
+}
+
+test "three crabs that are raised side by side, on competing gifts, keep their stories apart" {
+  set_time_limit(4m)
+  var cares: List<Care> = [:adopt(1), :adopt(2), :adopt(4)]
+  for _ in 0..10 {
+    cares.extend([:give(1, 4), :give(2, 9), :give(4, 5), :run(255), :run(200)])
+  }
+
+  expect follow_cares(cares) >= 15
 }
