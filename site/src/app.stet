@@ -2,6 +2,7 @@
 import widgets/toasts
 import ./controls { Controls }
 import ./ledger { Ledger }
+import ./pets { Pets }
 import ./stage { Stage }
 import ./tray { Tray }
 import ./rules/colony { Colony }
@@ -20,14 +21,17 @@ view Page() {
     on.pointerdown={stage.press_anywhere(event)}
   >
     <Stage/>
-    <header class="panel title">
-      <h1>"The Shell Exchange"</h1>
-      <p>
-        "Pick a shell and tap the sand. "
-        <span>"Crabs line up by size, then all move house at once."</span>
-      </p>
-    </header>
-    <Ledger/>
+    <div class="top">
+      <header class="panel title">
+        <h1>"The Shell Exchange"</h1>
+        <p>
+          "Pick a shell and tap the sand. "
+          <span>"Crabs line up by size, then all move house at once."</span>
+        </p>
+      </header>
+      <Ledger/>
+      <Pets/>
+    </div>
     if stage.crab_caption is some(caption) { <p class="panel caption">{caption}</p> }
     <Tray/>
     <Controls/>

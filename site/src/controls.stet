@@ -4,9 +4,10 @@ import widgets/dialog
 import widgets/shortcuts { Command }
 import widgets/tooltips
 import ./chimes
+import ./pets
 import ./tray { Choice }
 
-type Action = choose(Choice) | pause | hurry | sound | help
+type Action = choose(Choice) | adopt | pause | hurry | sound | help
 
 var is_paused = false
 var is_hurrying = false
@@ -22,6 +23,7 @@ live commands = Choice.all.map(choice => Command {
   keys: "{Int(choice) + 1}",
 })
   + [
+    Command { id: Action.adopt, label: "Adopt", keys: "a" },
     Command { id: Action.pause, label: "Pause", keys: "p" },
     Command { id: Action.hurry, label: "Fast forward", keys: "f" },
     Command { id: Action.sound, label: "Sound", keys: "s" },
@@ -36,6 +38,7 @@ pub fn press(event: KeyEvent) {
 fn perform(wanted: Action) {
   match wanted {
     :choose(choice) => tray.choose(choice)
+    :adopt => pets.toggle_adopting()
     :pause => @is_paused = not @is_paused
     :hurry => @is_hurrying = not @is_hurrying
     :sound => chimes.toggle()

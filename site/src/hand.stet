@@ -1,5 +1,6 @@
 // The pointers that are down on the beach. extra/gestures tells a tap from a drag or a pinch, and
 // this adds the hold: one finger that's kept still, which picks a crab.
+import shading { Vec2 }
 import extra/gestures { Motion, Pointers }
 import ./camera { Camera }
 import ./rules/colony { CrabId }
@@ -73,10 +74,13 @@ pub fn Hand.cancel(edit self, event: PointerEvent) {
 pub fn Hand.step(edit self, now: F64, camera: Camera, crowd: Crowd) {
   :coming(x, y) = @hold else return
   if not @has_lasted(now) { return }
+  @hold = :holding(pick(camera.place_at(x, y), camera, crowd))
+}
 
-  place = camera.place_at(x, y)
-  reach = camera.place_at(x + reach_pixels, y).x - place.x
-  @hold = :holding(crowd.nearest_crab(place, reach) else crowd.crab_at(place))
+// The crab that a hold at this place would pick, or a tap would adopt.
+pub fn pick(place: Vec2, camera: Camera, crowd: Crowd) -> CrabId? {
+  reach = camera.place_at(reach_pixels, 0).x - camera.place_at(0, 0).x
+  crowd.nearest_crab(place, reach) else crowd.crab_at(place)
 }
 
 fn Hand.is_finger(self, event: PointerEvent) -> Bool { event.touch and event.id == @finger }

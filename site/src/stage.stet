@@ -10,12 +10,14 @@ import ./camera { Camera }
 import ./chimes
 import ./controls
 import ./draw/scene
-import ./hand { Hand }
+import ./hand { Hand, pick }
 import ./panels
 import ./rules/colony { CrabId, VacancyId }
+import ./tags { Tag }
 import ./tray
 import ./world/beach { Beach }
 import ./world/caption
+import ./world/pet { Name }
 import ./world/summary { Entry, Summary }
 import ./world/world { World }
 
@@ -39,8 +41,12 @@ pub var latest = Summary {}
 // The gift that the player has picked out from the others.
 pub var featured: VacancyId? = none
 
-// The places on the beach that have been tapped since the last frame.
-var taps: List<Vec2> = []
+var name_tags: List<Tag> = []
+pub live can_adopt = @name_tags.size < Name.all.size
+
+// What the player has asked of the beach since the last frame.
+type Order = touch(Vec2) | adopt(Vec2)
+var orders: List<Order> = []
 
 // A browser may take its GPU away, as after a long sleep, and then have none for a while.
 task find_gpu {
@@ -67,10 +73,10 @@ task play {
     // A hidden tab gets no frames, so the gap is limited.
     seconds = F32(min(now - last_frame, 100) / 1000)
     last_frame = now
-    tapped = replace(edit @taps, [])
+    asked = replace(edit @orders, [])
     if @has_gpu != true { continue }
     fit_to_window(canvas)
-    for place in tapped { touch(edit world, place) }
+    for order in asked { obey(edit world, order) }
     world.advance(seconds * controls.speed, @camera.shown())
     @hand.step(now, @camera, world.beach.crowd)
     report_on(world.beach)
@@ -88,11 +94,16 @@ fn report_on(beach: Beach) {
   if fresh.gifts > @latest.gifts or not is_listed { @featured = none }
   if fresh != @latest { @latest = fresh }
 
-  colony = beach.crowd.colony
-  @pointed_caption = crab_pointed_at(beach).map(id => caption.describe(colony, id, :click))
-  if @hand.hold is :holding(crab) {
-    @held_caption = crab.map(id => caption.describe(colony, id, :tap))
-  }
+  @pointed_caption = crab_pointed_at(beach).map(id => caption_for(id, beach, :click))
+  if @hand.hold is :holding(crab) { @held_caption = crab.map(id => caption_for(id, beach, :tap)) }
+
+  placed = tags.all_on(beach.crowd, @camera)
+  if placed != @name_tags { @name_tags = placed }
+}
+
+// While Adopt is on, no press would shoo the crab.
+fn caption_for(id: CrabId, beach: Beach, press: caption.Press) -> Text {
+  caption.describe(beach.crowd, id, if tray.is_adopting { none } else { press })
 }
 
 fn crab_pointed_at(beach: Beach) -> CrabId? {
@@ -118,6 +129,23 @@ pub fn feature(entry: Entry) {
     @featured = entry.id
     @camera.look_at(entry.origin)
   }
+}
+
+// What a tap means is settled as it's made, so one that's meant to adopt can never drop or shoo.
+fn tap(place: Vec2) { @orders.push(if tray.is_adopting { :adopt(place) } else { :touch(place) }) }
+
+fn obey(edit world: World, order: Order) {
+  match order {
+    :touch(place) => touch(edit world, place)
+    :adopt(place) => adopt(edit world, place)
+  }
+}
+
+fn adopt(edit world: World, place: Vec2) {
+  id = pick(place, @camera, world.beach.crowd) else return
+
+  // An earlier tap of the same frame may have turned Adopt off.
+  if tray.is_adopting and world.adopt(id) { tray.set_adopting(false) }
 }
 
 fn touch(edit world: World, place: Vec2) {
@@ -160,7 +188,7 @@ fn steer_by_key(event: KeyEvent) {
 
 fn tap_by_key(event: KeyEvent) {
   @pointer = :keys
-  if not event.repeat { @taps.push(@camera.aim()) }
+  if not event.repeat { tap(@camera.aim()) }
 }
 
 pub view Stage() {
@@ -175,11 +203,16 @@ pub view Stage() {
     on.pointerdown={if event.button == 0 { @hand.press(event) }}
     on.pointermove={follow_pointer(event)}
     on.pointerleave={if @pointer != :keys { @pointer = :nothing }}
-    on.pointerup={if @hand.lift(event) { @taps.push(@camera.place_at(event.x, event.y)) }}
+    on.pointerup={if @hand.lift(event) { tap(@camera.place_at(event.x, event.y)) }}
     on.pointercancel={@hand.cancel(event)}
     on.contextmenu={if event.touch { event.prevent_default() }}
     on.wheel.prevent={@camera.follow(gestures.wheel(event, always_zooms: true))}
   ></canvas>
+  for tag in @name_tags {
+    <span class="name-tag" aria-hidden="true" style.left="{tag.x}px" style.top="{tag.y}px">
+      {tag.name.label}
+    </span>
+  }
   if @pointer == :keys {
     <div class="sight" style.left="{@camera.sight.0}px" style.top="{@camera.sight.1}px"></div>
   }

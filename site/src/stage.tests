@@ -1,16 +1,10 @@
 // What fingers do on the beach.
 import test_tabs { BrowserTab, css, wait }
-import ./visit { Visit, canvas, every_panel, is_dark, out_of_view }
+import ./visit { Visit, canvas, every_panel, is_dark, out_of_view, paused_phone }
 
 with test_tabs
 
 const fourth_in_line = "39 mm crab in a shell of 35 mm: number 4 in line. Tap to shoo it"
-
-fn paused_phone() -> Visit {
-  visit = Visit(width: 375, height: 740, has_touch: true)
-  visit.tab.tap("Pause")
-  visit
-}
 
 fn captions(tab: BrowserTab) -> List<Text> { tab.texts(css(".caption")) }
 fn gift_count(tab: BrowserTab) -> Text { tab.texts(css(".ledger dd"))[1] }

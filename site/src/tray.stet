@@ -12,7 +12,11 @@ pub table Choice | label: Str | size: Millimeters {
 
 pub var chosen = Choice.large
 
-pub fn choose(choice: Choice) { @chosen = choice }
+// While this is on, a tap adopts a crab in place of dropping the chosen shell.
+pub var is_adopting = false
+
+pub fn choose(choice: Choice) { (@chosen, @is_adopting) = (choice, false) }
+pub fn set_adopting(is_on: Bool) { @is_adopting = is_on }
 
 pub view Tray() {
   <div class="panel tray" role="group" aria-label="Shell to drop">

@@ -8,7 +8,7 @@ import ./rules/fit { Millimeters }
 import ./world/world { World }
 
 pub const canvas = css("canvas")
-pub const every_panel = css(".title, .ledger, .tray, .controls, .zoom button")
+pub const every_panel = css(".title, .ledger, .pets, .tray, .controls, .zoom button")
 pub const out_of_view = "The shell landed out of view."
 
 // Clicks are aimed by `camera`. A test that only looks can work out `view` for itself.
@@ -26,6 +26,12 @@ pub fn Visit.new(width: Int = 960, height: Int = 640, has_touch: Bool = false) -
   camera = Camera(F64(width), F64(height))
   view = camera.shown()
   Visit { tab, twin: World(view), view, camera }
+}
+
+pub fn paused_phone() -> Visit {
+  visit = Visit(width: 375, height: 740, has_touch: true)
+  visit.tab.tap("Pause")
+  visit
 }
 
 pub fn Visit.run(edit self, frames: Int) {

@@ -1,15 +1,18 @@
 // What the page says about the crab under the pointer.
 import ../rules/colony { Colony, Crab, CrabId }
+import ./crowd { Crowd }
 
 pub table Press | verb: Str {
   click         | "Click"
   tap           | "Tap"
 }
 
-pub fn describe(colony: Colony, id: CrabId, press: Press) -> Text {
-  crab = colony.crabs[id]
-  state = place_in_line(colony, id, press) else comfort(crab)
-  "{crab.size} mm crab in a shell of {crab.home.size} mm: {state}"
+// `press` is what would shoo a waiting crab, or none to leave out that hint.
+pub fn describe(crowd: Crowd, id: CrabId, press: Press?) -> Text {
+  crab = crowd.colony.crabs[id]
+  name = if crowd.pets.get(id) is some(pet) { "{pet.name.label}, " } else { "" }
+  state = place_in_line(crowd.colony, id, press) else comfort(crab)
+  "{name}{crab.size} mm crab in a shell of {crab.home.size} mm: {state}"
 }
 
 fn comfort(crab: Crab) -> Text {
@@ -17,8 +20,9 @@ fn comfort(crab: Crab) -> Text {
   if crab.size > crab.home.size { "getting snug" } else { "comfortable" }
 }
 
-fn place_in_line(colony: Colony, id: CrabId, press: Press) -> Text? {
+fn place_in_line(colony: Colony, id: CrabId, press: Press?) -> Text? {
   vacancy = try colony.vacancies.get(try colony.crabs[id].waiting_at)
   place = try vacancy.line.waiters.find_where(waiter => waiter.crab == id)
-  "number {place + 1} in line. {press.verb} to shoo it"
+  hint = if press is some(way) { ". {way.verb} to shoo it" } else { "" }
+  "number {place + 1} in line{hint}"
 }

@@ -45,6 +45,11 @@ pub data Walker {
 // How much room it takes up.
 pub fn Walker.radius(self) -> F32 { @size * 0.9 }
 
+// In a leap, `at` is already the new shell's place, and this is the place on the way there.
+pub fn Walker.seen_at(self) -> Vec2 {
+  if @errand is :leaping(from, progress) { from.mix(@at, progress) } else { @at }
+}
+
 // In millimeters a second.
 fn Walker.top_speed(self) -> F32 { 85 + @size * 1.1 }
 

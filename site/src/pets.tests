@@ -1,0 +1,88 @@
+import test_tabs { BrowserTab, css, open_tab, wait }
+import ./visit { Visit, canvas, paused_phone }
+
+with test_tabs
+
+const pebble_in_line = "Pebble, 39 mm crab in a shell of 35 mm: number 4 in line"
+const opening_gift = "The gull's 54 mm shell 11 in line"
+
+fn is_adopting(tab: BrowserTab) -> Bool { tab.attribute("Adopt", "aria-pressed") == "true" }
+fn gifts(tab: BrowserTab) -> List<Text> { tab.texts(css(".ledger li")) }
+
+fn tap_at(tab: BrowserTab, x: F64, y: F64) {
+  tab.finger_down(canvas, x, y)
+  tab.finger_up()
+  wait(100ms)
+}
+
+test "Adopt is turned on by its button or its key, and off by those or by choosing a shell" {
+  tab = open_tab("/")
+  for key in ["a", "4", "1"] {
+    tab.click("Adopt")
+    expect is_adopting(tab)
+    tab.press(key)
+    expect not is_adopting(tab)
+  }
+
+  for label in ["Adopt", "Huge"] {
+    tab.press("a")
+    expect is_adopting(tab)
+    tab.click(label)
+    expect not is_adopting(tab)
+  }
+}
+
+test "with Adopt on, only a tap on an ordinary crab does anything, and it doesn't shoo" {
+  set_time_limit(8m)
+  tab = paused_phone().tab
+  tab.tap("Adopt")
+  tap_at(tab, 187, 130)
+  expect is_adopting(tab)
+
+  // A hold only captions, and without a hint that would be untrue.
+  tab.finger_down(canvas, 147, 317)
+  wait(600ms)
+  expect tab.texts(css(".caption")) == ["39 mm crab in a shell of 35 mm: number 4 in line"]
+  tab.finger_up()
+  wait(100ms)
+  expect is_adopting(tab)
+
+  tap_at(tab, 147, 317)
+  expect not is_adopting(tab) and gifts(tab) == [opening_gift]
+  tag = tab.bounding_box(css(".name-tag", text: "Pebble"))
+  (x, y) = (tag.x + tag.width / 2, tag.y - 18)
+  tab.point_at(canvas, x, y)
+  wait(100ms)
+  expect tab.texts(css(".caption")) == ["{pebble_in_line}. Click to shoo it"]
+
+  tab.tap("Adopt")
+  tap_at(tab, x, y)
+  expect is_adopting(tab) and gifts(tab) == [opening_gift] and tab.count(css(".name-tag")) == 1
+
+  tab.tap("Adopt")
+  tap_at(tab, x, y)
+  expect gifts(tab) == ["The gull's 54 mm shell 10 in line"] and tab.count(css(".name-tag")) == 1
+}
+
+test "a mouse and Enter adopt a crab whose middle is within 22 pixels" {
+  set_time_limit(8m)
+  var visit = Visit()
+  (tab, is_by_key) = (visit.tab, each(true, false))
+  for label in ["Pause", "Adopt"] { tab.click(label) }
+  walkers = copy visit.twin.beach.crowd.walkers
+  loner = walkers.first_where(walker => {
+    neighbors = walkers.count(other => (other.at - walker.at).length() < 70)
+    walker.size < 15 and visit.shows(walker.at) and walker.at.y > 700 and neighbors == 1
+  }) else panic("some small crab is by itself")
+
+  for (miss, adopted) in [(24.0, 0), (20.0, 1)] {
+    visit.drag(0, -60)
+    pixel = visit.pixel_of(loner.at)
+    visit.drag(480 + miss - pixel.x.round(), 320 - pixel.y.round())
+    if is_by_key { tab.press_in(canvas, "enter") } else { tab.click(canvas) }
+    wait(100ms)
+    expect tab.count(css(".name-tag")) == adopted and is_adopting(tab) == (adopted == 0)
+  }
+
+  expect gifts(tab).size == 1
+}
