@@ -48,12 +48,22 @@ canvas, .caption, .name-tag { -webkit-user-select: none; user-select: none; -web
 .ledger li { margin: 0; }
 .ledger button { display: flex; align-items: center; justify-content: start; gap: 0.6rem; width: 100%; padding: 0.25rem 0.6rem; border-radius: 10px; font-size: 0.85rem; line-height: 1.2; }
 .ledger button:hover, .ledger button[aria-pressed="true"] { background: rgb(13 127 140 / 0.14); }
-.ledger svg { flex: none; width: 0.8rem; height: 0.8rem; }
+.dot { flex: none; width: 0.8rem; height: 0.8rem; }
 
-.adoption { grid-area: adoption; display: flex; flex-direction: column; align-items: start; gap: 0.5rem; height: 100%; }
+.adoption { grid-area: adoption; display: flex; flex-direction: column; align-items: start; gap: 0.5rem; height: 100%; outline: none; }
 .pets { display: flex; flex-wrap: wrap; gap: 0.1rem; padding: 0.25rem; }
 .pets button { display: grid; place-content: center; place-items: center; gap: 0; width: 3.6rem; height: 2.4rem; padding: 0; border-radius: 12px; font-size: 0.85rem; line-height: 1.1; }
 .pets button[aria-pressed="true"] { background: var(--primary); color: var(--primary-foreground); }
+.pets small { color: inherit; font-size: 0.65rem; }
+.pets .cramped:not([aria-pressed="true"]) small { color: #b3261e; }
+.pets .cramped small { font-weight: 600; }
+
+.pet-card { width: 16rem; max-width: 100%; min-height: 0; margin: 0; padding: 0.5rem 0.7rem; overflow-y: auto; font-size: 0.8rem; line-height: 1.3; }
+.pet-card p, .pet-card ol, .pet-card li { margin: 0; padding: 0; }
+.pet-card div { display: flex; flex-wrap: wrap; align-items: center; gap: 0 0.5rem; }
+.pet-card button { min-height: 1.6rem; margin-left: auto; font-size: inherit; }
+.pet-card li { display: flex; align-items: center; gap: 0.35rem; font-size: 0.75rem; }
+.pet-card .dot { width: 0.6rem; height: 0.6rem; }
 
 .caption { bottom: 7.2rem; left: 50%; translate: -50%; width: max-content; max-width: 90vw; margin: 0; padding: 0.3rem 0.9rem; font-size: 0.85rem; pointer-events: none; }
 
@@ -63,7 +73,7 @@ dialog h2 { outline: none; }
 .toasts { --toasts-inset: auto 1rem 10rem auto; }
 
 @media (max-width: 760px) {
-  .top { inset: 0.5rem 0.5rem 10rem; grid-template: "title ledger" auto "adoption adoption" minmax(0, 1fr) / 6.6rem 1fr; }
+  .top { inset: 0.5rem 0.5rem 10.4rem; grid-template: "title ledger" auto "adoption adoption" minmax(0, 1fr) / 6.6rem 1fr; }
   .title { padding: 0.6rem 0.7rem; }
   .title h1 { font-size: 1.05rem; line-height: 1.1; }
   .title p { font-size: 0.7rem; }
@@ -76,14 +86,27 @@ dialog h2 { outline: none; }
   .caption { bottom: 10rem; }
 }
 
-/* In a tall, narrow window, a notice would hide the caption. */
+/* In a tall, narrow window, the card is below the middle, since the view stops at the sea and leaves
+   a crab that's near it in the upper half. A notice goes above the card, and the caption above both. */
 @media (max-width: 760px) and (min-height: 481px) {
-  main:has(.toast) .caption { bottom: 16rem; }
+  main { --card-height: clamp(4rem, 50vh - 12.8rem, 7.5rem); --floor: 10rem; }
+  main:has(.pet-card) { --floor: calc(10.8rem + var(--card-height)); }
+  .pet-card { max-height: var(--card-height); margin-top: auto; }
+  .toasts { --toasts-inset: auto 1rem var(--floor) auto; }
+  .caption { bottom: var(--floor); }
+  main:has(.toast) .caption { bottom: calc(var(--floor) + 6rem); }
+}
+
+/* In a wide, low window, the title's words make way for the card. */
+@media (min-width: 761px) and (max-height: 480px) {
+  .top:has(.name) .title p { display: none; }
 }
 
 /* A sideways phone has one row along the bottom, and the tray gets what the buttons leave of it. */
 @media (min-width: 560px) and (max-width: 760px) and (max-height: 480px) {
   .top { bottom: 8.6rem; grid-template: "title adoption ledger" minmax(0, 1fr) / 6.6rem calc(50vw - 9rem) minmax(0, 1fr); gap: 0.5rem; }
+  .pets button { width: clamp(2.7rem, (50vw - 9.9rem) / 4, 3.6rem); font-size: min(0.85rem, 2vw); }
+  .pets small { font-size: min(0.65rem, 1.5vw); }
   .tray { left: calc(50% + 2.7rem); }
   .tray button { width: min(4.1rem, (100vw - 21.4rem) / 5); font-size: min(0.85rem, 2vw); }
   .controls { bottom: 0.5rem; }

@@ -1,5 +1,6 @@
 // The panel that keeps the totals, and tells what has come of the latest gifts.
 import ./stage
+import ./world/gift { Dye }
 import ./world/summary { Entry }
 
 pub view Ledger() {
@@ -21,14 +22,18 @@ view Total(label: Str, count: Size) {
 }
 
 view GiftRow(entry: Entry) {
-  hex = entry.dye.hex
-
   <li>
     <button class="plain" aria-pressed={stage.featured == entry.id} on.click={stage.feature(entry)}>
-      <svg viewBox="-5 -5 10 10" aria-hidden="true">
-        <circle r="5" fill="rgb({hex >> 16} {(hex >> 8) & 255} {hex & 255})"/>
-      </svg>
+      <Dot dye={entry.dye}/>
       <span>{entry.title}<small>{entry.news}</small></span>
     </button>
   </li>
+}
+
+pub view Dot(dye: Dye) {
+  hex = dye.hex
+
+  <svg class="dot" viewBox="-5 -5 10 10" aria-hidden="true">
+    <circle r="5" fill="rgb({hex >> 16} {(hex >> 8) & 255} {hex & 255})"/>
+  </svg>
 }

@@ -1,6 +1,6 @@
 import shading { Vec2 }
 import test_tabs { BrowserTab, css, role, wait }
-import ./visit { Visit, canvas, every_panel, is_dark, out_of_view }
+import ./visit { Visit, canvas, every_panel, is_dark, out_of_view, paused_phone }
 
 with test_tabs
 
@@ -29,8 +29,10 @@ test "at 740 by 360, the buttons are along the bottom edge, beside the tray" {
 
 test "in any window the panels keep apart, and on any sideways phone they keep to the edges" {
   set_time_limit(8m)
-  tab = Visit(has_touch: each(true, false)).tab
-  tab.click("Pause")
+  (has_touch, has_pets) = each((true, false), (false, false), (true, true))
+  var visit = if has_pets { paused_phone() } else { Visit(has_touch: has_touch) }
+  tab = visit.tab
+  if has_pets { _ = visit.adopt_three() } else { tab.click("Pause") }
   for _ in 0..4 { tab.press_in(canvas, "enter") }
   wait(200ms)
   expect tab.count(css(".ledger li")) == 5
@@ -40,7 +42,7 @@ test "in any window the panels keep apart, and on any sideways phone they keep t
   for (width, height) in sideways[..] + others {
     tab.resize(width, height)
     expect_panels_fit(tab, width, height)
-    expect not tab.overflows_horizontally(css(".tray button"))
+    expect not tab.overflows_horizontally(css(".tray button, .pets button, .pet-card"))
     if sideways.has((width, height)) { expect_one_bottom_row(tab, height) }
   }
 }
@@ -155,5 +157,24 @@ test "the help opens at its top in any window, and Enter closes it" {
     expect 0 <= help.y <= heading.y and heading.y + heading.height <= F64(height)
     tab.press("enter")
     expect not tab.is_visible(role(:dialog))
+  }
+}
+
+test "a shell that lands behind Adopt or the card is announced, and one just beside them isn't" {
+  set_time_limit(8m)
+  var visit = paused_phone()
+  _ = visit.adopt(199, 375)
+  visit.tab.click("Tiny")
+  for _ in 0..2 { visit.drag(0, -150) }
+
+  // The first fills the list of gifts, so that the panels stay where they are.
+  _ = click_beside(edit visit, css(".tray"), 0)
+  for slip in [0.0, 3.0] {
+    for panel in [css(".pets"), css(".pet-card")] {
+      landing = click_beside(edit visit, panel, slip)
+      expect (panel, slip, visit.is_behind(panel, landing)) == (panel, slip, slip > 0)
+      expect (panel, slip, visit.tab.is_visible(out_of_view)) == (panel, slip, slip > 0)
+      if slip > 0 { visit.tab.click("Dismiss") }
+    }
   }
 }

@@ -1,12 +1,14 @@
-// The panel for adopting crabs.
+// The panel that has Adopt and the adopted crabs' names, and the card of the one that's picked.
 import icons { Icon }
+import ./card { Card }
+import ./ledger { Dot }
 import ./stage
 import ./tray
 
 pub fn toggle_adopting() { tray.set_adopting(stage.can_adopt and not tray.is_adopting) }
 
 pub view Pets() {
-  <div class="adoption">
+  <div class="adoption" tabindex="-1">
     <div class="panel pets" role="group" aria-label="Adopted crabs">
       <button
         class="plain adopt"
@@ -17,6 +19,41 @@ pub view Pets() {
         <Icon name={icons.heart}/>
         "Adopt"
       </button>
+      for pet in stage.cards { <NameButton pet={pet}/> }
     </div>
+    for pet in stage.cards {
+      if stage.picked == pet.crab { <PetCard pet={pet}/> }
+    }
   </div>
+}
+
+view NameButton(pet: Card) {
+  state = if pet.is_cramped { "cramped" } else { "content" }
+
+  <button
+    class="plain name"
+    class.cramped={pet.is_cramped}
+    aria-label={pet.name.label}
+    aria-description={state}
+    aria-pressed={stage.picked == pet.crab}
+    on.click={stage.pick_pet(pet.crab)}
+  >
+    {pet.name.label}
+    <small>{state}</small>
+  </button>
+}
+
+view PetCard(pet: Card) {
+  <section class="panel pet-card" aria-label="{pet.name.label}'s card" tabindex="0">
+    <p>{pet.caption}</p>
+    <div>
+      if pet.remark is some(remark) { <strong>{remark}</strong> }
+      <button class="link" on.click={stage.let_go(pet.crab)}>"Let go"</button>
+    </div>
+    if not pet.story.is_empty() {
+      <ol aria-label="Story">
+        for rank, line in pet.story key rank { <li><Dot dye={line.dye}/>{line.text}</li> }
+      </ol>
+    }
+  </section>
 }

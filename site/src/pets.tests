@@ -1,5 +1,6 @@
-import test_tabs { BrowserTab, css, open_tab, wait }
-import ./visit { Visit, canvas, paused_phone }
+import shading { vec2 }
+import test_tabs { BrowserTab, becomes_true, css, open_tab, wait }
+import ./visit { Visit, canvas, paused_phone, tap_at }
 
 with test_tabs
 
@@ -9,11 +10,11 @@ const opening_gift = "The gull's 54 mm shell 11 in line"
 fn is_adopting(tab: BrowserTab) -> Bool { tab.attribute("Adopt", "aria-pressed") == "true" }
 fn gifts(tab: BrowserTab) -> List<Text> { tab.texts(css(".ledger li")) }
 
-fn tap_at(tab: BrowserTab, x: F64, y: F64) {
-  tab.finger_down(canvas, x, y)
-  tab.finger_up()
-  wait(100ms)
-}
+fn story(tab: BrowserTab) -> List<Text> { tab.texts(css(".pet-card li")) }
+fn names(tab: BrowserTab) -> List<Text> { tab.texts(css(".pets .name")) }
+
+// The open card's caption, and its remark if it has one.
+fn card_says(tab: BrowserTab) -> List<Text> { tab.texts(css(".pet-card p, .pet-card strong")) }
 
 test "Adopt is turned on by its button or its key, and off by those or by choosing a shell" {
   tab = open_tab("/")
@@ -49,6 +50,7 @@ test "with Adopt on, only a tap on an ordinary crab does anything, and it doesn'
 
   tap_at(tab, 147, 317)
   expect not is_adopting(tab) and gifts(tab) == [opening_gift]
+  expect card_says(tab) == [pebble_in_line] and story(tab).is_empty()
   tag = tab.bounding_box(css(".name-tag", text: "Pebble"))
   (x, y) = (tag.x + tag.width / 2, tag.y - 18)
   tab.point_at(canvas, x, y)
@@ -85,4 +87,61 @@ test "a mouse and Enter adopt a crab whose middle is within 22 pixels" {
   }
 
   expect gifts(tab).size == 1
+}
+
+test "three can be adopted, one card is open at a time, and letting go frees a name" {
+  set_time_limit(8m)
+  var visit = paused_phone()
+  tab = visit.tab
+  pebble = visit.adopt_three()[0]
+  expect names(tab) == ["Pebble cramped", "Kelp cramped", "Winkle content"]
+  tab.press("a")
+  expect tab.is_disabled("Adopt") and not is_adopting(tab)
+
+  tab.tap("Kelp")
+  expect card_says(tab)
+    == ["Kelp, 61 mm crab in a shell of 57 mm: cramped, and house hunting", "Try Huge"]
+  tab.tap("Kelp")
+  expect card_says(tab).is_empty()
+
+  for label in ["Pebble", "Let go"] { tab.tap(label) }
+  wait(100ms)
+  expect names(tab) == ["Kelp cramped", "Winkle content"] and card_says(tab).is_empty()
+  expect gifts(tab) == [opening_gift] and tab.count(css(".name-tag")) == 2
+
+  visit.twin.let_go(pebble)
+  _ = visit.adopt(120, 338)
+  expect card_says(tab)[0].starts_with("Pebble, ") and story(tab).is_empty()
+  expect names(tab)[0].starts_with("Pebble")
+
+  tab.tap("Winkle")
+  wait(20s)
+  tab.tap("Pause")
+  wait(4900ms)
+  expect card_says(tab) == ["Winkle, 13 mm crab in a shell of 10 mm: getting snug"]
+  wait(200ms)
+  expect card_says(tab)
+    == ["Winkle, 14 mm crab in a shell of 10 mm: cramped, and house hunting", "Try Tiny"]
+  expect names(tab)[2] == "Winkle cramped"
+}
+
+test "a large crab that's given a huge shell is fully grown, and stops at 62 mm" {
+  set_time_limit(8m)
+  var visit = paused_phone()
+  tab = visit.tab
+  id = visit.adopt(199, 375)
+  expect card_says(tab)
+    == ["Pebble, 61 mm crab in a shell of 57 mm: cramped, and house hunting", "Try Huge"]
+
+  tab.tap("Huge")
+  visit.click(visit.twin.beach.crowd.walkers[id].at + vec2(0, 150), 60)
+  tab.tap("Pause")
+  expect becomes_true(1m, () => not story(tab).is_empty())
+  expect story(tab) == ["57 to 60 mm, by your 60 mm shell"]
+  expect card_says(tab)[1] == "Fully grown after 1 move"
+
+  tab.tap("Fast forward")
+  wait(7s)
+  expect card_says(tab)
+    == ["Pebble, 62 mm crab in a shell of 60 mm: getting snug", "Fully grown after 1 move"]
 }

@@ -7,6 +7,7 @@ import extra/gestures
 import extra/zoomable/buttons
 import widgets/toasts
 import ./camera { Camera }
+import ./card { Card }
 import ./chimes
 import ./controls
 import ./draw/scene
@@ -17,6 +18,7 @@ import ./tags { Tag }
 import ./tray
 import ./world/beach { Beach }
 import ./world/caption
+import ./world/crowd { Crowd }
 import ./world/pet { Name }
 import ./world/summary { Entry, Summary }
 import ./world/world { World }
@@ -42,10 +44,14 @@ pub var latest = Summary {}
 pub var featured: VacancyId? = none
 
 var name_tags: List<Tag> = []
-pub live can_adopt = @name_tags.size < Name.all.size
+pub var cards: List<Card> = []
+pub live can_adopt = @cards.size < Name.all.size
+
+// The adopted crab whose card is open.
+pub var picked: CrabId? = none
 
 // What the player has asked of the beach since the last frame.
-type Order = touch(Vec2) | adopt(Vec2)
+type Order = touch(Vec2) | adopt(Vec2) | let_go(CrabId)
 var orders: List<Order> = []
 
 // A browser may take its GPU away, as after a long sleep, and then have none for a while.
@@ -80,6 +86,7 @@ task play {
     world.advance(seconds * controls.speed, @camera.shown())
     @hand.step(now, @camera, world.beach.crowd)
     report_on(world.beach)
+    report_on_pets(world.beach.crowd)
     scene.draw(canvas, world, @camera.shown(), @featured)
   }
 }
@@ -96,9 +103,13 @@ fn report_on(beach: Beach) {
 
   @pointed_caption = crab_pointed_at(beach).map(id => caption_for(id, beach, :click))
   if @hand.hold is :holding(crab) { @held_caption = crab.map(id => caption_for(id, beach, :tap)) }
+}
 
-  placed = tags.all_on(beach.crowd, @camera)
+fn report_on_pets(crowd: Crowd) {
+  (placed, written) = (tags.all_on(crowd, @camera), card.all_on(crowd))
   if placed != @name_tags { @name_tags = placed }
+  if written != @cards { @cards = written }
+  if @picked is some(id) and not crowd.pets.has(id) { @picked = none }
 }
 
 // While Adopt is on, no press would shoo the crab.
@@ -131,6 +142,11 @@ pub fn feature(entry: Entry) {
   }
 }
 
+// Opens an adopted crab's card, or closes it if it's open already.
+pub fn pick_pet(id: CrabId) { @picked = if @picked == id { none } else { id } }
+
+pub fn let_go(id: CrabId) { @orders.push(:let_go(id)) }
+
 // What a tap means is settled as it's made, so one that's meant to adopt can never drop or shoo.
 fn tap(place: Vec2) { @orders.push(if tray.is_adopting { :adopt(place) } else { :touch(place) }) }
 
@@ -138,6 +154,7 @@ fn obey(edit world: World, order: Order) {
   match order {
     :touch(place) => touch(edit world, place)
     :adopt(place) => adopt(edit world, place)
+    :let_go(id) => world.let_go(id)
   }
 }
 
@@ -145,7 +162,9 @@ fn adopt(edit world: World, place: Vec2) {
   id = pick(place, @camera, world.beach.crowd) else return
 
   // An earlier tap of the same frame may have turned Adopt off.
-  if tray.is_adopting and world.adopt(id) { tray.set_adopting(false) }
+  if not (tray.is_adopting and world.adopt(id)) { return }
+  tray.set_adopting(false)
+  @picked = id
 }
 
 fn touch(edit world: World, place: Vec2) {

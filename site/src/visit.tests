@@ -4,11 +4,12 @@ import shading { Camera2d, Vec2 }
 import test_tabs { BrowserTab, TestColor, css, open_blank_tab, wait }
 import extra/gestures { Motion }
 import ./camera { Camera }
+import ./rules/colony { CrabId }
 import ./rules/fit { Millimeters }
 import ./world/world { World }
 
 pub const canvas = css("canvas")
-pub const every_panel = css(".title, .ledger, .pets, .tray, .controls, .zoom button")
+pub const every_panel = css(".title, .ledger, .pets, .pet-card, .tray, .controls, .zoom button")
 pub const out_of_view = "The shell landed out of view."
 
 // Clicks are aimed by `camera`. A test that only looks can work out `view` for itself.
@@ -125,4 +126,26 @@ pub fn Visit.click(edit self, place: Vec2, size: Millimeters) {
   @tab.pointer_up()
   pixel = @pixel_of(place)
   _ = @twin.touch(@camera.place_at(pixel.x.round(), pixel.y.round()), size, @view)
+}
+
+pub fn tap_at(tab: BrowserTab, x: F64, y: F64) {
+  tab.finger_down(canvas, x, y)
+  tab.finger_up()
+  wait(100ms)
+}
+
+// Adopts the crab that's at this pixel of a phone's first view.
+pub fn Visit.adopt(edit self, x: F64, y: F64) -> CrabId {
+  id = @twin.beach.crowd.nearest_crab(Camera(375, 740).place_at(x, y), 47)
+    else panic("a crab is there")
+  @tab.press("a")
+  pixel = @pixel_of(@twin.beach.crowd.walkers[id].at)
+  tap_at(@tab, pixel.x.round(), pixel.y.round())
+  expect @twin.adopt(id)
+  id
+}
+
+// The last one's card is left open.
+pub fn Visit.adopt_three(edit self) -> List<CrabId> {
+  [@adopt(147, 317), @adopt(199, 375), @adopt(280, 520)]
 }
