@@ -9,6 +9,9 @@ import ./world/crowd { Crowd }
 const hold_milliseconds = 500.0
 const reach_pixels = 22.0
 
+// The last finger of a pinch slides a little as it lifts, and that much isn't a drag.
+const pinch_slack_pixels = 22.0
+
 // A hold that's `coming` has the pixel where its finger is.
 pub type Hold = off | coming(x: F64, y: F64) | holding(CrabId?)
 
@@ -18,6 +21,7 @@ pub type Hand {
   pointers: Pointers = Pointers.new(),
   finger: Int = 0,
   pressed_at: F64 = 0,
+  slack: F64 = 0,
 }
   // A hold never changes its crab.
   claim every method {
@@ -35,6 +39,7 @@ pub fn Hand.press(edit self, event: PointerEvent) {
   }
 
   @pointers.press(event)
+  @slack = if @pointers.count() > 1 { pinch_slack_pixels } else { 0 }
   if event.touch { (@finger, @pressed_at) = (event.id, event.time_stamp) }
   @hold = if event.touch and @pointers.count() == 1 { :coming(event.x, event.y) } else { :off }
 }
@@ -47,9 +52,13 @@ pub fn Hand.press_anywhere(edit self, event: PointerEvent) {
 pub fn Hand.move(edit self, event: PointerEvent) -> Motion? {
   motion = @pointers.move(event)
   if motion is not none { @hold = :off }
+  if motion is some(slide) and slide.pointer_count == 1 { @slack -= slide.dx.hypot(slide.dy) }
   if @hold is :coming(_, _) and @is_finger(event) { @hold = :coming(event.x, event.y) }
   motion
 }
+
+// Whether the latest motion was a drag, and not part of a pinch.
+pub fn Hand.is_dragging(self) -> Bool { @slack < 0 }
 
 // Returns whether it was a tap.
 pub fn Hand.lift(edit self, event: PointerEvent) -> Bool {

@@ -64,3 +64,13 @@ test "a mouse that passes by leaves a hold alone" {
   expect hand.move(PointerEvent { x: 10, y: 10, id: 1 }) is none
   expect hand.hold == :coming(200, 400)
 }
+
+test "a pinch isn't a drag, even if its last finger slips, until that finger goes on" {
+  (first, second) = (finger_at(0), PointerEvent { ..finger_at(0), x: 300, id: 3 })
+  var hand = Hand()
+  for finger in [first, second] { hand.press(finger) }
+  expect hand.move(PointerEvent { ..second, x: 360 }) is not none and not hand.is_dragging()
+  expect not hand.lift(PointerEvent { ..second, x: 360 })
+  expect hand.move(PointerEvent { ..first, x: 215 }) is not none and not hand.is_dragging()
+  expect hand.move(PointerEvent { ..first, x: 230 }) is not none and hand.is_dragging()
+}

@@ -1,6 +1,6 @@
 import shading { vec2 }
 import test_tabs { BrowserTab, becomes_true, css, open_tab, wait }
-import ./visit { Visit, canvas, paused_phone, tap_at }
+import ./visit { Visit, canvas, out_of_view, paused_phone, tap_at }
 
 with test_tabs
 
@@ -110,6 +110,7 @@ test "three can be adopted, one card is open at a time, and letting go frees a n
   expect gifts(tab) == [opening_gift] and tab.count(css(".name-tag")) == 2
 
   visit.twin.let_go(pebble)
+  visit.follow(pebble)
   _ = visit.adopt(120, 338)
   expect card_says(tab)[0].starts_with("Pebble, ") and story(tab).is_empty()
   expect names(tab)[0].starts_with("Pebble")
@@ -144,4 +145,56 @@ test "a large crab that's given a huge shell is fully grown, and stops at 62 mm"
   wait(7s)
   expect card_says(tab)
     == ["Pebble, 62 mm crab in a shell of 60 mm: getting snug", "Fully grown after 1 move"]
+}
+
+// Whether Pebble's tag is under the middle of a phone's window.
+fn is_in_middle(tab: BrowserTab) -> Bool {
+  tag = tab.bounding_box(css(".name-tag"))
+  (tag.x + tag.width / 2 - 187.5).abs() < 0.1 and 370 < tag.y <= 402.1
+}
+
+type Look = zoom_button | zoom_key | wheel | pinch | tap | drag | arrow | gift | show | close
+
+test "the view follows a picked crab, until it's moved some other way than by zooming" {
+  set_time_limit(8m)
+  var visit = paused_phone()
+  tab = visit.tab
+  _ = visit.adopt(280, 520)
+  tab.tap("Fast forward")
+  for look in Look.all {
+    expect (look, is_in_middle(tab)) == (look, true)
+    match look {
+      :zoom_button => tab.click("Zoom in")
+      :zoom_key => tab.press_in(canvas, "-")
+      :wheel => tab.scroll_by(canvas, 30, -50)
+      :pinch => {
+        tab.finger_down(canvas, 100, 300)
+        tab.finger_down(canvas, 200, 300, finger: 2)
+        tab.finger_move(canvas, 240, 320, finger: 2)
+        tab.finger_up(finger: 2)
+        tab.finger_move(canvas, 104, 303)
+        tab.finger_up()
+      }
+      :tap => tap_at(tab, 320, 260)
+      :drag => visit.drag(40, 0)
+      :arrow => tab.press_in(canvas, "left")
+      :gift => tab.click(css(".ledger li:first-child button"))
+      :show => {
+        while not tab.is_visible(out_of_view) { tap_at(tab, 4, 300) }
+        tab.click("Show")
+      }
+      :close => tab.click("Pebble")
+    }
+
+    tab.press("p")
+    wait(3s)
+    tab.press("p")
+    is_followed = look is :zoom_button | :zoom_key | :wheel | :pinch | :tap
+    expect (look, is_in_middle(tab)) == (look, is_followed)
+    expect (look, card_says(tab).is_empty()) == (look, look == :close)
+    if not is_followed {
+      for _ in 0..2 { tab.click("Pebble") }
+      wait(100ms)
+    }
+  }
 }

@@ -47,8 +47,9 @@ var name_tags: List<Tag> = []
 pub var cards: List<Card> = []
 pub live can_adopt = @cards.size < Name.all.size
 
-// The adopted crab whose card is open.
+// The adopted crab whose card is open, and whether the view still follows it.
 pub var picked: CrabId? = none
+var is_following = false
 
 // What the player has asked of the beach since the last frame.
 type Order = touch(Vec2) | adopt(Vec2) | let_go(CrabId)
@@ -84,11 +85,22 @@ task play {
     fit_to_window(canvas)
     for order in asked { obey(edit world, order) }
     world.advance(seconds * controls.speed, @camera.shown())
+    follow_pet(world.beach.crowd)
     @hand.step(now, @camera, world.beach.crowd)
     report_on(world.beach)
     report_on_pets(world.beach.crowd)
     scene.draw(canvas, world, @camera.shown(), @featured)
   }
+}
+
+fn follow_pet(crowd: Crowd) {
+  id = @picked else return
+  if @is_following { @camera.look_at(crowd.walkers[id].seen_at()) }
+}
+
+fn turn_to(place: Vec2) {
+  @is_following = false
+  @camera.look_at(place)
 }
 
 fn report_on(beach: Beach) {
@@ -127,7 +139,9 @@ fn crab_pointed_at(beach: Beach) -> CrabId? {
 
 fn follow_pointer(event: PointerEvent) {
   if not event.touch { @pointer = :mouse(event.x, event.y) }
-  if @hand.move(event) is some(motion) { @camera.follow(motion) }
+  motion = @hand.move(event) else return
+  if @hand.is_dragging() { @is_following = false }
+  @camera.follow(motion)
 }
 
 pub fn press_anywhere(event: PointerEvent) { @hand.press_anywhere(event) }
@@ -138,12 +152,14 @@ pub fn feature(entry: Entry) {
     @featured = none
   } else {
     @featured = entry.id
-    @camera.look_at(entry.origin)
+    turn_to(entry.origin)
   }
 }
 
-// Opens an adopted crab's card, or closes it if it's open already.
-pub fn pick_pet(id: CrabId) { @picked = if @picked == id { none } else { id } }
+// Opens an adopted crab's card and follows the crab, or closes the card if it's open already.
+pub fn pick_pet(id: CrabId) {
+  (@picked, @is_following) = if @picked == id { (none, false) } else { (id, true) }
+}
 
 pub fn let_go(id: CrabId) { @orders.push(:let_go(id)) }
 
@@ -164,7 +180,7 @@ fn adopt(edit world: World, place: Vec2) {
   // An earlier tap of the same frame may have turned Adopt off.
   if not (tray.is_adopting and world.adopt(id)) { return }
   tray.set_adopting(false)
-  @picked = id
+  (@picked, @is_following) = (id, true)
 }
 
 fn touch(edit world: World, place: Vec2) {
@@ -189,7 +205,7 @@ action offer_to_show(landing: Vec2) {
   restart if running
 
   notice = "The shell landed out of view."
-  if await toasts.show_with_button(notice, "Show") { @camera.look_at(landing) }
+  if await toasts.show_with_button(notice, "Show") { turn_to(landing) }
 }
 
 fn fit_to_window(canvas: HTMLCanvasElement) {
@@ -202,6 +218,7 @@ fn steer_by_key(event: KeyEvent) {
   motion = gestures.key(event, @camera.width, @camera.height) else return
   event.prevent_default()
   @pointer = :keys
+  if (motion.dx, motion.dy) != (0, 0) { @is_following = false }
   @camera.steer(motion, event.shift)
 }
 

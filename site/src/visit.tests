@@ -142,7 +142,14 @@ pub fn Visit.adopt(edit self, x: F64, y: F64) -> CrabId {
   pixel = @pixel_of(@twin.beach.crowd.walkers[id].at)
   tap_at(@tab, pixel.x.round(), pixel.y.round())
   expect @twin.adopt(id)
+  @follow(id)
   id
+}
+
+// Call this when the page's view has turned to a crab.
+pub fn Visit.follow(edit self, id: CrabId) {
+  @camera.look_at(@twin.beach.crowd.walkers[id].seen_at())
+  @view = @camera.shown()
 }
 
 // The last one's card is left open.
