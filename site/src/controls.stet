@@ -85,6 +85,10 @@ view Help(on.close) {
         <li>
           "Each crab that moves trails a thread. Pick a gift in the list to see how far it went."
         </li>
+        <li>
+          "Press Adopt and tap a crab, to raise it from shell to shell. It grows fast, but it's shy: "
+          "when it's cramped, drop the shell that its card suggests inside its circle."
+        </li>
         <li>"Drag to look around, and scroll or pinch to zoom."</li>
         <li>
           "Or Tab to the beach, aim with the arrows (Shift for small steps), and tap with Enter."

@@ -1,4 +1,4 @@
-import shading { vec2 }
+import shading { Vec2, direction, vec2 }
 import test_tabs { BrowserTab, becomes_true, css, open_tab, wait }
 import ./visit { Visit, canvas, out_of_view, paused_phone, tap_at }
 
@@ -197,4 +197,45 @@ test "the view follows a picked crab, until it's moved some other way than by zo
       wait(100ms)
     }
   }
+}
+
+// Whether there's a dark line just inside 30 cm from a place, wherever no crab is on it.
+fn shows_circle(visit: Visit, middle: Vec2) -> Bool {
+  visit.look_while_paused()
+  rim = visit.uncovered(List.filled_by(40, k => middle + direction(F32(k)) * 297.5))
+  expect rim.size > 10
+  rim.all(at => visit.color_at(at).r < 150)
+}
+
+test "a crab that's adopted in line moves up, grows, is given a shell, and keeps its story" {
+  set_time_limit(8m)
+  var visit = paused_phone()
+  tab = visit.tab
+  id = visit.adopt(147, 317)
+  tab.tap("Pause")
+  visit.run_following(id, world => world.beach.movers.has(id))
+  moved_at = visit.twin.beach.time
+  expect moved_at < 9 + 10 and story(tab) == ["35 to 39 mm, by the gull's 54 mm shell"]
+  expect tab.attribute(css(".pet-card circle"), "fill") == "rgb(232 38 122)"
+
+  for (seconds, size) in [(4.9, 39), (5.0, 40), (19.9, 42), (20.0, 43)] {
+    visit.run_following(id, world => world.beach.time - moved_at > seconds - 0.05)
+    expect card_says(tab)[0].starts_with("Pebble, {size} mm crab in a shell of 39 mm")
+    if size < 42 { continue }
+    tab.tap("Pause")
+    expect shows_circle(visit, visit.twin.beach.crowd.walkers[id].at) == (size == 43)
+    tab.tap("Pause")
+  }
+
+  expect card_says(tab)[1] == "Try Large" and names(tab) == ["Pebble cramped"]
+  visit.click(visit.twin.beach.crowd.walkers[id].at + vec2(0, 100), 50)
+  visit.run_following(id, world => world.beach.movers.has(id))
+  home = visit.twin.beach.crowd.colony.crabs[id].home.size
+  told = ["35 to 39 mm, by the gull's 54 mm shell", "39 to {home} mm, by your 50 mm shell"]
+  expect 42 <= home <= 46 and story(tab) == told
+
+  tab.tap("Fast forward")
+  wait(70s)
+  expect not gifts(tab).any(gift => gift.starts_with("Your"))
+  expect story(tab)[..2] == told
 }

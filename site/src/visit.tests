@@ -51,6 +51,17 @@ pub fn Visit.run_until(edit self, is_done: fn(World) -> Bool) {
   wait(100ms * frames)
 }
 
+// Runs for up to a minute, while the view follows a crab.
+pub fn Visit.run_following(edit self, id: CrabId, is_done: fn(World) -> Bool) {
+  for frames in 1..=600 {
+    @twin.advance(0.1, @view)
+    @follow(id)
+    if is_done(@twin) { return wait(100ms * frames) }
+  }
+
+  panic("a minute has passed")
+}
+
 // Lets two more frames pass, and draws them.
 pub fn Visit.look(edit self) {
   @tab.set_gpu_drawing(true)

@@ -1,10 +1,11 @@
-// The circles that a gift marks on the sand, in its own color.
+// The circles that a gift marks on the sand, in its own color, and those around adopted crabs.
 import shading { Quad, Rgb, Rgba, Vec2, abs, fract, saturate, sin, srgb, white }
 import ../rules/colony { VacancyId }
 import ../world/beach { Beach }
 import ../world/crowd { Crowd }
 import ../world/gathering { Gathering }
 import ../world/gift { Knot }
+import ../world/pet { shy_reach }
 import ./light { Light }
 import ./shapes { coverage }
 import ./threads
@@ -52,7 +53,17 @@ pub fn all_on(beach: Beach, featured: VacancyId?) -> List<Ring> {
     }
   }
 
+  for id, _ in beach.crowd.pets {
+    if beach.crowd.colony.crabs[id].is_cramped() { mark_reach(edit rings, beach.crowd.walkers[id].at) }
+  }
+
   rings
+}
+
+// How near a shell has to be for an adopted crab. The dark band shows by day, and the pale by night.
+fn mark_reach(edit rings: List<Ring>, at: Vec2) {
+  rings.push(Ring { at, radius: shy_reach, thickness: 9, color: white.with_alpha(0.7) })
+  rings.push(Ring { at, radius: shy_reach, thickness: 5, color: srgb(0x0b4f57).opaque() })
 }
 
 // A small flower, which sends out a ripple as it's tied.
