@@ -1,5 +1,6 @@
 import shading { Vec2 }
 import test_tabs { BrowserTab, css, role, wait }
+import ./camera { Camera }
 import ./visit { Visit, canvas, every_panel, is_dark, out_of_view, paused_phone }
 
 with test_tabs
@@ -177,4 +178,53 @@ test "a shell that lands behind Adopt or the card is announced, and one just bes
       if slip > 0 { visit.tab.click("Dismiss") }
     }
   }
+}
+
+// Drops whichever shell the open card suggests, until it says that its crab is fully grown.
+fn raise(tab: BrowserTab) {
+  for key in ["f", "p"] { tab.press(key) }
+  for _ in 0..300 {
+    wait(1s)
+    remark = tab.texts(css(".pet-card strong")).first() else continue
+    choice = remark.strip_prefix("Try ") else return tab.press("p")
+    tab.click(choice)
+    tab.press_in(canvas, "enter")
+    wait(2s)
+  }
+}
+
+test "with three adopted, every line of a 15-move story can be scrolled to, and the panels fit" {
+  set_time_limit(15m)
+  var visit = paused_phone()
+  tab = visit.tab
+  _ = visit.adopt(147, 317)
+  _ = visit.adopt(199, 375)
+
+  // This crab starts in a shell of 9 mm.
+  (x, y) = Camera(375, 740).pixel_of(visit.twin.beach.crowd.walkers[46].at)
+  _ = visit.adopt(x, y)
+  raise(tab)
+  expect tab.texts(css(".pet-card strong")) == ["Fully grown after 15 moves"]
+
+  for (width, height) in [(375, 740), (740, 360), (1280, 760), (320, 568), (568, 320), (761, 360)] {
+    tab.resize(width, height)
+    expect_panels_fit(tab, width, height)
+    expect (width, lines_scrolled_to(tab)) == (width, 15)
+  }
+}
+
+// Scrolls down the open card, and counts the lines of its story that come wholly into it.
+fn lines_scrolled_to(tab: BrowserTab) -> Int {
+  var seen = Set<Int>()
+  (card, box) = (css(".pet-card"), tab.bounding_box(css(".pet-card")))
+  tab.scroll_by(card, 0, -1000)
+  for _ in 0..20 {
+    for rank, line in tab.bounding_boxes(css(".pet-card li")) {
+      if box.y <= line.y and line.y + line.height <= box.y + box.height { seen.add(rank) }
+    }
+
+    tab.scroll_by(card, 0, 35)
+  }
+
+  seen.size
 }
