@@ -73,7 +73,9 @@ view Help(on.close) {
   <dialog.Dialog aria-label="How the exchange works" on.close={on.close()}>
     <div class="stack">
       // Otherwise the button at the end would get the focus, and the help would scroll to it.
-      <h2 tabindex="-1" autofocus on.keydown.enter.prevent={on.close()}>"How the exchange works"</h2>
+      <h2 tabindex="-1" autofocus on.keydown.enter.prevent={on.close()}>
+        "How the exchange works"
+      </h2>
       <p>
         "A crab that has outgrown its shell will wait beside one that's too large. Once a big "
         "enough crab comes, each takes the shell of the one ahead, and a hatchling gets the last."

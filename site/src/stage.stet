@@ -164,7 +164,9 @@ pub fn pick_pet(id: CrabId) {
 pub fn let_go(id: CrabId) { @orders.push(:let_go(id)) }
 
 // What a tap means is settled as it's made, so one that's meant to adopt can never drop or shoo.
-fn tap(place: Vec2) { @orders.push(if tray.is_adopting { :adopt(place) } else { :touch(place) }) }
+fn tap(place: Vec2) {
+  @orders.push(if tray.is_adopting { :adopt(place) } else { :touch(place) })
+}
 
 fn obey(edit world: World, order: Order) {
   match order {
@@ -175,6 +177,9 @@ fn obey(edit world: World, order: Order) {
 }
 
 fn adopt(edit world: World, place: Vec2) {
+  // It doesn't drop or shoo, even if it finds no crab.
+  claim never uses World.touch
+
   id = pick(place, @camera, world.beach.crowd) else return
 
   // An earlier tap of the same frame may have turned Adopt off.

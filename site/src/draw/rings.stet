@@ -54,13 +54,16 @@ pub fn all_on(beach: Beach, featured: VacancyId?) -> List<Ring> {
   }
 
   for id, _ in beach.crowd.pets {
-    if beach.crowd.colony.crabs[id].is_cramped() { mark_reach(edit rings, beach.crowd.walkers[id].at) }
+    if beach.crowd.colony.crabs[id].is_cramped() {
+      mark_reach(edit rings, beach.crowd.walkers[id].at)
+    }
   }
 
   rings
 }
 
-// How near a shell has to be for an adopted crab. The dark band shows by day, and the pale by night.
+// How near a shell has to be for an adopted crab. The dark band shows by day, and the pale by
+// night.
 fn mark_reach(edit rings: List<Ring>, at: Vec2) {
   rings.push(Ring { at, radius: shy_reach, thickness: 9, color: white.with_alpha(0.7) })
   rings.push(Ring { at, radius: shy_reach, thickness: 5, color: srgb(0x0b4f57).opaque() })

@@ -38,6 +38,33 @@ pub type Crowd {
   claim every a, one in @pets {
     every b, other in @pets { a == b or one.name != other.name }
   }
+  // A story has no gap, and ends in the shell that its crab has now.
+  claim every id, pet in @pets { leads_to(pet.story, @colony.crabs[id].home.size) }
+  // Only a swap writes a story, as only a swap moves a crab.
+  claim every method except [swap, adopt, let_go] { same_stories(old @pets, @pets) }
+
+spec fn leads_to(story: [Move], home: Millimeters) -> Bool {
+  every rank, move in story {
+    move.from < move.to
+      and move.to == (if rank + 1 < story.size { story[rank + 1].from } else { home })
+  }
+}
+
+// The same crabs are adopted, with the same names and stories.
+pub spec fn same_stories(before: Map<CrabId, Pet>, after: Map<CrabId, Pet>) -> Bool {
+  every id: CrabId {
+    after.get(id)?.name == before.get(id)?.name and after.get(id)?.story == before.get(id)?.story
+  }
+}
+
+// No shell, line or crab has changed, nor has any adopted crab but this one.
+pub spec fn only_pet_changed(before: Crowd, after: Crowd, id: CrabId) -> Bool {
+  identical(after.colony, before.colony)
+    and identical(after.walkers, before.walkers)
+    and every other: CrabId {
+      other == id or identical(after.pets.get(other), before.pets.get(other))
+    }
+}
 
 pub fn Crowd.new(seed: u16) -> Crowd { Crowd { dice: Dice(seed) } }
 
@@ -67,6 +94,23 @@ pub fn Crowd.bury(edit self, at: VacancyId) -> Bool { @colony.bury(at) }
 
 // Has the next mover take the gift's empty shell. If it's adopted, that goes into its story.
 pub fn Crowd.swap(edit self, gift: Label) -> CrabId? {
+  claim result == old @colony.next_mover(gift.id)
+  claim if result is none { nobody_moved(old @colony.crabs, @colony.crabs) }
+  claim every id: CrabId { @pets.get(id)?.name == (old @pets).get(id)?.name }
+
+  // An adopted crab's story gains this move if it's the one that took the gift's shell, and
+  // otherwise it has the shell and the story that it had.
+  claim every id, before in old @pets {
+    (left, taken) = (old @colony.crabs[id].home, @colony.crabs[id].home)
+    @pets.get(id) is some(after)
+      and if result == id {
+        (old @colony.vacancies).get(gift.id)?.shell == taken
+          and after.story == before.story + [Move { from: left.size, to: taken.size, gift }]
+      } else {
+        taken == left and after.story == before.story
+      }
+  }
+
   mover = try @colony.swap(gift.id)
   if edit @pets.get(mover) is some(pet) {
     left = @colony.vacancies.get(gift.id) else panic("a mover leaves its shell empty")
@@ -98,6 +142,17 @@ pub fn Crowd.add_crab(
 // Gives a crab the first free name. Returns false if it's adopted already, or no name is free.
 pub fn Crowd.adopt(edit self, id: CrabId) -> Bool {
   require id < @colony.crabs.size
+  claim only_pet_changed(old self, self, id)
+  spec has_free_name = any name: Name {
+    every _, pet in old @pets { pet.name != name }
+  }
+
+  claim result == (has_free_name and not (old @pets).has(id))
+  claim if result {
+    @pets.get(id) is some(pet) and pet.story.is_empty()
+  } else {
+    identical(self, old self)
+  }
 
   if @pets.has(id) { return false }
   name = Name.all.first_where(name => @pets.all((_, pet) => pet.name != name)) else return false
@@ -105,7 +160,11 @@ pub fn Crowd.adopt(edit self, id: CrabId) -> Bool {
   true
 }
 
-pub fn Crowd.let_go(edit self, id: CrabId) { _ = @pets.swap_remove(id) }
+pub fn Crowd.let_go(edit self, id: CrabId) {
+  claim only_pet_changed(old self, self, id) and not @pets.has(id)
+
+  _ = @pets.swap_remove(id)
+}
 
 pub fn Crowd.is_full(self) -> Bool { @walkers.size >= most_crabs }
 

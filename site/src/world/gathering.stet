@@ -105,6 +105,9 @@ pub fn Gathering.step(edit self, edit crowd: Crowd, gift: Label, seconds: F32) -
 
   claim every id, _ in crowd.colony.vacancies { was.vacancies.has(id) }
 
+  // A move here is never put down to another gift.
+  claim before Crowd.swap(gift: credited) { credited == gift }
+
   if -seconds <= @idle < 0 { crowd.startle(@spot().at, F32(@shell(crowd).size) * 5) }
   @idle += seconds
   if @idle < 0 { return none }

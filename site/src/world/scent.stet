@@ -32,8 +32,19 @@ fn Suitor.beats(self, first: Suitor, shell: Shell) -> Bool {
 // Whether the crab would gain by the shell, and beats every rival among those that came before it.
 pub fn Suitor.has_hope(self, shell: Shell, others: [Suitor]) -> Bool {
   // A crab that wants the shell now is never kept from it by crabs that are too small for it.
-  spec wants_it = @crab.size == @crab.home.size + 4 and @crab.size - 1 <= shell.size <= @crab.size + 3
+  spec wants_it =
+    @crab.size == @crab.home.size + 4 and @crab.size - 1 <= shell.size <= @crab.size + 3
   claim if wants_it and (every other in others { other.crab.size + 4 <= shell.size }) { result }
+
+  // Nor is an adopted crab that wants it kept from it by ordinary ones, whatever their size.
+  claim if wants_it and @is_adopted and (every other in others { not other.is_adopted }) { result }
+
+  // No crab, adopted or not, takes the place of a rival that's big enough when it isn't itself.
+  claim if result and @crab.size + 4 <= shell.size {
+    every other in others {
+      other.crab.size + 4 <= shell.size or other.crab.size >= @crab.size + 3
+    }
+  }
 
   @crab.is_cramped()
     and shell.size - @crab.home.size >= least_gain

@@ -3,7 +3,7 @@ import shading { Camera2d, Vec2, vec2 }
 import ../rules/colony { CrabId, nobody_moved }
 import ../rules/fit { Millimeters }
 import ./beach { Beach, follows }
-import ./crowd { Crowd }
+import ./crowd { Crowd, only_pet_changed, same_stories }
 import ./gull { Gull }
 
 const first_crabs = 2400
@@ -24,6 +24,7 @@ pub fn World.new(view: Camera2d) -> World {
 pub fn World.touch(edit self, place: Vec2, size: Millimeters, view: Camera2d) -> Bool {
   spec was = old @beach.crowd.colony
   claim nobody_moved(was.crabs, @beach.crowd.colony.crabs)
+  claim same_stories(old @beach.crowd.pets, @beach.crowd.pets)
   claim @beach.crowd.colony.buried == was.buried
   claim every shell in @beach.crowd.colony.added {
     was.added.has(shell) or (result and shell.size == size)
@@ -33,11 +34,22 @@ pub fn World.touch(edit self, place: Vec2, size: Millimeters, view: Camera2d) ->
 }
 
 // Returns false if the crab is adopted already, or three others are.
-pub fn World.adopt(edit self, id: CrabId) -> Bool { @beach.adopt(id) }
+pub fn World.adopt(edit self, id: CrabId) -> Bool {
+  claim only_pet_changed(old @beach.crowd, @beach.crowd, id)
 
-pub fn World.let_go(edit self, id: CrabId) { @beach.let_go(id) }
+  @beach.adopt(id)
+}
+
+pub fn World.let_go(edit self, id: CrabId) {
+  claim only_pet_changed(old @beach.crowd, @beach.crowd, id)
+
+  @beach.let_go(id)
+}
 
 pub fn World.advance(edit self, seconds: F32, view: Camera2d) {
+  claim never uses Crowd.adopt
+  claim never uses Crowd.let_go
+
   @gull.step(edit @beach, view, seconds)
   @beach.advance(seconds)
 }
