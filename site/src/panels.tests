@@ -209,6 +209,13 @@ test "with three adopted, every line of a 15-move story can be scrolled to, and 
   for (width, height) in [(375, 740), (740, 360), (1280, 760), (320, 568), (568, 320), (761, 360)] {
     tab.resize(width, height)
     expect_panels_fit(tab, width, height)
+
+    // The keys' sight is on the crab that's followed, so it has a caption.
+    tab.press_in(canvas, "+")
+    wait(100ms)
+    caption = tab.bounding_box(css(".caption"))
+    expect (width, tab.bounding_boxes(every_panel).count(box => box.overlaps(caption)))
+      == (width, 0)
     expect (width, lines_scrolled_to(tab)) == (width, 15)
   }
 }
