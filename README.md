@@ -38,6 +38,12 @@ These are **proved** of a whole frame or tap, and of any method that's later add
 
 It's also proved that a tap changes no crab's shell, buries nothing, and can only add a shell of the size that it was given. And nothing on the page can bury a shell but `Gathering.step`, which buries only its own, once the seconds that it has been given add up to over a minute. That count has no head start, only that step adds to it, and it starts again at each swap.
 
+Adopted crabs are in the same `Colony`, so all of that holds for them too. These are **proved** of them (site/src/world/crowd.stet):
+
+- **A story has exactly the moves that its crab has made since it was adopted, in order.** It starts empty, and gains a line exactly when that crab swaps, with the two shells' sizes and the gift whose empty shell it took. Nothing else writes it, and it ends in the shell that the crab has now. That the line has that gift's size, color and giver, and that the card shows it, are only tested.
+- **Adopting or letting go changes no shell, line or crab's place,** and no other adopted crab. A frame never adopts or lets go. That the page takes a tap for an adoption exactly when Adopt is on is only tested.
+- A crab is adopted exactly if it isn't yet and a name is free, and no two share a name.
+
 Of the gestures (site/src/hand.stet), it's proved that **a finger that has been down for half a second isn't taken for a tap** when it lifts, so long as no other has come down since, and that a hold never changes its crab.
 
 ### Where the proofs stop
@@ -47,11 +53,12 @@ The proofs are about calls that return, and don't rule out a panic. A few things
 - **That anything happens at all:** which crabs come, when a swap or a hatchling is asked for, and that a tap drops a shell or shoos a crab. It's proved that rivals too small for a shell never cost a bigger crab its hope of it. That the crab then comes and takes the shell is tested by world/beach.tests, among generated crabs and shooings.
 - **That the seconds are the frames' own.** world/world.tests counts the shells and judges each move after every frame and tap, and times each burial by a separate clock. Nothing proves that the page keeps the same `World`, but the page tests compare it with a twin.
 - **The order on the sand,** since the order that's proved is the colony's. world/gathering.tests goes from the shell to the nearest crab, and on to the next nearest, and expects each to be smaller. It tries full lines in the corners, along the sea and around each rock, and up to 16 gifts at once. A line is read only when all its crabs are in place, and none may take 15 seconds to get there. No two crabs that are in place may be piled up, even from different lines. Crabs that are walking do cross lines.
+- **The rest of an adopted crab's life:** which name it gets, its growth, its shyness and its patience, its tag, circle and card, and the view that follows it. world/gathering.tests compares who stays in a line with a plain model of the three rules, and world/world.tests has an onlooker write each story from the shells that it sees.
 - **The rest of a hold:** which crab it picks, when its caption comes and goes, that two fingers never tap, and that the page shoos or drops only for a tap.
 - **That a hidden shell is announced,** which panels.tests tries on both sides of each panel's edge in three windows, and that the panels keep apart.
 - That crabs keep to the sand, the threads, the gull, the ledger's figures, and the picture.
 
-The page tests run the shaders on a software GPU, and look for the sea, sand, rocks, crabs, shells, a shadow, a line, a leap, a thread, the gull, weed, a starfish, a sand dollar and grass. No test listens to the sound, and the page hasn't been tried on a real GPU or a real touch screen.
+The page tests run the shaders on a software GPU, and look for the sea, sand, rocks, crabs, shells, a shadow, a line, a leap, a thread, the gull, an adopted crab's circle, weed, a starfish, a sand dollar and grass. No test listens to the sound, and the page hasn't been tried on a real GPU or a real touch screen.
 
 ## Adopted crabs
 
@@ -64,6 +71,16 @@ The page tests run the shaders on a software GPU, and look for the sea, sand, ro
 - It heeds only empty shells within 30 cm, which a circle shows while it's cramped. When it's strolling and cramped, it goes at once to the nearest of those where it could get a place in line, unless a rush is under way there. One that was on its way or in line when it was adopted carries on.
 - It never gives up waiting, but a shoo or a sinking shell sends it away.
 - Let go makes it an ordinary crab, frees its name and forgets its story. **Adopting or letting go never changes a shell or a line, and never drops or shoos.**
+
+Where the ticket was silent:
+
+- A shell counts once it has landed, and until it starts to sink. Whether the crab could get a place goes by those in line, and not those on their way. If the nearest shell has a rush, it goes to the next nearest.
+- A pinch counts as zooming, even if both fingers slide, and so do the first 22 pixels of the finger that's left.
+- While Adopt is on, a caption leaves out the hint about shooing, since a tap wouldn't shoo. A hold still only captions.
+- Adopt is in the panel that has the names. Each name says "cramped" or "content". Tags that would overlap are stacked.
+- A crab of 62 mm in a shell of 58 is both fully grown and cramped. No choice would suit it, so none is suggested.
+- The view follows a crab as near to the middle as the beach's edge allows, so one that's close to the edge can be behind a panel until you zoom in. On an upright phone the card is below the middle, which leaves the sand by the sea in view.
+- The panels keep apart in windows from 320 by 568 upright, and from 568 by 320 sideways. In one that's over 760 pixels wide and up to 480 tall, the title loses its two sentences while any crab is adopted.
 
 ## Where the brief was silent
 
@@ -82,10 +99,10 @@ The page tests run the shaders on a software GPU, and look for the sea, sand, ro
 - A thread lasts about three minutes, or less if there are more than 20. There are eight colors, used in turn, so two threads can match.
 - Nothing is saved, so a reload starts a new beach.
 - The switches and the zoom buttons are along the bottom edge, beside the tray, on a sideways phone too. They're above the tray in a window that's under 560 pixels wide, or up to 760 wide and over 480 tall.
-- While the browser has no GPU, the beach stands still and ignores taps.
+- While the browser has no GPU, the beach stands still and ignores taps and Let go.
 
 ## The code
 
-In site/src, rules/ has what's proved, world/ moves everything on the CPU, and draw/ has the shaders. Start with world/gathering.stet, which is what goes on around one empty shell. stage.stet runs each frame, and hand.stet adds the hold, which extra/gestures doesn't have. There are no images, since each shape is cut out of a quad by its shader.
+In site/src, rules/ has what's proved, world/ moves everything on the CPU, and draw/ has the shaders. Start with world/gathering.stet, which is what goes on around one empty shell. stage.stet runs each frame, card.stet words an adopted crab's card, and hand.stet adds the hold, which extra/gestures doesn't have. There are no images, since each shape is cut out of a quad by its shader.
 
-The page uses Stet's look, icons, dialog, toasts, tooltips, shortcuts and gestures, and the rules and buttons of extra/zoomable. It leaves out the `Zoomable` frame, which enlarges markup, because the canvas has to be drawn afresh at each scale to stay sharp. The list of gifts is five buttons, with no columns to sort, so it isn't an extra/data_table.
+The page uses Stet's look, icons, dialog, toasts, tooltips, shortcuts and gestures, and the rules and buttons of extra/zoomable. It leaves out the `Zoomable` frame, which enlarges markup, because the canvas has to be drawn afresh at each scale to stay sharp. The list of gifts is five buttons, with no columns to sort, so it isn't an extra/data_table, and nor is a story. The names aren't widgets/tabs, which always has one selected, since picking a name again closes its card. A tag isn't a widgets/floating panel, which would stay in the window and over the panels when its crab doesn't.
