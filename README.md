@@ -13,6 +13,7 @@ It's written in Stet, and needs a browser that has WebGPU.
 - Pick one of five sizes, and tap the sand to drop a shell. A larger shell draws a longer line.
 - Point at a crab, or hold a finger on it, to see how its shell fits. Tap one that's waiting to shoo it, and the line closes up.
 - Press Adopt and tap a crab, to raise it from shell to shell. You can have three, and each has a card that tells its story.
+- While an adopted crab is cramped, press Give on its card to hand it the shell that's chosen in the tray.
 - Pick a gift in the list to make its thread stand out, with a circle as far out as it reached.
 - Drag to look around, and scroll or pinch to zoom.
 - Or use the keys. With the beach focused, the arrows move a sight that points as the mouse does, in small steps with Shift. + and - zoom, and Enter taps.
@@ -78,9 +79,23 @@ Where the ticket was silent:
 - A pinch counts as zooming, even if both fingers slide, and so do the first 22 pixels of the finger that's left.
 - While Adopt is on, a caption leaves out the hint about shooing, since a tap wouldn't shoo. A hold still only captions.
 - Adopt is in the panel that has the names. Each name says "cramped" or "content". Tags that would overlap are stacked.
-- A crab of 62 mm in a shell of 58 is both fully grown and cramped. No choice would suit it, so none is suggested.
+- A crab of 62 mm in a shell of 58 is both fully grown and cramped. No choice is 3 mm larger, so none is suggested, but it can be handed a Huge one.
 - The view follows a crab as near to the middle as the beach's edge allows, so one that's close to the edge can be behind a panel until you zoom in. On an upright phone the card is below the middle, which leaves the sand by the sea in view.
 - The panels keep apart in windows from 320 by 568 upright, and from 568 by 320 sideways. In one that's over 760 pixels wide and up to 480 tall, the title loses its two sentences while any crab is adopted.
+
+## Handing a crab a shell
+
+- While an adopted crab is cramped, its card has a Give button, which names the shell that's chosen in the tray. Pressing it has the crab move into a new shell of that size at once, even in a pause, and even to gain less than 3 mm. It leaves any line that it was in or on its way to, and then shows off and grows as after any move.
+- The shell is a gift of yours like any other, and the crab's move is its first.
+- The old shell lies empty nearby, where there's room for a line. It carries the same gift on, has a full minute before it sinks, and gets the usual notice if it's out of view.
+- **A press makes exactly one gift, one move and one line of the story, or else changes nothing** and says why. With 16 empty shells, or no room for a line, that's a refused drop's notice.
+- **No other crab gets a shell that you hand to yours before yours has lived in it.**
+
+Where the ticket was silent:
+
+- A crab still trades only for a shell that fits it better, which for a cramped one is 1 to 7 mm larger than its own. Any other is refused as too large or too small. So the shell that "Try" suggests can't always be handed over, since that may be one to line up behind. If there's also no room, that's the reason given.
+- A press hands over the size that was chosen as it was made. It's refused if the crab has moved or been let go by the next frame, so a double press gives one shell.
+- The crab changes shells where it stands, with no leap, and its thread starts there. The old shell doesn't fall, and lies beside the crab and not under it. If the crab was still trailing another gift's strand, it lets go of that.
 
 ## Where the brief was silent
 
@@ -99,7 +114,7 @@ Where the ticket was silent:
 - A thread lasts about three minutes, or less if there are more than 20. There are eight colors, used in turn, so two threads can match.
 - Nothing is saved, so a reload starts a new beach.
 - The switches and the zoom buttons are along the bottom edge, beside the tray, on a sideways phone too. They're above the tray in a window that's under 560 pixels wide, or up to 760 wide and over 480 tall.
-- While the browser has no GPU, the beach stands still and ignores taps and Let go.
+- While the browser has no GPU, the beach stands still and ignores taps, Give and Let go.
 
 ## The code
 
