@@ -7,7 +7,7 @@ import ./gathering { Gathering, longest_line }
 import ./gift { Dye, Gift, Giver }
 import ./pet { shy_reach }
 import ./shore
-import ./track { Track }
+import ./track { Plot, Track }
 
 const most_empty_shells = 16
 const most_threads = 20
@@ -19,6 +19,9 @@ const landing_tries = 630
 
 // Turning by this much each time spreads places evenly around a point.
 const golden_angle = 2.4
+
+// Why a shell can't be handed to a crab.
+pub type Refusal = not_adopted | not_cramped | no_room | too_large | too_small
 
 // `gifts` has those whose threads still show, oldest first. `movers` has the crabs that got a shell
 // in the latest `advance`.
@@ -63,20 +66,55 @@ pub fn Beach.drop(
   view: Camera2d,
   giver: Giver = :player,
 ) -> Bool {
-  if @gatherings.size >= most_empty_shells { return false }
-
   track = @track_near(place, size, view) else return false
   id = @crowd.add_shell(size)
   @gatherings.push(Gathering(id, track))
-  @gifts.push(Gift(id, size, Dye.all[@gifts_given % Dye.all.size], giver, track.start))
+  @gifts.push(Gift(id, size, @next_dye(), giver, track.start))
   @gifts_given += 1
   true
 }
 
+// Has a cramped adopted crab move into a new shell at once. Returns where its old one lies.
+pub fn Beach.hand_over(edit self, id: CrabId, size: Millimeters, view: Camera2d) -> Vec2 {
+  if not @crowd.pets.has(id) { fail Refusal.not_adopted }
+  (crab, walker) = (@crowd.colony.crabs[id], @crowd.walkers[id])
+  if not crab.is_cramped() { fail Refusal.not_cramped }
+  underfoot = Plot { at: walker.at, radius: walker.radius() }
+  track =
+    @track_near(walker.at, crab.home.size, view, avoiding: [underfoot]) else fail Refusal.no_room
+  match fit.judge(crab.size, crab.home.size, size) {
+    :too_large => fail Refusal.too_large
+    :too_small => fail Refusal.too_small
+    :better => {}
+  }
+
+  for edit gathering in @gatherings { gathering.excuse(id) }
+  for edit earlier in @gifts { earlier.release(id) }
+  var gift = Gift(@crowd.add_shell(size), size, @next_dye(), :player, walker.at)
+  @gatherings.push(Gathering.after_handing(edit @crowd, id, gift.label(), track))
+  gift.tie(id, walker, track.start)
+  @gifts.push(gift)
+  @gifts_given += 1
+  @moves += 1
+  @longest_chain = max(@longest_chain, 1)
+  track.start
+}
+
+fn Beach.next_dye(self) -> Dye { Dye.all[@gifts_given % Dye.all.size] }
+
 // Spirals out from the aim, to a place that's apart from the empty shells and has room for a line.
-fn Beach.track_near(self, aim: Vec2, size: Millimeters, view: Camera2d) -> Track? {
+// It's none if there's no such place, or there are too many empty shells already.
+fn Beach.track_near(
+  self,
+  aim: Vec2,
+  size: Millimeters,
+  view: Camera2d,
+  avoiding: [Plot] = [],
+) -> Track? {
+  if @gatherings.size >= most_empty_shells { return none }
+
   berths = longest_line(size)
-  taken = @gatherings.flat_map(gathering => gathering.track.plots())
+  taken = @gatherings.flat_map(gathering => gathering.track.plots()) + avoiding
   first = shore.nearest_sand(aim, shore.shell_room)
   for k in 0..landing_tries {
     // The places thin out with distance, so that a long search doesn't hold up the frame.

@@ -1,5 +1,6 @@
 import shading { vec2 }
-import ./helpers { drop_among, first_line, homes_of, open_sand, whole_beach }
+import ./helpers { are_alike, drop_among, first_line, homes_of, open_sand, whole_beach }
+import ./track { Berth }
 
 test "crabs line up beside a shell that's too large, with the largest nearest" {
   var beach = drop_among([15, 25, 10, 20], 40)
@@ -342,4 +343,14 @@ test "a crab that's adopted on its way from afar carries on" {
   expect beach.adopt(id)
   beach.advance(8)
   expect first_line(beach) == [id]
+}
+
+test "no shell is handed over when there's no room for the old one's line" {
+  var beach = drop_among([15], 60)
+  expect beach.adopt(0)
+  all_the_sand = Track { ..beach.gatherings[0].track, berths: [Berth { along: 0, radius: 5000 }] }
+  beach.gatherings[0] = Gathering(beach.gifts[0].id, all_the_sand)
+  before = copy beach
+  expect beach.hand_over(0, 20, whole_beach) fails Refusal.no_room
+  expect are_alike(beach, before)
 }

@@ -69,6 +69,9 @@ pub fn Gift.tie(edit self, crab: CrabId, walker: Walker, left_at: Vec2) {
   @reach = max(@reach, (left_at - @origin).length())
 }
 
+// Ends the strand that this crab is trailing, if it has one.
+pub fn Gift.release(edit self, crab: CrabId) { @strands.retain(strand => strand.crab != crab) }
+
 // The thread only starts to age once its shells are all taken and its crabs have let go.
 pub fn Gift.step(edit self, walkers: [Walker], has_empty_shell: Bool, seconds: F32) {
   for edit knot in @knots { knot.age += seconds }

@@ -27,3 +27,12 @@ pub fn first_line(beach: Beach) -> List<Size> {
 pub fn homes_of(beach: Beach) -> List<Millimeters> {
   beach.crowd.colony.crabs.map(crab => crab.home.size)
 }
+
+// Whether two beaches are alike in all but the books that only proofs keep.
+pub fn are_alike(one: Beach, other: Beach) -> Bool {
+  (a, b) = (one.crowd, other.crowd)
+  (a.colony.crabs, a.colony.vacancies) == (b.colony.crabs, b.colony.vacancies)
+    and (a.pets, a.walkers, a.dice) == (b.pets, b.walkers, b.dice)
+    and (one.gatherings, one.gifts) == (other.gatherings, other.gifts)
+    and (one.gifts_given, one.moves, one.longest_chain) == (other.gifts_given, other.moves, other.longest_chain)
+}

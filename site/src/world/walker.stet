@@ -75,7 +75,7 @@ pub fn Walker.leap_to(edit self, shell: Spot) {
 }
 
 // It leaves by either side of the line, and dawdles if there isn't much sand on that side.
-fn Walker.start_parade(edit self, edit dice: Dice) {
+pub fn Walker.start_parade(edit self, edit dice: Dice) {
   (@errand, @pace) = (:parading(0), dice.between(0.09, 0.24) + @size * 0.0015)
   @veer = if dice.chance(0.5) { 1 } else { -1 }
   if not shore.is_on_sand(@at + @facing.rotate(direction(@veer * 1.2)) * 280) { @pace *= 0.4 }

@@ -46,6 +46,11 @@ pub fn World.let_go(edit self, id: CrabId) {
   @beach.let_go(id)
 }
 
+// Returns where the crab's old shell lies, or fails with a `beach.Refusal`.
+pub fn World.hand_over(edit self, id: CrabId, size: Millimeters, view: Camera2d) -> Vec2 {
+  @beach.hand_over(id, size, view)
+}
+
 pub fn World.advance(edit self, seconds: F32, view: Camera2d) {
   claim never uses Crowd.adopt
   claim never uses Crowd.let_go
