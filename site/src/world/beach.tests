@@ -180,7 +180,11 @@ test "shells that are aimed at one place land apart, even in a corner" {
   }
 }
 
-type Play = drop(size: Millimeters, x: i8, y: i8) | shoo(crab: u8) | wait(twentieths: u8)
+type Play =
+  | drop(size: Millimeters, x: i8, y: i8)
+  | shoo(crab: u8)
+  | hand(crab: u8)
+  | wait(twentieths: u8)
 
 test "however gifts compete for the same crabs, everyone is strolling in the end" (
   plays: List<Play>,
@@ -191,6 +195,12 @@ test "however gifts compete for the same crabs, everyone is strolling in the end
     match play {
       :drop(size, x, y) => _ = beach.drop(size, open_sand + vec2(F32(x), F32(y)) * 20, whole_beach)
       :shoo(crab) => _ = beach.shoo(beach.crowd.walkers[crab % 12].at)
+      :hand(crab) => {
+        expect beach.adopt(crab % 12)
+        size = min(homes_of(beach)[crab % 12] + 1, 62)
+        _ = beach.hand_over(crab % 12, size, whole_beach) catch _ { open_sand }
+        beach.let_go(crab % 12)
+      }
       :wait(twentieths) => beach.advance(F32(twentieths) / 20)
     }
 

@@ -1,6 +1,6 @@
 import ../rules/colony { Colony, Shell }
 import ./gift { Dye, Giver, Label }
-import ./helpers { drop_among, open_sand, whole_beach }
+import ./helpers { are_alike, drop_among, open_sand, whole_beach }
 import ./pet { Move }
 
 // Someone who counts the shells after each frame or tap, with a watch of their own. They don't rely
@@ -142,8 +142,40 @@ fn Biographer.look(edit self, world: World, giver: Giver) {
   for id, pet in world.beach.crowd.pets { expect pet.story == (@stories.get(id) else []) }
 }
 
+// Hands a crab a shell, and expects one gift and one move, or no change at all.
+fn Biographer.watch_handing(edit self, edit world: World, id: CrabId, size: Millimeters) {
+  before = copy world.beach
+  (crab, others) = (before.crowd.colony.crabs[id], before.crowd.colony.crabs)
+  is_due = @homes.has(id)
+    and crab.size == crab.home.size + 4
+    and 1 <= size - crab.home.size <= 7
+    and before.gatherings.size < 16
+  _ = world.hand_over(id, size, whole_beach) catch _ {
+    expect not is_due and are_alike(world.beach, before)
+    return
+  }
+
+  crabs = world.beach.crowd.colony.crabs
+  home = crabs[id].home
+  expect is_due and home.size == size and not shells_in(before.crowd.colony).has(home)
+  expect (world.beach.gifts_given, world.beach.moves) == (before.gifts_given + 1, before.moves + 1)
+  for other, was in others { expect other == id or crabs[other] == was }
+
+  label = Label { id: home.id, size, dye: Dye.all[@labels.size % 8], giver: :player }
+  @labels[home.id] = label
+  @gifts[home] = label
+}
+
 type Gain = Int where 3 <= it <= 12
-type Care = adopt(u8) | let_go(u8) | give(crab: u8, gain: Gain) | tap(crab: u8) | run(tenths: u8)
+type AnyGain = Int where -1 <= it <= 9
+
+type Care =
+  | adopt(u8)
+  | let_go(u8)
+  | give(crab: u8, gain: Gain)
+  | hand(crab: u8, gain: AnyGain)
+  | tap(crab: u8)
+  | run(tenths: u8)
 
 // Returns how many moves the stories have at the end.
 fn follow_cares(cares: [Care]) -> Int {
@@ -164,6 +196,8 @@ fn follow_cares(cares: [Care]) -> Int {
         size = min(crabs[id % 8].home.size + gain, 60)
         _ = world.touch(walkers[id % 8].at + vec2(0, 100), size, whole_beach)
       }
+      :hand(id, gain) =>
+        biographer.watch_handing(edit world, id % 8, min(crabs[id % 8].home.size + gain, 60))
       :tap(id) => _ = world.touch(walkers[id % 8].at, 30, whole_beach)
       :run(tenths) => for _ in 0..tenths {
         world.advance(0.1, whole_beach)
@@ -200,4 +234,15 @@ test "three crabs that are raised side by side, on competing gifts, keep their s
   }
 
   expect follow_cares(cares) >= 15
+}
+
+test "three crabs can be handed shells in one frame, wherever they've got to with a dropped one" {
+  set_time_limit(4m)
+  var cares: List<Care> = [:adopt(1), :adopt(2), :adopt(4)]
+  for tenths in [0, 3, 8, 15, 25, 40, 70] {
+    cares.extend([:give(4, 12), :run(u8(tenths))])
+    cares.extend([:hand(1, 1), :hand(2, 2), :hand(4, 3), :hand(4, 3), :run(255)])
+  }
+
+  expect follow_cares(cares) >= 21
 }
