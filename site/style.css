@@ -62,6 +62,7 @@ canvas, .caption, .name-tag { -webkit-user-select: none; user-select: none; -web
 .pet-card p, .pet-card ol, .pet-card li { margin: 0; padding: 0; }
 .pet-card div { display: flex; flex-wrap: wrap; align-items: center; gap: 0 0.5rem; }
 .pet-card button { min-height: 1.6rem; margin-left: auto; font-size: inherit; }
+.pet-card .give { margin: 0; padding: 0 0.5rem; border-radius: 8px; }
 .pet-card li { display: flex; align-items: center; gap: 0.35rem; font-size: 0.75rem; }
 .pet-card .dot { width: 0.6rem; height: 0.6rem; }
 

@@ -11,8 +11,8 @@ import ./world/gathering { Gathering }
 // Nothing on the page can bury a shell without going through the step that waits out its minute.
 claim never uses Colony.bury except [Gathering.step]
 
-// Nor can it swap one without that step, which starts the minute over.
-claim never uses Colony.swap except [Gathering.step]
+// Nor can it swap one without that step or a handing over, which both start the minute afresh.
+claim never uses Colony.swap except [Gathering.step, Gathering.after_handing]
 
 view Page() {
   <main

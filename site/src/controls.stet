@@ -91,6 +91,10 @@ view Help(on.close) {
           "Press Adopt and tap a crab, to raise it from shell to shell. It grows fast, but it's shy: "
           "when it's cramped, drop the shell that its card suggests inside its circle."
         </li>
+        <li>
+          "Or press Give on a cramped crab's card, to hand it the chosen shell. It moves in at once if "
+          "that fits it better, and leaves its old one for the others."
+        </li>
         <li>"Drag to look around, and scroll or pinch to zoom."</li>
         <li>
           "Or Tab to the beach, aim with the arrows (Shift for small steps), and tap with Enter."

@@ -47,6 +47,10 @@ view PetCard(pet: Card) {
   <section class="panel pet-card" aria-label="{pet.name.label}'s card" tabindex="0">
     <p>{pet.caption}</p>
     <div>
+      // Give is first, so that it stays put as the remark comes and goes.
+      if pet.is_cramped {
+        <button class="primary give" on.click={stage.give(pet)}>"Give {tray.chosen.label}"</button>
+      }
       if pet.remark is some(remark) { <strong>{remark}</strong> }
       <button class="link" on.click={stage.let_go(pet.crab)}>"Let go"</button>
     </div>

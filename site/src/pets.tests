@@ -1,6 +1,6 @@
 import shading { Vec2, direction, vec2 }
 import test_tabs { BrowserTab, becomes_true, css, open_tab, wait }
-import ./visit { Visit, canvas, out_of_view, paused_phone, tap_at }
+import ./visit { Visit, canvas, is_dark, out_of_view, paused_phone, tap_at }
 
 with test_tabs
 
@@ -238,4 +238,126 @@ test "a crab that's adopted in line moves up, grows, is given a shell, and keeps
   wait(70s)
   expect not gifts(tab).any(gift => gift.starts_with("Your"))
   expect story(tab)[..2] == told
+}
+
+const give_button = css(".pet-card .give")
+
+// Gifts, Moves and Best chain.
+fn totals(tab: BrowserTab) -> List<Text> { tab.texts(css(".ledger dd"))[1..] }
+
+test "Give moves a crab out of its line and into a new shell, and its old one carries the gift on" {
+  set_time_limit(8m)
+  var visit = paused_phone()
+  tab = visit.tab
+  id = visit.adopt(147, 317)
+  expect card_says(tab) == [pebble_in_line] and tab.texts(give_button) == ["Give Large"]
+  old_home = visit.twin.beach.crowd.colony.crabs[id].home
+  left_at = visit.give(id, :medium)
+  expect card_says(tab) == ["Pebble, 39 mm crab in a shell of 40 mm: comfortable"]
+  expect tab.count(give_button) == 0 and story(tab) == ["35 to 40 mm, by your 40 mm shell"]
+  expect tab.attribute(css(".pet-card circle"), "fill") == "rgb(31 111 224)"
+  expect totals(tab) == ["2", "1", "1"]
+  expect gifts(tab) == ["Your 40 mm shell 1 housed, 0 in line", "The gull's 54 mm shell 10 in line"]
+
+  visit.look_while_paused()
+  expect visit.twin.beach.gatherings[1].shell(visit.twin.beach.crowd).size == 35
+  expect visit.clearly_shows(left_at) and is_dark(visit.opening_color(1))
+  expect not tab.is_visible(out_of_view)
+
+  // The keys still work, though the button that had the focus has gone.
+  tab.press("p")
+  given_at = visit.twin.beach.time
+  for (seconds, size) in [(4.9, 39), (5.0, 40), (24.9, 43), (25.0, 44)] {
+    visit.run_following(id, world => world.beach.time - given_at > seconds - 0.05)
+    expect card_says(tab)[0].starts_with("Pebble, {size} mm crab in a shell of 40 mm")
+    expect tab.count(give_button) == (if size == 44 { 1 } else { 0 })
+  }
+
+  expect names(tab) == ["Pebble cramped"]
+  heir = visit.twin.beach.crowd.colony.crabs.find_where(crab => crab.home == old_home)
+  knots = visit.twin.beach.gifts[1].knots.size
+  expect heir is not none and heir != id and knots >= 2
+  expect gifts(tab)[0].starts_with("Your 40 mm shell {knots} housed")
+}
+
+test "Give refuses a shell that's too small, and a huge one makes a large crab fully grown" {
+  set_time_limit(8m)
+  var visit = paused_phone()
+  tab = visit.tab
+  id = visit.adopt(199, 375)
+  tab.tap("Give Large")
+  wait(100ms)
+  expect tab.is_visible("A 50 mm shell is too small for Pebble.")
+  expect totals(tab) == ["1", "0", "0"] and story(tab).is_empty()
+
+  _ = visit.give(id, :huge)
+  expect story(tab) == ["57 to 60 mm, by your 60 mm shell"]
+  expect card_says(tab)[1] == "Fully grown after 1 move" and gifts(tab)[1] == opening_gift
+}
+
+test "a crab that isn't cramped has no Give, and the shell to try may be too large to hand over" {
+  set_time_limit(8m)
+  var visit = paused_phone()
+  tab = visit.tab
+  _ = visit.adopt(280, 520)
+  expect card_says(tab) == ["Pebble, 13 mm crab in a shell of 10 mm: getting snug"]
+  expect tab.count(give_button) == 0
+
+  tab.tap("Pause")
+  wait(5100ms)
+  for label in ["Pause", "Tiny", "Give Tiny"] { tab.tap(label) }
+  wait(100ms)
+  expect tab.is_visible("A 20 mm shell is too large for Pebble.")
+  expect totals(tab)[0] == "1" and story(tab).is_empty() and card_says(tab)[1] == "Try Tiny"
+}
+
+test "with 16 empty shells, Give is refused as a drop is" {
+  set_time_limit(8m)
+  var visit = paused_phone()
+  tab = visit.tab
+  _ = visit.adopt(199, 375)
+  tab.tap("Tiny")
+  for _ in 0..15 { tap_at(tab, 320, 260) }
+  notice = "The crabs have enough shells to look at for now."
+  expect totals(tab)[0] == "16" and not tab.is_visible(notice)
+
+  for label in ["Huge", "Give Huge"] { tab.tap(label) }
+  wait(100ms)
+  expect tab.is_visible(notice) and totals(tab) == ["16", "0", "0"] and story(tab).is_empty()
+  expect card_says(tab)[0] == "Pebble, 61 mm crab in a shell of 57 mm: cramped, and house hunting"
+}
+
+test "a double press within one frame gives one shell" {
+  set_time_limit(8m)
+  var visit = paused_phone()
+  tab = visit.tab
+  _ = visit.adopt(199, 375)
+  tab.click("Huge")
+  tab.double_click("Give Huge")
+  wait(100ms)
+  expect tab.is_visible("Pebble has just moved house.") and totals(tab) == ["2", "1", "1"]
+  expect story(tab) == ["57 to 60 mm, by your 60 mm shell"]
+}
+
+test "a crab that's given a shell on its way to another moves in, though it gains only 1 mm" {
+  set_time_limit(8m)
+  var visit = paused_phone()
+  tab = visit.tab
+  crowd = copy visit.twin.beach.crowd
+  id = List.filled_by(crowd.walkers.size, id => id).first_where(id => {
+    (crab, walker) = (crowd.colony.crabs[id], crowd.walkers[id])
+    (crab.size, crab.home.size) == (23, 19)
+      and walker.errand is :strolling
+      and visit.clearly_shows(walker.at)
+  }) else panic("such a crab is in view")
+
+  (x, y) = visit.camera.pixel_of(crowd.walkers[id].at)
+  expect visit.adopt(x, y) == id
+  visit.click(crowd.walkers[id].at + vec2(200, 0), 50)
+  tab.tap("Pause")
+  visit.run_following(id, world => world.beach.crowd.walkers[id].errand is :called)
+  tab.tap("Pause")
+  _ = visit.give(id, :tiny)
+  expect story(tab) == ["19 to 20 mm, by your 20 mm shell"]
+  expect card_says(tab) == ["Pebble, 23 mm crab in a shell of 20 mm: getting snug"]
 }

@@ -14,14 +14,17 @@ import ./draw/scene
 import ./hand { Hand, pick }
 import ./panels
 import ./rules/colony { CrabId, VacancyId }
+import ./rules/fit { Millimeters }
 import ./tags { Tag }
 import ./tray
-import ./world/beach { Beach }
+import ./world/beach { Beach, Refusal }
 import ./world/caption
 import ./world/crowd { Crowd }
 import ./world/pet { Name }
 import ./world/summary { Entry, Summary }
 import ./world/world { World }
+
+const no_room_notice = "The crabs have enough shells to look at for now."
 
 var screen: HTMLCanvasElement? = none
 pub var has_gpu: Bool? = none
@@ -52,7 +55,7 @@ pub var picked: CrabId? = none
 var is_following = false
 
 // What the player has asked of the beach since the last frame.
-type Order = touch(Vec2) | adopt(Vec2) | let_go(CrabId)
+type Order = touch(Vec2) | adopt(Vec2) | give(CrabId, Name, Millimeters) | let_go(CrabId)
 var orders: List<Order> = []
 
 // A browser may take its GPU away, as after a long sleep, and then have none for a while.
@@ -161,6 +164,7 @@ pub fn pick_pet(id: CrabId) {
   (@picked, @is_following) = if @picked == id { (none, false) } else { (id, true) }
 }
 
+pub fn give(pet: Card) { @orders.push(:give(pet.crab, pet.name, tray.chosen.size)) }
 pub fn let_go(id: CrabId) { @orders.push(:let_go(id)) }
 
 // What a tap means is settled as it's made, so one that's meant to adopt can never drop or shoo.
@@ -172,6 +176,7 @@ fn obey(edit world: World, order: Order) {
   match order {
     :touch(place) => touch(edit world, place)
     :adopt(place) => adopt(edit world, place)
+    :give(id, name, size) => hand_over(edit world, id, name, size)
     :let_go(id) => world.let_go(id)
   }
 }
@@ -191,9 +196,28 @@ fn adopt(edit world: World, place: Vec2) {
 fn touch(edit world: World, place: Vec2) {
   given = world.beach.gifts_given
   if not world.touch(place, tray.chosen.size, @camera.shown()) {
-    toasts.show("The crabs have enough shells to look at for now.")
+    toasts.show(no_room_notice)
   } else if world.beach.gifts_given > given and world.beach.gifts.last() is some(gift) {
     announce_if_hidden(gift.origin)
+  }
+}
+
+fn hand_over(edit world: World, id: CrabId, name: Name, size: Millimeters) {
+  left_at = world.hand_over(id, size, @camera.shown()) catch refusal {
+    return toasts.show(explain(refusal, name, size))
+  }
+
+  chimes.ring(world.beach.crowd.colony.crabs[id].size)
+  announce_if_hidden(left_at)
+}
+
+fn explain(refusal: Refusal, name: Name, size: Millimeters) -> Text {
+  match refusal {
+    :not_adopted => "{name.label} has been let go."
+    :not_cramped => "{name.label} has just moved house."
+    :no_room => no_room_notice
+    :too_large => "A {size} mm shell is too large for {name.label}."
+    :too_small => "A {size} mm shell is too small for {name.label}."
   }
 }
 

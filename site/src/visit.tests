@@ -6,6 +6,7 @@ import extra/gestures { Motion }
 import ./camera { Camera }
 import ./rules/colony { CrabId }
 import ./rules/fit { Millimeters }
+import ./tray { Choice }
 import ./world/world { World }
 
 pub const canvas = css("canvas")
@@ -155,6 +156,13 @@ pub fn Visit.adopt(edit self, x: F64, y: F64) -> CrabId {
   expect @twin.adopt(id)
   @follow(id)
   id
+}
+
+// Chooses a shell and presses Give, in a pause. Returns where the crab's old shell lies.
+pub fn Visit.give(edit self, id: CrabId, choice: Choice) -> Vec2 {
+  for label in [choice.label, "Give {choice.label}"] { @tab.click(label) }
+  wait(100ms)
+  @twin.hand_over(id, choice.size, @view)
 }
 
 // Call this when the page's view has turned to a crab.

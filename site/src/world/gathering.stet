@@ -46,7 +46,12 @@ pub fn Gathering.new(vacancy: VacancyId, track: Track) -> Gathering {
 
 // Has a crab move straight into a gift that nobody is waiting for. The gathering is around the
 // shell that it leaves, which is on the sand already.
-pub fn Gathering.after_handing(edit crowd: Crowd, id: CrabId, gift: Label, track: Track) -> Gathering {
+pub fn Gathering.after_handing(
+  edit crowd: Crowd,
+  id: CrabId,
+  gift: Label,
+  track: Track,
+) -> Gathering {
   proved require id < crowd.colony.crabs.size and crowd.colony.crabs[id].is_cramped()
 
   // Only the front of a line can swap, so for an instant the crab is a line of one.
@@ -222,7 +227,9 @@ pub fn Gathering.invite(edit self, edit crowd: Crowd, crab: CrabId) {
 }
 
 // Stops steering a crab that was on its way, and stops waiting for it.
-pub fn Gathering.excuse(edit self, crab: CrabId) { @visitors.retain(visitor => visitor.crab != crab) }
+pub fn Gathering.excuse(edit self, crab: CrabId) {
+  @visitors.retain(visitor => visitor.crab != crab)
+}
 
 fn Gathering.receive_visitors(edit self, edit crowd: Crowd, seconds: F32) {
   claim shells_stay(old crowd.colony, crowd.colony)

@@ -34,5 +34,6 @@ pub fn are_alike(one: Beach, other: Beach) -> Bool {
   (a.colony.crabs, a.colony.vacancies) == (b.colony.crabs, b.colony.vacancies)
     and (a.pets, a.walkers, a.dice) == (b.pets, b.walkers, b.dice)
     and (one.gatherings, one.gifts) == (other.gatherings, other.gifts)
-    and (one.gifts_given, one.moves, one.longest_chain) == (other.gifts_given, other.moves, other.longest_chain)
+    and (one.gifts_given, one.moves, one.longest_chain)
+      == (other.gifts_given, other.moves, other.longest_chain)
 }
