@@ -235,3 +235,49 @@ fn lines_scrolled_to(tab: BrowserTab) -> Int {
 
   seen.size
 }
+
+test "with three adopted, Try, Give and Let go can all be read, and nothing overlaps" {
+  set_time_limit(8m)
+  var visit = paused_phone()
+  tab = visit.tab
+  _ = visit.adopt_three()
+  for label in ["Kelp", "Huge"] { tab.tap(label) }
+  row = css(".pet-card strong, .pet-card button")
+  expect tab.texts(row) == ["Give Huge", "Try Huge", "Let go"]
+
+  // Medium has the longest name.
+  for choice in ["Huge", "Medium"] {
+    tab.click(choice)
+    for (width, height) in [(375, 740), (740, 360), (1280, 760), (320, 568), (640, 360)] {
+      tab.resize(width, height)
+      expect_panels_fit(tab, width, height)
+      expect not tab.overflows_horizontally(css(".pet-card, .pet-card button"))
+      card = tab.bounding_box(css(".pet-card"))
+      parts = tab.bounding_boxes(css(".pet-card p")) + tab.bounding_boxes(row)
+      for rank, part in parts {
+        expect card.y <= part.y and part.y + part.height <= card.y + card.height
+        expect (width, parts[..rank].count(other => other.overlaps(part))) == (width, 0)
+      }
+    }
+  }
+}
+
+test "a given crab's old shell is announced if it's out of view, though the crab is in view" {
+  set_time_limit(8m)
+  var visit = paused_phone()
+  id = visit.adopt(147, 317)
+  while visit.camera.can_zoom_in() {
+    visit.tab.click("Zoom in")
+    visit.camera.zoom_by(2)
+  }
+
+  visit.follow(id)
+  left_at = visit.give(id, :medium)
+  expect visit.clearly_shows(visit.twin.beach.gifts[1].origin) and not visit.clearly_shows(left_at)
+  expect visit.tab.is_visible(out_of_view)
+
+  visit.tab.click("Show")
+  visit.view.top_left = left_at - visit.view.size / 2
+  visit.look_while_paused()
+  expect is_dark(visit.opening_color(1))
+}
