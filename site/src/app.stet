@@ -6,6 +6,7 @@ import ./pets { Pets }
 import ./stage { Stage }
 import ./tray { Tray }
 import ./rules/colony { Colony }
+import ./world/beach { Beach }
 import ./world/gathering { Gathering }
 
 // Nothing on the page can bury a shell without going through the step that waits out its minute.
@@ -13,6 +14,7 @@ claim never uses Colony.bury except [Gathering.step]
 
 // Nor can it swap one without that step or a handing over, which both start the minute afresh.
 claim never uses Colony.swap except [Gathering.step, Gathering.after_handing]
+claim never uses Gathering.after_handing except [Beach.hand_over]
 
 view Page() {
   <main

@@ -95,13 +95,13 @@ pub spec fn only_moved_up(before: [Crab], after: [Crab]) -> Bool {
 }
 
 // Every other empty shell is as it was, and so is its line.
-spec fn only_vacancy_changed(before: Colony, after: Colony, at: VacancyId) -> Bool {
+pub spec fn only_vacancy_changed(before: Colony, after: Colony, at: VacancyId) -> Bool {
   every other: VacancyId {
     other == at or after.vacancies.get(other) == before.vacancies.get(other)
   }
 }
 
-spec fn only_crab_changed(before: [Crab], after: [Crab], id: CrabId) -> Bool {
+pub spec fn only_crab_changed(before: [Crab], after: [Crab], id: CrabId) -> Bool {
   after.size == before.size and every other, crab in before { other == id or after[other] == crab }
 }
 
@@ -281,6 +281,7 @@ pub fn Colony.swap(edit self, at: VacancyId) -> CrabId? {
   claim every id, before in old @crabs {
     if result == id {
       @crabs[id].size == before.size
+        and @crabs[id].waiting_at is none
         and misfit(before.size, @crabs[id].home.size) < misfit(before.size, before.home.size)
     } else {
       @crabs[id] == before

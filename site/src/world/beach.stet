@@ -1,11 +1,11 @@
 // The crabs, and the shells that have been dropped among them.
 import shading { Camera2d, Vec2, direction, sqrt }
-import ../rules/colony { CrabId, nobody_moved, only_moved_up }
+import ../rules/colony { CrabId, nobody_moved, only_crab_changed, only_moved_up }
 import ../rules/fit { Millimeters }
 import ./crowd { Crowd }
 import ./gathering { Gathering, longest_line }
 import ./gift { Dye, Gift, Giver }
-import ./pet { shy_reach }
+import ./pet { Move, shy_reach }
 import ./shore
 import ./track { Plot, Track }
 
@@ -51,6 +51,28 @@ pub spec fn follows(before: Beach, after: Beach) -> Bool {
     and (every shell in was.buried { now.buried.has(shell) })
 }
 
+// The crab lives in a shell of this size that wasn't on the beach before, and is in no line. That's
+// one gift, one move and one line of its story, and no other crab or story has changed.
+pub spec fn was_handed(before: Beach, after: Beach, id: CrabId, size: Millimeters) -> Bool {
+  (was, now) = (before.crowd.colony, after.crowd.colony)
+  (left, taken) = (was.crabs[id].home, now.crabs[id].home)
+  gift = after.gifts.last()?.label() else return false
+  move = Move { from: left.size, to: size, gift }
+  (gift.id, gift.size, gift.giver) == (taken.id, size, Giver.player)
+    and taken.size == size
+    and now.added == was.added + [taken]
+    and not was.added.has(taken)
+    and now.buried == was.buried
+    and now.crabs[id].waiting_at is none
+    and only_crab_changed(was.crabs, now.crabs, id)
+    and (after.gifts_given, after.moves) == (before.gifts_given + 1, before.moves + 1)
+    and before.crowd.pets.has(id)
+    and every other, pet in before.crowd.pets {
+      after.crowd.pets.get(other)?.story
+        == (if other == id { pet.story + [move] } else { pet.story })
+    }
+}
+
 pub fn Beach.new(take crowd: Crowd) -> Beach {
   require crowd.colony.vacancies.is_empty()
 
@@ -76,12 +98,31 @@ pub fn Beach.drop(
 
 // Has a cramped adopted crab move into a new shell at once. Returns where its old one lies.
 pub fn Beach.hand_over(edit self, id: CrabId, size: Millimeters, view: Camera2d) -> Vec2 {
+  claim if fails { identical(self, old self) } else { was_handed(old self, self, id, size) }
+
+  // Only a lack of room keeps a cramped adopted crab from a shell that's 1 to 7 mm larger.
+  spec was = old @crowd.colony
+  claim succeeds
+    == ((old @crowd.pets).has(id)
+      and was.crabs[id].size == was.crabs[id].home.size + 4
+      and 1 <= size - was.crabs[id].home.size <= 7
+      and (old self).track_beside(id, view) is not none)
+
+  // The old shell carries the gift on, with its whole minute to come, and the other empty ones
+  // stay.
+  claim if succeeds {
+    @gatherings.last() is some(last)
+      and last.idle == 0
+      and @gifts.last()?.id == last.vacancy
+      and @crowd.colony.vacancies.get(last.vacancy)?.shell == was.crabs[id].home
+  }
+
+  claim every at, empty in was.vacancies { @crowd.colony.vacancies.get(at)?.shell == empty.shell }
+
   if not @crowd.pets.has(id) { fail Refusal.not_adopted }
   (crab, walker) = (@crowd.colony.crabs[id], @crowd.walkers[id])
   if not crab.is_cramped() { fail Refusal.not_cramped }
-  underfoot = Plot { at: walker.at, radius: walker.radius() }
-  track =
-    @track_near(walker.at, crab.home.size, view, avoiding: [underfoot]) else fail Refusal.no_room
+  track = @track_beside(id, view) else fail Refusal.no_room
   match fit.judge(crab.size, crab.home.size, size) {
     :too_large => fail Refusal.too_large
     :too_small => fail Refusal.too_small
@@ -90,7 +131,8 @@ pub fn Beach.hand_over(edit self, id: CrabId, size: Millimeters, view: Camera2d)
 
   for edit gathering in @gatherings { gathering.excuse(id) }
   for edit earlier in @gifts { earlier.release(id) }
-  var gift = Gift(@crowd.add_shell(size), size, @next_dye(), :player, walker.at)
+  dye = @next_dye()
+  var gift = Gift(@crowd.add_shell(size), size, dye, :player, walker.at)
   @gatherings.push(Gathering.after_handing(edit @crowd, id, gift.label(), track))
   gift.tie(id, walker, track.start)
   @gifts.push(gift)
@@ -101,6 +143,13 @@ pub fn Beach.hand_over(edit self, id: CrabId, size: Millimeters, view: Camera2d)
 }
 
 fn Beach.next_dye(self) -> Dye { Dye.all[@gifts_given % Dye.all.size] }
+
+// Where a crab could leave its shell, so that neither that nor its line is under the crab.
+fn Beach.track_beside(self, id: CrabId, view: Camera2d) -> Track? {
+  walker = @crowd.walkers[id]
+  underfoot = Plot { at: walker.at, radius: walker.radius() }
+  @track_near(walker.at, @crowd.colony.crabs[id].home.size, view, avoiding: [underfoot])
+}
 
 // Spirals out from the aim, to a place that's apart from the empty shells and has room for a line.
 // It's none if there's no such place, or there are too many empty shells already.

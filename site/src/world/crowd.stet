@@ -1,7 +1,8 @@
 // All of the crabs: the colony, which keeps the rules, and a walker for each crab in it.
 import shading { Vec2, mix, saturate, vec2 }
 import ../rules/colony {
-  Colony, CrabId, Vacancy, VacancyId, nobody_moved, only_moved_up, same_shells,
+  Colony, CrabId, Vacancy, VacancyId, nobody_moved, only_crab_changed, only_moved_up,
+  only_vacancy_changed, same_shells,
 }
 import ../rules/fit { Millimeters, worst_misfit }
 import ./dice { Dice }
@@ -97,6 +98,16 @@ pub fn Crowd.swap(edit self, gift: Label) -> CrabId? {
   claim result == old @colony.next_mover(gift.id)
   claim if result is none { nobody_moved(old @colony.crabs, @colony.crabs) }
   claim every id: CrabId { @pets.get(id)?.name == (old @pets).get(id)?.name }
+
+  // The mover's shell and the empty one change places, and no other crab or line is touched.
+  spec was = old @colony
+  claim only_vacancy_changed(was, @colony, gift.id)
+  claim if result is some(id) {
+    was.vacancies.get(gift.id)?.shell == @colony.crabs[id].home
+      and @colony.vacancies.get(gift.id)?.shell == was.crabs[id].home
+      and @colony.crabs[id].waiting_at is none
+      and only_crab_changed(was.crabs, @colony.crabs, id)
+  }
 
   // An adopted crab's story gains this move if it's the one that took the gift's shell, and
   // otherwise it has the shell and the story that it had.

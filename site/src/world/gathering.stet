@@ -1,8 +1,11 @@
 // What goes on around one empty shell: crabs come, inspect it, line up behind it, and move up.
-import ../rules/colony { Colony, CrabId, Shell, VacancyId, only_moved_up, same_shells }
+import ../rules/colony {
+  Colony, CrabId, Shell, VacancyId, only_crab_changed, only_moved_up, same_shells,
+}
 import ../rules/fit { Millimeters, worst_misfit }
 import ./crowd { Crowd }
 import ./gift { Label }
+import ./pet { Move }
 import ./scent { Scent, Suitor, are_rivals, least_gain }
 import ./track { Berth, Spot, Track }
 import ./walker { leap_seconds }
@@ -53,10 +56,32 @@ pub fn Gathering.after_handing(
   track: Track,
 ) -> Gathering {
   proved require id < crowd.colony.crabs.size and crowd.colony.crabs[id].is_cramped()
+  proved require crowd.colony.vacancies.get(gift.id) is some(offer)
+    and offer.line.waiters.is_empty()
+  claim result.vacancy == gift.id and result.idle == 0
+
+  // This crab's shell and the gift change places, and no other does.
+  spec was = old crowd.colony
+  claim same_shells(was, crowd.colony) and only_moved_up(was.crabs, crowd.colony.crabs)
+  claim only_crab_changed(was.crabs, crowd.colony.crabs, id)
+    and crowd.colony.crabs[id].waiting_at is none
+  claim was.vacancies.get(gift.id)?.shell == crowd.colony.crabs[id].home
+  claim every at: VacancyId {
+    crowd.colony.vacancies.get(at)?.shell
+      == (if at == gift.id { was.crabs[id].home } else { was.vacancies.get(at)?.shell })
+  }
+
+  claim every other, pet in old crowd.pets {
+    move = Move { from: was.crabs[id].home.size, to: crowd.colony.crabs[id].home.size, gift }
+    crowd.pets.get(other)?.story == (if other == id { pet.story + [move] } else { pet.story })
+  }
 
   // Only the front of a line can swap, so for an instant the crab is a line of one.
   crowd.send_away(id)
+  prove every crab in crowd.colony.crabs { crab.waiting_at != gift.id }
   _ = crowd.join(id, gift.id)
+  prove every other, crab in crowd.colony.crabs { other == id or crab.waiting_at != gift.id }
+  prove every other: CrabId { other == id or crowd.colony.next_mover(gift.id) != other }
   _ = crowd.swap(gift) else panic("the shell fits the crab better")
   crowd.walkers[id].start_parade(edit crowd.dice)
   Gathering { vacancy: gift.id, track, idle: 0 }

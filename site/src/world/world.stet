@@ -2,7 +2,7 @@
 import shading { Camera2d, Vec2, vec2 }
 import ../rules/colony { CrabId, nobody_moved }
 import ../rules/fit { Millimeters }
-import ./beach { Beach, follows }
+import ./beach { Beach, follows, was_handed }
 import ./crowd { Crowd, only_pet_changed, same_stories }
 import ./gull { Gull }
 
@@ -48,6 +48,8 @@ pub fn World.let_go(edit self, id: CrabId) {
 
 // Returns where the crab's old shell lies, or fails with a `beach.Refusal`.
 pub fn World.hand_over(edit self, id: CrabId, size: Millimeters, view: Camera2d) -> Vec2 {
+  claim if fails { identical(self, old self) } else { was_handed(old @beach, @beach, id, size) }
+
   @beach.hand_over(id, size, view)
 }
 
