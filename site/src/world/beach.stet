@@ -108,8 +108,7 @@ pub fn Beach.hand_over(edit self, id: CrabId, size: Millimeters, view: Camera2d)
       and 1 <= size - was.crabs[id].home.size <= 7
       and (old self).track_beside(id, view) is not none)
 
-  // The old shell carries the gift on, with its whole minute to come, and the other empty ones
-  // stay.
+  // The old shell carries the gift on, with its whole minute to come.
   claim if succeeds {
     @gatherings.last() is some(last)
       and last.idle == 0
@@ -117,6 +116,7 @@ pub fn Beach.hand_over(edit self, id: CrabId, size: Millimeters, view: Camera2d)
       and @crowd.colony.vacancies.get(last.vacancy)?.shell == was.crabs[id].home
   }
 
+  // The other empty shells stay.
   claim every at, empty in was.vacancies { @crowd.colony.vacancies.get(at)?.shell == empty.shell }
 
   if not @crowd.pets.has(id) { fail Refusal.not_adopted }

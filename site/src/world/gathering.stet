@@ -78,8 +78,9 @@ pub fn Gathering.after_handing(
 
   // Only the front of a line can swap, so for an instant the crab is a line of one.
   crowd.send_away(id)
-  prove every crab in crowd.colony.crabs { crab.waiting_at != gift.id }
   _ = crowd.join(id, gift.id)
+
+  // No other crab is in that line, so no other can be the one that moves.
   prove every other, crab in crowd.colony.crabs { other == id or crab.waiting_at != gift.id }
   prove every other: CrabId { other == id or crowd.colony.next_mover(gift.id) != other }
   _ = crowd.swap(gift) else panic("the shell fits the crab better")
@@ -163,7 +164,6 @@ pub fn Gathering.step(edit self, edit crowd: Crowd, gift: Label, seconds: F32) -
   if @until_call <= 0 and not @is_rushing { @call(edit crowd) }
   @receive_visitors(edit crowd, seconds)
   @keep_line(edit crowd, seconds)
-  prove shells_stay(was, crowd.colony)
   if @idle < leap_seconds { return none }
 
   if crowd.colony.next_mover(@vacancy) is none {
