@@ -45,6 +45,13 @@ Adopted crabs are in the same `Colony`, so all of that holds for them too. These
 - **Adopting or letting go changes no shell, line or crab's place,** and no other adopted crab. A frame never adopts or lets go. That the page takes a tap for an adoption exactly when Adopt is on is only tested.
 - A crab is adopted exactly if it isn't yet and a name is free, and no two share a name.
 
+These are **proved** of handing a crab a shell (site/src/world/beach.stet):
+
+- **It makes exactly one gift of yours, one move and one line of that crab's story, or else changes nothing.** That a press asks for it once, with the size that the button names, is only tested.
+- **The shell is new to the beach, and ends up on your crab's back,** with the crab in no line. No other crab, story or empty shell changes, so no other crab can have that shell first.
+- The old shell is then the same gift's empty shell, and its minute starts from zero.
+- It happens exactly if the crab is adopted and cramped, the shell is 1 to 7 mm larger than its own, and room was found for the old one. Finding that room is only tested.
+
 Of the gestures (site/src/hand.stet), it's proved that **a finger that has been down for half a second isn't taken for a tap** when it lifts, so long as no other has come down since, and that a hold never changes its crab.
 
 ### Where the proofs stop
@@ -55,6 +62,7 @@ The proofs are about calls that return, and don't rule out a panic. A few things
 - **That the seconds are the frames' own.** world/world.tests counts the shells and judges each move after every frame and tap, and times each burial by a separate clock. Nothing proves that the page keeps the same `World`, but the page tests compare it with a twin.
 - **The order on the sand,** since the order that's proved is the colony's. world/gathering.tests goes from the shell to the nearest crab, and on to the next nearest, and expects each to be smaller. It tries full lines in the corners, along the sea and around each rock, and up to 16 gifts at once. A line is read only when all its crabs are in place, and none may take 15 seconds to get there. No two crabs that are in place may be piled up, even from different lines. Crabs that are walking do cross lines.
 - **The rest of an adopted crab's life:** which name it gets, its growth, its shyness and its patience, its tag, circle and card, and the view that follows it. world/gathering.tests compares who stays in a line with a plain model of the three rules, and world/world.tests has an onlooker write each story from the shells that it sees.
+- **The rest of handing over:** which reason is given for a refusal, that a crab on its way turns back, its showing off, the gift's color and thread, Best chain, and the button. world/world.tests hands shells over among generated plays.
 - **The rest of a hold:** which crab it picks, when its caption comes and goes, that two fingers never tap, and that the page shoos or drops only for a tap.
 - **That a hidden shell is announced,** which panels.tests tries on both sides of each panel's edge in three windows, and that the panels keep apart.
 - That crabs keep to the sand, the threads, the gull, the ledger's figures, and the picture.
@@ -95,6 +103,7 @@ Where the ticket was silent:
 
 - A crab still trades only for a shell that fits it better, which for a cramped one is 1 to 7 mm larger than its own. Any other is refused as too large or too small. So the shell that "Try" suggests can't always be handed over, since that may be one to line up behind. If there's also no room, that's the reason given.
 - A press hands over the size that was chosen as it was made. It's refused if the crab has moved or been let go by the next frame, so a double press gives one shell.
+- Give comes before the card's remark, so it stays put as that comes and goes. In the smallest sideways windows, such as 568 by 320, the card has to be scrolled to reach it, as for Let go.
 - The crab changes shells where it stands, with no leap, and its thread starts there. The old shell doesn't fall, and lies beside the crab and not under it. If the crab was still trailing another gift's strand, it lets go of that.
 
 ## Where the brief was silent
