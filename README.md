@@ -22,50 +22,52 @@ It's written in Stet, and needs a browser that has WebGPU.
 
 ## The rules
 
-Who lives where and who waits where is kept in a `Colony` (site/src/rules), which other modules can't write. These are **proved** of it:
+These are **proved** of who lives where and who waits where (site/src/rules). They hold for adopted crabs too.
 
 - **A shell holds at most one crab,** and a shell that's on offer holds none.
 - **No shell vanishes during a swap,** and none appears. The crab's shell and the empty one change places.
 - **A crab trades only for a shell that fits it better,** which means one that's nearer to its own size. When a swap is asked for, it happens exactly if that's true of the crab at the front of the line. Nothing else changes a crab's shell.
 - **Every line is ordered from largest to smallest.** When a crab joins, leaves or moves up, the others in its line stay, in the same order, and no other line or crab changes.
-- A crab is marked as waiting exactly when it stands in that line, so none is in two. No crab's shell is more than 4 mm too small or too large.
-- A new crab gets the empty shell that it asks for exactly if that's within 4 mm of its size and has no line.
-- The colony has every shell that was ever added and hasn't been buried, and no others.
+- A crab counts as waiting exactly when it's in a line, and none is in two.
+- No crab's shell is more than 4 mm too small or too large.
+- A hatchling gets the empty shell that it asks for exactly if that's within 4 mm of its size and has no line.
 
-These are **proved** of a whole frame or tap, and of any method that's later added to `World`:
+These are **proved** of each tap, each handing over and each step of time (site/src/world/world.stet):
 
-- **Every shell is accounted for.** One that was there is still there, or has been buried. At most one appears, and it's counted as a gift. Each empty shell has a place on the beach.
-- **Each crab that moved has a larger shell that fits it better** than its old one would, at the size that the crab is when the frame ends. No crab vanishes or shrinks.
+- **Every shell is accounted for.** One that was there is still there, or has sunk. At most one appears, and it's counted as a gift.
+- **Each crab that moved has a larger shell that fits it better** than its old one would. No crab vanishes or shrinks.
+- A tap that drops or shoos changes no crab's shell and sinks none. It can only add a shell of the size that was asked for.
+- **A shell sinks only once it has been counted as empty for over a minute.** The count starts again at each swap.
 
-It's also proved that a tap changes no crab's shell, buries nothing, and can only add a shell of the size that it was given. And nothing on the page can bury a shell but `Gathering.step`, which buries only its own, once the seconds that it has been given add up to over a minute. That count has no head start, only that step adds to it, and it starts again at each swap.
+These are **proved** of adopted crabs (site/src/world/crowd.stet):
 
-Adopted crabs are in the same `Colony`, so all of that holds for them too. These are **proved** of them (site/src/world/crowd.stet):
-
-- **A story has exactly the moves that its crab has made since it was adopted, in order.** It starts empty, and gains a line exactly when that crab swaps, with the two shells' sizes and the gift whose empty shell it took. Nothing else writes it, and it ends in the shell that the crab has now. That the line has that gift's size, color and giver, and that the card shows it, are only tested.
-- **Adopting or letting go changes no shell, line or crab's place,** and no other adopted crab. A frame never adopts or lets go. That the page takes a tap for an adoption exactly when Adopt is on is only tested.
-- A crab is adopted exactly if it isn't yet and a name is free, and no two share a name.
+- **A story has exactly the moves that its crab has made since it was adopted, in order.** Each line has the two shells' sizes, and belongs to the gift whose empty shell the crab took. The size, color and giver that it shows for that gift are only tested.
+- **Adopting or letting go changes no shell, line or crab's place,** and no other adopted crab. Neither happens just by time passing.
+- A crab that you ask for is adopted exactly if it isn't yet and a name is free. No two share a name.
 
 These are **proved** of handing a crab a shell (site/src/world/beach.stet):
 
-- **It makes exactly one gift of yours, one move and one line of that crab's story, or else changes nothing.** That a press asks for it once, with the size that the button names, is only tested.
-- **The shell is new to the beach, and ends up on your crab's back,** with the crab in no line. No other crab, story or empty shell changes, so no other crab can have that shell first.
+- **It makes exactly one gift of yours, one move and one line of that crab's story, or else changes nothing.**
+- **The shell is new to the beach, and goes straight onto your crab's back,** so no other crab can have it first. Your crab is then in no line.
+- Every other crab keeps its shell and its story, and stays in any line. The other empty shells stay too, but it isn't proved that they keep their places and their time.
 - The old shell is then the same gift's empty shell, and its minute starts from zero.
-- It happens exactly if the crab is adopted and cramped, the shell is 1 to 7 mm larger than its own, and room was found for the old one. Finding that room is only tested.
+- It's refused only if the crab isn't adopted or isn't cramped, the shell isn't 1 to 7 mm larger than its own, or no room was found for the old one. Otherwise the crab moves, which is checked on every call. Finding the room is only tested.
 
-Of the gestures (site/src/hand.stet), it's proved that **a finger that has been down for half a second isn't taken for a tap** when it lifts, so long as no other has come down since, and that a hold never changes its crab.
+Of the gestures (site/src/hand.stet), it's **proved** that **a finger that has been down for half a second isn't taken for a tap** when it lifts, so long as no other has come down since.
 
 ### Where the proofs stop
 
-The proofs are about calls that return, and don't rule out a panic. A few things are **checked at run time**, such as that a crab's id is in range, and that a new `Beach` starts with no empty shells. The rest is **only tested**:
+The proofs don't rule out a panic. A few things are **checked at run time**, and would panic if they were false, such as that a crab's id is in range, and that a new beach starts with no empty shells. The rest is **only tested**:
 
-- **That anything happens at all:** which crabs come, when a swap or a hatchling is asked for, and that a tap drops a shell or shoos a crab. It's proved that rivals too small for a shell never cost a bigger crab its hope of it. That the crab then comes and takes the shell is tested by world/beach.tests, among generated crabs and shooings.
-- **That the seconds are the frames' own.** world/world.tests counts the shells and judges each move after every frame and tap, and times each burial by a separate clock. Nothing proves that the page keeps the same `World`, but the page tests compare it with a twin.
-- **The order on the sand,** since the order that's proved is the colony's. world/gathering.tests goes from the shell to the nearest crab, and on to the next nearest, and expects each to be smaller. It tries full lines in the corners, along the sea and around each rock, and up to 16 gifts at once. A line is read only when all its crabs are in place, and none may take 15 seconds to get there. No two crabs that are in place may be piled up, even from different lines. Crabs that are walking do cross lines.
+- **That the page asks for just what you pressed, once, and shows the result.** So the proofs cover adopting a crab, but not all that the same tap may set off. On a touch screen it can also press Give or Let go, which is a bug that REVIEWS.md describes.
+- **That anything happens at all:** which crabs come, when a swap or a hatchling is asked for, that an unwanted shell does sink, and that a tap drops a shell or shoos a crab. One part is proved: a cramped crab that a shell fits, with 3 mm or more to gain, is judged to deserve a place if all the others there are too small for it. That it then comes, gets that place and takes the shell is tested by world/beach.tests, among generated crabs and shooings.
+- **That a shell's minute is a minute of beach time.** world/world.tests counts the shells and judges each move after every frame and tap, and times each burial by a separate clock. Nothing proves that the page keeps the same beach from frame to frame, but the page tests compare it with a twin.
+- **The order on the sand,** since what's proved is the order of a line's list, and not where its crabs stand. world/gathering.tests goes from the shell to the nearest crab, and on to the next nearest, and expects each to be smaller. It tries full lines in the corners, along the sea and around each rock, and up to 16 gifts at once. A line is read only when all its crabs are in place, and none may take 15 seconds to get there. No two crabs that are in place may be piled up, even from different lines. Crabs that are walking do cross lines.
 - **The rest of an adopted crab's life:** which name it gets, its growth, its shyness and its patience, its tag, circle and card, and the view that follows it. world/gathering.tests compares who stays in a line with a plain model of the three rules, and world/world.tests has an onlooker write each story from the shells that it sees.
 - **The rest of handing over:** which reason is given for a refusal, that a crab on its way turns back, its showing off, the gift's color and thread, Best chain, and the button. world/world.tests hands shells over among generated plays.
-- **The rest of a hold:** which crab it picks, when its caption comes and goes, that two fingers never tap, and that the page shoos or drops only for a tap.
+- **The rest of a hold:** which crab it picks, that it keeps to that crab, when its caption comes and goes, that two fingers never tap, and that the page shoos or drops only for a tap.
 - **That a hidden shell is announced,** which panels.tests tries on both sides of each panel's edge in three windows, and that the panels keep apart.
-- That crabs keep to the sand, the threads, the gull, the ledger's figures, and the picture.
+- That crabs and empty shells keep to the sand, the threads, the gull, the ledger's figures, and the picture.
 
 The page tests run the shaders on a software GPU, and look for the sea, sand, rocks, crabs, shells, a shadow, a line, a leap, a thread, the gull, an adopted crab's circle, weed, a starfish, a sand dollar and grass. No test listens to the sound, and the page hasn't been tried on a real GPU or a real touch screen.
 
