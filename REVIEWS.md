@@ -25,3 +25,39 @@
 3. **Should a double tap on Let go drop a shell?** The card goes after the first tap, so the second lands on the sand, and Gifts goes up by one.
 4. **Should a tap reach as far as a hold?** On a fresh 375 by 740 page, a hold at (265, 353) says "number 11 in line. Tap to shoo it". A tap on that same pixel drops a shell, and the crab stays.
 5. **Is scrolling to Give acceptable on larger sideways phones?** README.md admits it for 568 by 320. With three adopted, the card also cuts off 10 of the button's 26 pixels at 844 by 340, and all of it at 761 by 320.
+
+## 2027-01-08, second review, of commit c6476d7
+
+### What I tried
+
+I looked where the first review didn't. The page was in Chromium, with a software GPU and emulated touch, so I had no real phone either.
+
+- Twelve hours of just watching. The gull's 600 gifts each housed five crabs or more, it stopped at 3,000 crabs, and no crab was off the sand at any hourly check.
+- 1,550 random clicks, keys, touches and resizes on the page, over 3,358 moves. Nothing threw an error, and each open card had an unbroken story, and Give exactly while its crab was cramped.
+- Awkward input: a drag that ends on a panel, other mouse buttons, the help opened in mid-press, huge wheel turns, three fingers, a pinch from a single pixel, fingers on panels, and windows from 1 by 1 to 5,000 wide.
+- The panels kept apart in 177 windows, with touch and without. The totals fit a 320-pixel window past 1,000 moves, refusals don't push out the Show notice, and dark mode is readable.
+- The opening rush starts 12 rising notes for its 12 moves. I logged them, and didn't listen.
+
+### Bugs
+
+Both are small, and the first review's bug is worse than either.
+
+**1. Two fingers drop a shell or shoo a crab, if one of them is on a panel.**
+
+- **Input:** a fresh page, on a touch screen of 375 by 740, paused at once. Put one finger on the sand at (280, 520), and a second on the tray at (250, 690). Lift both within half a second.
+- **Right answer:** nothing happens, as when both are on the sand. README.md says that "two fingers never tap", and counts a finger on a panel as joining a hold.
+- **What it did:** it dropped a 50 mm shell, and Gifts went to 2. With the first finger at (147, 317), it shooed that crab, leaving 10 in line. The second finger can be on the list of gifts instead, or come down first, or slide away as in a quick pinch. The drop also happens on the test clock, with `finger_down(…, finger: 2)`.
+
+**2. The tap that drops a shell can also pick a gift in the list.** This looks like the first review's bug, but needs no adopting, so try it with that fix.
+
+- **Input:** a fresh page, on a touch screen of 740 by 360, paused at once. Tap the sand just under the list of gifts, at (600, 125), once, for 50 ms.
+- **Right answer:** one shell drops, and no gift is picked, since no row was there to press.
+- **What it did:** the shell dropped, and the list grew under the finger. "The gull's 54 mm shell" was then picked, which turns the view to it and makes the new gift's thread faint.
+- **How often:** in real time, 2 of 10 tries at full speed, and 11 of 20 with the CPU slowed four times. The draw calls were stubbed out.
+
+### For the owner to decide
+
+1. **Should a followed crab be able to hide behind its own card?** README.md admits it for a crab "close to the edge". On a fresh 375 by 740 page, that's 356 of the 2,400 crabs, which would be behind the card or the tray until you zoom in.
+2. **With Adopt on, should a click adopt the crab that the caption names?** On a fresh, paused 1280 by 760 page, the mouse at (1266, 598) says "59 mm crab in a shell of 55 mm", and a click there adopts one of 13 mm. The two disagree on about 4% of the pixels that have a caption. The ticket did ask that Adopt pick as a hold does.
+3. **Should a pinch on a panel enlarge the whole page?** On the tray, the card or the list it does, and pushes other panels off the screen. A pinch on the sand doesn't undo that, and only another on a panel does.
+4. **Should the panels keep apart with larger text?** With the browser's text at 20 pixels in place of 16, the tray overlaps a whole zoom button at 800 by 600. At 24, on a 375 by 740 touch screen, the switches and the zoom buttons overlap, and the card is 24 pixels tall.
