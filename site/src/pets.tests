@@ -1,6 +1,6 @@
 import shading { Vec2, direction, vec2 }
 import test_tabs { BrowserTab, becomes_true, css, open_tab, wait }
-import ./visit { Visit, canvas, is_dark, out_of_view, paused_phone, tap_at }
+import ./visit { Visit, canvas, card_says, is_dark, names, out_of_view, paused_phone, story, tap_at, totals }
 
 with test_tabs
 
@@ -9,12 +9,6 @@ const opening_gift = "The gull's 54 mm shell 11 in line"
 
 fn is_adopting(tab: BrowserTab) -> Bool { tab.attribute("Adopt", "aria-pressed") == "true" }
 fn gifts(tab: BrowserTab) -> List<Text> { tab.texts(css(".ledger li")) }
-
-fn story(tab: BrowserTab) -> List<Text> { tab.texts(css(".pet-card li")) }
-fn names(tab: BrowserTab) -> List<Text> { tab.texts(css(".pets .name")) }
-
-// The open card's caption, and its remark if it has one.
-fn card_says(tab: BrowserTab) -> List<Text> { tab.texts(css(".pet-card p, .pet-card strong")) }
 
 test "Adopt is turned on by its button or its key, and off by those or by choosing a shell" {
   tab = open_tab("/")
@@ -241,9 +235,6 @@ test "a crab that's adopted in line moves up, grows, is given a shell, and keeps
 }
 
 const give_button = css(".pet-card .give")
-
-// Gifts, Moves and Best chain.
-fn totals(tab: BrowserTab) -> List<Text> { tab.texts(css(".ledger dd"))[1..] }
 
 test "Give moves a crab out of its line and into a new shell, and its old one carries the gift on" {
   set_time_limit(8m)

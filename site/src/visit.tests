@@ -10,6 +10,7 @@ import ./tray { Choice }
 import ./world/world { World }
 
 pub const canvas = css("canvas")
+pub const whole_page = css("html")
 pub const every_panel = css(".title, .ledger, .pets, .pet-card, .tray, .controls, .zoom button")
 pub const out_of_view = "The shell landed out of view."
 
@@ -145,6 +146,15 @@ pub fn tap_at(tab: BrowserTab, x: F64, y: F64) {
   tab.finger_up()
   wait(100ms)
 }
+
+// Gifts, Moves and Best chain.
+pub fn totals(tab: BrowserTab) -> List<Text> { tab.texts(css(".ledger dd"))[1..] }
+
+pub fn story(tab: BrowserTab) -> List<Text> { tab.texts(css(".pet-card li")) }
+pub fn names(tab: BrowserTab) -> List<Text> { tab.texts(css(".pets .name")) }
+
+// The open card's caption, and its remark if it has one.
+pub fn card_says(tab: BrowserTab) -> List<Text> { tab.texts(css(".pet-card p, .pet-card strong")) }
 
 // Adopts the crab that's at this pixel of a phone's first view.
 pub fn Visit.adopt(edit self, x: F64, y: F64) -> CrabId {
