@@ -2,7 +2,7 @@
 // between a lift and its click, so here the keys change the panels while the finger is down.
 // slow/real_time.py has the race itself.
 import test_tabs { BrowserTab, css, wait }
-import ./visit { Visit, canvas, card_says, paused_phone, story, tap_at, totals }
+import ./visit { Visit, canvas, card_says, names, paused_phone, story, tap_at, totals, whole_page }
 
 with test_tabs
 
@@ -42,4 +42,56 @@ test "a tap that drops a shell picks no gift, though the list grows under it" {
 
   tab.tap(css(".ledger button", showing: "The gull's"))
   expect picked_gifts(tab).size == 1 and picked_gifts(tab)[0].starts_with("The gull's 54 mm shell")
+}
+
+// Uses the keys to leave this crab's card open, or no card.
+fn open_card(tab: BrowserTab, name: Str?) {
+  for open in tab.texts(css(".name[aria-pressed=true]")) { tab.press_in(open.cut(' ').0, "enter") }
+  if name is some(label) { tab.press_in(label, "enter") }
+}
+
+test "whichever card comes under a finger that's down, the finger presses nothing on it" {
+  set_time_limit(8m)
+  var visit = paused_phone()
+  (tab, (width, height)) = (visit.tab, each((375, 740), (740, 360)))
+  _ = visit.adopt_three()
+  tab.resize(width, height)
+  tab.click("Medium")
+
+  // Pebble's card has Give, Kelp's has Give and Try, and Winkle's has neither.
+  adopted = ["Pebble", "Kelp", "Winkle"]
+  for after in adopted {
+    for before in [none, "Pebble", "Kelp", "Winkle"] {
+      if before == after { continue }
+      open_card(tab, after)
+      for box in tab.bounding_boxes(css(".pet-card button")) {
+        open_card(tab, before)
+        wait(600ms)
+        tab.finger_down(whole_page, box.x + box.width / 2, box.y + box.height / 2)
+        open_card(tab, after)
+        tab.finger_up()
+        wait(100ms)
+        expect (before, after, names(tab).size, totals(tab)[1]) == (before, after, 3, "0")
+      }
+    }
+  }
+}
+
+test "whichever gift's row comes under a finger that's down, the finger doesn't pick it" {
+  set_time_limit(8m)
+  tab = Visit(has_touch: true).tab
+  tab.tap("Pause")
+  wait(100ms)
+  first = tab.bounding_box(css(".ledger button"))
+
+  // The finger is just under the list as that grows, and then on each row as the rows move down.
+  for rank in [1, 2, 3, 4, 0, 1, 2, 3, 4] {
+    wait(600ms)
+    tab.finger_down(whole_page, first.x + 100, first.y + first.height * (F64(rank) + 0.7))
+    for key in ["1", "enter", "a"] { tab.press_in(canvas, key) }
+    wait(100ms)
+    tab.finger_up()
+    wait(100ms)
+    expect (rank, picked_gifts(tab).size) == (rank, 0)
+  }
 }
