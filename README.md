@@ -7,6 +7,7 @@ It's written in Stet, and needs a browser that has WebGPU.
     stet run      # serves it at http://127.0.0.1:8080
     stet prove    # proves the rules
     stet test     # runs the tests, some of them in Chromium
+    stet build && slow/real_time.py    # taps the page in real time, for a few minutes
 
 ## What you can do
 
@@ -59,7 +60,7 @@ Of the gestures (site/src/hand.stet), it's **proved** that **a finger that has b
 
 The proofs don't rule out a panic. A few things are **checked at run time**, and would panic if they were false, such as that a crab's id is in range, and that a new beach starts with no empty shells. The rest is **only tested**:
 
-- **That the page asks for just what you pressed, once, and shows the result.** So the proofs cover adopting a crab, but not all that the same tap may set off. On a touch screen it can also press Give or Let go, which is a bug that REVIEWS.md describes.
+- **That the page asks for just what you pressed, once, and shows the result.** So the proofs cover adopting a crab, but not all that the same tap may set off. presses.tests changes the cards and the list under a finger, and slow/real_time.py taps in real time on a slowed processor.
 - **That anything happens at all:** which crabs come, when a swap or a hatchling is asked for, that an unwanted shell does sink, and that a tap drops a shell or shoos a crab. One part is proved: a cramped crab that a shell fits, with 3 mm or more to gain, is judged to deserve a place if all the others there are too small for it. That it then comes, gets that place and takes the shell is tested by world/beach.tests, among generated crabs and shooings.
 - **That a shell's minute is a minute of beach time.** world/world.tests counts the shells and judges each move after every frame and tap, and times each burial by a separate clock. Nothing proves that the page keeps the same beach from frame to frame, but the page tests compare it with a twin.
 - **The order on the sand,** since what's proved is the order of a line's list, and not where its crabs stand. world/gathering.tests goes from the shell to the nearest crab, and on to the next nearest, and expects each to be smaller. It tries full lines in the corners, along the sea and around each rock, and up to 16 gifts at once. A line is read only when all its crabs are in place, and none may take 15 seconds to get there. No two crabs that are in place may be piled up, even from different lines. Crabs that are walking do cross lines.
@@ -70,6 +71,10 @@ The proofs don't rule out a panic. A few things are **checked at run time**, and
 - That crabs and empty shells keep to the sand, the threads, the gull, the ledger's figures, and the picture.
 
 The page tests run the shaders on a software GPU, and look for the sea, sand, rocks, crabs, shells, a shadow, a line, a leap, a thread, the gull, an adopted crab's circle, weed, a starfish, a sand dollar and grass. No test listens to the sound, and the page hasn't been tried on a real GPU or a real touch screen.
+
+## Presses
+
+- **One tap does one thing, to what was there when the finger came down.** A tap on the beach never presses anything on a panel. A button is pressed only if the finger came down on it, and it's still there at the lift.
 
 ## Adopted crabs
 
@@ -129,6 +134,6 @@ Where the ticket was silent:
 
 ## The code
 
-In site/src, rules/ has what's proved, world/ moves everything on the CPU, and draw/ has the shaders. Start with world/gathering.stet, which is what goes on around one empty shell. stage.stet runs each frame, card.stet words an adopted crab's card, and hand.stet adds the hold, which extra/gestures doesn't have. There are no images, since each shape is cut out of a quad by its shader.
+In site/src, rules/ has what's proved, world/ moves everything on the CPU, and draw/ has the shaders. Start with world/gathering.stet, which is what goes on around one empty shell. stage.stet runs each frame, card.stet words an adopted crab's card, presses.stet stops the clicks that weren't meant, and hand.stet adds the hold, which extra/gestures doesn't have. There are no images, since each shape is cut out of a quad by its shader.
 
 The page uses Stet's look, icons, dialog, toasts, tooltips, shortcuts and gestures, and the rules and buttons of extra/zoomable. It leaves out the `Zoomable` frame, which enlarges markup, because the canvas has to be drawn afresh at each scale to stay sharp. The list of gifts is five buttons, with no columns to sort, so it isn't an extra/data_table, and nor is a story. The names aren't widgets/tabs, which always has one selected, since picking a name again closes its card. A tag isn't a widgets/floating panel, which would stay in the window and over the panels when its crab doesn't.

@@ -47,7 +47,13 @@ canvas, .caption, .name-tag { -webkit-user-select: none; user-select: none; -web
 .ledger ul { margin: 0; padding: 0; list-style: none; }
 .ledger li { margin: 0; }
 .ledger button { display: flex; align-items: center; justify-content: start; gap: 0.6rem; width: 100%; padding: 0.25rem 0.6rem; border-radius: 10px; font-size: 0.85rem; line-height: 1.2; }
-.ledger button:hover, .ledger button[aria-pressed="true"] { background: rgb(13 127 140 / 0.14); }
+.ledger button[aria-pressed="true"] { background: rgb(13 127 140 / 0.14); }
+
+/* On a touch screen, the hover stays where the last tap was, and would make a row look picked. */
+@media (hover: hover) {
+  .ledger button:hover { background: rgb(13 127 140 / 0.14); }
+}
+
 .dot { flex: none; width: 0.8rem; height: 0.8rem; }
 
 .adoption { grid-area: adoption; display: flex; flex-direction: column; align-items: start; gap: 0.5rem; height: 100%; outline: none; }

@@ -1,8 +1,10 @@
 // The page: the beach, and the panels that lie over it.
+import browser
 import widgets/toasts
 import ./controls { Controls }
 import ./ledger { Ledger }
 import ./pets { Pets }
+import ./presses
 import ./stage { Stage }
 import ./tray { Tray }
 import ./rules/colony { Colony }
@@ -19,6 +21,7 @@ claim never uses Gathering.after_handing except [Beach.hand_over]
 view Page() {
   <main
     class="light"
+    on.mount={presses.watch(element)}
     on.keydown={controls.press(event)}
     on.pointerdown={stage.press_anywhere(event)}
   >
