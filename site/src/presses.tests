@@ -95,3 +95,43 @@ test "whichever gift's row comes under a finger that's down, the finger doesn't 
     expect (rank, picked_gifts(tab).size) == (rank, 0)
   }
 }
+
+// Taps or clicks a pixel of the window, whatever is there.
+fn press_at(tab: BrowserTab, x: F64, y: F64, is_finger: Bool) {
+  if is_finger {
+    tab.finger_down(whole_page, x, y)
+    tab.finger_up()
+  } else {
+    tab.point_at(whole_page, x, y)
+    tab.pointer_down()
+    tab.pointer_up()
+  }
+}
+
+test "two taps on Give give one shell and keep the crab, and one on Let go then lets it go" {
+  set_time_limit(8m)
+  var visit = paused_phone()
+  tab = visit.tab
+  _ = visit.adopt(147, 317)
+  tab.tap("Medium")
+  tab.resize(568, 320)
+  give = tab.bounding_box("Give Medium")
+  (x, y) = (give.x + give.width - 4, give.y + give.height / 2)
+  press_at(tab, x, y, true)
+  wait(500ms)
+  press_at(tab, x, y, true)
+  wait(100ms)
+  expect names(tab) == ["Pebble content"] and story(tab) == ["35 to 40 mm, by your 40 mm shell"]
+  expect totals(tab) == ["2", "1", "1"]
+
+  // The spot itself works again soon after.
+  if each(true, false) {
+    tab.tap("Let go")
+  } else {
+    wait(700ms)
+    press_at(tab, x, y, true)
+  }
+
+  wait(100ms)
+  expect names(tab).is_empty() and totals(tab) == ["2", "1", "1"]
+}
