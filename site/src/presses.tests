@@ -2,6 +2,8 @@
 // between a lift and its click, so here the keys change the panels while the finger is down.
 // slow/real_time.py has the race itself.
 import test_tabs { BrowserTab, css, wait }
+import ./camera { Camera }
+import ./rules/colony { CrabId }
 import ./visit { Visit, canvas, card_says, names, paused_phone, story, tap_at, totals, whole_page }
 
 with test_tabs
@@ -134,4 +136,54 @@ test "two taps on Give give one shell and keep the crab, and one on Let go then 
 
   wait(100ms)
   expect names(tab).is_empty() and totals(tab) == ["2", "1", "1"]
+}
+
+// Adopts a cramped crab that a medium shell would fit, which has the widest Give.
+fn adopt_for_medium(edit visit: Visit) -> CrabId {
+  crowd = copy visit.twin.beach.crowd
+  id = List.filled_by(crowd.walkers.size, id => id).first_where(id => {
+    crab = crowd.colony.crabs[id]
+    crab.is_cramped() and 33 <= crab.home.size <= 39 and visit.clearly_shows(crowd.walkers[id].at)
+  }) else panic("such a crab is in view")
+
+  (x, y) = Camera(375, 740).pixel_of(crowd.walkers[id].at)
+  visit.adopt(x, y)
+}
+
+test "in any window, two presses on any spot of Give give one shell and do nothing else" {
+  set_time_limit(8m)
+  (width, height) = each((568, 320), (600, 360), (844, 340), (320, 568), (1280, 760))
+  var visit = paused_phone(), given = 0
+  tab = visit.tab
+  tab.click("Medium")
+
+  // Each has a share of Give's width and of its height, and the time between the presses.
+  spots = [(0.98, 0.5, 1s), (0.9, 0.1, 600ms), (0.1, 0.9, 150ms)]
+  for is_finger in [true, false] {
+    for (across, down, gap) in spots {
+      id = adopt_for_medium(edit visit)
+      tab.resize(width, height)
+      tab.scroll_by(css(".pet-card"), 0, 200)
+      wait(600ms)
+      give = tab.bounding_box("Give Medium")
+      (x, y) = (give.x + give.width * across, give.y + give.height * down)
+      press_at(tab, x, y, is_finger)
+      wait(gap)
+
+      // No hand comes back to quite the same pixel.
+      press_at(tab, x + 3, y + 3, is_finger)
+      wait(100ms)
+      given += 1
+      expect (is_finger, gap, names(tab), story(tab).size)
+        == (is_finger, gap, ["Pebble content"], 1)
+      expect totals(tab) == ["{given + 1}", "{given}", "1"] and picked_gifts(tab).is_empty()
+
+      tab.resize(375, 740)
+      wait(100ms)
+      tab.press_in("Let go", "enter")
+      wait(100ms)
+      _ = visit.twin.hand_over(id, 40, visit.view)
+      visit.twin.let_go(id)
+    }
+  }
 }
