@@ -75,6 +75,7 @@ The page tests run the shaders on a software GPU, and look for the sea, sand, ro
 ## Presses
 
 - **One tap does one thing, to what was there when the finger came down.** A tap on the beach never presses anything on a panel. A button is pressed only if the finger came down on it, and it's still there at the lift.
+- **Two taps or clicks on one spot of Give, up to a second apart, give one shell and never let the crab go.** For 1.2 seconds after Give is pressed, a press within 10 pixels of that spot does nothing to whatever has taken Give's place. Let go works at once anywhere else, and by the keys.
 
 ## Adopted crabs
 

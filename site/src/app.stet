@@ -23,7 +23,10 @@ view Page() {
     class="light"
     on.mount={presses.watch(element)}
     on.keydown={controls.press(event)}
-    on.pointerdown={stage.press_anywhere(event)}
+    on.pointerdown={
+      presses.check_for_repeat(event)
+      stage.press_anywhere(event)
+    }
   >
     <Stage/>
     <div class="top">

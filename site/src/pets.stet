@@ -2,10 +2,17 @@
 import icons { Icon }
 import ./card { Card }
 import ./ledger { Dot }
+import ./presses
 import ./stage
 import ./tray
 
 pub fn toggle_adopting() { tray.set_adopting(stage.can_adopt and not tray.is_adopting) }
+
+// Give goes once it's pressed, and Let go may take its place.
+fn give(pet: Card, click: PointerEvent) {
+  presses.guard_spot(click)
+  stage.give(pet)
+}
 
 pub view Pets() {
   <div class="adoption" tabindex="-1">
@@ -49,7 +56,7 @@ view PetCard(pet: Card) {
     <div>
       // Give is first, so that it stays put as the remark comes and goes.
       if pet.is_cramped {
-        <button class="primary give" on.click={stage.give(pet)}>"Give {tray.chosen.label}"</button>
+        <button class="primary give" on.click={give(pet, event)}>"Give {tray.chosen.label}"</button>
       }
       if pet.remark is some(remark) { <strong>{remark}</strong> }
       <button class="link" on.click={stage.let_go(pet.crab)}>"Let go"</button>

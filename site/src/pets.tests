@@ -1,6 +1,8 @@
 import shading { Vec2, direction, vec2 }
 import test_tabs { BrowserTab, becomes_true, css, open_tab, wait }
-import ./visit { Visit, canvas, card_says, is_dark, names, out_of_view, paused_phone, story, tap_at, totals }
+import ./visit {
+  Visit, canvas, card_says, is_dark, names, out_of_view, paused_phone, story, tap_at, totals,
+}
 
 with test_tabs
 

@@ -181,7 +181,9 @@ test "in any window, two presses on any spot of Give give one shell and do nothi
       tab.resize(375, 740)
       wait(100ms)
       tab.press_in("Let go", "enter")
-      wait(100ms)
+
+      // The next crab may be on the same pixel as Give was.
+      wait(1s)
       _ = visit.twin.hand_over(id, 40, visit.view)
       visit.twin.let_go(id)
     }

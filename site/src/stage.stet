@@ -13,6 +13,7 @@ import ./controls
 import ./draw/scene
 import ./hand { Hand, pick }
 import ./panels
+import ./presses
 import ./rules/colony { CrabId, VacancyId }
 import ./rules/fit { Millimeters }
 import ./tags { Tag }
@@ -147,6 +148,10 @@ fn follow_pointer(event: PointerEvent) {
   @camera.follow(motion)
 }
 
+fn lift_pointer(event: PointerEvent) {
+  if @hand.lift(event) and not presses.is_repeat { tap(@camera.place_at(event.x, event.y)) }
+}
+
 pub fn press_anywhere(event: PointerEvent) { @hand.press_anywhere(event) }
 
 // Picks a gift out and turns to it, or lets it go if it's picked out already.
@@ -268,7 +273,7 @@ pub view Stage() {
     on.pointerdown={if event.button == 0 { @hand.press(event) }}
     on.pointermove={follow_pointer(event)}
     on.pointerleave={if @pointer != :keys { @pointer = :nothing }}
-    on.pointerup={if @hand.lift(event) { tap(@camera.place_at(event.x, event.y)) }}
+    on.pointerup={lift_pointer(event)}
     on.pointercancel={@hand.cancel(event)}
     on.contextmenu={if event.touch { event.prevent_default() }}
     on.wheel.prevent={@camera.follow(gestures.wheel(event, always_zooms: true))}
