@@ -354,3 +354,26 @@ test "a crab that's given a shell on its way to another moves in, though it gain
   expect story(tab) == ["19 to 20 mm, by your 20 mm shell"]
   expect card_says(tab) == ["Pebble, 23 mm crab in a shell of 20 mm: getting snug"]
 }
+
+test "Give names the one size that fits, whatever is chosen, and there's no Give if none does" {
+  set_time_limit(8m)
+  var visit = paused_phone()
+  tab = visit.tab
+  _ = visit.adopt(147, 317)
+  expect tab.texts(give_button) == ["Give Medium"]
+  tab.tap("Tiny")
+  tab.tap("Give Medium")
+  wait(100ms)
+  expect story(tab) == ["35 to 40 mm, by your 40 mm shell"]
+  expect tab.texts(css(".tray [aria-pressed=true] small")) == ["20 mm"]
+
+  tab.tap("Pause")
+  wait(26s)
+  expect card_says(tab)
+    == ["Pebble, 44 mm crab in a shell of 40 mm: cramped, and house hunting", "Try Large"]
+  for label in ["Tiny", "Small", "Medium", "Large", "Huge"] {
+    tab.tap(label)
+    wait(100ms)
+    expect (label, tab.count(give_button)) == (label, 0)
+  }
+}
