@@ -11,23 +11,35 @@ const full_grown_shell = 58
 
 pub data StoryLine { dye: Dye, text: Text }
 
-// `remark` has the shell to try, or says that the crab is fully grown.
+// `offer` is the shell that Give hands over. `remark` has the shell to try, or says that the crab
+// is fully grown.
 pub data Card {
   key crab: CrabId,
   name: Name,
   is_cramped: Bool,
   caption: Text,
+  offer: Choice?,
   remark: Text?,
   story: List<StoryLine>,
 }
 
 // They're in the order of their names.
-pub fn all_on(crowd: Crowd) -> List<Card> {
+pub fn all_on(crowd: Crowd, chosen: Choice) -> List<Card> {
+  // A card offers just the size that `Beach.hand_over` would accept for its crab, if there is one.
+  claim every card in result {
+    crab = crowd.colony.crabs[card.crab]
+    every choice: Choice {
+      (card.offer == choice)
+        == (crab.size == crab.home.size + 4 and 1 <= choice.size - crab.home.size <= 7)
+    }
+  }
+
   cards = crowd.pets.map((id, pet) => Card {
     crab: id,
     name: pet.name,
     is_cramped: crowd.colony.crabs[id].is_cramped(),
     caption: caption.describe(crowd, id, none),
+    offer: if crowd.colony.crabs[id].is_cramped() { chosen } else { none },
     remark: remark_on(crowd.colony.crabs[id], pet),
     story: pet.story.map(line_for),
   })

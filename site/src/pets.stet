@@ -4,14 +4,14 @@ import ./card { Card }
 import ./ledger { Dot }
 import ./presses
 import ./stage
-import ./tray
+import ./tray { Choice }
 
 pub fn toggle_adopting() { tray.set_adopting(stage.can_adopt and not tray.is_adopting) }
 
 // Give goes once it's pressed, and Let go may take its place.
-fn give(pet: Card, click: PointerEvent) {
+fn give(pet: Card, offer: Choice, click: PointerEvent) {
   presses.guard_spot(click)
-  stage.give(pet)
+  stage.give(pet, offer)
 }
 
 pub view Pets() {
@@ -55,8 +55,10 @@ view PetCard(pet: Card) {
     <p>{pet.caption}</p>
     <div>
       // Give is first, so that it stays put as the remark comes and goes.
-      if pet.is_cramped {
-        <button class="primary give" on.click={give(pet, event)}>"Give {tray.chosen.label}"</button>
+      if pet.offer is some(offer) {
+        <button class="primary give" on.click={give(pet, offer, event)}>
+          "Give {offer.label}"
+        </button>
       }
       if pet.remark is some(remark) { <strong>{remark}</strong> }
       <button class="link" on.click={stage.let_go(pet.crab)}>"Let go"</button>

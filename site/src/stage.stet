@@ -17,7 +17,7 @@ import ./presses
 import ./rules/colony { CrabId, VacancyId }
 import ./rules/fit { Millimeters }
 import ./tags { Tag }
-import ./tray
+import ./tray { Choice }
 import ./world/beach { Beach, Refusal }
 import ./world/caption
 import ./world/crowd { Crowd }
@@ -122,7 +122,7 @@ fn report_on(beach: Beach) {
 }
 
 fn report_on_pets(crowd: Crowd) {
-  (placed, written) = (tags.all_on(crowd, @camera), card.all_on(crowd))
+  (placed, written) = (tags.all_on(crowd, @camera), card.all_on(crowd, tray.chosen))
   if placed != @name_tags { @name_tags = placed }
   if written != @cards { @cards = written }
   if @picked is some(id) and not crowd.pets.has(id) { @picked = none }
@@ -169,7 +169,7 @@ pub fn pick_pet(id: CrabId) {
   (@picked, @is_following) = if @picked == id { (none, false) } else { (id, true) }
 }
 
-pub fn give(pet: Card) { @orders.push(:give(pet.crab, pet.name, tray.chosen.size)) }
+pub fn give(pet: Card, offer: Choice) { @orders.push(:give(pet.crab, pet.name, offer.size)) }
 pub fn let_go(id: CrabId) { @orders.push(:let_go(id)) }
 
 // What a tap means is settled as it's made, so one that's meant to adopt can never drop or shoo.
