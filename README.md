@@ -14,7 +14,7 @@ It's written in Stet, and needs a browser that has WebGPU.
 - Pick one of five sizes, and tap the sand to drop a shell. A larger shell draws a longer line.
 - Point at a crab, or hold a finger on it, to see how its shell fits. Tap one that's waiting to shoo it, and the line closes up.
 - Press Adopt and tap a crab, to raise it from shell to shell. You can have three, and each has a card that tells its story.
-- While an adopted crab is cramped, press Give on its card to hand it the shell that's chosen in the tray.
+- While an adopted crab is cramped, press Give on its card to hand it a shell that fits. The button is there if one of the five sizes does.
 - Pick a gift in the list to make its thread stand out, with a circle as far out as it reached.
 - Drag to look around, and scroll or pinch to zoom.
 - Or use the keys. With the beach focused, the arrows move a sight that points as the mouse does, in small steps with Shift. + and - zoom, and Enter taps.
@@ -53,6 +53,7 @@ These are **proved** of handing a crab a shell (site/src/world/beach.stet):
 - Every other crab keeps its shell and its story, and stays in any line. The other empty shells stay too, but it isn't proved that they keep their places and their time.
 - The old shell is then the same gift's empty shell, and its minute starts from zero.
 - It's refused only if the crab isn't adopted or isn't cramped, the shell isn't 1 to 7 mm larger than its own, or no room was found for the old one. Otherwise the crab moves, which is checked on every call. Finding the room is only tested.
+- **A card offers a size exactly if its crab is cramped and that size is 1 to 7 mm larger than its shell** (site/src/card.stet). That the button names and hands over that size is only tested.
 
 Of the gestures (site/src/hand.stet), it's **proved** that **a finger that has been down for half a second isn't taken for a tap** when it lifts, so long as no other has come down since.
 
@@ -101,7 +102,7 @@ Where the ticket was silent:
 
 ## Handing a crab a shell
 
-- While an adopted crab is cramped, its card has a Give button, which names the shell that's chosen in the tray. Pressing it has the crab move into a new shell of that size at once, even in a pause, and even to gain less than 3 mm. It leaves any line that it was in or on its way to, and then shows off and grows as after any move.
+- While an adopted crab is cramped, its card has a Give button if one of the five sizes is 1 to 7 mm larger than its shell, and otherwise has none. **A card offers only a shell that its crab would take.** Give names that size, whatever is chosen in the tray, and leaves that choice alone. Pressing it has the crab move into a new shell of that size at once, even in a pause, and even to gain less than 3 mm. It leaves any line that it was in or on its way to, and then shows off and grows as after any move.
 - The shell is a gift of yours like any other, and the crab's move is its first.
 - The old shell lies empty nearby, where there's room for a line. It carries the same gift on, has a full minute before it sinks, and gets the usual notice if it's out of view.
 - **A press makes exactly one gift, one move and one line of the story, or else changes nothing** and says why. With 16 empty shells, or no room for a line, that's a refused drop's notice.
@@ -109,8 +110,8 @@ Where the ticket was silent:
 
 Where the ticket was silent:
 
-- A crab still trades only for a shell that fits it better, which for a cramped one is 1 to 7 mm larger than its own. Any other is refused as too large or too small. So the shell that "Try" suggests can't always be handed over, since that may be one to line up behind. If there's also no room, that's the reason given.
-- A press hands over the size that was chosen as it was made. It's refused if the crab has moved or been let go by the next frame, so a double press gives one shell.
+- A crab still trades only for a shell that fits it better, which for a cramped one is 1 to 7 mm larger than its own. So the shell that "Try" suggests can't always be handed over, since that may be one to line up behind.
+- A press hands over only the size that it named. It's refused if the crab has moved or been let go by the next frame, so a double press gives one shell.
 - Give comes before the card's remark, so it stays put as that comes and goes. In the smallest sideways windows, such as 568 by 320, the card has to be scrolled to reach it, as for Let go.
 - The crab changes shells where it stands, with no leap, and its thread starts there. The old shell doesn't fall, and lies beside the crab and not under it. If the crab was still trailing another gift's strand, it lets go of that.
 

@@ -336,6 +336,7 @@ test "the keys choose a shell and open the help" {
   expect tab.is_visible("Back to the beach")
   expect tab.has_text(role(:dialog), "hold a finger on it")
   expect tab.has_text(role(:dialog), "Press Adopt and tap a crab")
+  expect tab.has_text(role(:dialog), "its card has Give, which names that size")
   tab.click("Back to the beach")
   expect not tab.is_visible("Back to the beach")
 }

@@ -1,5 +1,6 @@
 // What the page says about an adopted crab.
 import ./rules/colony { Crab, CrabId }
+import ./rules/fit
 import ./tray { Choice }
 import ./world/caption
 import ./world/crowd { Crowd }
@@ -24,7 +25,11 @@ pub data Card {
 }
 
 // They're in the order of their names.
-pub fn all_on(crowd: Crowd, chosen: Choice) -> List<Card> {
+pub fn all_on(crowd: Crowd) -> List<Card> {
+  claim every id, _ in crowd.pets {
+    any card in result { card.crab == id }
+  }
+
   // A card offers just the size that `Beach.hand_over` would accept for its crab, if there is one.
   claim every card in result {
     crab = crowd.colony.crabs[card.crab]
@@ -39,12 +44,17 @@ pub fn all_on(crowd: Crowd, chosen: Choice) -> List<Card> {
     name: pet.name,
     is_cramped: crowd.colony.crabs[id].is_cramped(),
     caption: caption.describe(crowd, id, none),
-    offer: if crowd.colony.crabs[id].is_cramped() { chosen } else { none },
+    offer: offer_for(crowd.colony.crabs[id]),
     remark: remark_on(crowd.colony.crabs[id], pet),
     story: pet.story.map(line_for),
   })
 
   cards.sorted_by(card => Int(card.name))
+}
+
+fn offer_for(crab: Crab) -> Choice? {
+  if not crab.is_cramped() { return none }
+  Choice.all.first_where(choice => fit.judge(crab.size, crab.home.size, choice.size) == :better)
 }
 
 fn remark_on(crab: Crab, pet: Pet) -> Text? {

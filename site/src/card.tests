@@ -29,6 +29,24 @@ test remark {
   57, 60, false, 0 => "Fully grown after 0 moves"
 }
 
+fn offer(size: Millimeters, home: Millimeters) -> Choice? {
+  offer_for(Crab { size, home: Shell { id: 1, size: home } })
+}
+
+test offer {
+  16, 12 => none
+  17, 13 => :tiny
+  23, 19 => :tiny
+  24, 20 => none
+  26, 22 => none
+  27, 23 => :small
+  39, 35 => :medium
+  38, 35 => none
+  44, 40 => none
+  47, 43 => :large
+  62, 58 => :huge
+}
+
 test "a line of a story has the two shells, and the gift with its color" {
   expect line_for(first_move)
     == StoryLine { dye: :rose, text: "35 to 39 mm, by the gull's 54 mm shell" }

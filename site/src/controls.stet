@@ -92,8 +92,8 @@ view Help(on.close) {
           "when it's cramped, drop the shell that its card suggests inside its circle."
         </li>
         <li>
-          "Or press Give on a cramped crab's card, to hand it the chosen shell. It moves in at once if "
-          "that fits it better, and leaves its old one for the others."
+          "If one of the five sizes would fit a cramped crab better, its card has Give, which names that "
+          "size. Press it, and the crab moves in at once and leaves its old shell for the others."
         </li>
         <li>"Drag to look around, and scroll or pinch to zoom."</li>
         <li>

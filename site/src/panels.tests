@@ -1,7 +1,7 @@
 import shading { Vec2 }
 import test_tabs { BrowserTab, css, role, wait }
 import ./camera { Camera }
-import ./visit { Visit, canvas, every_panel, is_dark, out_of_view, paused_phone }
+import ./visit { Visit, canvas, every_panel, is_dark, out_of_view, paused_phone, tap_at }
 
 with test_tabs
 
@@ -240,14 +240,16 @@ test "with three adopted, Try, Give and Let go can all be read, and nothing over
   set_time_limit(8m)
   var visit = paused_phone()
   tab = visit.tab
+
+  // Pebble is shooed first, since a crab that's in line has no Try.
+  tap_at(tab, 147, 317)
   _ = visit.adopt_three()
-  for label in ["Kelp", "Huge"] { tab.tap(label) }
   row = css(".pet-card strong, .pet-card button")
-  expect tab.texts(row) == ["Give Huge", "Try Huge", "Let go"]
 
   // Medium has the longest name.
-  for choice in ["Huge", "Medium"] {
-    tab.click(choice)
+  for (name, choice) in [("Kelp", "Huge"), ("Pebble", "Medium")] {
+    tab.click(name)
+    expect tab.texts(row) == ["Give {choice}", "Try {choice}", "Let go"]
     for (width, height) in [(375, 740), (740, 360), (1280, 760), (320, 568), (640, 360)] {
       tab.resize(width, height)
       expect_panels_fit(tab, width, height)

@@ -224,6 +224,7 @@ test "a crab that's adopted in line moves up, grows, is given a shell, and keeps
   }
 
   expect card_says(tab)[1] == "Try Large" and names(tab) == ["Pebble cramped"]
+  expect tab.texts(give_button) == ["Give Medium"]
   visit.click(visit.twin.beach.crowd.walkers[id].at + vec2(0, 100), 50)
   visit.run_following(id, world => world.beach.movers.has(id))
   home = visit.twin.beach.crowd.colony.crabs[id].home.size
@@ -243,7 +244,7 @@ test "Give moves a crab out of its line and into a new shell, and its old one ca
   var visit = paused_phone()
   tab = visit.tab
   id = visit.adopt(147, 317)
-  expect card_says(tab) == [pebble_in_line] and tab.texts(give_button) == ["Give Large"]
+  expect card_says(tab) == [pebble_in_line] and tab.texts(give_button) == ["Give Medium"]
   old_home = visit.twin.beach.crowd.colony.crabs[id].home
   left_at = visit.give(id, :medium)
   expect card_says(tab) == ["Pebble, 39 mm crab in a shell of 40 mm: comfortable"]
@@ -263,7 +264,7 @@ test "Give moves a crab out of its line and into a new shell, and its old one ca
   for (seconds, size) in [(4.9, 39), (5.0, 40), (24.9, 43), (25.0, 44)] {
     visit.run_following(id, world => world.beach.time - given_at > seconds - 0.05)
     expect card_says(tab)[0].starts_with("Pebble, {size} mm crab in a shell of 40 mm")
-    expect tab.count(give_button) == (if size == 44 { 1 } else { 0 })
+    expect tab.count(give_button) == 0
   }
 
   expect names(tab) == ["Pebble cramped"]
@@ -273,22 +274,19 @@ test "Give moves a crab out of its line and into a new shell, and its old one ca
   expect gifts(tab)[0].starts_with("Your 40 mm shell {knots} housed")
 }
 
-test "Give refuses a shell that's too small, and a huge one makes a large crab fully grown" {
+test "Give hands a large crab a huge shell though Large is chosen, and it's then fully grown" {
   set_time_limit(8m)
   var visit = paused_phone()
   tab = visit.tab
   id = visit.adopt(199, 375)
-  tab.tap("Give Large")
-  wait(100ms)
-  expect tab.is_visible("A 50 mm shell is too small for Pebble.")
-  expect totals(tab) == ["1", "0", "0"] and story(tab).is_empty()
+  expect tab.texts(give_button) == ["Give Huge"] and card_says(tab)[1] == "Try Huge"
 
   _ = visit.give(id, :huge)
   expect story(tab) == ["57 to 60 mm, by your 60 mm shell"]
   expect card_says(tab)[1] == "Fully grown after 1 move" and gifts(tab)[1] == opening_gift
 }
 
-test "a crab that isn't cramped has no Give, and the shell to try may be too large to hand over" {
+test "a crab that isn't cramped has no Give, and nor has one whose shell to try is too large" {
   set_time_limit(8m)
   var visit = paused_phone()
   tab = visit.tab
@@ -298,9 +296,9 @@ test "a crab that isn't cramped has no Give, and the shell to try may be too lar
 
   tab.tap("Pause")
   wait(5100ms)
-  for label in ["Pause", "Tiny", "Give Tiny"] { tab.tap(label) }
+  for label in ["Pause", "Tiny"] { tab.tap(label) }
   wait(100ms)
-  expect tab.is_visible("A 20 mm shell is too large for Pebble.")
+  expect names(tab) == ["Pebble cramped"] and tab.count(give_button) == 0
   expect totals(tab)[0] == "1" and story(tab).is_empty() and card_says(tab)[1] == "Try Tiny"
 }
 
@@ -314,7 +312,7 @@ test "with 16 empty shells, Give is refused as a drop is" {
   notice = "The crabs have enough shells to look at for now."
   expect totals(tab)[0] == "16" and not tab.is_visible(notice)
 
-  for label in ["Huge", "Give Huge"] { tab.tap(label) }
+  tab.tap("Give Huge")
   wait(100ms)
   expect tab.is_visible(notice) and totals(tab) == ["16", "0", "0"] and story(tab).is_empty()
   expect card_says(tab)[0] == "Pebble, 61 mm crab in a shell of 57 mm: cramped, and house hunting"
@@ -325,7 +323,6 @@ test "a double press within one frame gives one shell" {
   var visit = paused_phone()
   tab = visit.tab
   _ = visit.adopt(199, 375)
-  tab.click("Huge")
   tab.double_click("Give Huge")
   wait(100ms)
   expect tab.is_visible("Pebble has just moved house.") and totals(tab) == ["2", "1", "1"]

@@ -58,7 +58,6 @@ test "whichever card comes under a finger that's down, the finger presses nothin
   (tab, (width, height)) = (visit.tab, each((375, 740), (740, 360)))
   _ = visit.adopt_three()
   tab.resize(width, height)
-  tab.click("Medium")
 
   // Pebble's card has Give, Kelp's has Give and Try, and Winkle's has neither.
   adopted = ["Pebble", "Kelp", "Winkle"]
@@ -115,7 +114,6 @@ test "two taps on Give give one shell and keep the crab, and one on Let go then 
   var visit = paused_phone()
   tab = visit.tab
   _ = visit.adopt(147, 317)
-  tab.tap("Medium")
   tab.resize(568, 320)
   give = tab.bounding_box("Give Medium")
   (x, y) = (give.x + give.width - 4, give.y + give.height / 2)
@@ -155,7 +153,6 @@ test "in any window, two presses on any spot of Give give one shell and do nothi
   (width, height) = each((568, 320), (600, 360), (844, 340), (320, 568), (1280, 760))
   var visit = paused_phone(), given = 0
   tab = visit.tab
-  tab.click("Medium")
 
   // Each has a share of Give's width and of its height, and the time between the presses.
   spots = [(0.98, 0.5, 1s), (0.9, 0.1, 600ms), (0.1, 0.9, 150ms)]

@@ -122,7 +122,7 @@ fn report_on(beach: Beach) {
 }
 
 fn report_on_pets(crowd: Crowd) {
-  (placed, written) = (tags.all_on(crowd, @camera), card.all_on(crowd, tray.chosen))
+  (placed, written) = (tags.all_on(crowd, @camera), card.all_on(crowd))
   if placed != @name_tags { @name_tags = placed }
   if written != @cards { @cards = written }
   if @picked is some(id) and not crowd.pets.has(id) { @picked = none }

@@ -168,9 +168,9 @@ pub fn Visit.adopt(edit self, x: F64, y: F64) -> CrabId {
   id
 }
 
-// Chooses a shell and presses Give, in a pause. Returns where the crab's old shell lies.
+// Presses Give, in a pause. Returns where the crab's old shell lies.
 pub fn Visit.give(edit self, id: CrabId, choice: Choice) -> Vec2 {
-  for label in [choice.label, "Give {choice.label}"] { @tab.click(label) }
+  @tab.click("Give {choice.label}")
   wait(100ms)
   @twin.hand_over(id, choice.size, @view)
 }
