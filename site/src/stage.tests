@@ -1,6 +1,6 @@
 // What fingers do on the beach.
 import test_tabs { BrowserTab, css, wait }
-import ./visit { Visit, canvas, every_panel, is_dark, out_of_view, paused_phone }
+import ./visit { Visit, canvas, every_panel, is_dark, out_of_view, paused_phone, tap_at }
 
 with test_tabs
 
@@ -159,4 +159,24 @@ test "no panel or notice hides a hold's caption, whichever way the phone is held
     others = tab.bounding_boxes(every_panel) + tab.bounding_boxes(css(".toast"))
     expect (width, others.count(other => other.overlaps(shown))) == (width, 0)
   }
+}
+
+test "a finger's tap reaches as far as a hold to shoo a crab, and a click doesn't" {
+  set_time_limit(8m)
+  tab = paused_phone().tab
+  expect rest_finger(tab, 265, 353, 600ms)[0].ends_with("number 11 in line. Tap to shoo it")
+  tab.point_at(canvas, 265, 353)
+  is_finger = each(true, false)
+  if is_finger { tap_at(tab, 265, 353) } else { tab.click(canvas) }
+  wait(100ms)
+  expect gift_count(tab) == (if is_finger { "1" } else { "2" })
+  expect news(tab).last() == (if is_finger { "10 in line" } else { "11 in line" })
+}
+
+test "a finger's tap drops a shell where a hold picks a crab that isn't in line" {
+  set_time_limit(8m)
+  tab = paused_phone().tab
+  expect rest_finger(tab, 280, 520, 600ms) == ["13 mm crab in a shell of 10 mm: getting snug"]
+  tap_at(tab, 280, 520)
+  expect gift_count(tab) == "2" and news(tab).last() == "11 in line"
 }
