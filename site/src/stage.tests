@@ -1,6 +1,7 @@
 // What fingers do on the beach.
+import shading { direction }
 import test_tabs { BrowserTab, css, wait }
-import ./visit { Visit, canvas, every_panel, is_dark, out_of_view, paused_phone, tap_at }
+import ./visit { Visit, canvas, card_says, every_panel, is_dark, out_of_view, paused_phone, tap_at }
 
 with test_tabs
 
@@ -179,4 +180,64 @@ test "a finger's tap drops a shell where a hold picks a crab that isn't in line"
   expect rest_finger(tab, 280, 520, 600ms) == ["13 mm crab in a shell of 10 mm: getting snug"]
   tap_at(tab, 280, 520)
   expect gift_count(tab) == "2" and news(tab).last() == "11 in line"
+}
+
+test "wherever a hold says to tap, a tap shoos that crab and drops nothing" {
+  set_time_limit(8m)
+  visit = paused_phone()
+  (tab, beach) = (visit.tab, visit.twin.beach)
+  var waiting = 11
+  for miss in [21.0, 14, 7, 0] {
+    for rank, place in beach.gatherings[0].places(beach.crowd) {
+      middle = visit.pixel_of(beach.crowd.walkers[place.crab].at)
+      Vec2 { x, y } = middle + direction(F32(rank) * 2.4) * F32(miss)
+      [before] = rest_finger(tab, x, y, 600ms) else continue
+      if not before.ends_with("Tap to shoo it") { continue }
+
+      tap_at(tab, x, y)
+      waiting -= 1
+      expect (x, y, gift_count(tab)) == (x, y, "1")
+      expect rest_finger(tab, x, y, 600ms) == ["{before.cut(':').0}: cramped, and house hunting"]
+      if waiting == 0 { return }
+      expect news(tab) == ["{waiting} in line"]
+    }
+  }
+
+  panic("a tap on its middle shoos any crab that's left")
+}
+
+type Meaning = shoo | adopt | drop
+
+test "a finger's tap is for the crab that was there when it came down, though the line moves up" {
+  set_time_limit(8m)
+  var visit = paused_phone()
+  (tab, meaning) = (visit.tab, each(Meaning.all))
+  line = visit.twin.beach.gatherings[0].places(visit.twin.beach.crowd).map(place => place.crab)
+  stood_at = line.map(id => visit.twin.beach.crowd.walkers[id].at)
+  for at in stood_at[..3] { visit.click(at, 50) }
+  wait(100ms)
+
+  // The fourth crab walks away from the finger, or else up to it.
+  var ahead = copy visit.twin
+  for _ in 0..4 { ahead.advance(F32(0.1) * 3, visit.view) }
+  comes_to = ahead.beach.crowd.walkers[line[3]].at
+  expect (visit.pixel_of(comes_to) - visit.pixel_of(stood_at[3])).length() > 30
+  Vec2 { x, y } = visit.pixel_of(if meaning == :drop { comes_to } else { stood_at[3] })
+
+  if meaning == :adopt { tab.press("a") }
+  tab.finger_down(canvas, x, y)
+  for key in ["f", "p"] { tab.press(key) }
+  wait(400ms)
+  tab.press("p")
+  tab.finger_up()
+  wait(100ms)
+  expect gift_count(tab) == (if meaning == :drop { "2" } else { "1" })
+  if meaning == :adopt {
+    expect card_says(tab) == ["Pebble, 39 mm crab in a shell of 35 mm: number 2 in line"]
+  } else {
+    seen = visit.pixel_of(comes_to)
+    state = if meaning == :shoo { "cramped, and house hunting" } else { "number 2 in line" }
+    expect rest_finger(tab, seen.x, seen.y, 600ms)[0]
+      .starts_with("39 mm crab in a shell of 35 mm: {state}")
+  }
 }
