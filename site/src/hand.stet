@@ -87,9 +87,19 @@ pub fn Hand.step(edit self, now: F64, camera: Camera, crowd: Crowd) {
 }
 
 // The crab that a hold at this place would pick, or a tap would adopt.
-pub fn pick(place: Vec2, camera: Camera, crowd: Crowd) -> CrabId? {
+fn pick(place: Vec2, camera: Camera, crowd: Crowd) -> CrabId? {
   reach = camera.place_at(reach_pixels, 0).x - camera.place_at(0, 0).x
   crowd.nearest_crab(place, reach) else crowd.crab_at(place)
+}
+
+// The crabs that a tap is for: the one that it would adopt, and the one that it would shoo.
+pub data Aim { picked: CrabId?, waiter: CrabId? }
+
+// A finger reaches as far to shoo as it does to hold. Anything else has to be on the crab.
+pub fn Aim.at(place: Vec2, is_finger: Bool, camera: Camera, crowd: Crowd) -> Aim {
+  picked = pick(place, camera, crowd)
+  is_in_line = picked is some(id) and crowd.colony.crabs[id].waiting_at is not none
+  Aim { picked, waiter: if is_finger and is_in_line { picked } else { crowd.waiter_at(place) } }
 }
 
 fn Hand.is_finger(self, event: PointerEvent) -> Bool { event.touch and event.id == @finger }

@@ -5,16 +5,21 @@ fn finger_at(time: F64) -> PointerEvent {
 }
 
 // Each crab has a size, and stands so many pixels to the right of the finger.
-fn hold_among(crabs: [(Int, F64)], camera: Camera) -> Hold {
-  var crowd = Crowd(1), hand = Hand()
+fn crowd_of(crabs: [(Int, F64)], camera: Camera) -> Crowd {
+  var crowd = Crowd(1)
   for (size, _) in crabs {
-    _ = crowd.add_crab(size, crowd.add_shell(size), camera.place_at(200, 400), vec2(1, 0))
+    _ = crowd.add_crab(size, crowd.add_shell(size - 4), camera.place_at(200, 400), vec2(1, 0))
   }
 
   // A step files the crabs by where they are, but also jostles them.
   crowd.step(0.01)
   for id, (_, offset) in crabs { crowd.walkers[id].at = camera.place_at(200 + offset, 400) }
+  crowd
+}
 
+fn hold_among(crabs: [(Int, F64)], camera: Camera) -> Hold {
+  crowd = crowd_of(crabs, camera)
+  var hand = Hand()
   hand.press(finger_at(1000))
   hand.step(1499, camera, crowd)
   expect hand.hold is :coming(_, _)
@@ -36,6 +41,22 @@ test "with no middle in reach, a hold picks the crab that a mouse would" {
   camera.zoom_by(4)
   expect hold_among([(9, -25), (57, 90)], camera) == :holding(1)
   expect hold_among([(9, -25), (57, 100)], camera) == :holding(none)
+}
+
+// Which of these crabs a finger would shoo, and which a mouse would, if only the first is in line.
+fn waiters_among(crabs: [(Int, F64)]) -> (CrabId?, CrabId?) {
+  camera = Camera(375, 740)
+  var crowd = crowd_of(crabs, camera)
+  expect crowd.join(0, crowd.add_shell(62))
+  place = camera.place_at(200, 400)
+  (Aim.at(place, true, camera, crowd).waiter, Aim.at(place, false, camera, crowd).waiter)
+}
+
+test "a finger shoos the crab that it picks if that's in line, and otherwise the one a mouse would" {
+  expect waiters_among([(13, 21.9)]) == (0, none)
+  expect waiters_among([(13, 22.1)]) == (none, none)
+  expect waiters_among([(13, 20), (13, -15)]) == (none, none)
+  expect waiters_among([(57, 12), (9, -10)]) == (0, 0)
 }
 
 test "a mouse or a pen still taps after any time, and never holds" (is_pen: Bool, time: u16) {

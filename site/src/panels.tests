@@ -2,6 +2,7 @@ import shading { Vec2 }
 import test_tabs { BrowserTab, css, role, wait }
 import ./camera { Camera }
 import ./visit { Visit, canvas, every_panel, is_dark, out_of_view, paused_phone, tap_at }
+import ./world/helpers { click_on }
 
 with test_tabs
 
@@ -84,14 +85,14 @@ fn click_beside(edit visit: Visit, panel: Str, slip: F64) -> Vec2 {
   visit.tab.point_at(canvas, x, up)
   visit.tab.pointer_up()
   landing = visit.camera.place_at(x, up)
-  expect visit.twin.touch(landing, 20, visit.view)
+  expect click_on(edit visit.twin, landing, 20, visit.view)
   wait(100ms)
   landing
 }
 
 fn has_room(visit: Visit, aim: Vec2) -> Bool {
   var trial = copy visit.twin
-  trial.touch(aim, 20, visit.view)
+  click_on(edit trial, aim, 20, visit.view)
     and trial.beach.gifts.get(visit.twin.beach.gifts.size)?.origin == aim
 }
 

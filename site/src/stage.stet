@@ -11,7 +11,7 @@ import ./card { Card }
 import ./chimes
 import ./controls
 import ./draw/scene
-import ./hand { Hand, pick }
+import ./hand { Aim, Hand }
 import ./panels
 import ./presses
 import ./rules/colony { CrabId, VacancyId }
@@ -55,8 +55,19 @@ pub live can_adopt = @cards.size < Name.all.size
 pub var picked: CrabId? = none
 var is_following = false
 
+data Tap { place: Vec2, is_finger: Bool }
+
+// What the last finger came down on. The crabs may have moved by the time that it lifts.
+var finger_aim: Aim? = none
+
 // What the player has asked of the beach since the last frame.
-type Order = touch(Vec2) | adopt(Vec2) | give(CrabId, Name, Millimeters) | let_go(CrabId)
+type Order =
+  | aim_finger(Vec2)
+  | touch(Tap)
+  | adopt(Tap)
+  | give(CrabId, Name, Millimeters)
+  | let_go(CrabId)
+
 var orders: List<Order> = []
 
 // A browser may take its GPU away, as after a long sleep, and then have none for a while.
@@ -85,7 +96,11 @@ task play {
     seconds = F32(min(now - last_frame, 100) / 1000)
     last_frame = now
     asked = replace(edit @orders, [])
-    if @has_gpu != true { continue }
+    if @has_gpu != true {
+      @finger_aim = none
+      continue
+    }
+
     fit_to_window(canvas)
     for order in asked { obey(edit world, order) }
     world.advance(seconds * controls.speed, @camera.shown())
@@ -148,8 +163,17 @@ fn follow_pointer(event: PointerEvent) {
   @camera.follow(motion)
 }
 
+fn press_pointer(event: PointerEvent) {
+  @hand.press(event)
+  if event.touch {
+    @orders.push(:aim_finger(@camera.place_at(event.x, event.y)))
+  }
+}
+
 fn lift_pointer(event: PointerEvent) {
-  if @hand.lift(event) and not presses.is_repeat { tap(@camera.place_at(event.x, event.y)) }
+  if @hand.lift(event) and not presses.is_repeat {
+    order_tap(Tap { place: @camera.place_at(event.x, event.y), is_finger: event.touch })
+  }
 }
 
 pub fn press_anywhere(event: PointerEvent) { @hand.press_anywhere(event) }
@@ -173,24 +197,30 @@ pub fn give(pet: Card, offer: Choice) { @orders.push(:give(pet.crab, pet.name, o
 pub fn let_go(id: CrabId) { @orders.push(:let_go(id)) }
 
 // What a tap means is settled as it's made, so one that's meant to adopt can never drop or shoo.
-fn tap(place: Vec2) {
-  @orders.push(if tray.is_adopting { :adopt(place) } else { :touch(place) })
+fn order_tap(tap: Tap) {
+  @orders.push(if tray.is_adopting { :adopt(tap) } else { :touch(tap) })
 }
 
 fn obey(edit world: World, order: Order) {
   match order {
-    :touch(place) => touch(edit world, place)
-    :adopt(place) => adopt(edit world, place)
+    :aim_finger(place) => @finger_aim = Aim.at(place, true, @camera, world.beach.crowd)
+    :touch(tap) => touch(edit world, tap)
+    :adopt(tap) => adopt(edit world, tap)
     :give(id, name, size) => hand_over(edit world, id, name, size)
     :let_go(id) => world.let_go(id)
   }
 }
 
-fn adopt(edit world: World, place: Vec2) {
+// It's none for a finger that came down while there was no GPU.
+fn aim_of(tap: Tap, crowd: Crowd) -> Aim? {
+  if tap.is_finger { @finger_aim } else { Aim.at(tap.place, false, @camera, crowd) }
+}
+
+fn adopt(edit world: World, tap: Tap) {
   // It doesn't drop or shoo, even if it finds no crab.
   claim never uses World.touch
 
-  id = pick(place, @camera, world.beach.crowd) else return
+  id = aim_of(tap, world.beach.crowd)?.picked else return
 
   // An earlier tap of the same frame may have turned Adopt off.
   if not (tray.is_adopting and world.adopt(id)) { return }
@@ -198,9 +228,10 @@ fn adopt(edit world: World, place: Vec2) {
   (@picked, @is_following) = (id, true)
 }
 
-fn touch(edit world: World, place: Vec2) {
+fn touch(edit world: World, tap: Tap) {
+  aim = aim_of(tap, world.beach.crowd) else return
   given = world.beach.gifts_given
-  if not world.touch(place, tray.chosen.size, @camera.shown()) {
+  if not world.touch(aim.waiter, tap.place, tray.chosen.size, @camera.shown()) {
     toasts.show(no_room_notice)
   } else if world.beach.gifts_given > given and world.beach.gifts.last() is some(gift) {
     announce_if_hidden(gift.origin)
@@ -258,7 +289,7 @@ fn steer_by_key(event: KeyEvent) {
 
 fn tap_by_key(event: KeyEvent) {
   @pointer = :keys
-  if not event.repeat { tap(@camera.aim()) }
+  if not event.repeat { order_tap(Tap { place: @camera.aim(), is_finger: false }) }
 }
 
 pub view Stage() {
@@ -270,7 +301,7 @@ pub view Stage() {
     on.keydown={steer_by_key(event)}
     on.keydown.enter={tap_by_key(event)}
     on.blur={if @pointer == :keys { @pointer = :nothing }}
-    on.pointerdown={if event.button == 0 { @hand.press(event) }}
+    on.pointerdown={if event.button == 0 { press_pointer(event) }}
     on.pointermove={follow_pointer(event)}
     on.pointerleave={if @pointer != :keys { @pointer = :nothing }}
     on.pointerup={lift_pointer(event)}

@@ -7,6 +7,7 @@ import ./camera { Camera }
 import ./rules/colony { CrabId }
 import ./rules/fit { Millimeters }
 import ./tray { Choice }
+import ./world/helpers { click_on }
 import ./world/world { World }
 
 pub const canvas = css("canvas")
@@ -138,7 +139,7 @@ pub fn Visit.click(edit self, place: Vec2, size: Millimeters) {
   @tab.pointer_down()
   @tab.pointer_up()
   pixel = @pixel_of(place)
-  _ = @twin.touch(@camera.place_at(pixel.x.round(), pixel.y.round()), size, @view)
+  _ = click_on(edit @twin, @camera.place_at(pixel.x.round(), pixel.y.round()), size, @view)
 }
 
 pub fn tap_at(tab: BrowserTab, x: F64, y: F64) {

@@ -176,9 +176,8 @@ fn Beach.track_near(
   none
 }
 
-// Chases the crab at this place out of its line. Returns false if no crab is waiting there.
-pub fn Beach.shoo(edit self, place: Vec2) -> Bool {
-  id = @crowd.crab_at(place) else return false
+// Chases a crab out of its line. Returns false if it isn't in one.
+pub fn Beach.shoo(edit self, id: CrabId) -> Bool {
   if @crowd.colony.crabs[id].waiting_at is none { return false }
   @crowd.send_away(id)
   true

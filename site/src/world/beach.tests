@@ -89,8 +89,8 @@ test "when a crab is shooed from the middle of a line, those behind it close the
   var beach = drop_among([15, 25, 10, 20], 40)
   beach.advance(8)
   gap = beach.crowd.walkers[3].at
-  expect beach.shoo(gap)
-  expect not beach.shoo(gap)
+  expect beach.shoo(3)
+  expect not beach.shoo(3)
 
   beach.advance(3)
   expect first_line(beach) == [1, 0, 2]
@@ -101,7 +101,7 @@ test "when a crab is shooed from the middle of a line, those behind it close the
 test "a rush that's stopped by a gap goes on when a big enough crab comes to fill it" {
   var beach = drop_among([10, 15, 20, 25, 30, 35], 40)
   while beach.moves == 0 and beach.time < 30 { beach.advance(0.1) }
-  expect beach.shoo(beach.crowd.walkers[3].at)
+  expect beach.shoo(3)
   beach.advance(3)
   expect homes_of(beach) == [10, 15, 20, 25, 35, 40]
 
@@ -133,7 +133,7 @@ test "whoever is shooed, no shell sinks while a crab that's yet to move would ga
 
     for id, rung in ladder {
       is_due = rung.shooed_after is some(moves) and moves == beach.moves and not shooed.has(id)
-      if is_due and beach.shoo(beach.crowd.walkers[id].at) { shooed.add(id) }
+      if is_due and beach.shoo(id) { shooed.add(id) }
     }
 
     beach.advance(0.1)
@@ -194,7 +194,7 @@ test "however gifts compete for the same crabs, everyone is strolling in the end
   for play in plays {
     match play {
       :drop(size, x, y) => _ = beach.drop(size, open_sand + vec2(F32(x), F32(y)) * 20, whole_beach)
-      :shoo(crab) => _ = beach.shoo(beach.crowd.walkers[crab % 12].at)
+      :shoo(crab) => _ = beach.shoo(crab % 12)
       :hand(crab) => {
         expect beach.adopt(crab % 12)
         size = min(homes_of(beach)[crab % 12] + 1, 62)

@@ -222,6 +222,12 @@ pub fn Crowd.crab_at(self, place: Vec2) -> CrabId? {
   found
 }
 
+// The crab at this place, if it's in a line.
+pub fn Crowd.waiter_at(self, place: Vec2) -> CrabId? {
+  id = try @crab_at(place)
+  if @colony.crabs[id].waiting_at is none { none } else { id }
+}
+
 // The crab whose middle is nearest to a place, if that's within `reach`.
 pub fn Crowd.nearest_crab(self, place: Vec2, reach: F32) -> CrabId? {
   var found: CrabId? = none, least = reach

@@ -1,7 +1,8 @@
-import shading { Camera2d, direction, vec2 }
+import shading { Camera2d, Vec2, direction, vec2 }
 import ../rules/fit { Millimeters }
 import ./beach { Beach }
 import ./crowd { Crowd }
+import ./world { World }
 
 pub const open_sand = vec2(2400, 1200)
 pub const whole_beach = Camera2d { top_left: vec2(0, 0), size: vec2(4800, 2900) }
@@ -17,6 +18,11 @@ pub fn drop_among(homes: [Millimeters], size: Millimeters) -> Beach {
   var beach = Beach(crowd)
   expect beach.drop(size, open_sand, whole_beach)
   beach
+}
+
+// What a mouse's click at this place does.
+pub fn click_on(edit world: World, place: Vec2, size: Millimeters, view: Camera2d) -> Bool {
+  world.touch(world.beach.crowd.waiter_at(place), place, size, view)
 }
 
 // The crabs in the first line, from front to back.

@@ -104,7 +104,7 @@ test "an adopted crab can be shooed, and stays adopted" {
   var beach = drop_among([26], 60)
   expect beach.adopt(0)
   beach.advance(59)
-  expect beach.shoo(beach.crowd.walkers[0].at)
+  expect beach.shoo(0)
   expect first_line(beach).is_empty() and story_of(beach, 0).is_empty()
 }
 

@@ -20,8 +20,15 @@ pub fn World.new(view: Camera2d) -> World {
   World { beach, gull: Gull(2) }
 }
 
-// Shoos a waiting crab, or else drops a shell. Returns false if there's no room for another.
-pub fn World.touch(edit self, place: Vec2, size: Millimeters, view: Camera2d) -> Bool {
+// Shoos the waiting crab that a tap was for, or drops a shell if it was for none. Returns false if
+// there's no room for another.
+pub fn World.touch(
+  edit self,
+  waiter: CrabId?,
+  place: Vec2,
+  size: Millimeters,
+  view: Camera2d,
+) -> Bool {
   spec was = old @beach.crowd.colony
   claim nobody_moved(was.crabs, @beach.crowd.colony.crabs)
   claim same_stories(old @beach.crowd.pets, @beach.crowd.pets)
@@ -30,7 +37,15 @@ pub fn World.touch(edit self, place: Vec2, size: Millimeters, view: Camera2d) ->
     was.added.has(shell) or (result and shell.size == size)
   }
 
-  @beach.shoo(place) or @beach.drop(size, place, view)
+  // A tap on a crab drops nothing, even if the crab has left its line since.
+  claim if waiter is some(id) {
+    @beach.gifts_given == old @beach.gifts_given
+      and @beach.crowd.colony.crabs[id].waiting_at is none
+  }
+
+  id = waiter else return @beach.drop(size, place, view)
+  _ = @beach.shoo(id)
+  true
 }
 
 // Returns false if the crab is adopted already, or three others are.

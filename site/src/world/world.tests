@@ -1,6 +1,6 @@
 import ../rules/colony { Colony, Shell }
 import ./gift { Dye, Giver, Label }
-import ./helpers { are_alike, drop_among, open_sand, whole_beach }
+import ./helpers { click_on, are_alike, drop_among, open_sand, whole_beach }
 import ./pet { Move }
 
 // Someone who counts the shells after each frame or tap, with a watch of their own. They don't rely
@@ -58,13 +58,13 @@ test "on the real beach, each frame and tap accounts for every shell and every m
   for frame in 0..700 {
     waiter = world.beach.crowd.colony.crabs.find_where(crab => crab.waiting_at is not none)
     if frame % 10 == 0 and waiter is some(id) {
-      _ = world.touch(world.beach.crowd.walkers[id].at, 20, whole_beach)
+      _ = click_on(edit world, world.beach.crowd.walkers[id].at, 20, whole_beach)
       warden.look(world, 0)
     }
 
     // The beach runs out of crabs that can take a huge shell, so the later ones are buried.
     if frame % 3 == 0 {
-      _ = world.touch(open_sand + vec2(F32(frame * 373 % 900), 0), 60, whole_beach)
+      _ = click_on(edit world, open_sand + vec2(F32(frame * 373 % 900), 0), 60, whole_beach)
       warden.look(world, 0)
     }
 
@@ -89,8 +89,9 @@ test "whatever the player does, every shell and every move is accounted for" (pl
   for play in plays + [Play.run(255, 255)] {
     match play {
       :tap_sand(size, x, y) =>
-        _ = world.touch(open_sand + vec2(F32(x), F32(y)) * 20, size, whole_beach)
-      :tap_crab(id) => _ = world.touch(world.beach.crowd.walkers[id % 10].at, 30, whole_beach)
+        _ = click_on(edit world, open_sand + vec2(F32(x), F32(y)) * 20, size, whole_beach)
+      :tap_crab(id) =>
+        _ = click_on(edit world, world.beach.crowd.walkers[id % 10].at, 30, whole_beach)
       :run(frames, ms) => for _ in 0..frames {
         world.advance(F32(ms) / 1000, whole_beach)
         warden.look(world, F32(ms) / 1000)
@@ -105,9 +106,9 @@ test "a tap on a waiting crab shoos it, and a second tap there drops a shell" {
   var world = World { beach: drop_among([15, 25], 40), gull: Gull(2) }
   world.advance(8, whole_beach)
   at = world.beach.crowd.walkers[0].at
-  expect world.touch(at, 30, whole_beach)
+  expect click_on(edit world, at, 30, whole_beach)
   expect world.beach.crowd.colony.crabs[0].waiting_at is none and world.beach.gifts_given == 1
-  expect world.touch(at, 30, whole_beach)
+  expect click_on(edit world, at, 30, whole_beach)
   expect world.beach.crowd.colony.vacancies.values().map(empty => empty.shell.size) == [40, 30]
 }
 
@@ -194,11 +195,11 @@ fn follow_cares(cares: [Care]) -> Int {
       }
       :give(id, gain) => {
         size = min(crabs[id % 8].home.size + gain, 60)
-        _ = world.touch(walkers[id % 8].at + vec2(0, 100), size, whole_beach)
+        _ = click_on(edit world, walkers[id % 8].at + vec2(0, 100), size, whole_beach)
       }
       :hand(id, gain) =>
         biographer.watch_handing(edit world, id % 8, min(crabs[id % 8].home.size + gain, 60))
-      :tap(id) => _ = world.touch(walkers[id % 8].at, 30, whole_beach)
+      :tap(id) => _ = click_on(edit world, walkers[id % 8].at, 30, whole_beach)
       :run(tenths) => for _ in 0..tenths {
         world.advance(0.1, whole_beach)
         warden.look(world, 0.1)
