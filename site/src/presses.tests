@@ -186,3 +186,21 @@ test "in any window, two presses on any spot of Give give one shell and do nothi
     }
   }
 }
+
+test "a finger on the sand and another on the tray drop, shoo and adopt nothing" {
+  set_time_limit(8m)
+  tab = paused_phone().tab
+  for (x, y, is_adopting) in [(280.0, 520.0, false), (147.0, 317.0, false), (147.0, 317.0, true)] {
+    if is_adopting { tab.press("a") }
+    tab.finger_down(canvas, x, y)
+    tab.finger_down(whole_page, 250, 690, finger: 2)
+    for finger in 1..=2 { tab.finger_up(finger: finger) }
+    wait(100ms)
+    expect tab.texts(css(".ledger li")) == ["The gull's 54 mm shell 11 in line"]
+    expect names(tab).is_empty()
+  }
+
+  tab.press("a")
+  tap_at(tab, 280, 520)
+  expect totals(tab)[0] == "2"
+}
