@@ -4,7 +4,9 @@
 import test_tabs { BrowserTab, css, wait }
 import ./camera { Camera }
 import ./rules/colony { CrabId }
-import ./visit { Visit, canvas, card_says, names, paused_phone, story, tap_at, totals, whole_page }
+import ./visit {
+  Visit, canvas, card_says, names, out_of_view, paused_phone, story, tap_at, totals, whole_page,
+}
 
 with test_tabs
 
@@ -203,4 +205,58 @@ test "a finger on the sand and another on the tray drop, shoo and adopt nothing"
   tab.press("a")
   tap_at(tab, 280, 520)
   expect totals(tab)[0] == "2"
+}
+
+type Move = down(Int) | up(Int) | slide(Int)
+
+// Finger 1 is on the sand. In each of these it's down together with finger 2, which is elsewhere.
+const overlaps: List<List<Move>> = [
+  [:down(1), :down(2), :up(1), :up(2)],
+  [:down(1), :down(2), :up(2), :up(1)],
+  [:down(2), :down(1), :up(1), :up(2)],
+  [:down(2), :down(1), :up(2), :up(1)],
+  [:down(2), :down(1), :up(1), :down(1), :up(1), :up(2)],
+  [:down(2), :down(1), :up(2), :down(2), :up(2), :up(1)],
+  [:down(2), :slide(2), :down(1), :up(1), :up(2)],
+]
+
+test "two fingers never tap, wherever the other is and whichever comes or goes first" {
+  set_time_limit(8m)
+  var visit = paused_phone()
+  tab = visit.tab
+
+  // That disables Adopt, and opens a card. A shell that lands out of view brings a notice.
+  _ = visit.adopt_three()
+  while not tab.is_visible(out_of_view) { tap_at(tab, 4, 300) }
+  gifts = totals(tab)[0]
+  before = tab.texts(css("[aria-pressed=true], .ledger, .pet-card"))
+
+  for other in [
+    "Show",
+    "Tiny",
+    "Adopt",
+    "Let go",
+    "Pause",
+    "Zoom in",
+    css(".ledger li:first-child"),
+  ] {
+    box = tab.bounding_box(other)
+    for rank, moves in overlaps {
+      for move in moves {
+        match move {
+          :down(1) => tab.finger_down(canvas, 320, 280)
+          :down(finger) => tab.finger_down(other, box.width / 2, box.height / 2, finger: finger)
+          :slide(finger) => tab.finger_move(other, box.width / 2, -40, finger: finger)
+          :up(finger) => tab.finger_up(finger: finger)
+        }
+      }
+
+      wait(100ms)
+      after = tab.texts(css("[aria-pressed=true], .ledger, .pet-card"))
+      expect (other, rank, after) == (other, rank, before)
+    }
+  }
+
+  tap_at(tab, 320, 280)
+  expect totals(tab)[0] != gifts
 }
