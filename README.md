@@ -78,6 +78,7 @@ The page tests run the shaders on a software GPU, and look for the sea, sand, ro
 - **One tap does one thing, to what was there when the finger came down.** A tap on the beach never presses anything on a panel. A button is pressed only if the finger came down on it, and it's still there at the lift.
 - With Adopt off, a finger's tap shoos the crab that a hold there would pick, if that crab is in a line. Otherwise it does as a mouse, a pen or Enter does, which is to shoo a waiting crab that it's right on, or else drop a shell.
 - A finger shoos or adopts the crab that it came down on, even if that has walked on. If the crab to shoo has left its line by the lift, nothing happens. A shell is aimed at where the finger lifts.
+- **Two fingers never tap.** One that was ever down together with another doesn't drop, shoo, adopt or press a button, wherever the other was and whichever came first.
 - **Two taps or clicks on one spot of Give, up to a second apart, give one shell and never let the crab go.** For 1.2 seconds after Give is pressed, a press within 10 pixels of that spot does nothing to whatever has taken Give's place. Let go works at once anywhere else, and by the keys.
 
 ## Adopted crabs

@@ -19,16 +19,33 @@ var latest = Press {}
 var guarded: Press? = none
 
 // Whether the latest press was only the second half of a double one.
-pub var is_repeat = false
+var is_repeat = false
+
+// Whether two fingers have been down together since the screen last had none.
+var is_shared = false
 
 // These listeners run before any control's own, so they cover every button that's in `page`.
 pub fn watch(page: HTMLElement) {
-  page.on_pointerdown(event => (@pressed, @is_repeat) = (button_of(event), false), capture: true)
+  page.on_pointerdown(event => come_down(event), capture: true)
   page.on_click(event => stop_if_stray(event), capture: true)
 
   // This is what would move the focus to the button.
   page.on_mousedown(event => stop_if_stray(event), capture: true)
 }
+
+fn come_down(event: browser.PointerEvent) {
+  (@pressed, @is_repeat) = (button_of(event), false)
+
+  // A finger is primary only if no other is down, so there's no count to go wrong if a lift is
+  // missed.
+  if event.pointer_type == "touch" {
+    @is_shared = not event.is_primary
+    if @is_shared { @pressed = none }
+  }
+}
+
+// Whether a pointer that's lifting from the beach may be taken for a tap.
+pub fn may_tap(lift: PointerEvent) -> Bool { not @is_repeat and not (lift.touch and @is_shared) }
 
 // Call this from the page's `on.pointerdown`. That doesn't hear a dialog, as the listener above
 // does, but its times are on the same clock as any other handler's.

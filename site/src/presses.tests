@@ -241,12 +241,13 @@ test "two fingers never tap, wherever the other is and whichever comes or goes f
     css(".ledger li:first-child"),
   ] {
     box = tab.bounding_box(other)
+    (x, y) = (box.x + box.width / 2, box.y + box.height / 2)
     for rank, moves in overlaps {
       for move in moves {
         match move {
           :down(1) => tab.finger_down(canvas, 320, 280)
-          :down(finger) => tab.finger_down(other, box.width / 2, box.height / 2, finger: finger)
-          :slide(finger) => tab.finger_move(other, box.width / 2, -40, finger: finger)
+          :down(finger) => tab.finger_down(whole_page, x, y, finger: finger)
+          :slide(finger) => tab.finger_move(whole_page, x, y - 50, finger: finger)
           :up(finger) => tab.finger_up(finger: finger)
         }
       }

@@ -171,7 +171,7 @@ fn press_pointer(event: PointerEvent) {
 }
 
 fn lift_pointer(event: PointerEvent) {
-  if @hand.lift(event) and not presses.is_repeat {
+  if @hand.lift(event) and presses.may_tap(event) {
     order_tap(Tap { place: @camera.place_at(event.x, event.y), is_finger: event.touch })
   }
 }
