@@ -37,7 +37,7 @@ These are **proved** of each tap, each handing over and each step of time (site/
 
 - **Every shell is accounted for.** One that was there is still there, or has sunk. At most one appears, and it's counted as a gift.
 - **Each crab that moved has a larger shell that fits it better** than its old one would. No crab vanishes or shrinks.
-- A tap that drops or shoos changes no crab's shell and sinks none. It can only add a shell of the size that was asked for.
+- A tap that drops or shoos changes no crab's shell and sinks none. It can only add a shell of the size that was asked for. If it's for a crab, it drops nothing and leaves that crab in no line. Which crab it's for is only tested.
 - **A shell sinks only once it has been counted as empty for over a minute.** The count starts again at each swap.
 
 These are **proved** of adopted crabs (site/src/world/crowd.stet):
@@ -61,13 +61,13 @@ Of the gestures (site/src/hand.stet), it's **proved** that **a finger that has b
 
 The proofs don't rule out a panic. A few things are **checked at run time**, and would panic if they were false, such as that a crab's id is in range, and that a new beach starts with no empty shells. The rest is **only tested**:
 
-- **That the page asks for just what you pressed, once, and shows the result.** So the proofs cover adopting a crab, but not all that the same tap may set off. presses.tests changes the cards and the list under a finger, and slow/real_time.py taps in real time on a slowed processor.
+- **That the page asks for just what you pressed, once, and shows the result.** So the proofs cover adopting a crab, but not all that the same tap may set off. That includes all that's under Presses, below. presses.tests changes the cards and the list under a finger, presses Give twice in five windows, and puts a second finger on each kind of panel. slow/real_time.py taps in real time on a slowed processor.
 - **That anything happens at all:** which crabs come, when a swap or a hatchling is asked for, that an unwanted shell does sink, and that a tap drops a shell or shoos a crab. One part is proved: a cramped crab that a shell fits, with 3 mm or more to gain, is judged to deserve a place if all the others there are too small for it. That it then comes, gets that place and takes the shell is tested by world/beach.tests, among generated crabs and shooings.
 - **That a shell's minute is a minute of beach time.** world/world.tests counts the shells and judges each move after every frame and tap, and times each burial by a separate clock. Nothing proves that the page keeps the same beach from frame to frame, but the page tests compare it with a twin.
 - **The order on the sand,** since what's proved is the order of a line's list, and not where its crabs stand. world/gathering.tests goes from the shell to the nearest crab, and on to the next nearest, and expects each to be smaller. It tries full lines in the corners, along the sea and around each rock, and up to 16 gifts at once. A line is read only when all its crabs are in place, and none may take 15 seconds to get there. No two crabs that are in place may be piled up, even from different lines. Crabs that are walking do cross lines.
 - **The rest of an adopted crab's life:** which name it gets, its growth, its shyness and its patience, its tag, circle and card, and the view that follows it. world/gathering.tests compares who stays in a line with a plain model of the three rules, and world/world.tests has an onlooker write each story from the shells that it sees.
 - **The rest of handing over:** which reason is given for a refusal, that a crab on its way turns back, its showing off, the gift's color and thread, Best chain, and the button. world/world.tests hands shells over among generated plays.
-- **The rest of a hold:** which crab it picks, that it keeps to that crab, when its caption comes and goes, that two fingers never tap, and that the page shoos or drops only for a tap.
+- **The rest of a hold:** which crab it picks, that it keeps to that crab, when its caption comes and goes, and that the page shoos or drops only for a tap.
 - **That a hidden shell is announced,** which panels.tests tries on both sides of each panel's edge in three windows, and that the panels keep apart.
 - That crabs and empty shells keep to the sand, the threads, the gull, the ledger's figures, and the picture.
 
@@ -79,7 +79,7 @@ The page tests run the shaders on a software GPU, and look for the sea, sand, ro
 - With Adopt off, a finger's tap shoos the crab that a hold there would pick, if that crab is in a line. Otherwise it does as a mouse, a pen or Enter does, which is to shoo a waiting crab that it's right on, or else drop a shell.
 - A finger shoos or adopts the crab that it came down on, even if that has walked on. If the crab to shoo has left its line by the lift, nothing happens. A shell is aimed at where the finger lifts.
 - **Two fingers never tap.** One that was ever down together with another doesn't drop, shoo, adopt or press a button, wherever the other was and whichever came first.
-- **Two taps or clicks on one spot of Give, up to a second apart, give one shell and never let the crab go.** For 1.2 seconds after Give is pressed, a press within 10 pixels of that spot does nothing to whatever has taken Give's place. Let go works at once anywhere else, and by the keys.
+- **Two taps or clicks on one spot of Give, up to a second apart, give one shell and never let the crab go.** For 1.2 seconds after Give is pressed, a press within 10 pixels of that spot does nothing to whatever has taken Give's place.
 
 ## Adopted crabs
 
@@ -115,7 +115,7 @@ Where the ticket was silent:
 
 - A crab still trades only for a shell that fits it better, which for a cramped one is 1 to 7 mm larger than its own. So the shell that "Try" suggests can't always be handed over, since that may be one to line up behind.
 - A press hands over only the size that it named. It's refused if the crab has moved or been let go by the next frame, so a double press gives one shell.
-- Give comes before the card's remark, so it stays put as that comes and goes. In the smallest sideways windows, such as 568 by 320, the card has to be scrolled to reach it, as for Let go.
+- Give comes before the card's remark, so it stays put as that comes and goes.
 - The crab changes shells where it stands, with no leap, and its thread starts there. The old shell doesn't fall, and lies beside the crab and not under it. If the crab was still trailing another gift's strand, it lets go of that.
 
 ## Where the brief was silent
@@ -136,6 +136,15 @@ Where the ticket was silent:
 - Nothing is saved, so a reload starts a new beach.
 - The switches and the zoom buttons are along the bottom edge, beside the tray, on a sideways phone too. They're above the tray in a window that's under 560 pixels wide, or up to 760 wide and over 480 tall.
 - While the browser has no GPU, the beach stands still and ignores taps, Give and Let go.
+
+## Limits
+
+- Let go doesn't ask first. A tap after its card has gone is a tap on the sand, so a double tap on Let go can drop a shell.
+- Adopt picks as a hold does, even with a mouse, so a click can adopt a different crab from the one that's captioned.
+- A followed crab can be behind a panel, even its own card, until you zoom in.
+- In a low window, such as 568 by 320 or 844 by 340, the card may have to be scrolled to reach Give or Let go.
+- A pinch on a panel enlarges the whole page, and only another pinch on a panel undoes that.
+- Larger text in the browser's settings can make the panels overlap.
 
 ## The code
 

@@ -13,6 +13,7 @@ var pressed: Element? = none
 
 data Press { x: F64 = 0, y: F64 = 0, time: F64 = 0, button: Element? = none }
 
+// The latest press that wasn't in a dialog.
 var latest = Press {}
 
 // The press that mustn't be repeated on something else, with the time of its click.
