@@ -140,6 +140,7 @@ Where the ticket was silent:
 ## Limits
 
 - Let go doesn't ask first. A tap after its card has gone is a tap on the sand, so a double tap on Let go can drop a shell.
+- At 568 by 320, a second tap that strays more than 10 pixels from the first on Give can reach Let go.
 - Adopt picks as a hold does, even with a mouse, so a click can adopt a different crab from the one that's captioned.
 - A followed crab can be behind a panel, even its own card, until you zoom in.
 - In a low window, such as 568 by 320 or 844 by 340, the card may have to be scrolled to reach Give or Let go.
