@@ -284,3 +284,16 @@ test "a given crab's old shell is announced if it's out of view, though the crab
   visit.look_while_paused()
   expect is_dark(visit.opening_color(1))
 }
+
+test "in a wide, low window, the title loses its sentences while a crab is adopted" {
+  set_time_limit(8m)
+  var visit = paused_phone()
+  tab = visit.tab
+  _ = visit.adopt(147, 317)
+  tab.resize(844, 390)
+  expect tab.texts(css(".title")) == ["The Shell Exchange"]
+  tab.tap("Let go")
+  wait(100ms)
+  expect tab.texts(css(".title p"))
+    == ["Pick a shell and tap the sand. Crabs line up by size, then all move house at once."]
+}

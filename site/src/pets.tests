@@ -374,3 +374,21 @@ test "Give names the one size that fits, whatever is chosen, and there's no Give
     expect (label, tab.count(give_button)) == (label, 0)
   }
 }
+
+test "Give and Let go do nothing while the GPU is away, and aren't saved up" {
+  set_time_limit(8m)
+  var visit = paused_phone()
+  tab = visit.tab
+  _ = visit.adopt(147, 317)
+  tab.lose_gpu(missing_for: 3s)
+  tab.tap("Give Medium")
+  wait(1500ms)
+  tab.tap("Let go")
+  wait(5s)
+  expect card_says(tab) == [pebble_in_line] and story(tab).is_empty()
+  expect totals(tab) == ["1", "0", "0"]
+
+  tab.tap("Give Medium")
+  wait(100ms)
+  expect story(tab) == ["35 to 40 mm, by your 40 mm shell"]
+}

@@ -1,7 +1,7 @@
 // That a press does one thing, to what was there when it came down. The tests' clock has no frame
 // between a lift and its click, so here the keys change the panels while the finger is down.
 // slow/real_time.py has the race itself.
-import test_tabs { BrowserTab, css, wait }
+import test_tabs { BrowserTab, css, role, wait }
 import ./camera { Camera }
 import ./rules/colony { CrabId }
 import ./visit {
@@ -260,4 +260,37 @@ test "two fingers never tap, wherever the other is and whichever comes or goes f
 
   tap_at(tab, 320, 280)
   expect totals(tab)[0] != gifts
+}
+
+test "Enter presses Let go at once after Give, since a key has no spot" {
+  set_time_limit(8m)
+  var visit = paused_phone()
+  tab = visit.tab
+  _ = visit.adopt(147, 317)
+  tab.press_in("Give Medium", "enter")
+  wait(200ms)
+  expect story(tab) == ["35 to 40 mm, by your 40 mm shell"]
+  tab.press_in("Let go", "enter")
+  wait(100ms)
+  expect names(tab).is_empty() and totals(tab) == ["2", "1", "1"]
+}
+
+test "a button in the help can be pressed at once after Give, even on the same spot" {
+  set_time_limit(8m)
+  var visit = paused_phone()
+  tab = visit.tab
+  _ = visit.adopt(147, 317)
+  give = tab.bounding_box("Give Medium")
+  (x, y) = (give.x + give.width - 4, give.y + give.height / 2)
+  press_at(tab, x, y, false)
+
+  // The help's button is 66 pixels above the foot of the window, which brings it to that spot.
+  tab.press("?")
+  tab.resize(375, y.to_int_clamped() + 66)
+  wait(600ms)
+  tab.scroll_by(role(:dialog), 0, 2000)
+  back = tab.bounding_box("Back to the beach")
+  tab.point_at("Back to the beach", x - back.x, y - back.y)
+  tab.click("Back to the beach")
+  expect not tab.is_visible(role(:dialog)) and totals(tab) == ["2", "1", "1"]
 }

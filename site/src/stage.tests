@@ -1,7 +1,9 @@
 // What fingers do on the beach.
 import shading { direction }
 import test_tabs { BrowserTab, css, wait }
-import ./visit { Visit, canvas, card_says, every_panel, is_dark, out_of_view, paused_phone, tap_at }
+import ./visit {
+  Visit, canvas, card_says, every_panel, is_dark, out_of_view, paused_phone, tap_at, totals,
+}
 
 with test_tabs
 
@@ -240,4 +242,61 @@ test "a finger's tap is for the crab that was there when it came down, though th
     expect rest_finger(tab, seen.x, seen.y, 600ms)[0]
       .starts_with("39 mm crab in a shell of 35 mm: {state}")
   }
+}
+
+test "a tap shoos the crab that it came down on, or does nothing if that has left its line" {
+  set_time_limit(8m)
+  var visit = paused_phone()
+  (tab, has_left) = (visit.tab, each(true, false))
+  _ = visit.adopt(147, 317)
+  tab.finger_down(canvas, 187, 348)
+  if has_left { tab.press_in("Give Medium", "enter") }
+  wait(200ms)
+  tab.finger_up()
+  wait(100ms)
+  expect news(tab).last() == "10 in line"
+  if has_left {
+    expect totals(tab) == ["2", "1", "1"]
+    expect card_says(tab) == ["Pebble, 39 mm crab in a shell of 40 mm: comfortable"]
+  } else {
+    expect totals(tab) == ["1", "0", "0"] and tab.is_visible("Give Medium")
+    expect card_says(tab)
+      == ["Pebble, 39 mm crab in a shell of 35 mm: cramped, and house hunting", "Try Medium"]
+  }
+}
+
+test "a finger that came down while the GPU was away doesn't tap once it's back" {
+  set_time_limit(8m)
+  tab = paused_phone().tab
+  tap_at(tab, 280, 520)
+  tab.lose_gpu(missing_for: 1s)
+  wait(1800ms)
+  tab.finger_down(canvas, 320, 260)
+  wait(400ms)
+  tab.finger_up()
+  wait(100ms)
+  expect gift_count(tab) == "2"
+  tap_at(tab, 320, 260)
+  expect gift_count(tab) == "3"
+}
+
+test "a finger can hold while an earlier one rests on a panel" {
+  set_time_limit(8m)
+  tab = paused_phone().tab
+  tab.finger_down(css(".ledger dl"), 20, 20, finger: 2)
+  expect rest_finger(tab, 147, 317, 600ms) == [fourth_in_line]
+}
+
+test "a finger on the help leaves a hold alone, but counts as a second finger" {
+  set_time_limit(8m)
+  (tab, time) = (paused_phone().tab, each(100ms, 600ms))
+  tab.finger_down(canvas, 147, 317)
+  wait(time)
+  tab.press("?")
+  tab.finger_down(css("dialog h2"), 10, 10, finger: 2)
+  wait(100ms)
+  expect tab.count(css(".caption")) == (if time > 500ms { 1 } else { 0 })
+  for finger in 1..=2 { tab.finger_up(finger: finger) }
+  wait(100ms)
+  expect tab.has_text(css(".ledger"), "11 in line")
 }
