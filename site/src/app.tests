@@ -1,4 +1,4 @@
-import shading { Vec2, vec2 }
+import shading { vec2 }
 import test_tabs { TestColor, css, open_tab, role, wait }
 import ./visit { Visit, canvas, every_panel, is_dark, out_of_view }
 import ./world/beach { Beach }

@@ -1,7 +1,7 @@
 // The part of a crab that shows outside its shell.
 import math { pi }
 import shading {
-  Quad, Rgb, Rgba, Vec2, abs, direction, mix, random, sin, smoothstep, srgb, transparent, vec2,
+  Quad, Rgb, Rgba, Vec2, abs, direction, mix, sin, smoothstep, srgb, transparent, vec2,
 }
 import ./light { Light }
 import ./shapes { Pose, coverage, limb, paint }

@@ -6,6 +6,7 @@ import ../world/crowd { Crowd }
 import ../world/gathering { Gathering }
 import ../world/gift { Knot }
 import ../world/pet { shy_reach }
+import ../world/walker { radius_of }
 import ./light { Light }
 import ./shapes { coverage }
 import ./threads
@@ -90,7 +91,7 @@ fn mark_knot(edit rings: List<Ring>, knot: Knot, dye: Rgb, strength: F32) {
 // A halo around the empty shell, with its scent spreading out, and a mat for each crab in the line.
 fn mark_line(edit rings: List<Ring>, gathering: Gathering, crowd: Crowd, dye: Rgb) {
   at = gathering.spot().at
-  radius = (F32(gathering.shell(crowd).size) * 0.9 + 8) * (1 - gathering.sunk())
+  radius = (radius_of(F32(gathering.shell(crowd).size)) + 8) * (1 - gathering.sunk())
   mat = dye.mix(white, 0.42).with_alpha(0.8)
   rings.push(disk(at, radius, mat))
 
@@ -99,8 +100,8 @@ fn mark_line(edit rings: List<Ring>, gathering: Gathering, crowd: Crowd, dye: Rg
   rings.push(Ring { at, radius: radius + wave * 110, thickness: 2.5, color: faded })
 
   for place in gathering.places(crowd) {
-    size = crowd.walkers[place.crab].size
-    rings.push(disk(gathering.track.spot(place.along).at, size * 0.9 + 2, mat))
+    walker = crowd.walkers[place.crab]
+    rings.push(disk(gathering.track.spot(place.along).at, walker.radius() + 2, mat))
   }
 
   rings.push(Ring { at, radius, thickness: 3.5, color: dye.opaque() })

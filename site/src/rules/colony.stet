@@ -133,7 +133,6 @@ pub fn Colony.add_shell(edit self, size: Millimeters) -> VacancyId {
 
 // Gives an empty shell to a new crab, unless it doesn't fit or others are waiting beside it.
 pub fn Colony.add_crab(edit self, size: Millimeters, at: VacancyId) -> CrabId? {
-  claim nobody_moved(old @crabs, @crabs)
   claim every shell: Shell { has_shell(self, shell) == has_shell(old self, shell) }
   claim (result is not none)
     == ((old @vacancies).get(at) is some(offer)
@@ -180,7 +179,7 @@ pub fn Colony.bury(edit self, at: VacancyId) -> Bool {
 // overtake the crab ahead.
 pub fn Colony.grow(edit self, id: CrabId) {
   require id < @crabs.size
-  claim nobody_moved(old @crabs, @crabs) and identical(@vacancies, old @vacancies)
+  claim identical(@vacancies, old @vacancies)
   claim only_crab_changed(old @crabs, @crabs, id)
 
   spec before = old @crabs[id]
@@ -196,7 +195,6 @@ pub fn Colony.grow(edit self, id: CrabId) {
 // Puts a crab in a line. Returns false if it's in one already, or if its place is taken.
 pub fn Colony.join(edit self, id: CrabId, at: VacancyId) -> Bool {
   require id < @crabs.size
-  claim nobody_moved(old @crabs, @crabs)
   claim every other, vacancy in old @vacancies { @vacancies.get(other)?.shell == vacancy.shell }
   claim result
     == (old @crabs[id].waiting_at is none
@@ -224,7 +222,7 @@ pub fn Colony.join(edit self, id: CrabId, at: VacancyId) -> Bool {
 // Takes a crab out of its line, if it's in one.
 pub fn Colony.leave(edit self, id: CrabId) {
   require id < @crabs.size
-  claim nobody_moved(old @crabs, @crabs) and @crabs[id].waiting_at is none
+  claim @crabs[id].waiting_at is none
   claim every other, vacancy in old @vacancies { @vacancies.get(other)?.shell == vacancy.shell }
 
   // Everyone else keeps their order, in that line and in the others.

@@ -1,6 +1,6 @@
 // The crabs, and the shells that have been dropped among them.
 import shading { Camera2d, Vec2, direction, sqrt }
-import ../rules/colony { CrabId, nobody_moved, only_crab_changed, only_moved_up }
+import ../rules/colony { CrabId, only_crab_changed, only_moved_up }
 import ../rules/fit { Millimeters }
 import ./crowd { Crowd }
 import ./gathering { Gathering, longest_line }

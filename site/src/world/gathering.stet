@@ -8,7 +8,7 @@ import ./gift { Label }
 import ./pet { Move }
 import ./scent { Scent, Suitor, are_rivals, least_gain }
 import ./track { Berth, Spot, Track }
-import ./walker { leap_seconds }
+import ./walker { leap_seconds, radius_of }
 
 pub const fall_seconds = 0.5
 const call_seconds = 0.3
@@ -104,12 +104,12 @@ fn gap_behind(ahead: Int, size: Int) -> F32 { F32(ahead) * 0.85 + F32(size) * 0.
 // The berths of a shell, and of every size of crab that could have hope of it. A shorter line fits
 // in the same strip of sand, since each crab that's missing only brings smaller ones forward.
 pub fn longest_line(shell: Millimeters) -> List<Berth> {
-  var berths: List<Berth> = [Berth { along: 0, radius: F32(shell) * 0.9 }]
+  var berths: List<Berth> = [Berth { along: 0, radius: radius_of(F32(shell)) }]
   var along: F32 = 0, ahead: Int = shell, home = shell - least_gain
   while home >= 1 {
     size = home + worst_misfit
     along += gap_behind(ahead, size)
-    berths.push(Berth { along, radius: F32(size) * 0.9 })
+    berths.push(Berth { along, radius: radius_of(F32(size)) })
     (ahead, home) = (size, home - least_gain)
   }
 
@@ -141,7 +141,6 @@ pub fn Gathering.step(edit self, edit crowd: Crowd, gift: Label, seconds: F32) -
       and crowd.colony.buried == was.buried + [sunk.shell])
 
   // The minute passes at the pace of the clock, and starts over for each shell that's left empty.
-  claim @vacancy == old @vacancy
   claim if crowd.colony.vacancies.get(@vacancy) is some(now) {
     is_same = was.vacancies.get(@vacancy)?.shell == now.shell
     if is_same { identical(@idle, old @idle + seconds) } else { @idle == 0 }

@@ -42,8 +42,10 @@ pub data Walker {
   tucked: F32 = 0,  // This is how far in it has drawn, from 0 to 1.
 }
 
-// How much room it takes up.
-pub fn Walker.radius(self) -> F32 { @size * 0.9 }
+// How much room a crab or a shell of this size takes up.
+pub fn radius_of(size: F32) -> F32 { size * 0.9 }
+
+pub fn Walker.radius(self) -> F32 { radius_of(@size) }
 
 // In a leap, `at` is already the new shell's place, and this is the place on the way there.
 pub fn Walker.seen_at(self) -> Vec2 {
