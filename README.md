@@ -55,7 +55,7 @@ These are **proved** of handing a crab a shell (site/src/world/beach.stet):
 - It's refused only if the crab isn't adopted or isn't cramped, the shell isn't 1 to 7 mm larger than its own, or no room was found for the old one. Otherwise the crab moves, which is checked on every call. Finding the room is only tested.
 - **A card offers a size exactly if its crab is cramped and that size is 1 to 7 mm larger than its shell** (site/src/card.stet). That the button names and hands over that size is only tested.
 
-Of the gestures (site/src/hand.stet), it's **proved** that **a finger that has been down for half a second isn't taken for a tap** when it lifts, so long as no other has come down since.
+Of the gestures (site/src/gesture.stet), it's **proved** that **a finger that has been down for half a second isn't taken for a tap** when it lifts, so long as no other has come down since.
 
 ### Where the proofs stop
 
@@ -149,6 +149,6 @@ Where the ticket was silent:
 
 ## The code
 
-In site/src, rules/ has what's proved, world/ moves everything on the CPU, and draw/ has the shaders. Start with world/gathering.stet, which is what goes on around one empty shell. stage.stet runs each frame, card.stet words an adopted crab's card, presses.stet stops the clicks that weren't meant, and hand.stet adds the hold, which extra/gestures doesn't have. There are no images, since each shape is cut out of a quad by its shader.
+In site/src, rules/ has what's proved, world/ moves everything on the CPU, and draw/ has the shaders. Start with world/gathering.stet, which is what goes on around one empty shell. stage.stet runs each frame, card.stet words an adopted crab's card, presses.stet stops the clicks that weren't meant, and gesture.stet adds the hold, which extra/gestures doesn't have. There are no images, since each shape is cut out of a quad by its shader.
 
 The page uses Stet's look, icons, dialog, toasts, tooltips, shortcuts and gestures, and the rules and buttons of extra/zoomable. It leaves out the `Zoomable` frame, which enlarges markup, because the canvas has to be drawn afresh at each scale to stay sharp. The list of gifts is five buttons, with no columns to sort, so it isn't an extra/data_table, and nor is a story. The names aren't widgets/tabs, which always has one selected, since picking a name again closes its card. A tag isn't a widgets/floating panel, which would stay in the window and over the panels when its crab doesn't.

@@ -287,16 +287,16 @@ test "holding Enter drops one shell" {
   expect tab.texts(css(".ledger dd"))[1] == "2"
 }
 
-type Gesture = click | finger | enter | held_enter | right_click | drag | arrow
+type Input = click | finger | enter | held_enter | right_click | drag | arrow
 
 test "a tap on a live beach drops one shell, and nothing else drops any" {
   set_time_limit(8m)
   (tab, is_live) = (Visit().tab, each(true, false))
   tab.click("Pause")
   var gifts = 1
-  for gesture in Gesture.all {
+  for input in Input.all {
     if not is_live { tab.lose_gpu(missing_for: 1s) }
-    match gesture {
+    match input {
       :click => tab.click(canvas)
       :finger => tab.tap(canvas)
       :enter => tab.press_in(canvas, "enter")
@@ -311,8 +311,8 @@ test "a tap on a live beach drops one shell, and nothing else drops any" {
     }
 
     wait(if is_live { 100ms } else { 3s })
-    if is_live and gesture is :click | :finger | :enter | :held_enter { gifts += 1 }
-    expect (gesture, tab.texts(css(".ledger dd"))[1]) == (gesture, "{gifts}")
+    if is_live and input is :click | :finger | :enter | :held_enter { gifts += 1 }
+    expect (input, tab.texts(css(".ledger dd"))[1]) == (input, "{gifts}")
   }
 }
 

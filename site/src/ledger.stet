@@ -23,7 +23,11 @@ view Total(label: Str, count: Size) {
 
 view GiftRow(entry: Entry) {
   <li>
-    <button class="plain" aria-pressed={stage.featured == entry.id} on.click={stage.feature(entry)}>
+    <button
+      class="plain"
+      aria-pressed={stage.picked_gift == entry.id}
+      on.click={stage.pick_gift(entry)}
+    >
       <Dot dye={entry.dye}/>
       <span>{entry.title}<small>{entry.news}</small></span>
     </button>

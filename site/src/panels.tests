@@ -275,7 +275,7 @@ test "a given crab's old shell is announced if it's out of view, though the crab
   }
 
   visit.follow(id)
-  left_at = visit.give(id, :medium)
+  left_at = visit.press_give(id, :medium)
   expect visit.clearly_shows(visit.twin.beach.gifts[1].origin) and not visit.clearly_shows(left_at)
   expect visit.tab.is_visible(out_of_view)
 

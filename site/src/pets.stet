@@ -1,4 +1,4 @@
-// The panel that has Adopt and the adopted crabs' names, and the card of the one that's picked.
+// The panel that has Adopt and the adopted crabs' names, and the card that's open.
 import icons { Icon }
 import ./card { Card }
 import ./ledger { Dot }
@@ -9,9 +9,9 @@ import ./tray { Choice }
 pub fn toggle_adopting() { tray.set_adopting(stage.can_adopt and not tray.is_adopting) }
 
 // Give goes once it's pressed, and Let go may take its place.
-fn give(pet: Card, offer: Choice, click: PointerEvent) {
+fn press_give(pet: Card, offer: Choice, click: PointerEvent) {
   presses.guard_spot(click)
-  stage.give(pet, offer)
+  stage.hand_over(pet, offer)
 }
 
 pub view Pets() {
@@ -29,7 +29,7 @@ pub view Pets() {
       for pet in stage.cards { <NameButton pet={pet}/> }
     </div>
     for pet in stage.cards {
-      if stage.picked == pet.crab { <PetCard pet={pet}/> }
+      if stage.open_card == pet.crab { <PetCard pet={pet}/> }
     }
   </div>
 }
@@ -42,8 +42,8 @@ view NameButton(pet: Card) {
     class.cramped={pet.is_cramped}
     aria-label={pet.name.label}
     aria-description={state}
-    aria-pressed={stage.picked == pet.crab}
-    on.click={stage.pick_pet(pet.crab)}
+    aria-pressed={stage.open_card == pet.crab}
+    on.click={stage.toggle_card(pet.crab)}
   >
     {pet.name.label}
     <small>{state}</small>
@@ -56,7 +56,7 @@ view PetCard(pet: Card) {
     <div>
       // Give is first, so that it stays put as the remark comes and goes.
       if pet.offer is some(offer) {
-        <button class="primary give" on.click={give(pet, offer, event)}>
+        <button class="primary give" on.click={press_give(pet, offer, event)}>
           "Give {offer.label}"
         </button>
       }

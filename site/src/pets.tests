@@ -246,7 +246,7 @@ test "Give moves a crab out of its line and into a new shell, and its old one ca
   id = visit.adopt(147, 317)
   expect card_says(tab) == [pebble_in_line] and tab.texts(give_button) == ["Give Medium"]
   old_home = visit.twin.beach.crowd.colony.crabs[id].home
-  left_at = visit.give(id, :medium)
+  left_at = visit.press_give(id, :medium)
   expect card_says(tab) == ["Pebble, 39 mm crab in a shell of 40 mm: comfortable"]
   expect tab.count(give_button) == 0 and story(tab) == ["35 to 40 mm, by your 40 mm shell"]
   expect tab.attribute(css(".pet-card circle"), "fill") == "rgb(31 111 224)"
@@ -281,7 +281,7 @@ test "Give hands a large crab a huge shell though Large is chosen, and it's then
   id = visit.adopt(199, 375)
   expect tab.texts(give_button) == ["Give Huge"] and card_says(tab)[1] == "Try Huge"
 
-  _ = visit.give(id, :huge)
+  _ = visit.press_give(id, :huge)
   expect story(tab) == ["57 to 60 mm, by your 60 mm shell"]
   expect card_says(tab)[1] == "Fully grown after 1 move" and gifts(tab)[1] == opening_gift
 }
@@ -347,7 +347,7 @@ test "a crab that's given a shell on its way to another moves in, though it gain
   tab.tap("Pause")
   visit.run_following(id, world => world.beach.crowd.walkers[id].errand is :called)
   tab.tap("Pause")
-  _ = visit.give(id, :tiny)
+  _ = visit.press_give(id, :tiny)
   expect story(tab) == ["19 to 20 mm, by your 20 mm shell"]
   expect card_says(tab) == ["Pebble, 23 mm crab in a shell of 20 mm: getting snug"]
 }

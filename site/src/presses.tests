@@ -207,10 +207,10 @@ test "a finger on the sand and another on the tray drop, shoo and adopt nothing"
   expect totals(tab)[0] == "2"
 }
 
-type Move = down(Int) | up(Int) | slide(Int)
+type Step = down(Int) | up(Int) | slide(Int)
 
 // Finger 1 is on the sand. In each of these it's down together with finger 2, which is elsewhere.
-const overlaps: List<List<Move>> = [
+const overlaps: List<List<Step>> = [
   [:down(1), :down(2), :up(1), :up(2)],
   [:down(1), :down(2), :up(2), :up(1)],
   [:down(2), :down(1), :up(1), :up(2)],
@@ -242,9 +242,9 @@ test "two fingers never tap, wherever the other is and whichever comes or goes f
   ] {
     box = tab.bounding_box(other)
     (x, y) = (box.x + box.width / 2, box.y + box.height / 2)
-    for rank, moves in overlaps {
-      for move in moves {
-        match move {
+    for rank, steps in overlaps {
+      for step in steps {
+        match step {
           :down(1) => tab.finger_down(canvas, 320, 280)
           :down(finger) => tab.finger_down(whole_page, x, y, finger: finger)
           :slide(finger) => tab.finger_move(whole_page, x, y - 50, finger: finger)

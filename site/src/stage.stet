@@ -11,7 +11,7 @@ import ./card { Card }
 import ./chimes
 import ./controls
 import ./draw/scene
-import ./hand { Aim, Hand }
+import ./gesture { Aim, Gesture }
 import ./panels
 import ./presses
 import ./rules/colony { CrabId, VacancyId }
@@ -30,7 +30,7 @@ const no_room_notice = "The crabs have enough shells to look at for now."
 var screen: HTMLCanvasElement? = none
 pub var has_gpu: Bool? = none
 var camera = Camera(F64(Window.size().0), F64(Window.size().1))
-var hand = Hand()
+var gesture = Gesture()
 
 type Pointer = mouse(x: F64, y: F64) | keys | nothing
 
@@ -40,19 +40,19 @@ var pointed_caption: Text? = none
 
 // A hold's caption goes as soon as the hold does, even if no frames are being drawn.
 var held_caption: Text? = none
-pub live crab_caption = if @hand.hold is :holding(_) { @held_caption } else { @pointed_caption }
+pub live crab_caption = if @gesture.hold is :holding(_) { @held_caption } else { @pointed_caption }
 
 pub var latest = Summary {}
 
 // The gift that the player has picked out from the others.
-pub var featured: VacancyId? = none
+pub var picked_gift: VacancyId? = none
 
 var name_tags: List<Tag> = []
 pub var cards: List<Card> = []
 pub live can_adopt = @cards.size < Name.all.size
 
 // The adopted crab whose card is open, and whether the view still follows it.
-pub var picked: CrabId? = none
+pub var open_card: CrabId? = none
 var is_following = false
 
 data Tap { place: Vec2, is_finger: Bool }
@@ -65,7 +65,7 @@ type Order =
   | aim_finger(Vec2)
   | touch(Tap)
   | adopt(Tap)
-  | give(CrabId, Name, Millimeters)
+  | hand_over(CrabId, Name, Millimeters)
   | let_go(CrabId)
 
 var orders: List<Order> = []
@@ -105,15 +105,15 @@ task play {
     for order in asked { obey(edit world, order) }
     world.advance(seconds * controls.speed, @camera.shown())
     follow_pet(world.beach.crowd)
-    @hand.step(now, @camera, world.beach.crowd)
+    @gesture.step(now, @camera, world.beach.crowd)
     report_on(world.beach)
     report_on_pets(world.beach.crowd)
-    scene.draw(canvas, world, @camera.shown(), @featured)
+    scene.draw(canvas, world, @camera.shown(), @picked_gift)
   }
 }
 
 fn follow_pet(crowd: Crowd) {
-  id = @picked else return
+  id = @open_card else return
   if @is_following { @camera.look_at(crowd.walkers[id].seen_at()) }
 }
 
@@ -127,25 +127,27 @@ fn report_on(beach: Beach) {
 
   fresh = Summary.of(beach)
 
-  // A new gift ends the featuring of an old one, or its own thread would be faint.
-  is_listed = fresh.entries.any(entry => @featured == entry.id)
-  if fresh.gifts > @latest.gifts or not is_listed { @featured = none }
+  // A new gift unpicks an old one, or its own thread would be faint.
+  is_listed = fresh.entries.any(entry => @picked_gift == entry.id)
+  if fresh.gifts > @latest.gifts or not is_listed { @picked_gift = none }
   if fresh != @latest { @latest = fresh }
 
   @pointed_caption = crab_pointed_at(beach).map(id => caption_for(id, beach, :click))
-  if @hand.hold is :holding(crab) { @held_caption = crab.map(id => caption_for(id, beach, :tap)) }
+  if @gesture.hold is :holding(crab) {
+    @held_caption = crab.map(id => caption_for(id, beach, :tap))
+  }
 }
 
 fn report_on_pets(crowd: Crowd) {
   (placed, written) = (tags.all_on(crowd, @camera), card.all_on(crowd))
   if placed != @name_tags { @name_tags = placed }
   if written != @cards { @cards = written }
-  if @picked is some(id) and not crowd.pets.has(id) { @picked = none }
+  if @open_card is some(id) and not crowd.pets.has(id) { @open_card = none }
 }
 
 // While Adopt is on, no press would shoo the crab.
-fn caption_for(id: CrabId, beach: Beach, press: caption.Press) -> Text {
-  caption.describe(beach.crowd, id, if tray.is_adopting { none } else { press })
+fn caption_for(id: CrabId, beach: Beach, verb: caption.Verb) -> Text {
+  caption.describe(beach.crowd, id, if tray.is_adopting { none } else { verb })
 }
 
 fn crab_pointed_at(beach: Beach) -> CrabId? {
@@ -158,42 +160,45 @@ fn crab_pointed_at(beach: Beach) -> CrabId? {
 
 fn follow_pointer(event: PointerEvent) {
   if not event.touch { @pointer = :mouse(event.x, event.y) }
-  motion = @hand.move(event) else return
-  if @hand.is_dragging() { @is_following = false }
+  motion = @gesture.move(event) else return
+  if @gesture.is_dragging() { @is_following = false }
   @camera.follow(motion)
 }
 
 fn press_pointer(event: PointerEvent) {
-  @hand.press(event)
+  @gesture.press(event)
   if event.touch {
     @orders.push(:aim_finger(@camera.place_at(event.x, event.y)))
   }
 }
 
 fn lift_pointer(event: PointerEvent) {
-  if @hand.lift(event) and presses.may_tap(event) {
+  if @gesture.lift(event) and presses.may_tap(event) {
     order_tap(Tap { place: @camera.place_at(event.x, event.y), is_finger: event.touch })
   }
 }
 
-pub fn press_anywhere(event: PointerEvent) { @hand.press_anywhere(event) }
+pub fn press_anywhere(event: PointerEvent) { @gesture.press_anywhere(event) }
 
-// Picks a gift out and turns to it, or lets it go if it's picked out already.
-pub fn feature(entry: Entry) {
-  if @featured == entry.id {
-    @featured = none
+// Picks a gift and turns to it, or unpicks it if it's picked already.
+pub fn pick_gift(entry: Entry) {
+  if @picked_gift == entry.id {
+    @picked_gift = none
   } else {
-    @featured = entry.id
+    @picked_gift = entry.id
     turn_to(entry.origin)
   }
 }
 
 // Opens an adopted crab's card and follows the crab, or closes the card if it's open already.
-pub fn pick_pet(id: CrabId) {
-  (@picked, @is_following) = if @picked == id { (none, false) } else { (id, true) }
+pub fn toggle_card(id: CrabId) {
+  (@open_card, @is_following) = if @open_card == id { (none, false) } else { (id, true) }
 }
 
-pub fn give(pet: Card, offer: Choice) { @orders.push(:give(pet.crab, pet.name, offer.size)) }
+pub fn hand_over(pet: Card, offer: Choice) {
+  @orders.push(:hand_over(pet.crab, pet.name, offer.size))
+}
+
 pub fn let_go(id: CrabId) { @orders.push(:let_go(id)) }
 
 // What a tap means is settled as it's made, so one that's meant to adopt can never drop or shoo.
@@ -206,7 +211,7 @@ fn obey(edit world: World, order: Order) {
     :aim_finger(place) => @finger_aim = Aim.at(place, true, @camera, world.beach.crowd)
     :touch(tap) => touch(edit world, tap)
     :adopt(tap) => adopt(edit world, tap)
-    :give(id, name, size) => hand_over(edit world, id, name, size)
+    :hand_over(id, name, size) => try_handing_over(edit world, id, name, size)
     :let_go(id) => world.let_go(id)
   }
 }
@@ -220,25 +225,25 @@ fn adopt(edit world: World, tap: Tap) {
   // It doesn't drop or shoo, even if it finds no crab.
   claim never uses World.touch
 
-  id = aim_of(tap, world.beach.crowd)?.picked else return
+  id = aim_of(tap, world.beach.crowd)?.to_adopt else return
 
   // An earlier tap of the same frame may have turned Adopt off.
   if not (tray.is_adopting and world.adopt(id)) { return }
   tray.set_adopting(false)
-  (@picked, @is_following) = (id, true)
+  (@open_card, @is_following) = (id, true)
 }
 
 fn touch(edit world: World, tap: Tap) {
   aim = aim_of(tap, world.beach.crowd) else return
   given = world.beach.gifts_given
-  if not world.touch(aim.waiter, tap.place, tray.chosen.size, @camera.shown()) {
+  if not world.touch(aim.to_shoo, tap.place, tray.chosen.size, @camera.shown()) {
     toasts.show(no_room_notice)
   } else if world.beach.gifts_given > given and world.beach.gifts.last() is some(gift) {
     announce_if_hidden(gift.origin)
   }
 }
 
-fn hand_over(edit world: World, id: CrabId, name: Name, size: Millimeters) {
+fn try_handing_over(edit world: World, id: CrabId, name: Name, size: Millimeters) {
   left_at = world.hand_over(id, size, @camera.shown()) catch refusal {
     return toasts.show(explain(refusal, name, size))
   }
@@ -305,7 +310,7 @@ pub view Stage() {
     on.pointermove={follow_pointer(event)}
     on.pointerleave={if @pointer != :keys { @pointer = :nothing }}
     on.pointerup={lift_pointer(event)}
-    on.pointercancel={@hand.cancel(event)}
+    on.pointercancel={@gesture.cancel(event)}
     on.contextmenu={if event.touch { event.prevent_default() }}
     on.wheel.prevent={@camera.follow(gestures.wheel(event, always_zooms: true))}
   ></canvas>

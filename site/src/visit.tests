@@ -170,7 +170,7 @@ pub fn Visit.adopt(edit self, x: F64, y: F64) -> CrabId {
 }
 
 // Presses Give, in a pause. Returns where the crab's old shell lies.
-pub fn Visit.give(edit self, id: CrabId, choice: Choice) -> Vec2 {
+pub fn Visit.press_give(edit self, id: CrabId, choice: Choice) -> Vec2 {
   @tab.click("Give {choice.label}")
   wait(100ms)
   @twin.hand_over(id, choice.size, @view)

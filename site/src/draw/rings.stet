@@ -30,15 +30,15 @@ pub fn Ring.color_at(self, place: Vec2, light: Light) -> Rgba {
   light.glow(@color.rgb()).with_alpha(@color.a * coverage(edge, light.pixel))
 }
 
-pub fn all_on(beach: Beach, featured: VacancyId?) -> List<Ring> {
+pub fn all_on(beach: Beach, picked_gift: VacancyId?) -> List<Ring> {
   var rings = List<Ring>()
   for gift in beach.gifts {
     dye = srgb(gift.dye.hex)
     for knot in gift.knots {
-      mark_knot(edit rings, knot, dye, threads.boldness(gift, featured))
+      mark_knot(edit rings, knot, dye, threads.boldness(gift, picked_gift))
     }
 
-    if featured == gift.id {
+    if picked_gift == gift.id {
       rings.push(Ring {
         at: gift.origin,
         radius: gift.reach,

@@ -20,8 +20,8 @@ import ./shapes { Pose }
 import ./sprites { Sprites }
 import ./threads
 
-// While one gift is featured, the threads of the others are faint.
-pub fn draw(canvas: HTMLCanvasElement, world: World, camera: Camera2d, featured: VacancyId?) {
+// While one gift is picked, the threads of the others are faint.
+pub fn draw(canvas: HTMLCanvasElement, world: World, camera: Camera2d, picked_gift: VacancyId?) {
   beach = world.beach
   frame = Frame.new(canvas)
   light = Light(F32(beach.time), camera.size.y / F32(frame.height))
@@ -29,7 +29,7 @@ pub fn draw(canvas: HTMLCanvasElement, world: World, camera: Camera2d, featured:
   frame.render_to_screen(black, (edit pass) => {
     pass.camera = camera
     draw_shore(edit pass, light)
-    draw_gifts(edit pass, beach, featured, light)
+    draw_gifts(edit pass, beach, picked_gift, light)
     draw_crabs(edit pass, sprites, light)
     if world.gull.flight is some(flight) { draw_gull(edit pass, flight, light) }
   })
@@ -57,9 +57,9 @@ fn draw_shore(edit pass: RenderPass, light: Light) {
   )
 }
 
-fn draw_gifts(edit pass: RenderPass, beach: Beach, featured: VacancyId?, light: Light) {
+fn draw_gifts(edit pass: RenderPass, beach: Beach, picked_gift: VacancyId?, light: Light) {
   for gift in beach.gifts {
-    (dye, strength) = (srgb(gift.dye.hex), threads.boldness(gift, featured))
+    (dye, strength) = (srgb(gift.dye.hex), threads.boldness(gift, picked_gift))
     pass.draw_quads(
       Buffer.of(gift.stitches),
       :premultiplied,
@@ -69,7 +69,7 @@ fn draw_gifts(edit pass: RenderPass, beach: Beach, featured: VacancyId?, light: 
   }
 
   pass.draw_quads(
-    Buffer.of(rings.all_on(beach, featured)),
+    Buffer.of(rings.all_on(beach, picked_gift)),
     :alpha,
     ring => ring.quad(),
     (pixel, ring) => ring.color_at(pixel.position_2d(), light),

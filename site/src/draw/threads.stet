@@ -8,8 +8,12 @@ import ./shapes { coverage, limb, paint }
 // The stain on the sand beside a thread is this many times as wide as the thread.
 const stain_width = 6
 
-pub fn boldness(gift: Gift, featured: VacancyId?) -> F32 {
-  if featured is none or featured == gift.id { gift.strength() } else { gift.strength() * 0.2 }
+pub fn boldness(gift: Gift, picked_gift: VacancyId?) -> F32 {
+  if picked_gift is none or picked_gift == gift.id {
+    gift.strength()
+  } else {
+    gift.strength() * 0.2
+  }
 }
 
 pub fn quad(stitch: Stitch) -> Quad {

@@ -183,7 +183,7 @@ test "shells that are aimed at one place land apart, even in a corner" {
 type Play =
   | drop(size: Millimeters, x: i8, y: i8)
   | shoo(crab: u8)
-  | hand(crab: u8)
+  | hand_over(crab: u8)
   | wait(twentieths: u8)
 
 test "however gifts compete for the same crabs, everyone is strolling in the end" (
@@ -195,7 +195,7 @@ test "however gifts compete for the same crabs, everyone is strolling in the end
     match play {
       :drop(size, x, y) => _ = beach.drop(size, open_sand + vec2(F32(x), F32(y)) * 20, whole_beach)
       :shoo(crab) => _ = beach.shoo(crab % 12)
-      :hand(crab) => {
+      :hand_over(crab) => {
         expect beach.adopt(crab % 12)
         size = min(homes_of(beach)[crab % 12] + 1, 62)
         _ = beach.hand_over(crab % 12, size, whole_beach) catch _ { open_sand }

@@ -173,8 +173,8 @@ type AnyGain = Int where -1 <= it <= 9
 type Care =
   | adopt(u8)
   | let_go(u8)
-  | give(crab: u8, gain: Gain)
-  | hand(crab: u8, gain: AnyGain)
+  | drop_near(crab: u8, gain: Gain)
+  | hand_over(crab: u8, gain: AnyGain)
   | tap(crab: u8)
   | run(tenths: u8)
 
@@ -193,11 +193,11 @@ fn follow_cares(cares: [Care]) -> Int {
         _ = biographer.homes.swap_remove(id % 8)
         _ = biographer.stories.swap_remove(id % 8)
       }
-      :give(id, gain) => {
+      :drop_near(id, gain) => {
         size = min(crabs[id % 8].home.size + gain, 60)
         _ = click_on(edit world, walkers[id % 8].at + vec2(0, 100), size, whole_beach)
       }
-      :hand(id, gain) =>
+      :hand_over(id, gain) =>
         biographer.watch_handing(edit world, id % 8, min(crabs[id % 8].home.size + gain, 60))
       :tap(id) => _ = click_on(edit world, walkers[id % 8].at, 30, whole_beach)
       :run(tenths) => for _ in 0..tenths {
@@ -231,7 +231,7 @@ test "three crabs that are raised side by side, on competing gifts, keep their s
   set_time_limit(4m)
   var cares: List<Care> = [:adopt(1), :adopt(2), :adopt(4)]
   for _ in 0..10 {
-    cares.extend([:give(1, 4), :give(2, 9), :give(4, 5), :run(255), :run(200)])
+    cares.extend([:drop_near(1, 4), :drop_near(2, 9), :drop_near(4, 5), :run(255), :run(200)])
   }
 
   expect follow_cares(cares) >= 15
@@ -241,8 +241,10 @@ test "three crabs can be handed shells in one frame, wherever they've got to wit
   set_time_limit(4m)
   var cares: List<Care> = [:adopt(1), :adopt(2), :adopt(4)]
   for tenths in [0, 3, 8, 15, 25, 40, 70] {
-    cares.extend([:give(4, 12), :run(u8(tenths))])
-    cares.extend([:hand(1, 1), :hand(2, 2), :hand(4, 3), :hand(4, 3), :run(255)])
+    cares.extend([:drop_near(4, 12), :run(u8(tenths))])
+    cares.extend([
+      :hand_over(1, 1), :hand_over(2, 2), :hand_over(4, 3), :hand_over(4, 3), :run(255),
+    ])
   }
 
   expect follow_cares(cares) >= 21

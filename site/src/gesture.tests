@@ -19,12 +19,12 @@ fn crowd_of(crabs: [(Int, F64)], camera: Camera) -> Crowd {
 
 fn hold_among(crabs: [(Int, F64)], camera: Camera) -> Hold {
   crowd = crowd_of(crabs, camera)
-  var hand = Hand()
-  hand.press(finger_at(1000))
-  hand.step(1499, camera, crowd)
-  expect hand.hold is :coming(_, _)
-  hand.step(1500, camera, crowd)
-  hand.hold
+  var gesture = Gesture()
+  gesture.press(finger_at(1000))
+  gesture.step(1499, camera, crowd)
+  expect gesture.hold is :coming(_, _)
+  gesture.step(1500, camera, crowd)
+  gesture.hold
 }
 
 test "a hold picks the crab whose middle is nearest, within 22 pixels at any zoom" {
@@ -49,7 +49,7 @@ fn waiters_among(crabs: [(Int, F64)]) -> (CrabId?, CrabId?) {
   var crowd = crowd_of(crabs, camera)
   expect crowd.join(0, crowd.add_shell(62))
   place = camera.place_at(200, 400)
-  (Aim.at(place, true, camera, crowd).waiter, Aim.at(place, false, camera, crowd).waiter)
+  (Aim.at(place, true, camera, crowd).to_shoo, Aim.at(place, false, camera, crowd).to_shoo)
 }
 
 test "a finger shoos the crab that it picks if that's in line, and otherwise the one a mouse would" {
@@ -60,38 +60,38 @@ test "a finger shoos the crab that it picks if that's in line, and otherwise the
 }
 
 test "a mouse or a pen still taps after any time, and never holds" (is_pen: Bool, time: u16) {
-  var hand = Hand()
-  hand.press(PointerEvent { pen: is_pen })
-  hand.step(F64(time), Camera(375, 740), Crowd(1))
-  expect hand.hold == :off
-  expect hand.lift(PointerEvent { pen: is_pen, time_stamp: F64(time) })
+  var gesture = Gesture()
+  gesture.press(PointerEvent { pen: is_pen })
+  gesture.step(F64(time), Camera(375, 740), Crowd(1))
+  expect gesture.hold == :off
+  expect gesture.lift(PointerEvent { pen: is_pen, time_stamp: F64(time) })
 }
 
 test "two still fingers never hold, nor does the one that stays" {
   (camera, crowd) = (Camera(375, 740), Crowd(1))
   (first, second) = (finger_at(0), PointerEvent { ..finger_at(0), x: 300, id: 3 })
-  var hand = Hand()
-  for finger in [first, second] { hand.press(finger) }
-  hand.step(600, camera, crowd)
-  expect hand.hold == :off
-  expect not hand.lift(each(first, second))
-  hand.step(1200, camera, crowd)
-  expect hand.hold == :off
+  var gesture = Gesture()
+  for finger in [first, second] { gesture.press(finger) }
+  gesture.step(600, camera, crowd)
+  expect gesture.hold == :off
+  expect not gesture.lift(each(first, second))
+  gesture.step(1200, camera, crowd)
+  expect gesture.hold == :off
 }
 
 test "a mouse that passes by leaves a hold alone" {
-  var hand = Hand()
-  hand.press(finger_at(0))
-  expect hand.move(PointerEvent { x: 10, y: 10, id: 1 }) is none
-  expect hand.hold == :coming(200, 400)
+  var gesture = Gesture()
+  gesture.press(finger_at(0))
+  expect gesture.move(PointerEvent { x: 10, y: 10, id: 1 }) is none
+  expect gesture.hold == :coming(200, 400)
 }
 
 test "a pinch isn't a drag, even if its last finger slips, until that finger goes on" {
   (first, second) = (finger_at(0), PointerEvent { ..finger_at(0), x: 300, id: 3 })
-  var hand = Hand()
-  for finger in [first, second] { hand.press(finger) }
-  expect hand.move(PointerEvent { ..second, x: 360 }) is not none and not hand.is_dragging()
-  expect not hand.lift(PointerEvent { ..second, x: 360 })
-  expect hand.move(PointerEvent { ..first, x: 215 }) is not none and not hand.is_dragging()
-  expect hand.move(PointerEvent { ..first, x: 230 }) is not none and hand.is_dragging()
+  var gesture = Gesture()
+  for finger in [first, second] { gesture.press(finger) }
+  expect gesture.move(PointerEvent { ..second, x: 360 }) is not none and not gesture.is_dragging()
+  expect not gesture.lift(PointerEvent { ..second, x: 360 })
+  expect gesture.move(PointerEvent { ..first, x: 215 }) is not none and not gesture.is_dragging()
+  expect gesture.move(PointerEvent { ..first, x: 230 }) is not none and gesture.is_dragging()
 }

@@ -16,7 +16,7 @@ const pinch_slack_pixels = 22.0
 pub type Hold = off | coming(x: F64, y: F64) | holding(CrabId?)
 
 // `finger` is the id of the last one to come down, and `pressed_at` is when it did.
-pub type Hand {
+pub type Gesture {
   pub readonly hold: Hold = :off,
   pointers: Pointers = Pointers.new(),
   finger: Int = 0,
@@ -31,9 +31,9 @@ pub type Hand {
     @finger == old @finger and identical(@pressed_at, old @pressed_at)
   }
 
-pub fn Hand.new() -> Hand { Hand {} }
+pub fn Gesture.new() -> Gesture { Gesture {} }
 
-pub fn Hand.press(edit self, event: PointerEvent) {
+pub fn Gesture.press(edit self, event: PointerEvent) {
   claim if event.touch {
     @finger == event.id and identical(@pressed_at, event.time_stamp)
   }
@@ -45,11 +45,11 @@ pub fn Hand.press(edit self, event: PointerEvent) {
 }
 
 // A second finger ends a hold even if it's on a panel, where it's no part of a pinch.
-pub fn Hand.press_anywhere(edit self, event: PointerEvent) {
+pub fn Gesture.press_anywhere(edit self, event: PointerEvent) {
   if event.touch and not @is_finger(event) { @hold = :off }
 }
 
-pub fn Hand.move(edit self, event: PointerEvent) -> Motion? {
+pub fn Gesture.move(edit self, event: PointerEvent) -> Motion? {
   motion = @pointers.move(event)
   if motion is not none { @hold = :off }
   if motion is some(slide) and slide.pointer_count == 1 { @slack -= slide.dx.hypot(slide.dy) }
@@ -58,10 +58,10 @@ pub fn Hand.move(edit self, event: PointerEvent) -> Motion? {
 }
 
 // Whether the latest motion was a drag, and not part of a pinch.
-pub fn Hand.is_dragging(self) -> Bool { @slack < 0 }
+pub fn Gesture.is_dragging(self) -> Bool { @slack < 0 }
 
 // Returns whether it was a tap.
-pub fn Hand.lift(edit self, event: PointerEvent) -> Bool {
+pub fn Gesture.lift(edit self, event: PointerEvent) -> Bool {
   // A finger that has picked a crab, or found none, doesn't tap.
   claim if event.touch and event.id == old @finger and old @hold is :holding(_) { not result }
 
@@ -74,33 +74,34 @@ pub fn Hand.lift(edit self, event: PointerEvent) -> Bool {
   is_tap and not (event.touch and was_hold)
 }
 
-pub fn Hand.cancel(edit self, event: PointerEvent) {
+pub fn Gesture.cancel(edit self, event: PointerEvent) {
   @pointers.cancel(event)
   @hold = :off
 }
 
 // Call this on each frame, with its time. It picks a hold's crab when that's due.
-pub fn Hand.step(edit self, now: F64, camera: Camera, crowd: Crowd) {
+pub fn Gesture.step(edit self, now: F64, camera: Camera, crowd: Crowd) {
   :coming(x, y) = @hold else return
   if not @has_lasted(now) { return }
-  @hold = :holding(pick(camera.place_at(x, y), camera, crowd))
+  @hold = :holding(crab_in_reach(camera.place_at(x, y), camera, crowd))
 }
 
 // The crab that a hold at this place would pick, or a tap would adopt.
-fn pick(place: Vec2, camera: Camera, crowd: Crowd) -> CrabId? {
+fn crab_in_reach(place: Vec2, camera: Camera, crowd: Crowd) -> CrabId? {
   reach = camera.place_at(reach_pixels, 0).x - camera.place_at(0, 0).x
   crowd.nearest_crab(place, reach) else crowd.crab_at(place)
 }
 
-// The crabs that a tap is for: the one that it would adopt, and the one that it would shoo.
-pub data Aim { picked: CrabId?, waiter: CrabId? }
+// The crabs that a tap is for.
+pub data Aim { to_adopt: CrabId?, to_shoo: CrabId? }
 
 // A finger reaches as far to shoo as it does to hold. Anything else has to be on the crab.
 pub fn Aim.at(place: Vec2, is_finger: Bool, camera: Camera, crowd: Crowd) -> Aim {
-  picked = pick(place, camera, crowd)
-  is_in_line = picked is some(id) and crowd.colony.crabs[id].waiting_at is not none
-  Aim { picked, waiter: if is_finger and is_in_line { picked } else { crowd.waiter_at(place) } }
+  reached = crab_in_reach(place, camera, crowd)
+  is_in_line = reached is some(id) and crowd.colony.crabs[id].waiting_at is not none
+  to_shoo = if is_finger and is_in_line { reached } else { crowd.waiter_at(place) }
+  Aim { to_adopt: reached, to_shoo }
 }
 
-fn Hand.is_finger(self, event: PointerEvent) -> Bool { event.touch and event.id == @finger }
-fn Hand.has_lasted(self, now: F64) -> Bool { now - @pressed_at >= hold_milliseconds }
+fn Gesture.is_finger(self, event: PointerEvent) -> Bool { event.touch and event.id == @finger }
+fn Gesture.has_lasted(self, now: F64) -> Bool { now - @pressed_at >= hold_milliseconds }
