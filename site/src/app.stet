@@ -15,8 +15,8 @@ import ./world/gathering { Gathering }
 claim never uses Colony.bury except [Gathering.step]
 
 // Nor can it swap one without that step or a handing over, which both start the minute afresh.
-claim never uses Colony.swap except [Gathering.step, Gathering.after_handing]
-claim never uses Gathering.after_handing except [Beach.hand_over]
+claim never uses Colony.swap except [Gathering.step, Gathering.hand_over]
+claim never uses Gathering.hand_over except [Beach.hand_over]
 
 view Page() {
   <main

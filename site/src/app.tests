@@ -145,7 +145,7 @@ test "a rush shows a bare crab between two shells, and leaves knots and a thread
   set_time_limit(8m)
   var visit = Visit()
   visit.run_until(world => world.beach.moves == 1)
-  mover = visit.twin.beach.movers[0]
+  mover = visit.twin.take_movers()[0]
   visit.look()
   leaper = visit.twin.beach.crowd.walkers[mover]
   :leaping(from, progress) = leaper.errand else panic("the mover is in the air")

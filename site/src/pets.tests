@@ -3,6 +3,7 @@ import test_tabs { BrowserTab, becomes_true, css, open_tab, wait }
 import ./visit {
   Visit, canvas, card_says, is_dark, names, out_of_view, paused_phone, story, tap_at, totals,
 }
+import ./world/helpers { homes_of }
 
 with test_tabs
 
@@ -209,7 +210,7 @@ test "a crab that's adopted in line moves up, grows, is given a shell, and keeps
   tab = visit.tab
   id = visit.adopt(147, 317)
   tab.tap("Pause")
-  visit.run_following(id, world => world.beach.movers.has(id))
+  visit.run_following(id, world => homes_of(world.beach)[id] != 35)
   moved_at = visit.twin.beach.time
   expect moved_at < 9 + 10 and story(tab) == ["35 to 39 mm, by the gull's 54 mm shell"]
   expect tab.attribute(css(".pet-card circle"), "fill") == "rgb(232 38 122)"
@@ -226,7 +227,7 @@ test "a crab that's adopted in line moves up, grows, is given a shell, and keeps
   expect card_says(tab)[1] == "Try Large" and names(tab) == ["Pebble cramped"]
   expect tab.texts(give_button) == ["Give Medium"]
   visit.click(visit.twin.beach.crowd.walkers[id].at + vec2(0, 100), 50)
-  visit.run_following(id, world => world.beach.movers.has(id))
+  visit.run_following(id, world => homes_of(world.beach)[id] != 39)
   home = visit.twin.beach.crowd.colony.crabs[id].home.size
   told = ["35 to 39 mm, by the gull's 54 mm shell", "39 to {home} mm, by your 50 mm shell"]
   expect 42 <= home <= 46 and story(tab) == told

@@ -104,6 +104,7 @@ task play {
     fit_to_window(canvas)
     for order in asked { obey(edit world, order) }
     world.advance(seconds * controls.speed, @camera.shown())
+    for id in world.take_movers() { chimes.ring(world.beach.crowd.colony.crabs[id].size) }
     follow_pet(world.beach.crowd)
     @gesture.step(now, @camera, world.beach.crowd)
     report_on(world.beach)
@@ -123,8 +124,6 @@ fn turn_to(place: Vec2) {
 }
 
 fn report_on(beach: Beach) {
-  for id in beach.movers { chimes.ring(beach.crowd.colony.crabs[id].size) }
-
   fresh = Summary.of(beach)
 
   // A new gift unpicks an old one, or its own thread would be faint.
@@ -248,7 +247,6 @@ fn try_handing_over(edit world: World, id: CrabId, name: Name, size: Millimeters
     return toasts.show(explain(refusal, name, size))
   }
 
-  chimes.ring(world.beach.crowd.colony.crabs[id].size)
   announce_if_hidden(left_at)
 }
 

@@ -1,6 +1,6 @@
 // The crabs, and the shells that have been dropped among them.
 import shading { Camera2d, Vec2, direction, sqrt }
-import ../rules/colony { CrabId, only_crab_changed, only_moved_up }
+import ../rules/colony { CrabId, Shell, only_crab_changed, only_moved_up, only_vacancy_changed }
 import ../rules/fit { Millimeters }
 import ./crowd { Crowd }
 import ./gathering { Gathering, longest_line }
@@ -23,8 +23,7 @@ const golden_angle = 2.4
 // Why a shell can't be handed to a crab.
 pub type Refusal = not_adopted | not_cramped | no_room | too_large | too_small
 
-// `gifts` has those whose threads still show, oldest first. `movers` has the crabs that got a shell
-// in the latest `advance`.
+// `gifts` has those whose threads still show, oldest first. `movers` is for `take_movers`.
 pub type Beach {
   pub readonly crowd: Crowd,
   pub readonly gatherings: List<Gathering> = [],
@@ -32,7 +31,7 @@ pub type Beach {
   pub readonly gifts_given: Size = 0,
   pub readonly moves: Size = 0,
   pub readonly longest_chain: Size = 0,
-  pub readonly movers: List<CrabId> = [],
+  movers: List<CrabId> = [],
   pub readonly time: F64 = 0,
 }
   // No empty shell is left without a gathering, which is what gives it a place on the sand.
@@ -89,10 +88,7 @@ pub fn Beach.drop(
   giver: Giver = :player,
 ) -> Bool {
   track = @track_near(place, size, view) else return false
-  id = @crowd.add_shell(size)
-  @gatherings.push(Gathering(id, track))
-  @gifts.push(Gift(id, size, @next_dye(), giver, track.start))
-  @gifts_given += 1
+  @add_gift(size, giver, track.start, track)
   true
 }
 
@@ -120,7 +116,7 @@ pub fn Beach.hand_over(edit self, id: CrabId, size: Millimeters, view: Camera2d)
   claim every at, empty in was.vacancies { @crowd.colony.vacancies.get(at)?.shell == empty.shell }
 
   if not @crowd.pets.has(id) { fail Refusal.not_adopted }
-  (crab, walker) = (@crowd.colony.crabs[id], @crowd.walkers[id])
+  crab = @crowd.colony.crabs[id]
   if not crab.is_cramped() { fail Refusal.not_cramped }
   track = @track_beside(id, view) else fail Refusal.no_room
   match fit.judge(crab.size, crab.home.size, size) {
@@ -131,18 +127,42 @@ pub fn Beach.hand_over(edit self, id: CrabId, size: Millimeters, view: Camera2d)
 
   for edit gathering in @gatherings { gathering.excuse(id) }
   for edit earlier in @gifts { earlier.release(id) }
-  dye = @next_dye()
-  var gift = Gift(@crowd.add_shell(size), size, dye, :player, walker.at)
-  @gatherings.push(Gathering.after_handing(edit @crowd, id, gift.label(), track))
-  gift.tie(id, walker, track.start)
-  @gifts.push(gift)
-  @gifts_given += 1
-  @moves += 1
-  @longest_chain = max(@longest_chain, 1)
+  @add_gift(size, :player, @crowd.walkers[id].at, track)
+  newest = @gifts.size - 1
+  @gatherings[@gatherings.size - 1].hand_over(edit @crowd, id, @gifts[newest].label())
+  @count_move(newest, id, track.start)
   track.start
 }
 
-fn Beach.next_dye(self) -> Dye { Dye.all[@gifts_given % Dye.all.size] }
+// Adds an empty shell, with its gathering on `track` and a thread that will start at `origin`.
+fn Beach.add_gift(edit self, size: Millimeters, giver: Giver, origin: Vec2, track: Track) {
+  spec was = old @crowd.colony
+  claim @gifts.last() is some(gift)
+    and (gift.size, gift.giver) == (size, giver)
+    and @gatherings.last()?.vacancy == gift.id
+    and not was.vacancies.has(gift.id)
+    and only_vacancy_changed(was, @crowd.colony, gift.id)
+    and @crowd.colony.vacancies.get(gift.id)?.shell == Shell { id: gift.id, size }
+    and not was.added.has(Shell { id: gift.id, size })
+    and @crowd.colony.added == was.added + [Shell { id: gift.id, size }]
+
+  id = @crowd.add_shell(size)
+  @gatherings.push(Gathering(id, track))
+  @gifts.push(Gift(id, size, Dye.all[@gifts_given % Dye.all.size], giver, origin))
+  @gifts_given += 1
+}
+
+// Records that a crab has taken the empty shell of the gift that has this rank in `gifts`.
+fn Beach.count_move(edit self, rank: Size, mover: CrabId, left_at: Vec2) {
+  @gifts[rank].tie(mover, @crowd.walkers[mover], left_at)
+  @moves += 1
+  @movers.push(mover)
+  @longest_chain = max(@longest_chain, @gifts[rank].knots.size)
+}
+
+// Returns the crabs that have got a shell since the last call, whether they took it or were handed
+// it.
+pub fn Beach.take_movers(edit self) -> List<CrabId> { replace(edit @movers, []) }
 
 // Where a crab could leave its shell, so that neither that nor its line is under the crab.
 fn Beach.track_beside(self, id: CrabId, view: Camera2d) -> Track? {
@@ -194,7 +214,6 @@ pub fn Beach.gathering_for(self, gift: Gift) -> read Gathering? {
 }
 
 pub fn Beach.advance(edit self, seconds: F32) {
-  @movers.clear()
   steps = (seconds / longest_step).ceil().to_int_clamped()
   for _ in 0..steps { @step(seconds / F32(steps)) }
 }
@@ -223,15 +242,13 @@ fn Beach.house_hunt(edit self, id: CrabId) {
 }
 
 fn Beach.step_gatherings(edit self, seconds: F32) {
-  for edit gathering in @gatherings {
+  for k in 0..@gatherings.size {
+    edit gathering = @gatherings[k]
     rank = @gifts.find_where(gift => gift.id == gathering.vacancy)
       else panic("a gift outlasts its gathering")
     gathering.clear_space(edit @crowd, seconds)
     mover = gathering.step(edit @crowd, @gifts[rank].label(), seconds) else continue
-    @gifts[rank].tie(mover, @crowd.walkers[mover], gathering.spot().at)
-    @moves += 1
-    @movers.push(mover)
-    @longest_chain = max(@longest_chain, @gifts[rank].knots.size)
+    @count_move(rank, mover, gathering.spot().at)
   }
 
   @gatherings.retain(gathering => @crowd.colony.vacancies.has(gathering.vacancy))

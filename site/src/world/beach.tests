@@ -228,8 +228,19 @@ test "two crabs that move in one frame each get a note" {
   var beach = drop_among([], 10)
   expect beach.drop(9, open_sand, whole_beach)
   beach.advance(0.7)
+  expect beach.take_movers().is_empty()
   beach.advance(0.3)
-  expect beach.movers == [0, 1]
+  expect beach.take_movers() == [0, 1]
+}
+
+test "a crab that's handed a shell gets one note, in that frame" {
+  var beach = drop_among([15], 60)
+  expect beach.adopt(0)
+  _ = beach.hand_over(0, 20, whole_beach)
+  beach.advance(each(0, 0.1))
+  expect beach.take_movers() == [0]
+  beach.advance(0.1)
+  expect beach.take_movers().is_empty()
 }
 
 test "the notes of each frame are those of the crabs that got a shell in it" {
@@ -245,7 +256,7 @@ test "the notes of each frame are those of the crabs that got a shell in it" {
       if before.get(id) != home { housed.push(id) }
     }
 
-    expect beach.movers.sorted() == housed
+    expect beach.take_movers().sorted() == housed
   }
 
   expect beach.moves > 50

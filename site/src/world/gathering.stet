@@ -47,18 +47,14 @@ pub fn Gathering.new(vacancy: VacancyId, track: Track) -> Gathering {
   Gathering { vacancy, track }
 }
 
-// Has a crab move straight into a gift that nobody is waiting for. The gathering is around the
+// Has a crab move straight into a gift that nobody is waiting for. The gathering is then around the
 // shell that it leaves, which is on the sand already.
-pub fn Gathering.after_handing(
-  edit crowd: Crowd,
-  id: CrabId,
-  gift: Label,
-  track: Track,
-) -> Gathering {
+pub fn Gathering.hand_over(edit self, edit crowd: Crowd, id: CrabId, gift: Label) {
+  proved require gift.id == @vacancy
   proved require id < crowd.colony.crabs.size and crowd.colony.crabs[id].is_cramped()
   proved require crowd.colony.vacancies.get(gift.id) is some(offer)
     and offer.line.waiters.is_empty()
-  claim result.vacancy == gift.id and result.idle == 0
+  claim @idle == 0
 
   // This crab's shell and the gift change places, and no other does.
   spec was = old crowd.colony
@@ -85,7 +81,7 @@ pub fn Gathering.after_handing(
   prove every other: CrabId { other == id or crowd.colony.next_mover(gift.id) != other }
   _ = crowd.swap(gift) else panic("the shell fits the crab better")
   crowd.walkers[id].start_parade(edit crowd.dice)
-  Gathering { vacancy: gift.id, track, idle: 0 }
+  @idle = 0
 }
 
 pub fn Gathering.spot(self) -> Spot { @track.spot(@along) }

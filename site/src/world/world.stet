@@ -68,6 +68,8 @@ pub fn World.hand_over(edit self, id: CrabId, size: Millimeters, view: Camera2d)
   @beach.hand_over(id, size, view)
 }
 
+pub fn World.take_movers(edit self) -> List<CrabId> { @beach.take_movers() }
+
 pub fn World.advance(edit self, seconds: F32, view: Camera2d) {
   claim never uses Crowd.adopt
   claim never uses Crowd.let_go
