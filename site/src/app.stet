@@ -2,6 +2,7 @@
 import browser
 import widgets/toasts
 import ./controls { Controls }
+import ./device
 import ./ledger { Ledger }
 import ./pets { Pets }
 import ./presses
@@ -44,7 +45,7 @@ view Page() {
     <Tray/>
     <Controls/>
     <toasts.ToastList/>
-    if stage.has_gpu == false {
+    if device.has_gpu == false {
       <p class="panel no-gpu" role="alert">"This beach needs a browser that has WebGPU."</p>
     }
   </main>

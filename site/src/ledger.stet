@@ -1,18 +1,45 @@
 // The panel that keeps the totals, and tells what has come of the latest gifts.
-import ./stage
+import ./rules/colony { VacancyId }
+import ./viewport
+import ./world/beach { Beach }
 import ./world/gift { Dye }
-import ./world/summary { Entry }
+import ./world/summary { Entry, Summary }
+
+var summary = Summary {}
+
+// The gift whose thread stands out from the others.
+pub var picked_gift: VacancyId? = none
+
+// Call this on each frame.
+pub fn update(beach: Beach) {
+  fresh = Summary.of(beach)
+
+  // A new gift unpicks an old one, or its own thread would be faint.
+  is_listed = fresh.entries.any(entry => @picked_gift == entry.id)
+  if fresh.gifts > @summary.gifts or not is_listed { @picked_gift = none }
+  if fresh != @summary { @summary = fresh }
+}
+
+// Picks a gift and turns to it, or unpicks it if it's picked already.
+fn toggle_gift(entry: Entry) {
+  if @picked_gift == entry.id {
+    @picked_gift = none
+  } else {
+    @picked_gift = entry.id
+    viewport.turn_to(entry.origin)
+  }
+}
 
 pub view Ledger() {
   <aside class="panel ledger" aria-label="Ledger">
     <dl>
-      <Total label="Crabs" count={stage.latest.crabs}/>
-      <Total label="Gifts" count={stage.latest.gifts}/>
-      <Total label="Moves" count={stage.latest.moves}/>
-      <Total label="Best chain" count={stage.latest.longest_chain}/>
+      <Total label="Crabs" count={@summary.crabs}/>
+      <Total label="Gifts" count={@summary.gifts}/>
+      <Total label="Moves" count={@summary.moves}/>
+      <Total label="Best chain" count={@summary.longest_chain}/>
     </dl>
     <ul>
-      for entry in stage.latest.entries { <GiftRow entry={entry}/> }
+      for entry in @summary.entries { <GiftRow entry={entry}/> }
     </ul>
   </aside>
 }
@@ -23,11 +50,7 @@ view Total(label: Str, count: Size) {
 
 view GiftRow(entry: Entry) {
   <li>
-    <button
-      class="plain"
-      aria-pressed={stage.picked_gift == entry.id}
-      on.click={stage.pick_gift(entry)}
-    >
+    <button class="plain" aria-pressed={@picked_gift == entry.id} on.click={toggle_gift(entry)}>
       <Dot dye={entry.dye}/>
       <span>{entry.title}<small>{entry.news}</small></span>
     </button>

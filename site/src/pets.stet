@@ -1,12 +1,43 @@
-// The panel that has Adopt and the adopted crabs' names, and the card that's open.
+// What the page shows of adopted crabs: the panel that has Adopt and their names, the card that's
+// open, and their tags.
 import icons { Icon }
 import ./card { Card }
 import ./ledger { Dot }
 import ./presses
+import ./rules/colony { CrabId }
 import ./stage
+import ./tags { Tag }
 import ./tray { Choice }
+import ./viewport
+import ./world/crowd { Crowd }
+import ./world/pet { Name }
 
-pub fn toggle_adopting() { tray.set_adopting(stage.can_adopt and not tray.is_adopting) }
+var name_tags: List<Tag> = []
+var cards: List<Card> = []
+live can_adopt = @cards.size < Name.all.size
+
+// The crab whose card is open.
+var open_card: CrabId? = none
+
+// Call this on each frame.
+pub fn update(crowd: Crowd) {
+  (placed, written) = (tags.all_on(crowd, viewport.camera), card.all_on(crowd))
+  if placed != @name_tags { @name_tags = placed }
+  if written != @cards { @cards = written }
+  if @open_card is some(id) and not crowd.pets.has(id) { show_card(none) }
+}
+
+// Opens a crab's card and has the view follow it, or with none closes the card.
+pub fn show_card(crab: CrabId?) {
+  @open_card = crab
+  viewport.follow(crab)
+}
+
+fn toggle_card(id: CrabId) {
+  show_card(if @open_card == id { none } else { id })
+}
+
+pub fn toggle_adopting() { tray.set_adopting(@can_adopt and not tray.is_adopting) }
 
 // Give goes once it's pressed, and Let go may take its place.
 fn press_give(pet: Card, offer: Choice, click: PointerEvent) {
@@ -20,16 +51,16 @@ pub view Pets() {
       <button
         class="plain adopt"
         aria-pressed={tray.is_adopting}
-        disabled={not stage.can_adopt}
+        disabled={not @can_adopt}
         on.click={toggle_adopting()}
       >
         <Icon name={icons.heart}/>
         "Adopt"
       </button>
-      for pet in stage.cards { <NameButton pet={pet}/> }
+      for pet in @cards { <NameButton pet={pet}/> }
     </div>
-    for pet in stage.cards {
-      if stage.open_card == pet.crab { <PetCard pet={pet}/> }
+    for pet in @cards {
+      if @open_card == pet.crab { <PetCard pet={pet}/> }
     }
   </div>
 }
@@ -42,8 +73,8 @@ view NameButton(pet: Card) {
     class.cramped={pet.is_cramped}
     aria-label={pet.name.label}
     aria-description={state}
-    aria-pressed={stage.open_card == pet.crab}
-    on.click={stage.toggle_card(pet.crab)}
+    aria-pressed={@open_card == pet.crab}
+    on.click={toggle_card(pet.crab)}
   >
     {pet.name.label}
     <small>{state}</small>
@@ -69,4 +100,12 @@ view PetCard(pet: Card) {
       </ol>
     }
   </section>
+}
+
+pub view NameTags() {
+  for tag in @name_tags {
+    <span class="name-tag" aria-hidden="true" style.left="{tag.x}px" style.top="{tag.y}px">
+      {tag.name.label}
+    </span>
+  }
 }

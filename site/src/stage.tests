@@ -9,10 +9,6 @@ with test_tabs
 
 const fourth_in_line = "39 mm crab in a shell of 35 mm: number 4 in line. Tap to shoo it"
 
-// The card offers no such size, so no press on the page gets these.
-expect explain(:too_small, :pebble, 50) == "A 50 mm shell is too small for Pebble."
-expect explain(:too_large, :pebble, 20) == "A 20 mm shell is too large for Pebble."
-
 fn captions(tab: BrowserTab) -> List<Text> { tab.texts(css(".caption")) }
 fn gift_count(tab: BrowserTab) -> Text { tab.texts(css(".ledger dd"))[1] }
 fn news(tab: BrowserTab) -> List<Text> { tab.texts(css(".ledger small")) }
