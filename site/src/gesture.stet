@@ -86,21 +86,10 @@ pub fn Gesture.step(edit self, now: F64, camera: Camera, crowd: Crowd) {
   @hold = :holding(crab_in_reach(camera.place_at(x, y), camera, crowd))
 }
 
-// The crab that a hold at this place would pick, or a tap would adopt.
-fn crab_in_reach(place: Vec2, camera: Camera, crowd: Crowd) -> CrabId? {
+// The crab that a hold at this place would pick.
+pub fn crab_in_reach(place: Vec2, camera: Camera, crowd: Crowd) -> CrabId? {
   reach = camera.place_at(reach_pixels, 0).x - camera.place_at(0, 0).x
   crowd.nearest_crab(place, reach) else crowd.crab_at(place)
-}
-
-// The crabs that a tap is for.
-pub data Aim { to_adopt: CrabId?, to_shoo: CrabId? }
-
-// A finger reaches as far to shoo as it does to hold. Anything else has to be on the crab.
-pub fn Aim.at(place: Vec2, is_finger: Bool, camera: Camera, crowd: Crowd) -> Aim {
-  reached = crab_in_reach(place, camera, crowd)
-  is_in_line = reached is some(id) and crowd.colony.crabs[id].waiting_at is not none
-  to_shoo = if is_finger and is_in_line { reached } else { crowd.waiter_at(place) }
-  Aim { to_adopt: reached, to_shoo }
 }
 
 fn Gesture.is_finger(self, event: PointerEvent) -> Bool { event.touch and event.id == @finger }

@@ -5,7 +5,7 @@ fn finger_at(time: F64) -> PointerEvent {
 }
 
 // Each crab has a size, and stands so many pixels to the right of the finger.
-fn crowd_of(crabs: [(Int, F64)], camera: Camera) -> Crowd {
+pub fn crowd_of(crabs: [(Int, F64)], camera: Camera) -> Crowd {
   var crowd = Crowd(1)
   for (size, _) in crabs {
     _ = crowd.add_crab(size, crowd.add_shell(size - 4), camera.place_at(200, 400), vec2(1, 0))
@@ -41,22 +41,6 @@ test "with no middle in reach, a hold picks the crab that a mouse would" {
   camera.zoom_by(4)
   expect hold_among([(9, -25), (57, 90)], camera) == :holding(1)
   expect hold_among([(9, -25), (57, 100)], camera) == :holding(none)
-}
-
-// Which of these crabs a finger would shoo, and which a mouse would, if only the first is in line.
-fn waiters_among(crabs: [(Int, F64)]) -> (CrabId?, CrabId?) {
-  camera = Camera(375, 740)
-  var crowd = crowd_of(crabs, camera)
-  expect crowd.join(0, crowd.add_shell(62))
-  place = camera.place_at(200, 400)
-  (Aim.at(place, true, camera, crowd).to_shoo, Aim.at(place, false, camera, crowd).to_shoo)
-}
-
-test "a finger shoos the crab that it picks if that's in line, and otherwise the one a mouse would" {
-  expect waiters_among([(13, 21.9)]) == (0, none)
-  expect waiters_among([(13, 22.1)]) == (none, none)
-  expect waiters_among([(13, 20), (13, -15)]) == (none, none)
-  expect waiters_among([(57, 12), (9, -10)]) == (0, 0)
 }
 
 test "a mouse or a pen still taps after any time, and never holds" (is_pen: Bool, time: u16) {

@@ -3,9 +3,9 @@
 import icons { Icon }
 import ./card { Card }
 import ./ledger { Dot }
+import ./orders
 import ./presses
 import ./rules/colony { CrabId }
-import ./stage
 import ./tags { Tag }
 import ./tray { Choice }
 import ./viewport
@@ -42,7 +42,7 @@ pub fn toggle_adopting() { tray.set_adopting(@can_adopt and not tray.is_adopting
 // Give goes once it's pressed, and Let go may take its place.
 fn press_give(pet: Card, offer: Choice, click: PointerEvent) {
   presses.guard_spot(click)
-  stage.hand_over(pet, offer)
+  orders.add(:hand_over(pet.crab, pet.name, offer.size))
 }
 
 pub view Pets() {
@@ -92,7 +92,7 @@ view PetCard(pet: Card) {
         </button>
       }
       if pet.remark is some(remark) { <strong>{remark}</strong> }
-      <button class="link" on.click={stage.let_go(pet.crab)}>"Let go"</button>
+      <button class="link" on.click={orders.add(:let_go(pet.crab))}>"Let go"</button>
     </div>
     if not pet.story.is_empty() {
       <ol aria-label="Story">

@@ -3,24 +3,21 @@ import browser
 import shading { Vec2 }
 import extra/gestures
 import extra/zoomable/buttons
-import ./card { Card }
 import ./chimes
 import ./controls
 import ./device
 import ./draw/scene
-import ./gesture { Aim, Gesture }
+import ./gesture { Gesture }
 import ./ledger
-import ./notices
+import ./orders
 import ./pets { NameTags }
 import ./presses
 import ./rules/colony { CrabId }
-import ./rules/fit { Millimeters }
-import ./tray { Choice }
+import ./taps { Tap }
+import ./tray
 import ./viewport
 import ./world/beach { Beach }
 import ./world/caption
-import ./world/crowd { Crowd }
-import ./world/pet { Name }
 import ./world/world { World }
 
 var screen: HTMLCanvasElement? = none
@@ -36,21 +33,6 @@ var pointed_caption: Text? = none
 var held_caption: Text? = none
 pub live crab_caption = if @gesture.hold is :holding(_) { @held_caption } else { @pointed_caption }
 
-data Tap { place: Vec2, is_finger: Bool }
-
-// What the last finger came down on. The crabs may have moved by the time that it lifts.
-var finger_aim: Aim? = none
-
-// What the player has asked of the beach since the last frame.
-type Order =
-  | aim_finger(Vec2)
-  | touch(Tap)
-  | adopt(Tap)
-  | hand_over(CrabId, Name, Millimeters)
-  | let_go(CrabId)
-
-var orders: List<Order> = []
-
 task play {
   run while @screen is some(canvas)
 
@@ -63,14 +45,13 @@ task play {
     // A hidden tab gets no frames, so the gap is limited.
     seconds = F32(min(now - last_frame, 100) / 1000)
     last_frame = now
-    asked = replace(edit @orders, [])
     if device.has_gpu != true {
-      @finger_aim = none
+      orders.discard_all()
       continue
     }
 
     viewport.fit_to_window(canvas)
-    for order in asked { obey(edit world, order) }
+    orders.obey_all(edit world)
     world.advance(seconds * controls.speed, viewport.camera.shown())
     for id in world.take_movers() { chimes.ring(world.beach.crowd.colony.crabs[id].size) }
     viewport.keep_up(world.beach.crowd)
@@ -111,73 +92,21 @@ fn follow_pointer(event: PointerEvent) {
 fn press_pointer(event: PointerEvent) {
   @gesture.press(event)
   if event.touch {
-    @orders.push(:aim_finger(viewport.camera.place_at(event.x, event.y)))
+    orders.add(:finger_down(viewport.camera.place_at(event.x, event.y)))
   }
 }
 
 fn lift_pointer(event: PointerEvent) {
   if @gesture.lift(event) and presses.may_tap(event) {
-    order_tap(Tap { place: viewport.camera.place_at(event.x, event.y), is_finger: event.touch })
+    order_tap(viewport.camera.place_at(event.x, event.y), is_finger: event.touch)
   }
+}
+
+fn order_tap(place: Vec2, is_finger: Bool) {
+  orders.add(:tap(Tap { place, is_finger, is_adopting: tray.is_adopting }))
 }
 
 pub fn press_anywhere(event: PointerEvent) { @gesture.press_anywhere(event) }
-
-pub fn hand_over(pet: Card, offer: Choice) {
-  @orders.push(:hand_over(pet.crab, pet.name, offer.size))
-}
-
-pub fn let_go(id: CrabId) { @orders.push(:let_go(id)) }
-
-// What a tap means is settled as it's made, so one that's meant to adopt can never drop or shoo.
-fn order_tap(tap: Tap) {
-  @orders.push(if tray.is_adopting { :adopt(tap) } else { :touch(tap) })
-}
-
-fn obey(edit world: World, order: Order) {
-  match order {
-    :aim_finger(place) => @finger_aim = Aim.at(place, true, viewport.camera, world.beach.crowd)
-    :touch(tap) => touch(edit world, tap)
-    :adopt(tap) => adopt(edit world, tap)
-    :hand_over(id, name, size) => try_handing_over(edit world, id, name, size)
-    :let_go(id) => world.let_go(id)
-  }
-}
-
-// It's none for a finger that came down while there was no GPU.
-fn aim_of(tap: Tap, crowd: Crowd) -> Aim? {
-  if tap.is_finger { @finger_aim } else { Aim.at(tap.place, false, viewport.camera, crowd) }
-}
-
-fn adopt(edit world: World, tap: Tap) {
-  // It doesn't drop or shoo, even if it finds no crab.
-  claim never uses World.touch
-
-  id = aim_of(tap, world.beach.crowd)?.to_adopt else return
-
-  // An earlier tap of the same frame may have turned Adopt off.
-  if not (tray.is_adopting and world.adopt(id)) { return }
-  tray.set_adopting(false)
-  pets.show_card(id)
-}
-
-fn touch(edit world: World, tap: Tap) {
-  aim = aim_of(tap, world.beach.crowd) else return
-  given = world.beach.gifts_given
-  if not world.touch(aim.to_shoo, tap.place, tray.chosen.size, viewport.camera.shown()) {
-    notices.refuse_drop()
-  } else if world.beach.gifts_given > given and world.beach.gifts.last() is some(gift) {
-    notices.announce_if_hidden(gift.origin)
-  }
-}
-
-fn try_handing_over(edit world: World, id: CrabId, name: Name, size: Millimeters) {
-  left_at = world.hand_over(id, size, viewport.camera.shown()) catch refusal {
-    return notices.refuse_handing(refusal, name, size)
-  }
-
-  notices.announce_if_hidden(left_at)
-}
 
 fn steer_by_key(event: KeyEvent) {
   motion = gestures.key(event, viewport.camera.width, viewport.camera.height) else return
@@ -188,9 +117,7 @@ fn steer_by_key(event: KeyEvent) {
 
 fn tap_by_key(event: KeyEvent) {
   @pointer = :keys
-  if not event.repeat {
-    order_tap(Tap { place: viewport.camera.aim(), is_finger: false })
-  }
+  if not event.repeat { order_tap(viewport.camera.aim(), is_finger: false) }
 }
 
 pub view Stage() {

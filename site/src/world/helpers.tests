@@ -20,9 +20,11 @@ pub fn drop_among(homes: [Millimeters], size: Millimeters) -> Beach {
   beach
 }
 
-// What a mouse's click at this place does.
+// What a mouse's click at this place does. Returns false if that's a drop, and it's refused.
 pub fn click_on(edit world: World, place: Vec2, size: Millimeters, view: Camera2d) -> Bool {
-  world.touch(world.beach.crowd.waiter_at(place), place, size, view)
+  id = world.beach.crowd.waiter_at(place) else return world.drop(size, place, view) is not none
+  world.shoo(id)
+  true
 }
 
 // The crabs in the first line, from front to back.

@@ -20,32 +20,32 @@ pub fn World.new(view: Camera2d) -> World {
   World { beach, gull: Gull(2) }
 }
 
-// Shoos the waiting crab that a tap was for, or drops a shell if it was for none. Returns false if
-// there's no room for another.
-pub fn World.touch(
-  edit self,
-  waiter: CrabId?,
-  place: Vec2,
-  size: Millimeters,
-  view: Camera2d,
-) -> Bool {
-  spec was = old @beach.crowd.colony
-  claim nobody_moved(was.crabs, @beach.crowd.colony.crabs)
-  claim same_stories(old @beach.crowd.pets, @beach.crowd.pets)
-  claim @beach.crowd.colony.buried == was.buried
+// No crab has changed its shell, no story has changed, and no shell has sunk.
+spec fn all_stay_put(before: Crowd, after: Crowd) -> Bool {
+  nobody_moved(before.colony.crabs, after.colony.crabs)
+    and same_stories(before.pets, after.pets)
+    and after.colony.buried == before.colony.buried
+}
+
+// Returns where the shell lands, or none if there's no room for another.
+pub fn World.drop(edit self, size: Millimeters, place: Vec2, view: Camera2d) -> Vec2? {
+  claim all_stay_put(old @beach.crowd, @beach.crowd)
+  claim (result is none) == (@beach.gifts_given == old @beach.gifts_given)
   claim every shell in @beach.crowd.colony.added {
-    was.added.has(shell) or (result and shell.size == size)
+    (old @beach.crowd.colony.added).has(shell) or (result is not none and shell.size == size)
   }
 
-  // A tap on a crab drops nothing, even if the crab has left its line since.
-  claim if waiter is some(id) {
-    @beach.gifts_given == old @beach.gifts_given
-      and @beach.crowd.colony.crabs[id].waiting_at is none
-  }
+  if @beach.drop(size, place, view) { @beach.gifts.last()?.origin } else { none }
+}
 
-  id = waiter else return @beach.drop(size, place, view)
+// It does nothing to a crab that isn't in a line.
+pub fn World.shoo(edit self, id: CrabId) {
+  claim all_stay_put(old @beach.crowd, @beach.crowd)
+  claim @beach.crowd.colony.added == old @beach.crowd.colony.added
+  claim @beach.gifts_given == old @beach.gifts_given
+  claim @beach.crowd.colony.crabs[id].waiting_at is none
+
   _ = @beach.shoo(id)
-  true
 }
 
 // Returns false if the crab is adopted already, or three others are.
