@@ -3,6 +3,7 @@ import browser
 import widgets/toasts
 import ./controls { Controls }
 import ./device
+import ./input
 import ./ledger { Ledger }
 import ./pets { Pets }
 import ./presses
@@ -22,12 +23,9 @@ claim never uses Gathering.hand_over except [Beach.hand_over]
 view Page() {
   <main
     class="light"
-    on.mount={presses.watch(element)}
+    on.mount={presses.stop_stray_clicks(element)}
     on.keydown={controls.press(event)}
-    on.pointerdown={
-      presses.check_for_repeat(event)
-      stage.press_anywhere(event)
-    }
+    on.pointerdown={input.press_anywhere(event)}
   >
     <Stage/>
     <div class="top">
@@ -41,7 +39,7 @@ view Page() {
       <Ledger/>
       <Pets/>
     </div>
-    if stage.crab_caption is some(caption) { <p class="panel caption">{caption}</p> }
+    if input.crab_caption is some(caption) { <p class="panel caption">{caption}</p> }
     <Tray/>
     <Controls/>
     <toasts.ToastList/>

@@ -5,6 +5,7 @@ import widgets/shortcuts { Command }
 import widgets/tooltips
 import ./chimes
 import ./pets
+import ./presses
 import ./tray { Choice }
 
 type Action = choose(Choice) | adopt | pause | hurry | sound | help
@@ -70,7 +71,11 @@ view Tool(label: Str, icon: Drawing, does: Action, is_on: Bool? = none) {
 }
 
 view Help(on.close) {
-  <dialog.Dialog aria-label="How the exchange works" on.close={on.close()}>
+  <dialog.Dialog
+    aria-label="How the exchange works"
+    on.close={on.close()}
+    on.pointerdown={presses.come_down(event)}
+  >
     <div class="stack">
       // Otherwise the button at the end would get the focus, and the help would scroll to it.
       <h2 tabindex="-1" autofocus on.keydown.enter.prevent={on.close()}>

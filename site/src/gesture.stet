@@ -44,9 +44,9 @@ pub fn Gesture.press(edit self, event: PointerEvent) {
   @hold = if event.touch and @pointers.count() == 1 { :coming(event.x, event.y) } else { :off }
 }
 
-// A second finger ends a hold even if it's on a panel, where it's no part of a pinch.
-pub fn Gesture.press_anywhere(edit self, event: PointerEvent) {
-  if event.touch and not @is_finger(event) { @hold = :off }
+// Call this for a second finger, even on a panel. It ends any hold but its own.
+pub fn Gesture.interrupt(edit self, finger: PointerEvent) {
+  if not @is_finger(finger) { @hold = :off }
 }
 
 pub fn Gesture.move(edit self, event: PointerEvent) -> Motion? {

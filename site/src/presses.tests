@@ -294,3 +294,17 @@ test "a button in the help can be pressed at once after Give, even on the same s
   tab.click("Back to the beach")
   expect not tab.is_visible(role(:dialog)) and totals(tab) == ["2", "1", "1"]
 }
+
+test "a finger on a tooltip is a second finger too" {
+  set_time_limit(8m)
+  (tab, has_second) = (Visit(has_touch: true).tab, each(true, false))
+  tab.tap("Pause")
+  tab.finger_down(canvas, 700, 400)
+  tab.focus("Sound")
+  tab.press("tab")
+  wait(400ms)
+  if has_second { tab.finger_down(role(:tooltip), 10, 10, finger: 2) }
+  tab.finger_up()
+  wait(100ms)
+  expect totals(tab)[0] == (if has_second { "1" } else { "2" })
+}

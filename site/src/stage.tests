@@ -1,5 +1,5 @@
 // What fingers do on the beach.
-import shading { direction }
+import shading { Vec2, direction }
 import test_tabs { BrowserTab, css, wait }
 import ./visit {
   Visit, canvas, card_says, every_panel, is_dark, out_of_view, paused_phone, tap_at, totals,
