@@ -1,6 +1,9 @@
 import shading { vec2 }
 import test_tabs { TestColor, css, open_tab, role, wait }
-import ./visit { Visit, canvas, every_panel, is_dark, out_of_view }
+import ./visit {
+  Visit, canvas, captions, every_panel, figures, gift_count, gift_rows, is_dark, news, out_of_view,
+  picked_gifts,
+}
 import ./world/beach { Beach }
 import ./world/shore
 import ./world/summary { Summary }
@@ -35,7 +38,7 @@ test "the first screen has the sea, the sand, a rock, an empty shell and a line 
   beach = visit.twin.beach
   line = beach.gatherings[0].places(beach.crowd)
   expect line.size >= 6
-  expect visit.tab.texts(css(".ledger li")) == ["The gull's 54 mm shell {line.size} in line"]
+  expect gift_rows(visit.tab) == ["The gull's 54 mm shell {line.size} in line"]
 
   large = beach.crowd.walkers.filter(walker => walker.size > 45 and walker.errand is :strolling)
   claws = large
@@ -68,8 +71,8 @@ test "a click drops the chosen shell there, in a ring of the next color" {
 
   // The morning sun is at the top left, so the shell's shadow falls the other way.
   expect visit.color_at(vec2(2622, 660)).r < visit.color_at(vec2(2573, 615)).r - 15
-  expect visit.tab.texts(css(".ledger dd")) == ["2,400", "2", "0", "0"]
-  expect visit.tab.texts(css(".ledger li"))[0] == "Your 40 mm shell Nobody in line yet"
+  expect figures(visit.tab) == ["2,400", "2", "0", "0"]
+  expect gift_rows(visit.tab)[0] == "Your 40 mm shell Nobody in line yet"
 }
 
 test "a waiting crab is on its mat, and leaves when it's clicked" {
@@ -88,12 +91,12 @@ test "a waiting crab is on its mat, and leaves when it's clicked" {
 
   visit.point_at(third.at)
   wait(100ms)
-  expect visit.tab.texts(css(".caption"))
+  expect captions(visit.tab)
     == ["{crab.size} mm crab in a shell of {crab.home.size} mm: number 3 in line. Click to shoo it"]
 
   visit.click(third.at, 50)
   wait(100ms)
-  expect visit.tab.texts(css(".ledger li")) == ["The gull's 54 mm shell {line.size - 1} in line"]
+  expect gift_rows(visit.tab) == ["The gull's 54 mm shell {line.size - 1} in line"]
 }
 
 test "the keys find out what the mouse does, about the crabs that they pass" {
@@ -105,10 +108,10 @@ test "the keys find out what the mouse does, about the crabs that they pass" {
     tab.hover("Pause")
     tab.press_in(canvas, "down")
     wait(100ms)
-    by_keys = tab.texts(css(".caption"))
+    by_keys = captions(tab)
     tab.hover(canvas)
     wait(100ms)
-    expect by_keys == tab.texts(css(".caption"))
+    expect by_keys == captions(tab)
     crabs += by_keys.size
   }
 
@@ -165,9 +168,8 @@ test "a rush shows a bare crab between two shells, and leaves knots and a thread
 
   (housed, meters) = (gift.knots.size, (F64(gift.reach) / 1000).to_fixed(1))
   expect housed >= 10
-  expect visit.tab.texts(css(".ledger dd")) == ["2,401", "1", "{housed}", "{housed}"]
-  expect visit.tab.texts(css(".ledger li"))
-    == ["The gull's 54 mm shell {housed} housed, reaching {meters} m"]
+  expect figures(visit.tab) == ["2,401", "1", "{housed}", "{housed}"]
+  expect gift_rows(visit.tab) == ["The gull's 54 mm shell {housed} housed, reaching {meters} m"]
   expect visit.tab.attribute(css(".ledger circle"), "fill") == "rgb(232 38 122)"
 }
 
@@ -181,31 +183,29 @@ test "a gull's shadow crosses a quiet beach, and it leaves a shell" {
     visit.uncovered(List.filled_by(20, k => flight.at() + flight.heading * (F32(k) * 10 - 100)))
   expect visit.color_at(body[0]).r < 205
   visit.run(5)
-  expect visit.tab.texts(css(".ledger dd"))[1] == "2"
+  expect gift_count(visit.tab) == "2"
 }
 
 test "a drag moves the view and drops nothing, and picking a gift brings it to the middle" {
   set_time_limit(8m)
   var visit = Visit()
-  visit.tab.point_at(canvas, 700, 500)
-  visit.tab.pointer_down()
-  visit.tab.point_at(canvas, 700, 100)
-  visit.tab.pointer_up()
-  visit.view.top_left += vec2(0, 500)
+  before = visit.view().top_left
+  visit.drag_from(700, 500, 0, -400)
+  expect (visit.view().top_left - before - vec2(0, 500)).length() < 1
   visit.look()
   expect is_gray(visit.color_at(shore.rocks[11].at))
-  expect visit.tab.texts(css(".ledger dd"))[1] == "1"
+  expect gift_count(visit.tab) == "1"
 
   visit.tab.click(css(".ledger button"))
-  visit.view.top_left = visit.twin.beach.gifts[0].origin - visit.view.size / 2
+  visit.turn_to(visit.twin.beach.gifts[0].origin)
   visit.look()
   expect is_dark(visit.opening_color(0))
 
-  expect visit.tab.count(css(".ledger [aria-pressed=true]")) == 1
+  expect picked_gifts(visit.tab).size == 1
   visit.tab.press_in(canvas, "enter")
   wait(100ms)
-  expect visit.tab.texts(css(".ledger dd"))[1] == "2"
-  expect visit.tab.count(css(".ledger [aria-pressed=true]")) == 0
+  expect gift_count(visit.tab) == "2"
+  expect picked_gifts(visit.tab).size == 0
 }
 
 test "a shell that lands out of view is announced" {
@@ -215,7 +215,7 @@ test "a shell that lands out of view is announced" {
   for _ in 0..25 { tab.press_in(canvas, "up") }
   tab.press("enter")
   wait(100ms)
-  expect tab.texts(css(".ledger dd"))[1] == "2"
+  expect gift_count(tab) == "2"
   expect tab.is_visible(out_of_view)
 }
 
@@ -224,12 +224,12 @@ test "the notice's button turns to the shell" {
   var visit = Visit()
   visit.tab.click("Huge")
   for _ in 0..2 {
-    visit.click(visit.view.top_left + visit.view.size * vec2(0.01, 0.5), 60)
+    visit.click(visit.view().top_left + visit.view().size * vec2(0.01, 0.5), 60)
   }
 
   visit.run(5)
   visit.tab.click("Show")
-  visit.view.top_left = visit.twin.beach.gifts[2].origin - visit.view.size / 2
+  visit.turn_to(visit.twin.beach.gifts[2].origin)
   visit.look()
   expect is_dark(visit.opening_color(2))
 }
@@ -237,7 +237,7 @@ test "the notice's button turns to the shell" {
 test "each click on the sand shows its shell, or says why not" {
   set_time_limit(8m)
   var visit = Visit(), unseen = 0
-  aim = visit.view.top_left + visit.view.size * each(vec2(0.01, 0.5), vec2(0.8, 0.8))
+  aim = visit.view().top_left + visit.view().size * each(vec2(0.01, 0.5), vec2(0.8, 0.8))
   visit.tab.click("Huge")
   for _ in 0..15 {
     visit.click(aim, 60)
@@ -274,7 +274,7 @@ test "taps on a beach that has lost its GPU aren't saved up" {
   tab.lose_gpu()
   for _ in 0..5 { tab.click(canvas) }
   wait(8s)
-  expect tab.texts(css(".ledger dd"))[1] == "1"
+  expect gift_count(tab) == "1"
 }
 
 test "holding Enter drops one shell" {
@@ -284,7 +284,7 @@ test "holding Enter drops one shell" {
   tab.key_down("enter")
   for _ in 0..20 { tab.key_repeat("enter") }
   wait(100ms)
-  expect tab.texts(css(".ledger dd"))[1] == "2"
+  expect gift_count(tab) == "2"
 }
 
 type Input = click | finger | enter | held_enter | right_click | drag | arrow
@@ -312,7 +312,7 @@ test "a tap on a live beach drops one shell, and nothing else drops any" {
 
     wait(if is_live { 100ms } else { 3s })
     if is_live and input is :click | :finger | :enter | :held_enter { gifts += 1 }
-    expect (input, tab.texts(css(".ledger dd"))[1]) == (input, "{gifts}")
+    expect (input, gift_count(tab)) == (input, "{gifts}")
   }
 }
 
@@ -366,9 +366,9 @@ test "a pause stops the beach, and fast forward runs it at three times the speed
   // Nothing hears the notes, but a fault in playing one would stop the page.
   visit.tab.click("Sound")
   wait(7s)
-  for _ in 0..70 { visit.twin.advance(F32(0.1) * 3, visit.view) }
+  for _ in 0..70 { visit.twin.advance(F32(0.1) * 3, visit.view()) }
   expect visit.twin.beach.moves > 0
-  expect visit.tab.texts(css(".ledger small")) == [Summary.of(visit.twin.beach).entries[0].news]
+  expect news(visit.tab) == [Summary.of(visit.twin.beach).entries[0].news]
 }
 
 test "the panels fit a phone or a tablet without overlapping" {

@@ -1,5 +1,5 @@
 import test_tabs { css, wait }
-import ./visit { paused_phone, tap_at, totals }
+import ./visit { gift_count, gift_rows, paused_phone, picked_gifts, tap_at }
 
 with test_tabs
 
@@ -10,10 +10,10 @@ test "a tap picks a gift, and a later one unpicks it" {
   for picked in [1, 0] {
     tab.tap(css(".ledger button"))
     wait(1100ms)
-    expect tab.count(css(".ledger [aria-pressed=true]")) == picked
+    expect picked_gifts(tab).size == picked
   }
 
-  expect totals(tab)[0] == "1"
+  expect gift_count(tab) == "1"
 }
 
 test "the list shows two gifts on a phone, and five in a large window" {
@@ -21,7 +21,7 @@ test "the list shows two gifts on a phone, and five in a large window" {
   tab = paused_phone().tab
   for _ in 0..5 { tap_at(tab, 320, 260) }
   row = "Your 50 mm shell Nobody in line yet"
-  expect totals(tab)[0] == "6" and tab.texts(css(".ledger li")) == [row, row]
+  expect gift_count(tab) == "6" and gift_rows(tab) == [row, row]
   tab.resize(1280, 760)
-  expect tab.texts(css(".ledger li")) == [row, row, row, row, row]
+  expect gift_rows(tab) == [row, row, row, row, row]
 }

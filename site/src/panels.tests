@@ -1,7 +1,9 @@
 import shading { Vec2 }
 import test_tabs { BrowserTab, css, role, wait }
-import ./camera { Camera }
-import ./visit { Visit, canvas, every_panel, is_dark, out_of_view, paused_phone, tap_at }
+import ./visit {
+  Visit, canvas, every_panel, fourth_in_line, giant_crab, gift_count, is_dark, out_of_view,
+  paused_phone, tap_at,
+}
 import ./world/helpers { click_on }
 
 with test_tabs
@@ -34,7 +36,7 @@ test "in any window the panels keep apart, and on any sideways phone they keep t
   (has_touch, has_pets) = each((true, false), (false, false), (true, true))
   var visit = if has_pets { paused_phone() } else { Visit(has_touch: has_touch) }
   tab = visit.tab
-  if has_pets { _ = visit.adopt_three() } else { tab.click("Pause") }
+  if has_pets { visit.adopt_three() } else { tab.click("Pause") }
   for _ in 0..4 { tab.press_in(canvas, "enter") }
   wait(200ms)
   expect tab.count(css(".ledger li")) == 5
@@ -56,14 +58,14 @@ test "a shell that lands behind the tray is announced, and Show uncovers it" {
   for gifts in 2..=3 {
     visit.click(visit.camera.place_at(640, 620), 50)
     wait(200ms)
-    expect visit.tab.texts(css(".ledger dd"))[1] == "{gifts}"
+    expect gift_count(visit.tab) == "{gifts}"
     expect visit.tab.is_visible(out_of_view) == (gifts == 3)
   }
 
   landing = visit.twin.beach.gifts[2].origin
   expect visit.is_behind(css(".tray"), landing)
   visit.tab.click("Show")
-  visit.view.top_left = landing - visit.view.size / 2
+  visit.turn_to(landing)
   expect visit.clearly_shows(landing)
   visit.tab.click("Pause")
   visit.run(5)
@@ -85,14 +87,14 @@ fn click_beside(edit visit: Visit, panel: Str, slip: F64) -> Vec2 {
   visit.tab.point_at(canvas, x, up)
   visit.tab.pointer_up()
   landing = visit.camera.place_at(x, up)
-  expect click_on(edit visit.twin, landing, 20, visit.view)
+  expect click_on(edit visit.twin, landing, 20, visit.view())
   wait(100ms)
   landing
 }
 
 fn has_room(visit: Visit, aim: Vec2) -> Bool {
   var trial = copy visit.twin
-  click_on(edit trial, aim, 20, visit.view)
+  click_on(edit trial, aim, 20, visit.view())
     and trial.beach.gifts.get(visit.twin.beach.gifts.size)?.origin == aim
 }
 
@@ -143,7 +145,7 @@ test "the gull's shell gets no notice, even behind a panel" {
   visit.run_until(world => world.beach.gifts_given == 2)
   visit.run(2)
   expect visit.is_behind(css(".title"), visit.twin.beach.gifts[1].origin)
-  expect visit.tab.texts(css(".ledger dd"))[1] == "2"
+  expect gift_count(visit.tab) == "2"
   expect not visit.tab.is_visible(out_of_view)
 }
 
@@ -165,7 +167,7 @@ test "the help opens at its top in any window, and Enter closes it" {
 test "a shell that lands behind Adopt or the card is announced, and one just beside them isn't" {
   set_time_limit(8m)
   var visit = paused_phone()
-  _ = visit.adopt(199, 375)
+  visit.adopt(giant_crab)
   visit.tab.click("Tiny")
   for _ in 0..2 { visit.drag(0, -150) }
 
@@ -198,12 +200,11 @@ test "with three adopted, every line of a 15-move story can be scrolled to, and 
   set_time_limit(15m)
   var visit = paused_phone()
   tab = visit.tab
-  _ = visit.adopt(147, 317)
-  _ = visit.adopt(199, 375)
+  visit.adopt(fourth_in_line)
+  visit.adopt(giant_crab)
 
   // This crab starts in a shell of 9 mm.
-  (x, y) = Camera(375, 740).pixel_of(visit.twin.beach.crowd.walkers[46].at)
-  _ = visit.adopt(x, y)
+  visit.adopt(46)
   raise(tab)
   expect tab.texts(css(".pet-card strong")) == ["Fully grown after 15 moves"]
 
@@ -244,7 +245,7 @@ test "with three adopted, Try, Give and Let go can all be read, and nothing over
 
   // Pebble is shooed first, since a crab that's in line has no Try.
   tap_at(tab, 147, 317)
-  _ = visit.adopt_three()
+  visit.adopt_three()
   row = css(".pet-card strong, .pet-card button")
 
   // Medium has the longest name.
@@ -268,7 +269,8 @@ test "with three adopted, Try, Give and Let go can all be read, and nothing over
 test "a given crab's old shell is announced if it's out of view, though the crab is in view" {
   set_time_limit(8m)
   var visit = paused_phone()
-  id = visit.adopt(147, 317)
+  id = fourth_in_line
+  visit.adopt(id)
   while visit.camera.can_zoom_in() {
     visit.tab.click("Zoom in")
     visit.camera.zoom_by(2)
@@ -280,7 +282,7 @@ test "a given crab's old shell is announced if it's out of view, though the crab
   expect visit.tab.is_visible(out_of_view)
 
   visit.tab.click("Show")
-  visit.view.top_left = left_at - visit.view.size / 2
+  visit.turn_to(left_at)
   visit.look_while_paused()
   expect is_dark(visit.opening_color(1))
 }
@@ -289,7 +291,7 @@ test "in a wide, low window, the title loses its sentences while a crab is adopt
   set_time_limit(8m)
   var visit = paused_phone()
   tab = visit.tab
-  _ = visit.adopt(147, 317)
+  visit.adopt(fourth_in_line)
   tab.resize(844, 390)
   expect tab.texts(css(".title")) == ["The Shell Exchange"]
   tab.tap("Let go")

@@ -1,7 +1,8 @@
 import shading { Vec2, direction, vec2 }
 import test_tabs { BrowserTab, becomes_true, css, open_tab, wait }
 import ./visit {
-  Visit, canvas, card_says, is_dark, names, out_of_view, paused_phone, story, tap_at, totals,
+  Visit, canvas, captions, card_says, fourth_in_line, giant_crab, gift_count, gift_rows, is_dark,
+  names, out_of_view, paused_phone, snug_crab, story, tap_at, third_in_line, totals,
 }
 import ./world/helpers { homes_of }
 
@@ -11,7 +12,6 @@ const pebble_in_line = "Pebble, 39 mm crab in a shell of 35 mm: number 4 in line
 const opening_gift = "The gull's 54 mm shell 11 in line"
 
 fn is_adopting(tab: BrowserTab) -> Bool { tab.attribute("Adopt", "aria-pressed") == "true" }
-fn gifts(tab: BrowserTab) -> List<Text> { tab.texts(css(".ledger li")) }
 
 test "Adopt is turned on by its button or its key, and off by those or by choosing a shell" {
   tab = open_tab("/")
@@ -40,27 +40,28 @@ test "with Adopt on, only a tap on an ordinary crab does anything, and it doesn'
   // A hold only captions, and without a hint that would be untrue.
   tab.finger_down(canvas, 147, 317)
   wait(600ms)
-  expect tab.texts(css(".caption")) == ["39 mm crab in a shell of 35 mm: number 4 in line"]
+  expect captions(tab) == ["39 mm crab in a shell of 35 mm: number 4 in line"]
   tab.finger_up()
   wait(100ms)
   expect is_adopting(tab)
 
   tap_at(tab, 147, 317)
-  expect not is_adopting(tab) and gifts(tab) == [opening_gift]
+  expect not is_adopting(tab) and gift_rows(tab) == [opening_gift]
   expect card_says(tab) == [pebble_in_line] and story(tab).is_empty()
   tag = tab.bounding_box(css(".name-tag", text: "Pebble"))
   (x, y) = (tag.x + tag.width / 2, tag.y - 18)
   tab.point_at(canvas, x, y)
   wait(100ms)
-  expect tab.texts(css(".caption")) == ["{pebble_in_line}. Click to shoo it"]
+  expect captions(tab) == ["{pebble_in_line}. Click to shoo it"]
 
   tab.tap("Adopt")
   tap_at(tab, x, y)
-  expect is_adopting(tab) and gifts(tab) == [opening_gift] and tab.count(css(".name-tag")) == 1
+  expect is_adopting(tab) and gift_rows(tab) == [opening_gift] and tab.count(css(".name-tag")) == 1
 
   tab.tap("Adopt")
   tap_at(tab, x, y)
-  expect gifts(tab) == ["The gull's 54 mm shell 10 in line"] and tab.count(css(".name-tag")) == 1
+  expect gift_rows(tab) == ["The gull's 54 mm shell 10 in line"]
+    and tab.count(css(".name-tag")) == 1
 }
 
 test "a mouse and Enter adopt a crab whose middle is within 22 pixels" {
@@ -83,14 +84,14 @@ test "a mouse and Enter adopt a crab whose middle is within 22 pixels" {
     expect tab.count(css(".name-tag")) == adopted and is_adopting(tab) == (adopted == 0)
   }
 
-  expect gifts(tab).size == 1
+  expect gift_rows(tab).size == 1
 }
 
 test "three can be adopted, one card is open at a time, and letting go frees a name" {
   set_time_limit(8m)
   var visit = paused_phone()
   tab = visit.tab
-  pebble = visit.adopt_three()[0]
+  visit.adopt_three()
   expect names(tab) == ["Pebble cramped", "Kelp cramped", "Winkle content"]
   tab.press("a")
   expect tab.is_disabled("Adopt") and not is_adopting(tab)
@@ -104,11 +105,11 @@ test "three can be adopted, one card is open at a time, and letting go frees a n
   for label in ["Pebble", "Let go"] { tab.tap(label) }
   wait(100ms)
   expect names(tab) == ["Kelp cramped", "Winkle content"] and card_says(tab).is_empty()
-  expect gifts(tab) == [opening_gift] and tab.count(css(".name-tag")) == 2
+  expect gift_rows(tab) == [opening_gift] and tab.count(css(".name-tag")) == 2
 
-  visit.twin.let_go(pebble)
-  visit.follow(pebble)
-  _ = visit.adopt(120, 338)
+  visit.twin.let_go(fourth_in_line)
+  visit.follow(fourth_in_line)
+  visit.adopt(third_in_line)
   expect card_says(tab)[0].starts_with("Pebble, ") and story(tab).is_empty()
   expect names(tab)[0].starts_with("Pebble")
 
@@ -127,7 +128,8 @@ test "a large crab that's given a huge shell is fully grown, and stops at 62 mm"
   set_time_limit(8m)
   var visit = paused_phone()
   tab = visit.tab
-  id = visit.adopt(199, 375)
+  id = giant_crab
+  visit.adopt(id)
   expect card_says(tab)
     == ["Pebble, 61 mm crab in a shell of 57 mm: cramped, and house hunting", "Try Huge"]
 
@@ -156,7 +158,7 @@ test "the view follows a picked crab, until it's moved some other way than by zo
   set_time_limit(8m)
   var visit = paused_phone()
   tab = visit.tab
-  _ = visit.adopt(280, 520)
+  visit.adopt(snug_crab)
   tab.tap("Fast forward")
   for look in Look.all {
     expect (look, is_in_middle(tab)) == (look, true)
@@ -208,7 +210,8 @@ test "a crab that's adopted in line moves up, grows, is given a shell, and keeps
   set_time_limit(8m)
   var visit = paused_phone()
   tab = visit.tab
-  id = visit.adopt(147, 317)
+  id = fourth_in_line
+  visit.adopt(id)
   tab.tap("Pause")
   visit.run_following(id, world => homes_of(world.beach)[id] != 35)
   moved_at = visit.twin.beach.time
@@ -234,7 +237,7 @@ test "a crab that's adopted in line moves up, grows, is given a shell, and keeps
 
   tab.tap("Fast forward")
   wait(70s)
-  expect not gifts(tab).any(gift => gift.starts_with("Your"))
+  expect not gift_rows(tab).any(gift => gift.starts_with("Your"))
   expect story(tab)[..2] == told
 }
 
@@ -244,7 +247,8 @@ test "Give moves a crab out of its line and into a new shell, and its old one ca
   set_time_limit(8m)
   var visit = paused_phone()
   tab = visit.tab
-  id = visit.adopt(147, 317)
+  id = fourth_in_line
+  visit.adopt(id)
   expect card_says(tab) == [pebble_in_line] and tab.texts(give_button) == ["Give Medium"]
   old_home = visit.twin.beach.crowd.colony.crabs[id].home
   left_at = visit.press_give(id, :medium)
@@ -252,7 +256,8 @@ test "Give moves a crab out of its line and into a new shell, and its old one ca
   expect tab.count(give_button) == 0 and story(tab) == ["35 to 40 mm, by your 40 mm shell"]
   expect tab.attribute(css(".pet-card circle"), "fill") == "rgb(31 111 224)"
   expect totals(tab) == ["2", "1", "1"]
-  expect gifts(tab) == ["Your 40 mm shell 1 housed, 0 in line", "The gull's 54 mm shell 10 in line"]
+  expect gift_rows(tab)
+    == ["Your 40 mm shell 1 housed, 0 in line", "The gull's 54 mm shell 10 in line"]
 
   visit.look_while_paused()
   expect visit.twin.beach.gatherings[1].shell(visit.twin.beach.crowd).size == 35
@@ -272,26 +277,27 @@ test "Give moves a crab out of its line and into a new shell, and its old one ca
   heir = visit.twin.beach.crowd.colony.crabs.find_where(crab => crab.home == old_home)
   knots = visit.twin.beach.gifts[1].knots.size
   expect heir is not none and heir != id and knots >= 2
-  expect gifts(tab)[0].starts_with("Your 40 mm shell {knots} housed")
+  expect gift_rows(tab)[0].starts_with("Your 40 mm shell {knots} housed")
 }
 
 test "Give hands a large crab a huge shell though Large is chosen, and it's then fully grown" {
   set_time_limit(8m)
   var visit = paused_phone()
   tab = visit.tab
-  id = visit.adopt(199, 375)
+  id = giant_crab
+  visit.adopt(id)
   expect tab.texts(give_button) == ["Give Huge"] and card_says(tab)[1] == "Try Huge"
 
   _ = visit.press_give(id, :huge)
   expect story(tab) == ["57 to 60 mm, by your 60 mm shell"]
-  expect card_says(tab)[1] == "Fully grown after 1 move" and gifts(tab)[1] == opening_gift
+  expect card_says(tab)[1] == "Fully grown after 1 move" and gift_rows(tab)[1] == opening_gift
 }
 
 test "a crab that isn't cramped has no Give, and nor has one whose shell to try is too large" {
   set_time_limit(8m)
   var visit = paused_phone()
   tab = visit.tab
-  _ = visit.adopt(280, 520)
+  visit.adopt(snug_crab)
   expect card_says(tab) == ["Pebble, 13 mm crab in a shell of 10 mm: getting snug"]
   expect tab.count(give_button) == 0
 
@@ -300,18 +306,18 @@ test "a crab that isn't cramped has no Give, and nor has one whose shell to try 
   for label in ["Pause", "Tiny"] { tab.tap(label) }
   wait(100ms)
   expect names(tab) == ["Pebble cramped"] and tab.count(give_button) == 0
-  expect totals(tab)[0] == "1" and story(tab).is_empty() and card_says(tab)[1] == "Try Tiny"
+  expect gift_count(tab) == "1" and story(tab).is_empty() and card_says(tab)[1] == "Try Tiny"
 }
 
 test "with 16 empty shells, Give is refused as a drop is" {
   set_time_limit(8m)
   var visit = paused_phone()
   tab = visit.tab
-  _ = visit.adopt(199, 375)
+  visit.adopt(giant_crab)
   tab.tap("Tiny")
   for _ in 0..15 { tap_at(tab, 320, 260) }
   notice = "The crabs have enough shells to look at for now."
-  expect totals(tab)[0] == "16" and not tab.is_visible(notice)
+  expect gift_count(tab) == "16" and not tab.is_visible(notice)
 
   tab.tap("Give Huge")
   wait(100ms)
@@ -323,7 +329,7 @@ test "a double press within one frame gives one shell" {
   set_time_limit(8m)
   var visit = paused_phone()
   tab = visit.tab
-  _ = visit.adopt(199, 375)
+  visit.adopt(giant_crab)
   tab.double_click("Give Huge")
   wait(100ms)
   expect tab.is_visible("Pebble has just moved house.") and totals(tab) == ["2", "1", "1"]
@@ -334,17 +340,12 @@ test "a crab that's given a shell on its way to another moves in, though it gain
   set_time_limit(8m)
   var visit = paused_phone()
   tab = visit.tab
-  crowd = copy visit.twin.beach.crowd
-  id = List.filled_by(crowd.walkers.size, id => id).first_where(id => {
-    (crab, walker) = (crowd.colony.crabs[id], crowd.walkers[id])
-    (crab.size, crab.home.size) == (23, 19)
-      and walker.errand is :strolling
-      and visit.clearly_shows(walker.at)
-  }) else panic("such a crab is in view")
+  id = visit.find_crab(
+    (crab, walker) => (crab.size, crab.home.size) == (23, 19) and walker.errand is :strolling
+  )
 
-  (x, y) = visit.camera.pixel_of(crowd.walkers[id].at)
-  expect visit.adopt(x, y) == id
-  visit.click(crowd.walkers[id].at + vec2(200, 0), 50)
+  visit.adopt(id)
+  visit.click(visit.twin.beach.crowd.walkers[id].at + vec2(200, 0), 50)
   tab.tap("Pause")
   visit.run_following(id, world => world.beach.crowd.walkers[id].errand is :called)
   tab.tap("Pause")
@@ -357,7 +358,7 @@ test "Give names the one size that fits, whatever is chosen, and there's no Give
   set_time_limit(8m)
   var visit = paused_phone()
   tab = visit.tab
-  _ = visit.adopt(147, 317)
+  visit.adopt(fourth_in_line)
   expect tab.texts(give_button) == ["Give Medium"]
   tab.tap("Tiny")
   tab.tap("Give Medium")
@@ -380,7 +381,7 @@ test "Give and Let go do nothing while the GPU is away, and aren't saved up" {
   set_time_limit(8m)
   var visit = paused_phone()
   tab = visit.tab
-  _ = visit.adopt(147, 317)
+  visit.adopt(fourth_in_line)
   tab.lose_gpu(missing_for: 3s)
   tab.tap("Give Medium")
   wait(1500ms)

@@ -2,15 +2,12 @@
 // between a lift and its click, so here the keys change the panels while the finger is down.
 // slow/real_time.py has the race itself.
 import test_tabs { BrowserTab, css, role, wait }
-import ./camera { Camera }
-import ./rules/colony { CrabId }
 import ./visit {
-  Visit, canvas, card_says, names, out_of_view, paused_phone, story, tap_at, totals, whole_page,
+  Visit, canvas, card_says, fourth_in_line, gift_count, gift_rows, names, out_of_view, paused_phone,
+  picked_gifts, press_at, story, tap_at, totals, whole_page,
 }
 
 with test_tabs
-
-fn picked_gifts(tab: BrowserTab) -> List<Text> { tab.texts(css(".ledger [aria-pressed=true]")) }
 
 test "a tap that adopts a crab gives it nothing, and nor does one that its card opens under" {
   set_time_limit(8m)
@@ -42,7 +39,7 @@ test "a tap that drops a shell picks no gift, though the list grows under it" {
 
   tab.finger_up()
   wait(1s)
-  expect totals(tab)[0] == "2" and picked_gifts(tab).is_empty()
+  expect gift_count(tab) == "2" and picked_gifts(tab).is_empty()
 
   tab.tap(css(".ledger button", showing: "The gull's"))
   expect picked_gifts(tab).size == 1 and picked_gifts(tab)[0].starts_with("The gull's 54 mm shell")
@@ -58,7 +55,7 @@ test "whichever card comes under a finger that's down, the finger presses nothin
   set_time_limit(8m)
   var visit = paused_phone()
   (tab, (width, height)) = (visit.tab, each((375, 740), (740, 360)))
-  _ = visit.adopt_three()
+  visit.adopt_three()
   tab.resize(width, height)
 
   // Pebble's card has Give, Kelp's has Give and Try, and Winkle's has neither.
@@ -99,29 +96,17 @@ test "whichever gift's row comes under a finger that's down, the finger doesn't 
   }
 }
 
-// Taps or clicks a pixel of the window, whatever is there.
-fn press_at(tab: BrowserTab, x: F64, y: F64, is_finger: Bool) {
-  if is_finger {
-    tab.finger_down(whole_page, x, y)
-    tab.finger_up()
-  } else {
-    tab.point_at(whole_page, x, y)
-    tab.pointer_down()
-    tab.pointer_up()
-  }
-}
-
 test "two taps on Give give one shell and keep the crab, and one on Let go then lets it go" {
   set_time_limit(8m)
   var visit = paused_phone()
   tab = visit.tab
-  _ = visit.adopt(147, 317)
+  visit.adopt(fourth_in_line)
   tab.resize(568, 320)
   give = tab.bounding_box("Give Medium")
   (x, y) = (give.x + give.width - 4, give.y + give.height / 2)
-  press_at(tab, x, y, true)
+  press_at(tab, whole_page, x, y, is_finger: true)
   wait(500ms)
-  press_at(tab, x, y, true)
+  press_at(tab, whole_page, x, y, is_finger: true)
   wait(100ms)
   expect names(tab) == ["Pebble content"] and story(tab) == ["35 to 40 mm, by your 40 mm shell"]
   expect totals(tab) == ["2", "1", "1"]
@@ -131,23 +116,11 @@ test "two taps on Give give one shell and keep the crab, and one on Let go then 
     tab.tap("Let go")
   } else {
     wait(700ms)
-    press_at(tab, x, y, true)
+    press_at(tab, whole_page, x, y, is_finger: true)
   }
 
   wait(100ms)
   expect names(tab).is_empty() and totals(tab) == ["2", "1", "1"]
-}
-
-// Adopts a cramped crab that a medium shell would fit, which has the widest Give.
-fn adopt_for_medium(edit visit: Visit) -> CrabId {
-  crowd = copy visit.twin.beach.crowd
-  id = List.filled_by(crowd.walkers.size, id => id).first_where(id => {
-    crab = crowd.colony.crabs[id]
-    crab.is_cramped() and 33 <= crab.home.size <= 39 and visit.clearly_shows(crowd.walkers[id].at)
-  }) else panic("such a crab is in view")
-
-  (x, y) = Camera(375, 740).pixel_of(crowd.walkers[id].at)
-  visit.adopt(x, y)
 }
 
 test "in any window, two presses on any spot of Give give one shell and do nothing else" {
@@ -160,17 +133,19 @@ test "in any window, two presses on any spot of Give give one shell and do nothi
   spots = [(0.98, 0.5, 1s), (0.9, 0.1, 600ms), (0.1, 0.9, 150ms)]
   for is_finger in [true, false] {
     for (across, down, gap) in spots {
-      id = adopt_for_medium(edit visit)
+      // Medium has the widest Give.
+      id = visit.find_crab((crab, _) => crab.is_cramped() and 33 <= crab.home.size <= 39)
+      visit.adopt(id)
       tab.resize(width, height)
       tab.scroll_by(css(".pet-card"), 0, 200)
       wait(600ms)
       give = tab.bounding_box("Give Medium")
       (x, y) = (give.x + give.width * across, give.y + give.height * down)
-      press_at(tab, x, y, is_finger)
+      press_at(tab, whole_page, x, y, is_finger: is_finger)
       wait(gap)
 
       // No hand comes back to quite the same pixel.
-      press_at(tab, x + 3, y + 3, is_finger)
+      press_at(tab, whole_page, x + 3, y + 3, is_finger: is_finger)
       wait(100ms)
       given += 1
       expect (is_finger, gap, names(tab), story(tab).size)
@@ -183,7 +158,7 @@ test "in any window, two presses on any spot of Give give one shell and do nothi
 
       // The next crab may be on the same pixel as Give was.
       wait(1s)
-      _ = visit.twin.hand_over(id, 40, visit.view)
+      _ = visit.twin.hand_over(id, 40, visit.view())
       visit.twin.let_go(id)
     }
   }
@@ -198,13 +173,13 @@ test "a finger on the sand and another on the tray drop, shoo and adopt nothing"
     tab.finger_down(whole_page, 250, 690, finger: 2)
     for finger in 1..=2 { tab.finger_up(finger: finger) }
     wait(100ms)
-    expect tab.texts(css(".ledger li")) == ["The gull's 54 mm shell 11 in line"]
+    expect gift_rows(tab) == ["The gull's 54 mm shell 11 in line"]
     expect names(tab).is_empty()
   }
 
   tab.press("a")
   tap_at(tab, 280, 520)
-  expect totals(tab)[0] == "2"
+  expect gift_count(tab) == "2"
 }
 
 type Step = down(Int) | up(Int) | slide(Int)
@@ -226,9 +201,9 @@ test "two fingers never tap, wherever the other is and whichever comes or goes f
   tab = visit.tab
 
   // That disables Adopt, and opens a card. A shell that lands out of view brings a notice.
-  _ = visit.adopt_three()
+  visit.adopt_three()
   while not tab.is_visible(out_of_view) { tap_at(tab, 4, 300) }
-  gifts = totals(tab)[0]
+  gifts = gift_count(tab)
   before = tab.texts(css("[aria-pressed=true], .ledger, .pet-card"))
 
   for other in [
@@ -259,14 +234,14 @@ test "two fingers never tap, wherever the other is and whichever comes or goes f
   }
 
   tap_at(tab, 320, 280)
-  expect totals(tab)[0] != gifts
+  expect gift_count(tab) != gifts
 }
 
 test "Enter presses Let go at once after Give, since a key has no spot" {
   set_time_limit(8m)
   var visit = paused_phone()
   tab = visit.tab
-  _ = visit.adopt(147, 317)
+  visit.adopt(fourth_in_line)
   tab.press_in("Give Medium", "enter")
   wait(200ms)
   expect story(tab) == ["35 to 40 mm, by your 40 mm shell"]
@@ -279,10 +254,10 @@ test "a button in the help can be pressed at once after Give, even on the same s
   set_time_limit(8m)
   var visit = paused_phone()
   tab = visit.tab
-  _ = visit.adopt(147, 317)
+  visit.adopt(fourth_in_line)
   give = tab.bounding_box("Give Medium")
   (x, y) = (give.x + give.width - 4, give.y + give.height / 2)
-  press_at(tab, x, y, false)
+  press_at(tab, whole_page, x, y, is_finger: false)
 
   // The help's button is 66 pixels above the foot of the window, which brings it to that spot.
   tab.press("?")
@@ -306,5 +281,5 @@ test "a finger on a tooltip is a second finger too" {
   if has_second { tab.finger_down(role(:tooltip), 10, 10, finger: 2) }
   tab.finger_up()
   wait(100ms)
-  expect totals(tab)[0] == (if has_second { "1" } else { "2" })
+  expect gift_count(tab) == (if has_second { "1" } else { "2" })
 }

@@ -1,17 +1,15 @@
 // What fingers do on the beach.
 import shading { Vec2, direction }
 import test_tabs { BrowserTab, css, wait }
+import extra/gestures { Motion }
 import ./visit {
-  Visit, canvas, card_says, every_panel, is_dark, out_of_view, paused_phone, tap_at, totals,
+  Visit, canvas, captions, card_says, every_panel, fourth_in_line, gift_count, is_dark, news,
+  out_of_view, paused_phone, tap_at, totals,
 }
 
 with test_tabs
 
-const fourth_in_line = "39 mm crab in a shell of 35 mm: number 4 in line. Tap to shoo it"
-
-fn captions(tab: BrowserTab) -> List<Text> { tab.texts(css(".caption")) }
-fn gift_count(tab: BrowserTab) -> Text { tab.texts(css(".ledger dd"))[1] }
-fn news(tab: BrowserTab) -> List<Text> { tab.texts(css(".ledger small")) }
+const shoo_fourth = "39 mm crab in a shell of 35 mm: number 4 in line. Tap to shoo it"
 
 // Keeps a finger on a pixel and then lifts it. Returns what was captioned just before the lift.
 fn rest_finger(tab: BrowserTab, x: F64, y: F64, time: Duration) -> List<Text> {
@@ -27,7 +25,7 @@ fn rest_finger(tab: BrowserTab, x: F64, y: F64, time: Duration) -> List<Text> {
 test "a hold captions a waiting crab, and only a short tap shoos it" {
   set_time_limit(8m)
   tab = paused_phone().tab
-  expect rest_finger(tab, 147, 317, 1s) == [fourth_in_line]
+  expect rest_finger(tab, 147, 317, 1s) == [shoo_fourth]
   expect gift_count(tab) == "1" and news(tab) == ["11 in line"]
 
   expect rest_finger(tab, 147, 317, 100ms).is_empty()
@@ -74,7 +72,7 @@ test "however a hold ends, its caption goes, and nothing is shooed or dropped" {
     expect captions(tab).is_empty()
     wait(200ms)
     tab.finger_move(canvas, 146, 318)
-    expect (ending, captions(tab)) == (ending, [fourth_in_line])
+    expect (ending, captions(tab)) == (ending, [shoo_fourth])
 
     match ending {
       :lift => tab.finger_up()
@@ -118,7 +116,7 @@ test "a hold's caption keeps up with a crab that walks off, until the finger dra
   var visit = Visit(width: 375, height: 740, has_touch: true)
 
   // The twin goes ahead, to see where a large crab will be when the hold begins.
-  for _ in 0..5 { visit.twin.advance(0.1, visit.view) }
+  for _ in 0..5 { visit.twin.advance(0.1, visit.view()) }
   walkers = copy visit.twin.beach.crowd.walkers
   near = visit.camera.place_at(140, 480)
   id = walkers.find_last_where(
@@ -136,7 +134,8 @@ test "a hold's caption keeps up with a crab that walks off, until the finger dra
 
   visit.tab.finger_move(canvas, x + 100, y)
   visit.tab.finger_up()
-  visit.view.top_left += finger - visit.camera.place_at(x + 100, y)
+  visit.camera.follow(Motion { x: x + 100, y, dx: 100 })
+  expect (visit.camera.place_at(x + 100, y) - finger).length() < 1
   visit.look()
   expect is_dark(visit.opening_color(0))
   expect captions(visit.tab).is_empty() and gift_count(visit.tab) == "1"
@@ -217,7 +216,7 @@ test "a finger's tap is for the crab that was there when it came down, though th
 
   // The fourth crab walks away from the finger, or else up to it.
   var ahead = copy visit.twin
-  for _ in 0..4 { ahead.advance(F32(0.1) * 3, visit.view) }
+  for _ in 0..4 { ahead.advance(F32(0.1) * 3, visit.view()) }
   comes_to = ahead.beach.crowd.walkers[line[3]].at
   expect (visit.pixel_of(comes_to) - visit.pixel_of(stood_at[3])).length() > 30
   Vec2 { x, y } = visit.pixel_of(if meaning == :drop { comes_to } else { stood_at[3] })
@@ -244,7 +243,7 @@ test "a tap shoos the crab that it came down on, or does nothing if that has lef
   set_time_limit(8m)
   var visit = paused_phone()
   (tab, has_left) = (visit.tab, each(true, false))
-  _ = visit.adopt(147, 317)
+  visit.adopt(fourth_in_line)
   tab.finger_down(canvas, 187, 348)
   if has_left { tab.press_in("Give Medium", "enter") }
   wait(200ms)
@@ -280,7 +279,7 @@ test "a finger can hold while an earlier one rests on a panel" {
   set_time_limit(8m)
   tab = paused_phone().tab
   tab.finger_down(css(".ledger dl"), 20, 20, finger: 2)
-  expect rest_finger(tab, 147, 317, 600ms) == [fourth_in_line]
+  expect rest_finger(tab, 147, 317, 600ms) == [shoo_fourth]
 }
 
 test "a finger on the help leaves a hold alone, but counts as a second finger" {
