@@ -1,4 +1,4 @@
-import shading { vec2 }
+import ./world/helpers { add_cramped }
 
 fn finger_at(time: F64) -> PointerEvent {
   PointerEvent { x: 200, y: 400, touch: true, id: 2, time_stamp: time }
@@ -7,9 +7,7 @@ fn finger_at(time: F64) -> PointerEvent {
 // Each crab has a size, and stands so many pixels to the right of the finger.
 pub fn crowd_of(crabs: [(Int, F64)], camera: Camera) -> Crowd {
   var crowd = Crowd(1)
-  for (size, _) in crabs {
-    _ = crowd.add_crab(size, crowd.add_shell(size - 4), camera.place_at(200, 400), vec2(1, 0))
-  }
+  for (size, _) in crabs { _ = add_cramped(edit crowd, size, camera.place_at(200, 400)) }
 
   // A step files the crabs by where they are, but also jostles them.
   crowd.step(0.01)

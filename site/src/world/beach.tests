@@ -1,5 +1,7 @@
 import shading { vec2 }
-import ./helpers { are_alike, drop_among, first_line, homes_of, open_sand, whole_beach }
+import ./helpers {
+  add_cramped, are_alike, drop_among, first_line, homes_of, open_sand, whole_beach,
+}
 import ./track { Berth }
 
 test "crabs line up beside a shell that's too large, with the largest nearest" {
@@ -263,10 +265,8 @@ test "the notes of each frame are those of the crabs that got a shell in it" {
 }
 
 // Adds a cramped crab of this size, well away from `open_sand`.
-fn add_cramped(edit beach: Beach, size: Millimeters, is_adopted: Bool) -> CrabId {
-  home = beach.crowd.add_shell(size - 4)
-  id = beach.crowd.add_crab(size, home, open_sand + vec2(0, 400), vec2(1, 0))
-    else panic("that shell fits")
+fn add_newcomer(edit beach: Beach, size: Millimeters, is_adopted: Bool) -> CrabId {
+  id = add_cramped(edit beach.crowd, size, open_sand + vec2(0, 400))
   if is_adopted { expect beach.adopt(id) }
   id
 }
@@ -294,7 +294,7 @@ test "an adopted crab comes only from within 30 cm, and ousts two rivals or neit
   expect sizes_in_line(beach) == [36, 32, 28, 24]
   if is_32_adopted { expect beach.adopt(1) }
 
-  id = add_cramped(edit beach, 30, true)
+  id = add_newcomer(edit beach, 30, true)
   expect not is_drawn_from(edit beach, id, 350, tenths: 20)
   expect not is_drawn_from(edit beach, id, 301, tenths: 5)
   expect is_drawn_from(edit beach, id, each(250, 299)) == not is_32_adopted
@@ -304,7 +304,7 @@ test "an adopted crab comes only from within 30 cm, and ousts two rivals or neit
 
 test "an adopted crab that's kept out of reach never comes, however far the scent spreads" {
   var beach = drop_among([], 50)
-  id = add_cramped(edit beach, each(30, 48), true)
+  id = add_newcomer(edit beach, each(30, 48), true)
   expect not is_drawn_from(edit beach, id, 350, tenths: 650)
 }
 
@@ -313,12 +313,12 @@ test "being big enough counts for more than being adopted, and that for more tha
   (first, second) = each((winner, loser), (loser, winner))
   var beach = drop_among([], 50)
   beach.advance(1)
-  early = add_cramped(edit beach, first.0, first.1)
+  early = add_newcomer(edit beach, first.0, first.1)
   expect is_drawn_from(edit beach, early, 200, tenths: 4)
   while first_line(beach).is_empty() { beach.advance(0.1) }
 
   // The first is kept from its spot in the line, or it could take the shell at once.
-  late = add_cramped(edit beach, second.0, second.1)
+  late = add_newcomer(edit beach, second.0, second.1)
   beach.crowd.walkers[late].at = open_sand + vec2(0, 200)
   for _ in 0..50 {
     if first_line(beach) != [early] { break }
@@ -331,7 +331,7 @@ test "being big enough counts for more than being adopted, and that for more tha
 
 test "an adopted crab goes to the nearest shell where it could get a place, once that has landed" {
   var beach = drop_among([], 28)
-  id = add_cramped(edit beach, 30, true)
+  id = add_newcomer(edit beach, 30, true)
   for (size, offset) in [(50, vec2(-280, 100)), (60, vec2(0, 330)), (40, vec2(290, 100))] {
     expect beach.drop(size, open_sand + offset, whole_beach)
     expect beach.gifts.last()?.origin == open_sand + offset
@@ -346,7 +346,7 @@ test "an adopted crab goes to the nearest shell where it could get a place, once
 test "an adopted crab doesn't go to a rush, or to a shell that's sinking" {
   var beach = drop_among([45, 40, 35, 30], 50)
   while beach.moves == 0 { beach.advance(0.1) }
-  id = add_cramped(edit beach, 14, true)
+  id = add_newcomer(edit beach, 14, true)
   while beach.moves < 4 { expect not is_drawn_from(edit beach, id, 0) }
 
   expect is_drawn_from(edit beach, id, 0, tenths: 5)
@@ -359,7 +359,7 @@ test "an adopted crab doesn't go to a rush, or to a shell that's sinking" {
 
 test "a crab that's adopted on its way from afar carries on" {
   var beach = drop_among([], 50)
-  id = add_cramped(edit beach, 30, false)
+  id = add_newcomer(edit beach, 30, false)
   expect is_drawn_from(edit beach, id, 550, tenths: 10)
   expect beach.adopt(id)
   beach.advance(8)

@@ -1,7 +1,7 @@
 // Most of these read the lines off the sand, as a player does, and not from the colony's list.
 import shading { Camera2d, Vec2, direction, vec2 }
 import ./beach { Beach }
-import ./helpers { drop_among, open_sand, whole_beach }
+import ./helpers { add_cramped, drop_among, open_sand, whole_beach }
 import ./shore
 
 // An empty shell, or a crab that's standing still.
@@ -83,7 +83,7 @@ fn watch_full_line(size: Millimeters, aim: Vec2, view: Camera2d) -> Bool {
   var crowd = Crowd(1)
   for home in 9 + size % 3..size by 3 {
     at = shore.nearest_sand(shore.nearest_sand(aim, 32) + direction(F32(home)) * 200, 32)
-    _ = crowd.add_crab(home + 4, crowd.add_shell(home), at, vec2(1, 0))
+    _ = add_cramped(edit crowd, home + 4, at)
   }
 
   crabs = crowd.walkers.size
@@ -202,7 +202,7 @@ test "whoever comes to a line, the right ones stay and the rest leave" (comers: 
   track = Track.plan(open_sand, longest_line(50), [], whole_beach) else panic("the sand is free")
   var gathering = Gathering(crowd.add_shell(50), track)
   for id, Comer { size, is_adopted } in comers {
-    _ = crowd.add_crab(size, crowd.add_shell(size - 4), open_sand, vec2(1, 0))
+    _ = add_cramped(edit crowd, size, open_sand)
     came.push(Comer { size, is_adopted: is_adopted and crowd.adopt(id) })
     crowd.walkers[id].errand = :called
     gathering.visitors.push(Visitor { crab: id, inspected_for: 1 })

@@ -1,4 +1,5 @@
 import shading { Camera2d, Vec2, direction, vec2 }
+import ../rules/colony { CrabId }
 import ../rules/fit { Millimeters }
 import ./beach { Beach }
 import ./crowd { Crowd }
@@ -7,12 +8,16 @@ import ./world { World }
 pub const open_sand = vec2(2400, 1200)
 pub const whole_beach = Camera2d { top_left: vec2(0, 0), size: vec2(4800, 2900) }
 
+// Adds a crab of this size, in a shell that it has outgrown.
+pub fn add_cramped(edit crowd: Crowd, size: Millimeters, at: Vec2) -> CrabId {
+  crowd.add_crab(size, crowd.add_shell(size - 4), at, vec2(1, 0)) else panic("that shell fits")
+}
+
 // A shell that's dropped in a ring of cramped crabs, whose own shells have these sizes.
 pub fn drop_among(homes: [Millimeters], size: Millimeters) -> Beach {
   var crowd = Crowd(1)
   for id, home in homes {
-    at = open_sand + direction(F32(id)) * 200
-    _ = crowd.add_crab(home + 4, crowd.add_shell(home), at, vec2(1, 0))
+    _ = add_cramped(edit crowd, home + 4, open_sand + direction(F32(id)) * 200)
   }
 
   var beach = Beach(crowd)

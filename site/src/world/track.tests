@@ -1,7 +1,6 @@
 import shading { vec2 }
 import ./gathering { longest_line }
-
-const whole_beach = Camera2d { top_left: vec2(0, 0), size: vec2(shore.width, shore.height) }
+import ./helpers { whole_beach }
 
 fn planned(start: Vec2, taken: [Plot]) -> Track {
   Track.plan(start, longest_line(54), taken, whole_beach) else panic("there's room for a line")
