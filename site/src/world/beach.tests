@@ -1,8 +1,8 @@
+// Dropping shells, and the lines and rushes that come of it.
 import shading { vec2 }
-import ./helpers {
-  add_cramped, are_alike, drop_among, first_line, homes_of, open_sand, whole_beach,
-}
+import ./helpers { add_cramped, drop_among, first_line, homes_of, open_sand, whole_beach }
 import ./track { Berth }
+import ./walker { Walker }
 
 test "crabs line up beside a shell that's too large, with the largest nearest" {
   var beach = drop_among([15, 25, 10, 20], 40)
@@ -235,16 +235,6 @@ test "two crabs that move in one frame each get a note" {
   expect beach.take_movers() == [0, 1]
 }
 
-test "a crab that's handed a shell gets one note, in that frame" {
-  var beach = drop_among([15], 60)
-  expect beach.adopt(0)
-  _ = beach.hand_over(0, 20, whole_beach)
-  beach.advance(each(0, 0.1))
-  expect beach.take_movers() == [0]
-  beach.advance(0.1)
-  expect beach.take_movers().is_empty()
-}
-
 test "the notes of each frame are those of the crabs that got a shell in it" {
   set_time_limit(4m)
   frames = each(70, 200, 1200)
@@ -264,114 +254,22 @@ test "the notes of each frame are those of the crabs that got a shell in it" {
   expect beach.moves > 50
 }
 
+// Only this file may reach into a Beach, so pet.tests and handing.tests set their scenes with
+// these.
+
 // Adds a cramped crab of this size, well away from `open_sand`.
-fn add_newcomer(edit beach: Beach, size: Millimeters, is_adopted: Bool) -> CrabId {
+pub fn add_newcomer(edit beach: Beach, size: Millimeters, is_adopted: Bool) -> CrabId {
   id = add_cramped(edit beach.crowd, size, open_sand + vec2(0, 400))
   if is_adopted { expect beach.adopt(id) }
   id
 }
 
-// Keeps a crab this far from `open_sand` for some tenths of a second. Returns whether it's set off.
-fn is_drawn_from(edit beach: Beach, id: CrabId, distance: F32, tenths: Int = 1) -> Bool {
-  for _ in 0..tenths {
-    edit walker = beach.crowd.walkers[id]
-    (walker.at, walker.fright) = (open_sand + vec2(0, distance), 1)
-    beach.advance(0.1)
-    if beach.crowd.walkers[id].errand is :called { return true }
-  }
-
-  false
+pub fn set_walker(edit beach: Beach, id: CrabId, walker: Walker) {
+  beach.crowd.walkers[id] = walker
 }
 
-fn sizes_in_line(beach: Beach) -> List<Millimeters> {
-  first_line(beach).map(id => beach.crowd.colony.crabs[id].size)
-}
-
-test "an adopted crab comes only from within 30 cm, and ousts two rivals or neither" {
-  is_32_adopted = each(false, true)
-  var beach = drop_among([32, 28, 24, 20], 50)
-  beach.advance(6)
-  expect sizes_in_line(beach) == [36, 32, 28, 24]
-  if is_32_adopted { expect beach.adopt(1) }
-
-  id = add_newcomer(edit beach, 30, true)
-  expect not is_drawn_from(edit beach, id, 350, tenths: 20)
-  expect not is_drawn_from(edit beach, id, 301, tenths: 5)
-  expect is_drawn_from(edit beach, id, each(250, 299)) == not is_32_adopted
-  beach.advance(3.4)
-  expect sizes_in_line(beach) == if is_32_adopted { [36, 32, 28, 24][..] } else { [36, 30, 24][..] }
-}
-
-test "an adopted crab that's kept out of reach never comes, however far the scent spreads" {
-  var beach = drop_among([], 50)
-  id = add_newcomer(edit beach, each(30, 48), true)
-  expect not is_drawn_from(edit beach, id, 350, tenths: 650)
-}
-
-test "being big enough counts for more than being adopted, and that for more than being first" {
-  (winner, loser) = each(((47, false), (46, true)), ((47, true), (48, false)))
-  (first, second) = each((winner, loser), (loser, winner))
-  var beach = drop_among([], 50)
-  beach.advance(1)
-  early = add_newcomer(edit beach, first.0, first.1)
-  expect is_drawn_from(edit beach, early, 200, tenths: 4)
-  while first_line(beach).is_empty() { beach.advance(0.1) }
-
-  // The first is kept from its spot in the line, or it could take the shell at once.
-  late = add_newcomer(edit beach, second.0, second.1)
-  beach.crowd.walkers[late].at = open_sand + vec2(0, 200)
-  for _ in 0..50 {
-    if first_line(beach) != [early] { break }
-    beach.crowd.walkers[early].at = open_sand + vec2(0, -200)
-    beach.advance(0.1)
-  }
-
-  expect sizes_in_line(beach) == [winner.0]
-}
-
-test "an adopted crab goes to the nearest shell where it could get a place, once that has landed" {
-  var beach = drop_among([], 28)
-  id = add_newcomer(edit beach, 30, true)
-  for (size, offset) in [(50, vec2(-280, 100)), (60, vec2(0, 330)), (40, vec2(290, 100))] {
-    expect beach.drop(size, open_sand + offset, whole_beach)
-    expect beach.gifts.last()?.origin == open_sand + offset
-  }
-
-  expect not is_drawn_from(edit beach, id, 100, tenths: 4)
-  expect is_drawn_from(edit beach, id, 100, tenths: 3)
-  beach.advance(4)
-  expect beach.crowd.colony.crabs[id].waiting_at == beach.gifts[2].id
-}
-
-test "an adopted crab doesn't go to a rush, or to a shell that's sinking" {
-  var beach = drop_among([45, 40, 35, 30], 50)
-  while beach.moves == 0 { beach.advance(0.1) }
-  id = add_newcomer(edit beach, 14, true)
-  while beach.moves < 4 { expect not is_drawn_from(edit beach, id, 0) }
-
-  expect is_drawn_from(edit beach, id, 0, tenths: 5)
-  beach.advance(60)
-  expect beach.gatherings[0].sunk() > 0
-  beach.crowd.walkers[id].errand = :strolling
-  expect not is_drawn_from(edit beach, id, 0, tenths: 10)
-  expect beach.crowd.walkers[id].errand is :strolling
-}
-
-test "a crab that's adopted on its way from afar carries on" {
-  var beach = drop_among([], 50)
-  id = add_newcomer(edit beach, 30, false)
-  expect is_drawn_from(edit beach, id, 550, tenths: 10)
-  expect beach.adopt(id)
-  beach.advance(8)
-  expect first_line(beach) == [id]
-}
-
-test "no shell is handed over when there's no room for the old one's line" {
-  var beach = drop_among([15], 60)
-  expect beach.adopt(0)
+// Has the first empty shell keep all of the sand for its line.
+pub fn use_up_sand(edit beach: Beach) {
   all_the_sand = Track { ..beach.gatherings[0].track, berths: [Berth { along: 0, radius: 5000 }] }
   beach.gatherings[0] = Gathering(beach.gifts[0].id, all_the_sand)
-  before = copy beach
-  expect beach.hand_over(0, 20, whole_beach) fails Refusal.no_room
-  expect are_alike(beach, before)
 }

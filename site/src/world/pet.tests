@@ -1,10 +1,12 @@
-import shading { vec2 }
+// Adopted crabs: their names, growth and stories, and which shells they go to.
+import shading { Vec2, vec2 }
 import ../rules/colony { CrabId }
 import ../rules/fit { Millimeters }
-import ./beach { Beach, Refusal }
+import ./beach { Beach, add_newcomer, set_walker }
 import ./crowd { Crowd }
 import ./gift { Dye, Giver }
-import ./helpers { are_alike, drop_among, first_line, homes_of, open_sand, whole_beach }
+import ./helpers { drop_among, first_line, homes_of, open_sand, whole_beach }
+import ./walker { Walker }
 
 fn name_of(beach: Beach, id: CrabId) -> Name? { beach.crowd.pets.get(id)?.name }
 
@@ -31,7 +33,7 @@ test "a crab keeps its place in line when it's adopted, and when it's let go" {
   expect first_line(beach) == [1, 0, 2]
 }
 
-fn lone_pet(size: Millimeters, home: Millimeters) -> Beach {
+pub fn lone_pet(size: Millimeters, home: Millimeters) -> Beach {
   var crowd = Crowd(1)
   _ = crowd.add_crab(size, crowd.add_shell(home), open_sand, vec2(1, 0))
   expect crowd.adopt(0)
@@ -58,7 +60,7 @@ test "a crab that's let go grows at the ordinary pace again" {
   expect beach.crowd.colony.crabs[0].size == 34
 }
 
-fn story_of(beach: Beach, id: CrabId) -> List<Move> {
+pub fn story_of(beach: Beach, id: CrabId) -> List<Move> {
   beach.crowd.pets.get(id)?.story else panic("that crab is adopted")
 }
 
@@ -108,113 +110,101 @@ test "an adopted crab can be shooed, and stays adopted" {
   expect first_line(beach).is_empty() and story_of(beach, 0).is_empty()
 }
 
-test "a crab that's handed a shell leaves its line, and its move is a new gift's first" {
-  var beach = drop_among([15, 25, 10], 60)
-  beach.advance(8)
-  expect beach.adopt(0) and first_line(beach) == [1, 0, 2]
-  (stood_at, old_home) = (beach.crowd.walkers[0].at, beach.crowd.colony.crabs[0].home)
-  left_at = beach.hand_over(0, 20, whole_beach)
-  expect homes_of(beach) == [20, 25, 10] and first_line(beach) == [1, 2]
-  expect (beach.gifts_given, beach.moves, beach.longest_chain) == (2, 1, 1)
-
-  (gift, gathering) = (copy beach.gifts[1], copy beach.gatherings[1])
-  label = Label { id: gathering.vacancy, size: 20, dye: :blue, giver: :player }
-  expect gift.label() == label and story_of(beach, 0) == [Move { from: 15, to: 20, gift: label }]
-  expect gift.origin == stood_at and gift.knots.map(knot => knot.at) == [stood_at]
-  expect gathering.shell(beach.crowd) == old_home and gathering.spot().at == left_at
-  expect 30 < (left_at - stood_at).length() < 200
-
-  // It trails a strand as it shows off.
-  beach.advance(5)
-  walker = beach.crowd.walkers[0]
-  expect walker.errand is :parading(_) and (walker.at - stood_at).length() > 50
-  expect beach.gifts[1].stitches.last()?.to == walker.at
+fn put_crab(edit beach: Beach, id: CrabId, at: Vec2) {
+  set_walker(edit beach, id, Walker { ..beach.crowd.walkers[id], at })
 }
 
-test "a cramped crab is handed any shell that fits it better, and no other" {
-  var beach = lone_pet(34, 30)
-  size: Millimeters = each(1..=62)
-  before = copy beach
-  if 31 <= size <= 37 {
-    _ = beach.hand_over(0, size, whole_beach)
-    expect homes_of(beach) == [size]
-  } else {
-    why = if size > 37 { Refusal.too_large } else { :too_small }
-    expect refusal(edit beach, 0, size) == why and are_alike(beach, before)
-  }
-}
-
-fn refusal(edit beach: Beach, id: CrabId, size: Millimeters) -> Refusal? {
-  _ = beach.hand_over(id, size, whole_beach) catch why { return why }
-  none
-}
-
-test "nothing is handed to a crab that has just moved, or been let go" {
-  var beach = lone_pet(34, 30)
-  why = each(Refusal.not_cramped, :not_adopted)
-  if why == :not_adopted { beach.let_go(0) } else { _ = beach.hand_over(0, 31, whole_beach) }
-  before = copy beach
-  expect refusal(edit beach, 0, 34) == why and are_alike(beach, before)
-}
-
-test "the old shell can be the sixteenth empty one, and a refusal leaves the crab in its line" {
-  var beach = drop_among([15], 60)
-  beach.advance(8)
-  expect beach.adopt(0)
-  empty = each(15, 16)
-  for _ in 1..empty { expect beach.drop(20, open_sand, whole_beach) }
-  before = copy beach
-  if empty == 15 {
-    expect refusal(edit beach, 0, 20) is none and beach.gatherings.size == 16
-  } else {
-    expect refusal(edit beach, 0, each(20, 60)) == :no_room and are_alike(beach, before)
-    expect first_line(beach) == [0]
-  }
-}
-
-test "a crab that's handed a shell on its way to another doesn't go on, or hold up the rush" {
-  var beach = drop_among([45, 19], 50)
-  expect beach.adopt(1)
-  beach.advance(0.9)
-  expect beach.crowd.walkers[1].errand is :called and first_line(beach).is_empty()
-  _ = beach.hand_over(1, 20, whole_beach)
-  expect story_of(beach, 1).map(move => (move.from, move.to, move.gift.size)) == [(19, 20, 20)]
-
-  // A straggler would be waited for until 24 seconds had passed.
-  for _ in 0..40 {
+// Keeps a crab this far from `open_sand` for some tenths of a second. Returns whether it's set off.
+fn is_drawn_from(edit beach: Beach, id: CrabId, distance: F32, tenths: Int = 1) -> Bool {
+  for _ in 0..tenths {
+    at = open_sand + vec2(0, distance)
+    set_walker(edit beach, id, Walker { ..beach.crowd.walkers[id], at, fright: 1 })
     beach.advance(0.1)
-    expect beach.crowd.walkers[1].errand is :parading(_) and not first_line(beach).has(1)
+    if beach.crowd.walkers[id].errand is :called { return true }
   }
 
-  expect homes_of(beach) == [50, 20]
+  false
 }
 
-test "the old shell draws a line, whose moves are the same gift's" {
-  // None of them wants the shell that's dropped.
-  var beach = drop_among([35, 30, 25], 5)
-  expect beach.adopt(0)
-  _ = beach.hand_over(0, 40, whole_beach)
-  beach.advance(15)
-  expect homes_of(beach)[..3] == [40, 35, 30]
-  expect beach.gifts[1].knots.size == 3 and beach.longest_chain == 3
+fn sizes_in_line(beach: Beach) -> List<Millimeters> {
+  first_line(beach).map(id => beach.crowd.colony.crabs[id].size)
 }
 
-test "the old shell has a full minute before it sinks" {
-  var beach = lone_pet(34, 30)
-  beach.advance(100)
-  _ = beach.hand_over(0, 34, whole_beach)
-  beach.advance(59.9)
-  expect beach.gatherings[0].sunk() == 0
-  beach.advance(0.2)
-  expect beach.gatherings[0].sunk() > 0
-}
-
-test "a crab that's handed a shell while it's showing off another trails only the new strand" {
-  var beach = lone_pet(34, 30)
-  _ = beach.hand_over(0, 31, whole_beach)
+test "an adopted crab comes only from within 30 cm, and ousts two rivals or neither" {
+  is_32_adopted = each(false, true)
+  var beach = drop_among([32, 28, 24, 20], 50)
   beach.advance(6)
-  earlier = copy beach.gifts[0].stitches
-  _ = beach.hand_over(0, 35, whole_beach)
-  beach.advance(5)
-  expect beach.gifts[0].stitches == earlier and beach.gifts[1].stitches.size > 5
+  expect sizes_in_line(beach) == [36, 32, 28, 24]
+  if is_32_adopted { expect beach.adopt(1) }
+
+  id = add_newcomer(edit beach, 30, true)
+  expect not is_drawn_from(edit beach, id, 350, tenths: 20)
+  expect not is_drawn_from(edit beach, id, 301, tenths: 5)
+  expect is_drawn_from(edit beach, id, each(250, 299)) == not is_32_adopted
+  beach.advance(3.4)
+  expect sizes_in_line(beach) == if is_32_adopted { [36, 32, 28, 24][..] } else { [36, 30, 24][..] }
+}
+
+test "an adopted crab that's kept out of reach never comes, however far the scent spreads" {
+  var beach = drop_among([], 50)
+  id = add_newcomer(edit beach, each(30, 48), true)
+  expect not is_drawn_from(edit beach, id, 350, tenths: 650)
+}
+
+test "being big enough counts for more than being adopted, and that for more than being first" {
+  (winner, loser) = each(((47, false), (46, true)), ((47, true), (48, false)))
+  (first, second) = each((winner, loser), (loser, winner))
+  var beach = drop_among([], 50)
+  beach.advance(1)
+  early = add_newcomer(edit beach, first.0, first.1)
+  expect is_drawn_from(edit beach, early, 200, tenths: 4)
+  while first_line(beach).is_empty() { beach.advance(0.1) }
+
+  // The first is kept from its spot in the line, or it could take the shell at once.
+  late = add_newcomer(edit beach, second.0, second.1)
+  put_crab(edit beach, late, open_sand + vec2(0, 200))
+  for _ in 0..50 {
+    if first_line(beach) != [early] { break }
+    put_crab(edit beach, early, open_sand + vec2(0, -200))
+    beach.advance(0.1)
+  }
+
+  expect sizes_in_line(beach) == [winner.0]
+}
+
+test "an adopted crab goes to the nearest shell where it could get a place, once that has landed" {
+  var beach = drop_among([], 28)
+  id = add_newcomer(edit beach, 30, true)
+  for (size, offset) in [(50, vec2(-280, 100)), (60, vec2(0, 330)), (40, vec2(290, 100))] {
+    expect beach.drop(size, open_sand + offset, whole_beach)
+    expect beach.gifts.last()?.origin == open_sand + offset
+  }
+
+  expect not is_drawn_from(edit beach, id, 100, tenths: 4)
+  expect is_drawn_from(edit beach, id, 100, tenths: 3)
+  beach.advance(4)
+  expect beach.crowd.colony.crabs[id].waiting_at == beach.gifts[2].id
+}
+
+test "an adopted crab doesn't go to a rush, or to a shell that's sinking" {
+  var beach = drop_among([45, 40, 35, 30], 50)
+  while beach.moves == 0 { beach.advance(0.1) }
+  id = add_newcomer(edit beach, 14, true)
+  while beach.moves < 4 { expect not is_drawn_from(edit beach, id, 0) }
+
+  expect is_drawn_from(edit beach, id, 0, tenths: 5)
+  beach.advance(60)
+  expect beach.gatherings[0].sunk() > 0
+  set_walker(edit beach, id, Walker { ..beach.crowd.walkers[id], errand: :strolling })
+  expect not is_drawn_from(edit beach, id, 0, tenths: 10)
+  expect beach.crowd.walkers[id].errand is :strolling
+}
+
+test "a crab that's adopted on its way from afar carries on" {
+  var beach = drop_among([], 50)
+  id = add_newcomer(edit beach, 30, false)
+  expect is_drawn_from(edit beach, id, 550, tenths: 10)
+  expect beach.adopt(id)
+  beach.advance(8)
+  expect first_line(beach) == [id]
 }

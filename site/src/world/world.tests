@@ -1,3 +1,4 @@
+// The rules that hold across whole plays, of dropping, shooing, adopting and handing over.
 import ../rules/colony { Colony, Shell }
 import ./gift { Dye, Giver, Label }
 import ./helpers { click_on, are_alike, drop_among, open_sand, whole_beach }
