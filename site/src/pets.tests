@@ -1,15 +1,17 @@
+// Adopting and raising a crab on the page. give.tests has the Give button.
 import shading { Vec2, direction, vec2 }
 import test_tabs { BrowserTab, becomes_true, css, open_tab, wait }
 import ./visit {
-  Visit, canvas, captions, card_says, fourth_in_line, giant_crab, gift_count, gift_rows, is_dark,
-  names, out_of_view, paused_phone, snug_crab, story, tap_at, third_in_line, totals,
+  Visit, canvas, captions, card_says, fourth_in_line, giant_crab, gift_rows, names, paused_phone,
+  story, tap_at, third_in_line,
 }
 import ./world/helpers { homes_of }
 
 with test_tabs
 
-const pebble_in_line = "Pebble, 39 mm crab in a shell of 35 mm: number 4 in line"
-const opening_gift = "The gull's 54 mm shell 11 in line"
+pub const pebble_in_line = "Pebble, 39 mm crab in a shell of 35 mm: number 4 in line"
+pub const opening_gift = "The gull's 54 mm shell 11 in line"
+pub const give_button = css(".pet-card .give")
 
 fn is_adopting(tab: BrowserTab) -> Bool { tab.attribute("Adopt", "aria-pressed") == "true" }
 
@@ -146,58 +148,6 @@ test "a large crab that's given a huge shell is fully grown, and stops at 62 mm"
     == ["Pebble, 62 mm crab in a shell of 60 mm: getting snug", "Fully grown after 1 move"]
 }
 
-// Whether Pebble's tag is under the middle of a phone's window.
-fn is_in_middle(tab: BrowserTab) -> Bool {
-  tag = tab.bounding_box(css(".name-tag"))
-  (tag.x + tag.width / 2 - 187.5).abs() < 0.1 and 370 < tag.y <= 402.1
-}
-
-type Look = zoom_button | zoom_key | wheel | pinch | tap | drag | arrow | gift | show | close
-
-test "the view follows a picked crab, until it's moved some other way than by zooming" {
-  set_time_limit(8m)
-  var visit = paused_phone()
-  tab = visit.tab
-  visit.adopt(snug_crab)
-  tab.tap("Fast forward")
-  for look in Look.all {
-    expect (look, is_in_middle(tab)) == (look, true)
-    match look {
-      :zoom_button => tab.click("Zoom in")
-      :zoom_key => tab.press_in(canvas, "-")
-      :wheel => tab.scroll_by(canvas, 30, -50)
-      :pinch => {
-        tab.finger_down(canvas, 100, 300)
-        tab.finger_down(canvas, 200, 300, finger: 2)
-        tab.finger_move(canvas, 240, 320, finger: 2)
-        tab.finger_up(finger: 2)
-        tab.finger_move(canvas, 104, 303)
-        tab.finger_up()
-      }
-      :tap => tap_at(tab, 320, 260)
-      :drag => visit.drag(40, 0)
-      :arrow => tab.press_in(canvas, "left")
-      :gift => tab.click(css(".ledger li:first-child button"))
-      :show => {
-        while not tab.is_visible(out_of_view) { tap_at(tab, 4, 300) }
-        tab.click("Show")
-      }
-      :close => tab.click("Pebble")
-    }
-
-    tab.press("p")
-    wait(3s)
-    tab.press("p")
-    is_followed = look is :zoom_button | :zoom_key | :wheel | :pinch | :tap
-    expect (look, is_in_middle(tab)) == (look, is_followed)
-    expect (look, card_says(tab).is_empty()) == (look, look == :close)
-    if not is_followed {
-      for _ in 0..2 { tab.click("Pebble") }
-      wait(100ms)
-    }
-  }
-}
-
 // Whether there's a dark line just inside 30 cm from a place, wherever no crab is on it.
 fn shows_circle(visit: Visit, middle: Vec2) -> Bool {
   visit.look_while_paused()
@@ -239,158 +189,4 @@ test "a crab that's adopted in line moves up, grows, is given a shell, and keeps
   wait(70s)
   expect not gift_rows(tab).any(gift => gift.starts_with("Your"))
   expect story(tab)[..2] == told
-}
-
-const give_button = css(".pet-card .give")
-
-test "Give moves a crab out of its line and into a new shell, and its old one carries the gift on" {
-  set_time_limit(8m)
-  var visit = paused_phone()
-  tab = visit.tab
-  id = fourth_in_line
-  visit.adopt(id)
-  expect card_says(tab) == [pebble_in_line] and tab.texts(give_button) == ["Give Medium"]
-  old_home = visit.twin.beach.crowd.colony.crabs[id].home
-  left_at = visit.press_give(id, :medium)
-  expect card_says(tab) == ["Pebble, 39 mm crab in a shell of 40 mm: comfortable"]
-  expect tab.count(give_button) == 0 and story(tab) == ["35 to 40 mm, by your 40 mm shell"]
-  expect tab.attribute(css(".pet-card circle"), "fill") == "rgb(31 111 224)"
-  expect totals(tab) == ["2", "1", "1"]
-  expect gift_rows(tab)
-    == ["Your 40 mm shell 1 housed, 0 in line", "The gull's 54 mm shell 10 in line"]
-
-  visit.look_while_paused()
-  expect visit.twin.beach.gatherings[1].shell(visit.twin.beach.crowd).size == 35
-  expect visit.clearly_shows(left_at) and is_dark(visit.opening_color(1))
-  expect not tab.is_visible(out_of_view)
-
-  // The keys still work, though the button that had the focus has gone.
-  tab.press("p")
-  given_at = visit.twin.beach.time
-  for (seconds, size) in [(4.9, 39), (5.0, 40), (24.9, 43), (25.0, 44)] {
-    visit.run_following(id, world => world.beach.time - given_at > seconds - 0.05)
-    expect card_says(tab)[0].starts_with("Pebble, {size} mm crab in a shell of 40 mm")
-    expect tab.count(give_button) == 0
-  }
-
-  expect names(tab) == ["Pebble cramped"]
-  heir = visit.twin.beach.crowd.colony.crabs.find_where(crab => crab.home == old_home)
-  knots = visit.twin.beach.gifts[1].knots.size
-  expect heir is not none and heir != id and knots >= 2
-  expect gift_rows(tab)[0].starts_with("Your 40 mm shell {knots} housed")
-}
-
-test "Give hands a large crab a huge shell though Large is chosen, and it's then fully grown" {
-  set_time_limit(8m)
-  var visit = paused_phone()
-  tab = visit.tab
-  id = giant_crab
-  visit.adopt(id)
-  expect tab.texts(give_button) == ["Give Huge"] and card_says(tab)[1] == "Try Huge"
-
-  _ = visit.press_give(id, :huge)
-  expect story(tab) == ["57 to 60 mm, by your 60 mm shell"]
-  expect card_says(tab)[1] == "Fully grown after 1 move" and gift_rows(tab)[1] == opening_gift
-}
-
-test "a crab that isn't cramped has no Give, and nor has one whose shell to try is too large" {
-  set_time_limit(8m)
-  var visit = paused_phone()
-  tab = visit.tab
-  visit.adopt(snug_crab)
-  expect card_says(tab) == ["Pebble, 13 mm crab in a shell of 10 mm: getting snug"]
-  expect tab.count(give_button) == 0
-
-  tab.tap("Pause")
-  wait(5100ms)
-  for label in ["Pause", "Tiny"] { tab.tap(label) }
-  wait(100ms)
-  expect names(tab) == ["Pebble cramped"] and tab.count(give_button) == 0
-  expect gift_count(tab) == "1" and story(tab).is_empty() and card_says(tab)[1] == "Try Tiny"
-}
-
-test "with 16 empty shells, Give is refused as a drop is" {
-  set_time_limit(8m)
-  var visit = paused_phone()
-  tab = visit.tab
-  visit.adopt(giant_crab)
-  tab.tap("Tiny")
-  for _ in 0..15 { tap_at(tab, 320, 260) }
-  notice = "The crabs have enough shells to look at for now."
-  expect gift_count(tab) == "16" and not tab.is_visible(notice)
-
-  tab.tap("Give Huge")
-  wait(100ms)
-  expect tab.is_visible(notice) and totals(tab) == ["16", "0", "0"] and story(tab).is_empty()
-  expect card_says(tab)[0] == "Pebble, 61 mm crab in a shell of 57 mm: cramped, and house hunting"
-}
-
-test "a double press within one frame gives one shell" {
-  set_time_limit(8m)
-  var visit = paused_phone()
-  tab = visit.tab
-  visit.adopt(giant_crab)
-  tab.double_click("Give Huge")
-  wait(100ms)
-  expect tab.is_visible("Pebble has just moved house.") and totals(tab) == ["2", "1", "1"]
-  expect story(tab) == ["57 to 60 mm, by your 60 mm shell"]
-}
-
-test "a crab that's given a shell on its way to another moves in, though it gains only 1 mm" {
-  set_time_limit(8m)
-  var visit = paused_phone()
-  tab = visit.tab
-  id = visit.find_crab(
-    (crab, walker) => (crab.size, crab.home.size) == (23, 19) and walker.errand is :strolling
-  )
-
-  visit.adopt(id)
-  visit.click(visit.twin.beach.crowd.walkers[id].at + vec2(200, 0), 50)
-  tab.tap("Pause")
-  visit.run_following(id, world => world.beach.crowd.walkers[id].errand is :called)
-  tab.tap("Pause")
-  _ = visit.press_give(id, :tiny)
-  expect story(tab) == ["19 to 20 mm, by your 20 mm shell"]
-  expect card_says(tab) == ["Pebble, 23 mm crab in a shell of 20 mm: getting snug"]
-}
-
-test "Give names the one size that fits, whatever is chosen, and there's no Give if none does" {
-  set_time_limit(8m)
-  var visit = paused_phone()
-  tab = visit.tab
-  visit.adopt(fourth_in_line)
-  expect tab.texts(give_button) == ["Give Medium"]
-  tab.tap("Tiny")
-  tab.tap("Give Medium")
-  wait(100ms)
-  expect story(tab) == ["35 to 40 mm, by your 40 mm shell"]
-  expect tab.texts(css(".tray [aria-pressed=true] small")) == ["20 mm"]
-
-  tab.tap("Pause")
-  wait(26s)
-  expect card_says(tab)
-    == ["Pebble, 44 mm crab in a shell of 40 mm: cramped, and house hunting", "Try Large"]
-  for label in ["Tiny", "Small", "Medium", "Large", "Huge"] {
-    tab.tap(label)
-    wait(100ms)
-    expect (label, tab.count(give_button)) == (label, 0)
-  }
-}
-
-test "Give and Let go do nothing while the GPU is away, and aren't saved up" {
-  set_time_limit(8m)
-  var visit = paused_phone()
-  tab = visit.tab
-  visit.adopt(fourth_in_line)
-  tab.lose_gpu(missing_for: 3s)
-  tab.tap("Give Medium")
-  wait(1500ms)
-  tab.tap("Let go")
-  wait(5s)
-  expect card_says(tab) == [pebble_in_line] and story(tab).is_empty()
-  expect totals(tab) == ["1", "0", "0"]
-
-  tab.tap("Give Medium")
-  wait(100ms)
-  expect story(tab) == ["35 to 40 mm, by your 40 mm shell"]
 }

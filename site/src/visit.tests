@@ -135,6 +135,10 @@ pub fn Visit.opening_color(self, rank: Size) -> TestColor {
 }
 
 pub fn is_dark(color: TestColor) -> Bool { max(color.r, max(color.g, color.b)) < 110 }
+pub fn is_blue(color: TestColor) -> Bool { color.b > 190 and color.r < 110 }
+
+// Granite is a little warm in the morning sun, but less so than sand is, even in shadow.
+pub fn is_gray(color: TestColor) -> Bool { (color.r - color.b).abs() < 30 and color.r < 200 }
 
 pub fn Visit.point_at(self, place: Vec2) {
   @tab.point_at(canvas, @pixel_of(place).x.round(), @pixel_of(place).y.round())
@@ -176,6 +180,17 @@ pub fn press_at(tab: BrowserTab, target: Str, x: F64, y: F64, is_finger: Bool) {
 pub fn tap_at(tab: BrowserTab, x: F64, y: F64) {
   press_at(tab, canvas, x, y, is_finger: true)
   wait(100ms)
+}
+
+// Keeps a finger on a pixel and then lifts it. Returns what was captioned just before the lift.
+pub fn rest_finger(tab: BrowserTab, x: F64, y: F64, time: Duration) -> List<Text> {
+  tab.finger_down(canvas, x, y)
+  wait(time)
+  shown = captions(tab)
+  tab.finger_up()
+  expect captions(tab).is_empty()
+  wait(200ms)
+  shown
 }
 
 // Crabs, Gifts, Moves and Best chain.
